@@ -1,0 +1,16 @@
+# Notes
+
+## Open questions about the spec
+- **Does "never reach the other volunteer" include the end?** The spec also says that both can then see exactly what was changed. We take "never" to cover the conversation. Once it's over, both see every inserted question and hidden answer, since one was asked in their name and the other was written to them.
+- **What is balanced: each conversation, or the study?** The study. Holding both can leave a conversation with no condition that it may use. Where there's a choice, a conversation gets the condition that it has had least.
+- **Which messages are the answer?** The relay can't read minds, so it goes by time: whatever the asked volunteer sends until the exchange ends. A line that they were already typing is hidden too, and an answer that comes after the exchange has ended is passed on like any message.
+- **Can a volunteer take their data back?** The spec doesn't say. They can end the conversation at any time, but nothing is erased.
+
+## Rules that must always hold
+1. Nobody's conversation is altered unless they agreed to that first.
+2. While we talk, my partner never sees a question that was put to me in their name, or my answer to it.
+3. Everything else that I send reaches my partner once, unchanged and in order, even if it's held for a while.
+4. A question comes only in a lull, straight after a message of mine that has one of its condition's phrases.
+5. Two questions in a conversation are never closer together than the study allows.
+6. No condition gets further ahead of another than the study allows.
+7. At the end, we can both see exactly what was changed, and the researcher's record shows what each of us really saw.
