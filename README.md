@@ -1,0 +1,3 @@
+# The Question Nobody Asked
+
+A chat relay for research on how people explain themselves. SPEC.md describes it.

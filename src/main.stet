@@ -1,0 +1,40 @@
+// relay --listen HOST:PORT
+//
+// A chat relay that puts scripted questions into consenting volunteers' conversations. RESEARCHERS
+// holds the researchers' tokens, and DATA names the folder that everything is saved in.
+import cli
+import net
+import system
+import tasks
+import server/config
+import server/listener
+import server/saved_state
+import ./state { database }
+import ./talk
+
+data Options is cli.Cli {
+  listen: net.Address,  // where volunteers and researchers connect
+}
+
+fn serve(address: net.Address, researchers: config.Tokens) {
+  has_listened = listener.serve(
+    address.host,
+    address.port,
+    talk.options,
+    port => Console.line("listening on {address.line_with_port(port)}"),
+    connection => talk.handle_connection(edit connection, researchers),
+    talk.send_goodbye,
+  )
+  if not has_listened { tasks.quit(1) }
+}
+
+// The exit code is 2 for a bad setting, 3 if the data is in use, 4 if it's damaged, and 1 for any
+// other failure.
+fn main() {
+  system.private_file_modes()  // so that this machine's other users can't read the conversations
+  options = cli.read<Options>("relay")
+  researchers = config.tokens_from_env("RESEARCHERS")
+  with saved_state.Store = database.open() {
+    database.upkeep().run(() => serve(options.listen, researchers))
+  }
+}
