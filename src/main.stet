@@ -1,19 +1,23 @@
-// relay --listen HOST:PORT
+// relay --listen HOST:PORT --study FILE
 //
 // A chat relay that puts scripted questions into consenting volunteers' conversations. RESEARCHERS
 // holds the researchers' tokens, and DATA names the folder that everything is saved in.
 import cli
 import net
+import settings
 import system
 import tasks
 import server/config
 import server/listener
+import server/rules
 import server/saved_state
 import ./state { database }
+import ./study { Study }
 import ./talk
 
 data Options is cli.Cli {
   listen: net.Address,  // where volunteers and researchers connect
+  study: cli.File,      // the study's design, in JSON
 }
 
 fn serve(address: net.Address, researchers: config.Tokens) {
@@ -34,7 +38,14 @@ fn main() {
   system.private_file_modes()  // so that this machine's other users can't read the conversations
   options = cli.read<Options>("relay")
   researchers = config.tokens_from_env("RESEARCHERS")
+
+  // allow(mass-assignment): the researcher writes this file, and is meant to set every field
+  study = settings.json_file<Study>(options.study.path())
   with saved_state.Store = database.open() {
+    if not database.change(rules.no_caller(), (state, _) => state.adopt_study(study)) {
+      fail settings.invalid("--study", "the data folder belongs to a different study")
+    }
+
     database.upkeep().run(() => serve(options.listen, researchers))
   }
 }

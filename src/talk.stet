@@ -5,6 +5,7 @@ import server/config
 import server/listener
 import ./researcher
 import ./state { database }
+import ./volunteer
 
 const max_sign_in_size = 512
 
@@ -28,7 +29,7 @@ pub fn handle_connection(edit connection: listener.Connection, researchers: conf
       :try_later => connection.send("ERR try later\n")
     }
   } else if database.state().volunteer_with_code(line.trim()) is some(id) {
-    connection.send("* You are volunteer {id}.\n")
+    volunteer.serve(edit connection, id)
   } else {
     connection.send("* That code isn't known.\n")
   }

@@ -1,0 +1,8 @@
+{
+  "consent": [
+    "This study looks at how people explain themselves in a text chat.",
+    "The relay may send you questions that seem to come from your partner, and may ask them questions in your name.",
+    "It may hide replies and delay messages. The researcher keeps the whole conversation.",
+    "You can stop at any time. At the end, you will both see everything that was changed."
+  ]
+}
