@@ -1,10 +1,14 @@
 // These tests run the real main on a simulated network, disk and clock.
-import server/scenarios { checkpoint, power_loss, set_disk_fault, start, write_bytes }
+import tasks
+import server/scenarios {
+  checkpoint, close, send_sigterm, power_loss, set_disk_fault, start, write_bytes,
+}
 
 with scenarios
 
 const token = "a-token-of-sixteen-bytes-or-more"
 const welcome = "* Welcome. Please type your code.\n"
+const paired = "* You have a partner. Type a line to send it, or /end to finish.\n"
 
 const study_file = """
   \{
@@ -35,6 +39,9 @@ fn send(connection: Str, line: Str) -> Text {
   write_bytes(connection, "{line}\n", 1s).bytes().utf8_lossy()
 }
 
+// Returns what has arrived on a connection.
+fn receive(connection: Str) -> Text { write_bytes(connection, "", 100ms).bytes().utf8_lossy() }
+
 fn sign_in_researcher(connection: Str) {
   expect send(connection, "researcher {token}") == "{welcome}OK\n"
 }
@@ -44,6 +51,29 @@ fn invite() -> Text {
   reply = send("lena", "invite")
   ["OK", _, code] = reply.words().list() else panic("nobody was invited")
   code
+}
+
+// Signs a new volunteer in on the named connection and agrees. Returns their number and code.
+fn enroll(connection: Str) -> (Text, Text) {
+  reply = send("lena", "invite")
+  ["OK", id, code] = reply.words().list() else panic("nobody was invited")
+  _ = send(connection, "{code}\n/agree")
+  (id, code)
+}
+
+// Starts a conversation on two new connections, and returns the volunteers' codes.
+fn pair(a: Str, b: Str) -> (Text, Text) {
+  (a_id, a_code) = enroll(a)
+  (b_id, b_code) = enroll(b)
+  expect send("lena", "pair {a_id} {b_id}").starts_with("OK ")
+  expect receive(a) == paired and receive(b) == paired
+  (a_code, b_code)
+}
+
+// Signs in on a new connection, and returns what's shown of the conversation.
+fn rejoin(connection: Str, code: Str) -> Text {
+  reply = send(connection, code)
+  reply.cut_text(paired).1 else panic("the volunteer has no partner")
 }
 
 // ## Signing in
@@ -105,5 +135,100 @@ test "the study can be replaced only until someone is invited" {
     restart_with("study.json")
     expect since.exit_codes() == [0, 2]
     expect since.was_logged("belongs to a different study")
+  })
+}
+
+// ## Pairing
+
+test "only two volunteers who have agreed and have no partner can be paired" {
+  with_server(() => {
+    _ = pair("ann", "bo")
+    _ = enroll("cy")
+    _ = invite()
+    expect send("lena", "pair 3 4") == "ERR not agreed\n"
+    expect send("lena", "pair 4 3") == "ERR not agreed\n"
+    expect send("lena", "pair 3 1") == "ERR already paired\n"
+    expect send("lena", "pair 3 3") == "ERR same volunteer\n"
+    expect send("lena", "pair 3 -9") == "ERR no such volunteer\n"
+    expect send("cy", "hello?") == "* That wasn't sent, since you have no partner yet.\n"
+    expect write_bytes("cy", "/end\n", 1s).is_closed()
+  })
+}
+
+test "when two researchers pair the same volunteer at once, only one succeeds" {
+  with_server(() => {
+    for name in ["ann", "bo", "cy"] { _ = enroll(name) }
+    sign_in_researcher("max")
+    (first, second) = simulate(
+      only: [],
+      () => tasks.all(() => send("lena", "pair 1 2"), () => send("max", "pair 3 1")),
+    )
+    expect [first, second].sorted() == ["ERR already paired\n", "OK 1\n"]
+  })
+}
+
+// ## Talking
+
+test "a message goes to its sender's partner, and to nobody else" {
+  with_server(() => {
+    _ = pair("ann", "bo")
+    _ = pair("cy", "di")
+    expect send("ann", "hello") == "you: hello\n"
+    expect send("di", " ça va? ") == "you:  ça va? \n"
+    expect receive("bo") == "partner: hello\n"
+    expect receive("cy") == "partner:  ça va? \n"
+    expect receive("ann") == "" and receive("di") == ""
+  })
+}
+
+test "a line that can't be relayed is refused, and the chat goes on" {
+  with_server(() => {
+    _ = pair("ann", "bo")
+    expect send("ann", "a".repeat(2_001)) == "* That wasn't sent, since it's over 2,000 bytes.\n"
+    not_text = "* That wasn't sent, since it isn't plain text in UTF-8.\n"
+    expect send("ann", "hi\r* The conversation is over.") == not_text
+    expect write_bytes("ann", [0xe7, 'a', '\n'], 1s).bytes() == not_text
+    expect send("ann", "  ") == ""
+    _ = send("ann", "{"a".repeat(2_000)}\r")
+    expect receive("bo") == "partner: {"a".repeat(2_000)}\n"
+  })
+}
+
+test "a volunteer who connects again sees the conversation so far" {
+  with_server(() => {
+    (_, bo) = pair("ann", "bo")
+    _ = send("bo", "hello")
+    close("bo")
+    _ = send("ann", "still there?")
+    expect rejoin("bo", bo) == "you: hello\npartner: still there?\n"
+  })
+}
+
+test "a volunteer or the researcher can end a conversation for both" {
+  with_server(() => {
+    _ = pair("ann", "bo")
+    expect send("lena", "end 2") == "ERR no such conversation\n"
+    _ = if each(true, false) { send("ann", "/end") } else { send("lena", "end 1") }
+    reply = write_bytes("bo", "", 1s)
+    expect reply.bytes().starts_with("* The conversation is over.") and reply.is_closed()
+  })
+}
+
+test "a message that can't be saved isn't relayed, and its sender is told" {
+  with_server(() => {
+    _ = pair("ann", "bo")
+    set_disk_fault(:full)
+    expect send("ann", "hello") == "* Sorry, that didn't go through.\n"
+    expect receive("bo") == ""
+  })
+}
+
+test "a shutdown tells the volunteers, and doesn't wait for them" {
+  with_server(() => {
+    _ = pair("ann", "bo")
+    since = checkpoint()
+    send_sigterm()
+    expect since.exit_codes() == [0] and checkpoint().at - since.at < 1_000
+    expect receive("ann") == "* The relay is stopping. Please connect again in a moment.\n"
   })
 }

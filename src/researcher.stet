@@ -3,16 +3,18 @@ import codec
 import error
 import server/listener
 import server/rules
-import ./state { database }
+import ./state { ConversationId, database, Refusal, VolunteerId }
 
 const max_command_size = 256
 const code_bytes = 16
 
-type Command = invite
+type Command = invite | pair(VolunteerId, VolunteerId) | end(ConversationId)
 
 fn parse_command(line: Str) -> Command? {
   match line.words().list() {
     ["invite"] => :invite
+    ["pair", a, b] => :pair(VolunteerId(try a.to_int()), VolunteerId(try b.to_int()))
+    ["end", id] => :end(ConversationId(try id.to_int()))
     else => none
   }
 }
@@ -28,11 +30,15 @@ pub fn serve(edit connection: listener.Connection) {
       continue
     }
 
-    run(edit connection, command) catch error.Error(failure) {
-      Log.line("can't save a researcher's change: {failure}")
-      connection.send(
-        if failure.had_no_effect() { "ERR not saved\n" } else { "ERR perhaps saved\n" }
-      )
+    run(edit connection, command) catch e {
+      match e {
+        Refusal(reason) => connection.send("ERR {reason.name.replace("_", " ")}\n")
+        error.Error(failure) => {
+          Log.line("can't save a researcher's change: {failure}")
+          connection.send("ERR {if failure.had_no_effect() { "not" } else { "perhaps" }} saved\n")
+        }
+        listener.EndReason(reason) => fail reason
+      }
     }
   }
 }
@@ -43,6 +49,19 @@ fn run(edit connection: listener.Connection, command: Command) {
       code = codec.hex(Random.bytes(code_bytes))
       id = database.change(rules.no_caller(), (state, _) => state.invite(code))
       connection.send("OK {id} {code}\n")
+    }
+    :pair(a, b) => {
+      id = database.change(rules.no_caller(), (state, _) => state.pair(a, b))
+      connection.send("OK {id}\n")
+    }
+    :end(id) => {
+      database.state().check_conversation(id)
+      database.change(rules.no_caller(), (state, tx) => {
+        tx.allow_when_full()
+        state.end(id, tx.now)
+      })
+
+      connection.send("OK\n")
     }
   }
 }

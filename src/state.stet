@@ -3,14 +3,28 @@
 import sha256
 import server/saved_state
 import server/store
+import ./conversation { Conversation }
+import ./events { Entry, Event, Side }
+import ./message { Message }
 import ./study { Study }
 
 const study_key = 0
+const max_entries = 10_000  // A conversation is ended once its record is this long.
 
 pub type VolunteerId = distinct Int
+pub type ConversationId = distinct Int
+
+pub type Refusal =
+  | no_such_volunteer
+  | no_such_conversation
+  | same_volunteer
+  | not_agreed
+  | already_paired
+
+pub data Seat { conversation: ConversationId, side: Side }
 
 // Only a hash of the volunteer's code is kept, so the saved data lets nobody sign in.
-pub data Volunteer { code_hash: [u8; 32], agreed_at: Moment? = none }
+pub data Volunteer { code_hash: [u8; 32], agreed_at: Moment? = none, seat: Seat? = none }
 pub data VolunteerIndexes { code_hash: store.Index<[u8; 32]> }
 
 pub VolunteerIndexes is store.Indexes<VolunteerId, Volunteer> {
@@ -24,6 +38,10 @@ pub type State {
   studies: store.Table<Int, Study> = store.Table(),
   pub readonly volunteers: store.Table<VolunteerId, Volunteer, store.InMemory, VolunteerIndexes> =
     store.Table(),
+  conversations: store.Table<ConversationId, Conversation> = store.Table(),
+
+  // Each conversation's entries are numbered from 1.
+  entries: store.Table<(ConversationId, Int), Entry> = store.Table(),
 }
 
 pub State is store.Tables
@@ -32,7 +50,16 @@ pub const database = saved_state.Database<State>.new()
 
 pub State is saved_state.Stored {
   // This runs after every change, and nothing is saved if a rule is broken.
-  fn rules(_before: State, _after: State, edit _tx: saved_state.Tx) {}
+  fn rules(before: State, after: State, edit tx: saved_state.Tx) {
+    only_with_consent = after.volunteers.all_changes(before.volunteers, (_, _, now) => {
+      now?.seat is none or now?.agreed_at is not none
+    })
+
+    tx.guard_rule("only a volunteer who has agreed is in a conversation", only_with_consent)
+
+    record_is_fixed = after.entries.all_old_rows(before.entries, _ => false)
+    tx.guard_rule("an entry in the record is never changed or removed", record_is_fixed)
+  }
 }
 
 // ## The study
@@ -69,4 +96,82 @@ pub fn State.has_agreed(self, id: VolunteerId) -> Bool {
 pub fn State.agree(edit self, id: VolunteerId, now: Moment) {
   if @has_agreed(id) { return }
   _ = @volunteers.update(id, volunteer => { volunteer.agreed_at = now })
+}
+
+pub fn State.seat(self, id: VolunteerId) -> Seat? { @volunteers.get(id)?.seat }
+
+// ## Conversations
+
+pub fn State.pair(edit self, a: VolunteerId, b: VolunteerId) -> ConversationId {
+  if a == b { fail Refusal.same_volunteer }
+  conversation = ConversationId(@conversations.size() + 1)
+  @give_seat(a, Seat { conversation, side: :a })
+  @give_seat(b, Seat { conversation, side: :b })
+  @conversations.insert(conversation, Conversation())
+  conversation
+}
+
+fn State.give_seat(edit self, id: VolunteerId, seat: Seat) {
+  volunteer = @volunteers.get(id) else fail Refusal.no_such_volunteer
+  if volunteer.agreed_at is none { fail Refusal.not_agreed }
+
+  // After one conversation, a volunteer knows what to look for.
+  if volunteer.seat is not none { fail Refusal.already_paired }
+  @volunteers.put(id, Volunteer { ..volunteer, seat })
+}
+
+pub fn State.check_conversation(self, id: ConversationId) {
+  if not @conversations.has(id) { fail Refusal.no_such_conversation }
+}
+
+fn State.conversation(self, id: ConversationId) -> Conversation {
+  @conversations.get(id) else panic("the id is from a seat or has been checked")
+}
+
+// Returns the number of entries in a conversation's record, and whether there will be no more.
+pub fn State.progress(self, id: ConversationId) -> (Int, Bool) {
+  (@entry_count(id), @conversation(id).phase is :over)
+}
+
+// Returns false if the conversation is already over.
+pub fn State.say(edit self, seat: Seat, text: Message, now: Moment) -> Bool {
+  var conversation = @conversation(seat.conversation)
+  if conversation.phase is :over { return false }
+  events = conversation.say(seat.side, text)
+  @record(seat.conversation, conversation, events, now)
+  if @entry_count(seat.conversation) >= max_entries { @end(seat.conversation, now) }
+  true
+}
+
+pub fn State.end(edit self, id: ConversationId, now: Moment) {
+  var conversation = @conversation(id)
+  events = conversation.end()
+  @record(id, conversation, events, now)
+}
+
+// ## The record
+
+// Saves a conversation after a step, along with that step's events.
+fn State.record(
+  edit self,
+  id: ConversationId,
+  take conversation: Conversation,
+  events: [Event],
+  now: Moment,
+) {
+  @conversations.put(id, conversation)
+  for event in events {
+    @entries.insert((id, @entry_count(id) + 1), Entry { at: now, event })
+  }
+}
+
+pub fn State.entry_count(self, id: ConversationId) -> Int { @entries.count_under(id) }
+
+pub fn State.entries_between(
+  self,
+  id: ConversationId,
+  after: Int,
+  through: Int,
+) -> List<(Int, Entry)> {
+  @entries.all().after((id, after)).through((id, through)).map(row => (row.key().1, row.value()))
 }

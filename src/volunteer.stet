@@ -1,16 +1,22 @@
 // A volunteer's connection. All that it shows comes from the saved state, so a volunteer who
 // connects again carries on where they left off.
 import error
+import unicode
 import server/listener
 import server/rules
-import ./message { max_message_size }
-import ./state { database, State, VolunteerId }
+import server/saved_state { Tx }
+import ./message { max_message_size, Message }
+import ./state { database, Seat, State, VolunteerId }
+import ./transcript
+
+type Input = agree | end | message(Message)
 
 pub fn serve(edit connection: listener.Connection, id: VolunteerId) {
   connection.idle_timeout = forever  // A volunteer may only listen. TCP keepalive drops a dead one.
   notify(edit connection, "You are volunteer {id}.")
   ask_for_consent(edit connection, id)
-  notify(edit connection, "Thank you for agreeing.")
+  seat = wait_for_partner(edit connection, id) else return
+  chat(edit connection, seat)
 }
 
 fn ask_for_consent(edit connection: listener.Connection, id: VolunteerId) {
@@ -19,22 +25,105 @@ fn ask_for_consent(edit connection: listener.Connection, id: VolunteerId) {
 
   while not database.state().has_agreed(id) {
     notify(edit connection, "Type /agree to take part, or disconnect if you'd rather not.")
-    connection.mark_idle()
-    if connection.read_line(max_message_size).trim() == "/agree" {
-      save(edit connection, (state, now) => state.agree(id, now))
+    if read_input(edit connection, state => state.has_agreed(id)) is some(:agree) {
+      _ = save(edit connection, (state, tx) => state.agree(id, tx.now))
     }
   }
 }
 
-// Makes a change, and tells the volunteer if it couldn't be saved.
-fn save(edit connection: listener.Connection, change: pure fn(edit State, Moment) uses nothing) {
+// Returns none if the volunteer would rather not wait.
+fn wait_for_partner(edit connection: listener.Connection, id: VolunteerId) -> Seat? {
+  if database.state().seat(id) is none {
+    notify(edit connection, "Thank you for agreeing. Please wait for a partner.")
+  }
+
+  loop {
+    if database.state().seat(id) is some(seat) { return seat }
+    input = read_input(edit connection, state => state.seat(id) is not none) else continue
+    if input is :end { return none }
+    notify(edit connection, "That wasn't sent, since you have no partner yet.")
+  }
+}
+
+fn chat(edit connection: listener.Connection, seat: Seat) {
+  id = seat.conversation
+  notify(edit connection, "You have a partner. Type a line to send it, or /end to finish.")
+
+  var shown = 0
+  loop {
+    (count, is_over) = database.state().progress(id)
+    transcript.send(edit connection, id, shown, count, (_, entry) => {
+      if entry.event.seen_by(seat.side) is some(line) { "{line}\n" } else { "" }
+    })
+
+    shown = count
+    if is_over { return notify(edit connection, "The conversation is over.") }
+
+    match read_input(edit connection, state => state.entry_count(id) > count) else continue {
+      :agree => notify(edit connection, "You have already agreed.")
+      :end => _ = save(edit connection, (state, tx) => {
+        tx.allow_when_full()
+        state.end(id, tx.now)
+      })
+      :message(text) => {
+        if save(edit connection, (state, tx) => state.say(seat, text, tx.now)) == false {
+          notify(edit connection, "That wasn't sent, since the conversation had ended.")
+        }
+      }
+    }
+  }
+}
+
+// Waits for the volunteer's next line. Returns none if `has_news` comes true first, or if the line
+// is blank or is refused.
+fn read_input(
+  edit connection: listener.Connection,
+  has_news: pure fn(State) -> Bool uses nothing,
+) -> Input? {
+  news = database.watch(state => has_news(state)) catch _ { fail listener.EndReason.aborted }
+  connection.mark_idle()
+  received = connection.read_line_or(
+    max_message_size,
+    news.key,
+    () => news.is_due(),
+  ) catch :too_long {
+    connection.skip_line()
+    notify(
+      edit connection,
+      "That wasn't sent, since it's over {max_message_size.with_commas()} bytes.",
+    )
+    return none
+  }
+
+  line = try received
+  match unicode.trim(line.utf8_lossy()) {
+    "" => none
+    "/agree" => :agree
+    "/end" => :end
+    else => {
+      if line.utf8() is some(text) and Message.of(text) is some(message) {
+        return :message(message)
+      }
+
+      notify(edit connection, "That wasn't sent, since it isn't plain text in UTF-8.")
+      none
+    }
+  }
+}
+
+// Makes a change. If that fails, it tells the volunteer and returns none.
+fn save<T: Copy + Owned>(
+  edit connection: listener.Connection,
+  change: pure fn(edit State, edit Tx) -> T uses nothing,
+) -> T? {
   database.change(
     rules.no_caller(),
-    (state, tx) => change(edit state, tx.now),
+    (state, tx) => change(edit state, edit tx),
   ) catch error.Error(failure) {
     Log.line("can't save a volunteer's change: {failure}")
     outcome = if failure.had_no_effect() { "didn't go" } else { "may not have gone" }
     notify(edit connection, "Sorry, that {outcome} through.")
+    return none
   }
 }
 

@@ -1,0 +1,26 @@
+// Sends a conversation's entries to a connection, a batch at a time, so that a long one takes
+// little memory and holds up nobody else.
+import server/listener
+import ./events { Entry }
+import ./state { ConversationId, database }
+
+const batch_size = 32
+
+// Sends what `render` makes of each entry that's numbered above `after` and up to `through`.
+pub fn send(
+  edit connection: listener.Connection,
+  id: ConversationId,
+  after: Int,
+  through: Int,
+  render: fn(Int, Entry) -> Text,
+) {
+  for start in after..through by batch_size {
+    var text = ""
+    for (number, entry) in database.state()
+        .entries_between(id, start, min(start + batch_size, through)) {
+      text.add(render(number, entry))
+    }
+
+    connection.send(text)
+  }
+}
