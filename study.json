@@ -4,5 +4,17 @@
     "The relay may send you questions that seem to come from your partner, and may ask them questions in your name.",
     "It may hide replies and delay messages. The researcher keeps the whole conversation.",
     "You can stop at any time. At the end, you will both see everything that was changed."
+  ],
+  "conditions": [
+    {
+      "name": "hedge",
+      "phrases": ["sort of", "kind of", "more or less", "I guess"],
+      "questions": ["{phrase}?", "what do you mean, {phrase}?"]
+    },
+    {
+      "name": "vague reference",
+      "phrases": ["the thing", "that one", "the other one", "that bit"],
+      "questions": ["{phrase}?", "sorry, which?"]
+    }
   ]
 }

@@ -12,7 +12,11 @@ const paired = "* You have a partner. Type a line to send it, or /end to finish.
 
 const study_file = """
   \{
-    "consent": ["Messages may be altered."]
+    "consent": ["Messages may be altered."],
+    "conditions": [
+      \{"name": "hedge", "phrases": ["sort of"], "questions": ["\{phrase}?"]},
+      \{"name": "vague", "phrases": ["thing"], "questions": ["what \{phrase}?"]}
+    ]
   }
   """
 

@@ -1,0 +1,43 @@
+// Finds the researcher's phrases in what a volunteer wrote.
+import unicode
+
+// A phrase has to appear as whole words, in any case and with any spacing. Punctuation counts as a
+// word, so "kind of" isn't in "That's kind. Of course."
+pub fn has_phrase(message_words: [Text], phrase: Str) -> Bool {
+  wanted = words(phrase)
+  for start in 0..=message_words.size - wanted.size {
+    if message_words[start..start + wanted.size] == wanted { return true }
+  }
+
+  false
+}
+
+// Splits text into words and punctuation marks, each in a form that's fit to compare.
+pub fn words(text: Str) -> List<Text> {
+  chars = unicode.nfc(unicode.fold_full(unicode.nfkc(text))).replace("’", "'").char_list()
+  var found = List<Text>(), is_in_word = false
+  for at, c in chars {
+    // An apostrophe or a hyphen between letters is part of the word, as in "don't" and "red-ish".
+    joins =
+      c is '\'' | '-' and is_in_word and chars.get(at + 1) is some(next) and is_word_char(next)
+    belongs = is_word_char(c) or joins
+    if not c.is_space() {
+      if not (belongs and is_in_word) { found.push("") }
+      found[found.size - 1].push_char(c)
+    }
+
+    is_in_word = belongs
+  }
+
+  found
+}
+
+// In a script that puts no spaces between words, each character stands alone, so that a phrase can
+// be found anywhere in a line.
+fn is_word_char(c: Char) -> Bool {
+  if unicode.script(c) is :han | :hiragana | :katakana | :thai | :lao | :khmer | :myanmar {
+    return false
+  }
+
+  unicode.category(c).label[0] is 'L' | 'M' | 'N'
+}

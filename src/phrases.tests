@@ -1,0 +1,27 @@
+fn fits(text: Str, phrase: Str) -> Bool { has_phrase(words(text), phrase) }
+
+expect words("Don’t  go, it's 'red-ish' - OK?")
+  == ["don't", "go", ",", "it's", "'", "red-ish", "'", "-", "ok", "?"]
+
+test "a phrase is found anywhere, in any case and with any spacing" {
+  expect fits(each("kind of", "It's KIND   of blue", "kind kind of", "(kind\u{a0}of)"), "Kind of")
+}
+
+test "a phrase isn't found inside a word or across punctuation" {
+  expect not fits(
+    each("mankind of old", "kind offer", "That's kind. Of course.", "of kind", "kind", ""),
+    "kind of",
+  )
+}
+
+test "other languages' phrases are found" {
+  expect fits("un cafe\u{301} noir", "CAFÉ")
+  expect not fits("un café noir", "cafe")
+  expect fits("die Straße", "STRASSE")
+  expect fits("それはちょっと違う", "ちょっと")
+  expect fits("वह काम", "काम") and not fits("वह कामी", "काम")
+}
+
+test "a phrase is found whatever is written around it" (before: Text, after: Text) {
+  expect fits("{before} sort of {after}", "sort of")
+}
