@@ -2,6 +2,8 @@
 import json { Json }
 import ./message { Message }
 
+pub type Lead = Int where it >= 1
+
 // A kind of phrase, and the questions to ask about it. In a question, {phrase} stands for the
 // phrase that was found.
 pub data Condition { name: Message, phrases: List<Message>, questions: List<Message> }
@@ -13,6 +15,7 @@ pub data Condition { name: Message, phrases: List<Message>, questions: List<Mess
 pub data Study {
   consent: List<Message>,  // the lines that a volunteer reads before agreeing
   conditions: List<Condition>,
+  max_lead: Lead = 1,  // how many more questions one condition may have had than another
 }
   where not consent.is_empty(), "consent can't be empty",
     not conditions.is_empty(), "needs a condition",
