@@ -16,5 +16,15 @@
       "phrases": ["the thing", "that one", "the other one", "that bit"],
       "questions": ["{phrase}?", "sorry, which?"]
     }
-  ]
+  ],
+  "max_lead": 1,
+  "acknowledgement": "oh ok",
+  "pace": {
+    "min_lull_ms": 3000,
+    "max_lull_ms": 10000,
+    "answer_pause_ms": 5000,
+    "max_hold_ms": 45000,
+    "min_gap_ms": 60000,
+    "min_gap_messages": 4
+  }
 }

@@ -16,7 +16,12 @@ const study_file = """
     "conditions": [
       \{"name": "hedge", "phrases": ["sort of"], "questions": ["\{phrase}?"]},
       \{"name": "vague", "phrases": ["thing"], "questions": ["what \{phrase}?"]}
-    ]
+    ],
+    "acknowledgement": "ok",
+    "pace": \{
+      "min_lull_ms": 5000, "max_lull_ms": 15000, "answer_pause_ms": 5000,
+      "max_hold_ms": 20000, "min_gap_ms": 60000, "min_gap_messages": 2
+    }
   }
   """
 

@@ -107,7 +107,7 @@ pub fn State.pair(edit self, a: VolunteerId, b: VolunteerId) -> ConversationId {
   conversation = ConversationId(@conversations.size() + 1)
   @give_seat(a, Seat { conversation, side: :a })
   @give_seat(b, Seat { conversation, side: :b })
-  @conversations.insert(conversation, Conversation())
+  @conversations.insert(conversation, Conversation(@study().pace))
   conversation
 }
 
@@ -137,7 +137,7 @@ pub fn State.progress(self, id: ConversationId) -> (Int, Bool) {
 pub fn State.say(edit self, seat: Seat, text: Message, now: Moment) -> Bool {
   var conversation = @conversation(seat.conversation)
   if conversation.phase is :over { return false }
-  events = conversation.say(seat.side, text)
+  events = conversation.say(seat.side, text, now)
   @record(seat.conversation, conversation, events, now)
   if @entry_count(seat.conversation) >= max_entries { @end(seat.conversation, now) }
   true

@@ -1,5 +1,6 @@
 // The researcher's design, as she writes it in the study file.
 import json { Json }
+import time { Milliseconds }
 import ./message { Message }
 
 pub type Lead = Int where it >= 1
@@ -12,10 +13,33 @@ pub data Condition { name: Message, phrases: List<Message>, questions: List<Mess
     questions.all(question => phrases.all(phrase => fill(question, phrase) is not none)),
     "has a question that's too long with its phrase, or has braces around anything but `phrase`"
 
+// When questions may be asked, and how long an exchange may take.
+pub data Pace {
+  min_lull: Milliseconds,      // the silence after a phrase before a question
+  max_lull: Milliseconds,      // the silence after which it's too late to ask
+  answer_pause: Milliseconds,  // the silence that ends an answer
+  max_hold: Milliseconds,      // the longest that a crossing message waits
+  min_gap: Milliseconds,       // the time from one question to the next
+  min_gap_messages: Size,      // the messages from one exchange to the next question
+}
+  where min_lull >= 0s and answer_pause >= 0s and max_hold >= 0s and min_gap >= 0s,
+    "can't have a negative time",
+    max_lull > min_lull, "needs max_lull_ms to be more than min_lull_ms"
+
+pub Pace is Json {
+  min_lull as "min_lull_ms"
+  max_lull as "max_lull_ms"
+  answer_pause as "answer_pause_ms"
+  max_hold as "max_hold_ms"
+  min_gap as "min_gap_ms"
+}
+
 pub data Study {
   consent: List<Message>,  // the lines that a volunteer reads before agreeing
   conditions: List<Condition>,
   max_lead: Lead = 1,  // how many more questions one condition may have had than another
+  acknowledgement: Message? = none,  // sent in the partner's name after an answer
+  pace: Pace,
 }
   where not consent.is_empty(), "consent can't be empty",
     not conditions.is_empty(), "needs a condition",

@@ -1,7 +1,12 @@
 const hedge = `{"name": "hedge", "phrases": ["sort of"], "questions": ["{phrase}?", "how so?"]}`
 
+const pace = `{"min_lull_ms": 1, "max_lull_ms": 2, "answer_pause_ms": 3, "max_hold_ms": 4,`
+  + `"min_gap_ms": 5, "min_gap_messages": 6}`
+
 fn with_conditions(conditions: Str) -> Study {
-  json.decode_strict<Study>(`{"consent": ["Read me."], "conditions": [` + conditions + "]}")
+  json.decode_strict<Study>(
+    `{"consent": ["Read me."], "conditions": [` + conditions + `], "pace": ` + pace + "}"
+  )
 }
 
 test "a condition's questions take turns, and can quote the phrase" {
@@ -22,4 +27,10 @@ test "a study that couldn't be run is refused" {
     hedge.replace("how so?", `how\nso?`),
   )
   expect with_conditions(conditions) fails json.Error { .. }
+}
+
+test "a pace can't be negative, or leave no time to ask" {
+  expect json.decode_strict<Pace>(pace).min_gap == 5ms
+  (good, bad) = each(("1", "-1"), ("2", "1"), ("3", "-3"), ("4", "-4"), ("5", "-5"), ("6", "-6"))
+  expect json.decode_strict<Pace>(pace.replace(good, bad)) fails json.Error { .. }
 }

@@ -1,0 +1,103 @@
+import ./balance { Choice }
+import ./study { Condition }
+
+const design = Study {
+  consent: ["Read me."],
+  conditions: [Condition { name: "hedge", phrases: ["sort of"], questions: ["\{phrase}?"] }],
+  acknowledgement: "ok",
+  pace: Pace {
+    min_lull: 2s,
+    max_lull: 5s,
+    answer_pause: 3s,
+    max_hold: 10s,
+    min_gap: 20s,
+    min_gap_messages: 2,
+  },
+}
+
+const question_to_a = Event.question(:a, "sort of?", Choice { condition: 0, phrase: "sort of" })
+
+fn at(seconds: Int) -> Moment { Moment.from_seconds(seconds) }
+
+fn Conversation.advance_to(edit self, seconds: Int) -> List<Event> {
+  var tally = Tally(1, 1)
+  @advance(design, edit tally, at(seconds), 0)
+}
+
+// Volunteer a was asked a question at 2 s.
+fn after_question() -> Conversation {
+  var chat = Conversation(design.pace)
+  _ = chat.say(:a, "it's sort of blue", at(0))
+  expect chat.advance_to(1) == []
+  expect chat.advance_to(2) == [question_to_a]
+  chat
+}
+
+test "a question is only about the latest message" {
+  var chat = Conversation(design.pace)
+  _ = chat.say(:a, "it's sort of blue", at(0))
+  _ = chat.say(each(Side.all), "no, green", at(1))
+  expect chat.advance_to(2) == [] and chat.advance_to(3) == []
+  expect chat.due() is none
+}
+
+test "a phrase is let go once the lull has lasted too long" {
+  var chat = Conversation(design.pace)
+  _ = chat.say(:a, "sort of", at(0))
+  seconds = each(5, 6)
+  expect chat.advance_to(seconds) == if seconds == 5 { [question_to_a] } else { [] }
+  expect chat.due() is none
+}
+
+test "an answer may take several lines, and crossing messages follow it in order" {
+  var chat = after_question()
+  expect chat.say(:b, "one", at(3)) == [:held(:b, "one")]
+  expect chat.say(:a, "well", at(4)) == [:answer(:a, "well")]
+  expect chat.say(:b, "two", at(5)) == [:held(:b, "two")]
+  expect chat.say(:a, "teal", at(6)) == [:answer(:a, "teal")]
+  expect chat.advance_to(8) == []
+  expect chat.advance_to(9)
+    == [:acknowledgement(:a, "ok"), :released(:b, "one", at(3)), :released(:b, "two", at(5))]
+  expect chat.say(:a, "three", at(10)) == [:said(:a, "three")]
+}
+
+test "an unanswered question stays open until it has kept the partner waiting" {
+  var chat = after_question()
+  expect chat.due() is none
+  _ = chat.say(:b, "hello?", at(100))
+  expect chat.advance_to(109) == []
+  expect chat.advance_to(110) == [:released(:b, "hello?", at(100))]
+}
+
+test "an endless answer doesn't keep the partner's message held" {
+  var chat = after_question()
+  _ = chat.say(:b, "hello?", at(3))
+  for seconds in 4..13 { _ = chat.say(:a, "and", at(seconds)) }
+  expect chat.due() == at(13)
+}
+
+test "a flood of crossing messages ends the exchange early" {
+  var chat = after_question()
+  for _ in 0..99 { _ = chat.say(:b, "hey", at(3)) }
+  expect chat.advance_to(3) == []
+  _ = chat.say(:b, "hey", at(3))
+  expect chat.advance_to(3).size == 100
+}
+
+test "the next question needs both enough time and enough messages" {
+  var chat = after_question()
+  _ = chat.say(:a, "teal", at(3))
+  _ = chat.advance_to(6)
+  _ = chat.say(:a, "sort of", at(17))
+  expect chat.due() is none
+  _ = chat.say(:a, "sort of", at(18))
+  expect chat.advance_to(21) == []
+  expect chat.advance_to(22) == [question_to_a]
+}
+
+test "ending in the middle of an exchange delivers what was held" {
+  var chat = after_question()
+  _ = chat.say(:b, "bye", at(3))
+  expect chat.end() == [:released(:b, "bye", at(3)), :ended]
+  expect chat.end() == [] and chat.say(:a, "wait", at(4)) == [] and chat.due() is none
+}
