@@ -11,7 +11,7 @@ import server/config
 import server/listener
 import server/rules
 import server/saved_state
-import ./state { database }
+import ./state { advance_conversations, database }
 import ./study { Study }
 import ./talk
 
@@ -28,6 +28,7 @@ fn serve(address: net.Address, researchers: config.Tokens) {
     port => Console.line("listening on {address.line_with_port(port)}"),
     connection => talk.handle_connection(edit connection, researchers),
     talk.send_goodbye,
+    background: advance_conversations,
   )
   if not has_listened { tasks.quit(1) }
 }

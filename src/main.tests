@@ -1,7 +1,7 @@
 // These tests run the real main on a simulated network, disk and clock.
 import tasks
 import server/scenarios {
-  checkpoint, close, send_sigterm, power_loss, set_disk_fault, start, write_bytes,
+  checkpoint, close, send_sigterm, power_loss, set_disk_fault, start, wait, write_bytes,
 }
 
 with scenarios
@@ -239,5 +239,98 @@ test "a shutdown tells the volunteers, and doesn't wait for them" {
     send_sigterm()
     expect since.exit_codes() == [0] and checkpoint().at - since.at < 1_000
     expect receive("ann") == "* The relay is stopping. Please connect again in a moment.\n"
+  })
+}
+
+// ## Inserted questions
+
+// Ann uses a phrase, and is asked about it.
+fn prompt_question() {
+  _ = send("ann", "it's sort of blue")
+  expect receive("bo") == "partner: it's sort of blue\n"
+  wait(5s)
+  expect receive("ann") == "partner: sort of?\n"
+}
+
+test "a question comes as soon as the lull is long enough" {
+  with_server(() => {
+    _ = pair("ann", "bo")
+    _ = send("ann", "it's sort of blue")
+    wait(4_600ms)
+    expect receive("ann") == ""
+    wait(300ms)
+    expect receive("ann") == "partner: sort of?\n"
+  })
+}
+
+test "the partner sees nothing of an exchange, and their messages follow it" {
+  with_server(() => {
+    _ = pair("ann", "bo")
+    prompt_question()
+    expect send("bo", "got it") == "you: got it\n"
+    expect send("ann", "teal, really") == "you: teal, really\n"
+    wait(5s)
+    expect receive("ann") == "partner: ok\npartner: got it\n"
+    _ = send("ann", "next one")
+    expect receive("bo") == "partner: next one\n"
+  })
+}
+
+test "an exchange carries on after a power failure" {
+  with_server(() => {
+    (ann, bo) = pair("ann", "bo")
+    prompt_question()
+    _ = send("bo", "got it")
+    power_loss()
+    start([])
+    expect rejoin("ann-again", ann) == "you: it's sort of blue\npartner: sort of?\n"
+    _ = send("ann-again", "teal")
+    wait(5s)
+    expect receive("ann-again") == "partner: ok\npartner: got it\n"
+    expect rejoin("bo-again", bo) == "partner: it's sort of blue\nyou: got it\n"
+  })
+}
+
+test "a phrase from before a long outage isn't asked about" {
+  with_server(() => {
+    (ann, _) = pair("ann", "bo")
+    _ = send("ann", "sort of")
+    power_loss()
+    wait(1m)
+    start([])
+    wait(10s)
+    expect rejoin("ann-again", ann) == "you: sort of\n"
+  })
+}
+
+test "when two conversations want a condition's last place at once, only one gets it" {
+  with_server(() => {
+    _ = pair("ann", "bo")
+    _ = pair("cy", "di")
+    simulate(only: [], () => {
+      _ = tasks.map(["ann", "cy"], name => send(name, "sort of"))
+      wait(7s)
+    })
+
+    expect [receive("ann"), receive("cy")].sorted() == ["", "partner: sort of?\n"]
+  })
+}
+
+test "a message that races with the question is hidden exactly if its sender saw the question first" {
+  with_server(() => {
+    (ann, bo) = pair("ann", "bo")
+    _ = send("ann", "sort of")
+    wait(Duration.from_ms(each(4_880, 4_900, 4_920)))
+    simulate(only: [], () => {
+      _ = tasks.all(() => send("ann", "teal"), () => send("bo", "got it"))
+      wait(7s)
+    })
+
+    ann_saw = rejoin("ann-again", ann)
+    bo_saw = rejoin("bo-again", bo)
+    was_answer = ann_saw.contains("partner: sort of?\nyou: teal\n")
+    expect bo_saw.count("partner: teal\n") == if was_answer { 0 } else { 1 }
+    expect ann_saw.count("partner: got it\n") == 1
+    expect not bo_saw.contains("sort of?")
   })
 }

@@ -1,8 +1,10 @@
 // The stored data, and the changes that can be made to it. A change edits a draft, which is dropped
 // if it fails.
 import sha256
+import server/jobs
 import server/saved_state
 import server/store
+import ./balance { Tally }
 import ./conversation { Conversation }
 import ./events { Entry, Event, Side }
 import ./message { Message }
@@ -33,12 +35,22 @@ pub VolunteerIndexes is store.Indexes<VolunteerId, Volunteer> {
   }
 }
 
+pub data ConversationIndexes { due: store.Due }
+
+pub ConversationIndexes is store.Indexes<ConversationId, Conversation> {
+  fn add_keys(edit self, _id: ConversationId, conversation: Conversation) {
+    @due.add(conversation.due())
+  }
+}
+
 pub type State {
   // This has one row. As a plain field, the study would be copied by every change.
   studies: store.Table<Int, Study> = store.Table(),
+  pub readonly tally: Tally = Tally(0, 1),
   pub readonly volunteers: store.Table<VolunteerId, Volunteer, store.InMemory, VolunteerIndexes> =
     store.Table(),
-  conversations: store.Table<ConversationId, Conversation> = store.Table(),
+  conversations: store.Table<ConversationId, Conversation, store.InMemory, ConversationIndexes> =
+    store.Table(),
 
   // Each conversation's entries are numbered from 1.
   entries: store.Table<(ConversationId, Int), Entry> = store.Table(),
@@ -69,6 +81,7 @@ pub State is saved_state.Stored {
 pub fn State.adopt_study(edit self, study: Study) -> Bool {
   if @volunteers.size() > 0 { return @study() == study }
   @studies.put(study_key, study)
+  @tally = Tally(study.conditions.size, study.max_lead)
   true
 }
 
@@ -147,6 +160,22 @@ pub fn State.end(edit self, id: ConversationId, now: Moment) {
   var conversation = @conversation(id)
   events = conversation.end()
   @record(id, conversation, events, now)
+}
+
+fn State.advance(edit self, id: ConversationId, now: Moment, lot: Size) {
+  var conversation = @conversation(id)
+  study = @study()
+  events = conversation.advance(study, edit @tally, now, lot)
+  @record(id, conversation, events, now)
+}
+
+// Asks each question and ends each exchange as it falls due, until the server stops.
+pub fn advance_conversations() {
+  jobs.when_due(
+    database,
+    state => state.conversations.times(it => it.due),
+    (state, tx, id) => { state.advance(id, tx.now, Random.below(1 << 32)) },
+  )
 }
 
 // ## The record
