@@ -3,6 +3,7 @@ import tasks
 import server/scenarios {
   checkpoint, close, send_sigterm, power_loss, set_disk_fault, start, wait, write_bytes,
 }
+import ./debrief
 
 with scenarios
 
@@ -332,5 +333,45 @@ test "a message that races with the question is hidden exactly if its sender saw
     expect bo_saw.count("partner: teal\n") == if was_answer { 0 } else { 1 }
     expect ann_saw.count("partner: got it\n") == 1
     expect not bo_saw.contains("sort of?")
+  })
+}
+
+// ## The debrief
+
+fn debrief_of(lines: [Str]) -> Text {
+  "* {debrief.heading}\n{lines.join("\n")}\n* {debrief.closing}\n"
+}
+
+// Ann answers a question while Bo's message is held.
+fn have_exchange() {
+  prompt_question()
+  _ = send("bo", "got it")
+  _ = send("ann", `"teal", really`)
+  wait(5s)
+  _ = receive("ann")
+}
+
+test "at the end, both volunteers see every change, even one who had left" {
+  with_server(() => {
+    (_, bo) = pair("ann", "bo")
+    have_exchange()
+    close("bo")
+    expect send("ann", "/end") == debrief_of([
+      "  you: it's sort of blue",
+      "! sent to you, as if from your partner: sort of?",
+      "! written by your partner, and held back: got it",
+      `! written by you, and hidden from your partner: "teal", really`,
+      "! sent to you, as if from your partner: ok",
+      "! passed on to you, 5.1 s late: got it",
+    ])
+    expect rejoin("bo", bo)
+      == "partner: it's sort of blue\nyou: got it\n" + debrief_of([
+        "  partner: it's sort of blue",
+        "! sent to your partner, as if from you: sort of?",
+        "! written by you, and held back: got it",
+        `! written by your partner, and hidden from you: "teal", really`,
+        "! sent to your partner, as if from you: ok",
+        "! passed on to your partner, 5.1 s late: got it",
+      ])
   })
 }

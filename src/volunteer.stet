@@ -5,6 +5,7 @@ import unicode
 import server/listener
 import server/rules
 import server/saved_state { Tx }
+import ./debrief
 import ./message { max_message_size, Message }
 import ./state { database, Seat, State, VolunteerId }
 import ./transcript
@@ -17,6 +18,7 @@ pub fn serve(edit connection: listener.Connection, id: VolunteerId) {
   ask_for_consent(edit connection, id)
   seat = wait_for_partner(edit connection, id) else return
   chat(edit connection, seat)
+  show_debrief(edit connection, seat)
 }
 
 fn ask_for_consent(edit connection: listener.Connection, id: VolunteerId) {
@@ -45,6 +47,7 @@ fn wait_for_partner(edit connection: listener.Connection, id: VolunteerId) -> Se
   }
 }
 
+// Returns once the conversation is over.
 fn chat(edit connection: listener.Connection, seat: Seat) {
   id = seat.conversation
   notify(edit connection, "You have a partner. Type a line to send it, or /end to finish.")
@@ -57,7 +60,7 @@ fn chat(edit connection: listener.Connection, seat: Seat) {
     })
 
     shown = count
-    if is_over { return notify(edit connection, "The conversation is over.") }
+    if is_over { return }
 
     match read_input(edit connection, state => state.entry_count(id) > count) else continue {
       :agree => notify(edit connection, "You have already agreed.")
@@ -72,6 +75,23 @@ fn chat(edit connection: listener.Connection, seat: Seat) {
       }
     }
   }
+}
+
+fn show_debrief(edit connection: listener.Connection, seat: Seat) {
+  (count, is_over) = database.state().progress(seat.conversation)
+  if not is_over {
+    panic("a debrief would show the partner's exchanges too soon")
+  }
+
+  notify(edit connection, debrief.heading)
+  transcript.send(
+    edit connection,
+    seat.conversation,
+    0,
+    count,
+    (_, entry) => debrief.line(entry, seat.side),
+  )
+  notify(edit connection, debrief.closing)
 }
 
 // Waits for the volunteer's next line. Returns none if `has_news` comes true first, or if the line
