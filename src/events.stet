@@ -1,5 +1,5 @@
-// What can happen in a conversation, and what each volunteer sees of it. The volunteers' screens
-// are made from these events alone.
+// What can happen in a conversation, and what each volunteer sees of it. The volunteers' screens,
+// their debriefs and the researcher's export are all made from these events alone.
 import ./balance { Choice }
 import ./message { Message }
 

@@ -1,4 +1,5 @@
 // These tests run the real main on a simulated network, disk and clock.
+import csv
 import tasks
 import server/scenarios {
   checkpoint, close, send_sigterm, power_loss, set_disk_fault, start, wait, write_bytes,
@@ -373,5 +374,71 @@ test "at the end, both volunteers see every change, even one who had left" {
         "! sent to your partner, as if from you: ok",
         "! passed on to your partner, 5.1 s late: got it",
       ])
+  })
+}
+
+// ## The researcher's tables
+
+data ExportRow {
+  event: Text,
+  condition: Text,
+  phrase: Text,
+  held_ms: Int?,
+  a_saw: Text,
+  b_saw: Text,
+}
+
+ExportRow is csv.Csv
+
+data VolunteerRow { status: Text, conversation: Int?, side: Text }
+VolunteerRow is csv.Csv
+
+fn table_of<T: csv.Csv + Owned>(connection: Str, command: Str) -> List<T> {
+  reply = send(connection, command)
+  (status, rest) = reply.cut('\n')
+  lines = rest else panic("there's no table")
+  expect status == "OK {lines.count("\n")}"
+  csv.decode<T>(lines, ',')
+}
+
+test "the export aligns what each volunteer saw" {
+  with_server(() => {
+    _ = pair("ann", "bo")
+    have_exchange()
+    _ = send("lena", "end 1")
+    rows = table_of<ExportRow>("lena", "export 1")
+    expect rows.map(row => "{row.event} | {row.a_saw} | {row.b_saw}") == [
+      "said | you: it's sort of blue | partner: it's sort of blue",
+      "question | partner: sort of? | ",
+      "held |  | you: got it",
+      `answer | you: "teal", really | `,
+      "acknowledgement | partner: ok | ",
+      "released | partner: got it | ",
+      "ended |  | ",
+    ]
+    expect rows[1].condition == "hedge" and rows[1].phrase == "sort of"
+    expect rows[5].held_ms is some(ms) and 5_100 <= ms < 5_150
+    expect send("lena", "export 2") == "ERR no such conversation\n"
+    expect send("lena", "balance") == "OK 3\ncondition,questions\nhedge,1\nvague,0\n"
+  })
+}
+
+test "the researcher can see where each volunteer has got to" {
+  with_server(() => {
+    _ = pair("ann", "bo")
+    _ = pair("cy", "di")
+    _ = send("ann", "/end")
+    _ = enroll("ed")
+    _ = invite()
+    rows = table_of<VolunteerRow>("lena", "volunteers")
+    expect rows.map(row => "{row.status} {row.conversation else 0}{row.side}")
+      == ["finished 1a", "finished 1b", "talking 2a", "talking 2b", "waiting 0", "invited 0"]
+  })
+}
+
+test "a volunteer can't use the researcher's commands" {
+  with_server(() => {
+    _ = pair("ann", "bo")
+    expect send("bo", "export 1") == "you: export 1\n"
   })
 }

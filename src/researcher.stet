@@ -1,20 +1,32 @@
-// A researcher's connection. Each command is a line, and its reply begins with OK or ERR.
+// A researcher's connection. Each command is a line, and its reply begins with OK or ERR. A table
+// comes as `OK n` and then n lines.
 import codec
 import error
 import server/listener
 import server/rules
+import ./reports
 import ./state { ConversationId, database, Refusal, VolunteerId }
+import ./transcript
 
 const max_command_size = 256
 const code_bytes = 16
 
-type Command = invite | pair(VolunteerId, VolunteerId) | end(ConversationId)
+type Command =
+  | invite
+  | pair(VolunteerId, VolunteerId)
+  | end(ConversationId)
+  | volunteers
+  | balance
+  | export(ConversationId)
 
 fn parse_command(line: Str) -> Command? {
   match line.words().list() {
     ["invite"] => :invite
     ["pair", a, b] => :pair(VolunteerId(try a.to_int()), VolunteerId(try b.to_int()))
     ["end", id] => :end(ConversationId(try id.to_int()))
+    ["volunteers"] => :volunteers
+    ["balance"] => :balance
+    ["export", id] => :export(ConversationId(try id.to_int()))
     else => none
   }
 }
@@ -63,5 +75,26 @@ fn run(edit connection: listener.Connection, command: Command) {
 
       connection.send("OK\n")
     }
+    :volunteers => send_table(edit connection, reports.volunteers(database.state()))
+    :balance => send_table(edit connection, reports.balance(database.state()))
+    :export(id) => send_export(edit connection, id)
   }
+}
+
+fn send_table(edit connection: listener.Connection, rows: [Text]) {
+  connection.send("OK {rows.size}\n{rows.join("")}")
+}
+
+fn send_export(edit connection: listener.Connection, id: ConversationId) {
+  database.state().check_conversation(id)
+  study = database.state().study()
+  count = database.state().entry_count(id)
+  connection.send("OK {count + 1}\n{reports.export_header}")
+  transcript.send(
+    edit connection,
+    id,
+    0,
+    count,
+    (number, entry) => reports.export_row(study, id, number, entry),
+  )
 }

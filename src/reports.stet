@@ -1,0 +1,81 @@
+// The tables that a researcher can ask for, as CSV. No cell has a line break, so a row is a line.
+import csv
+import ./events { Entry, Event, Side }
+import ./state { ConversationId, State }
+import ./study { Study }
+
+// Cells are written exactly. One with a volunteer's text begins with "you: " or "partner: ", so a
+// spreadsheet doesn't take it for a formula.
+fn row(cells: [Text]) -> Text {
+  var line = ""
+  csv.add_exact_row(edit line, cells, ',', line_ending: :lf)
+  line
+}
+
+// ## Both views of a conversation, aligned
+
+pub const export_header = "conversation,entry,time,event,condition,phrase,held_ms,a_saw,b_saw\n"
+
+pub fn export_row(study: Study, id: ConversationId, number: Int, entry: Entry) -> Text {
+  event = entry.event
+  (condition, phrase): (Text, Text) = if event is :question(_, _, choice) {
+    (study.conditions[choice.condition].name, choice.phrase)
+  } else {
+    ("", "")
+  }
+
+  held_ms = if event is :released(_, _, sent_at) { "{(entry.at - sent_at).ms()}" } else { "" }
+  row([
+    "{id}",
+    "{number}",
+    "{entry.at}",
+    event_name(event),
+    condition,
+    phrase,
+    held_ms,
+    view(event, :a),
+    view(event, :b),
+  ])
+}
+
+fn view(event: Event, viewer: Side) -> Text { "{event.seen_by(viewer) else return ""}" }
+
+fn event_name(event: Event) -> Text {
+  match event {
+    :said(_, _) => "said"
+    :question(_, _, _) => "question"
+    :answer(_, _) => "answer"
+    :acknowledgement(_, _) => "acknowledgement"
+    :held(_, _) => "held"
+    :released(_, _, _) => "released"
+    :ended => "ended"
+  }
+}
+
+// ## The study so far
+
+pub fn balance(state: State) -> List<Text> {
+  var rows: List<Text> = ["condition,questions\n"]
+  for i, condition in state.study().conditions {
+    rows.push(row([condition.name, "{state.tally.counts[i]}"]))
+  }
+
+  rows
+}
+
+pub fn volunteers(state: State) -> List<Text> {
+  var rows: List<Text> = ["volunteer,status,agreed_at,conversation,side\n"]
+  for (id, volunteer) in state.volunteers.all().to_list() {
+    rows.push(row(match (volunteer.agreed_at, volunteer.seat) {
+      (none, _) => ["{id}", "invited", "", "", ""]
+      (some(agreed_at), none) => ["{id}", "waiting", "{agreed_at}", "", ""]
+      (some(agreed_at), some(seat)) => {
+        (_, is_over) = state.progress(seat.conversation)
+        status: Text = if is_over { "finished" } else { "talking" }
+        ["{id}", status, "{agreed_at}", "{seat.conversation}", seat.side.name]
+      }
+    }))
+  }
+
+  rows
+}
