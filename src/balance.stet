@@ -27,9 +27,19 @@ pub fn Tally.has_room_for(self, condition: Size) -> Bool {
   @counts.all(count => @counts[condition] - count < @max_lead)
 }
 
+pub spec fn Tally.is_one_more(self, before: Tally, condition: Int) -> Bool {
+  @max_lead == before.max_lead
+    and @counts.size == before.counts.size
+    and every i in 0..@counts.size {
+      @counts[i] == before.counts[i] + if i == condition { 1 } else { 0 }
+    }
+}
+
 pub fn Tally.add(edit self, condition: Size) {
   require condition < @counts.size
   proved require @has_room_for(condition)
+
+  claim @is_one_more(old self, condition)
 
   @counts[condition] += 1
 }

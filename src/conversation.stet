@@ -1,7 +1,7 @@
 // The rules of one conversation. Each step returns the events that it caused, and uses no port.
 import server/store
-import ./balance { Tally }
-import ./events { Event, Side }
+import ./balance { could_use, is_eligible, Tally }
+import ./events { delivered, Event, Side }
 import ./message { Message }
 import ./study { Pace, Study }
 
@@ -26,16 +26,69 @@ pub type Conversation {
   pub readonly messages_since_question: Size = 0,  // those that were passed straight on
   used: Map<Size, Size> = Map(),                   // how many questions each condition has had here
 }
+  claim every method { @pace == old @pace }
+  claim every method {
+    if old @phase is :over { @phase is :over }
+  }
 
 pub Conversation is store.Row
 
 pub fn Conversation.new(pace: Pace) -> Conversation { Conversation { pace } }
+
+// ## Terms for the claims
+
+spec fn is_asked(chat: Conversation, side: Side) -> Bool {
+  chat.phase is :asking(exchange) and exchange.asked == side
+}
+
+// The partner's real messages that these events show to `viewer`.
+spec fn received(events: [Event], viewer: Side) -> [Message] {
+  events.filter_map(event => delivered(event, viewer))
+}
+
+// The partner's messages that `viewer` has yet to be shown.
+spec fn owed(chat: Conversation, viewer: Side) -> [Message] {
+  if chat.phase is :asking(exchange) and exchange.asked == viewer {
+    exchange.held.map(held => held.text)
+  } else {
+    []
+  }
+}
+
+spec fn has_question(events: [Event]) -> Bool {
+  any event in events { event is :question(_, _, _) }
+}
+
+// Whether the study's pace allows a question about `cue` at this time.
+spec fn is_good_time(chat: Conversation, cue: Cue, now: Moment) -> Bool {
+  is_lull = chat.pace.min_lull <= now - cue.at <= chat.pace.max_lull
+  last = chat.last_question_at else return is_lull
+  is_lull
+    and now - last >= chat.pace.min_gap
+    and chat.messages_since_question >= chat.pace.min_gap_messages
+}
 
 // ## What the volunteers do
 
 // This doesn't ask whether an exchange is overdue. Until `advance` ends it, the asked volunteer has
 // seen nothing since the question, so what they send is still an answer.
 pub fn Conversation.say(edit self, side: Side, text: Message, now: Moment) -> List<Event> {
+  // **Delivery.** A message joins the end of what its sender's partner gets, unless it's an answer.
+  spec is_relayed = old @phase is not :over and not is_asked(old self, side)
+  claim received(result, side.other()) + owed(self, side.other())
+    == owed(old self, side.other()) + if is_relayed { [text] } else { [] }
+  claim received(result, side) == [] and owed(self, side) == owed(old self, side)
+
+  // Nothing is delivered during an exchange, and speaking doesn't start or end one.
+  claim every viewer: Side { is_asked(self, viewer) == is_asked(old self, viewer) }
+  claim if old @phase is :asking(_) { received(result, side.other()) == [] }
+
+  // Only the latest message can be asked about, and only those passed straight on are counted.
+  claim if @phase is :talking(cue) { cue == Cue { side, text, at: now } }
+  claim @messages_since_question
+    == old @messages_since_question + result.count(event => event is :said(_, _))
+  claim not has_question(result) and @last_question_at == old @last_question_at
+
   match edit @phase {
     :talking(cue) => {
       cue = Cue { side, text, at: now }
@@ -54,6 +107,10 @@ pub fn Conversation.say(edit self, side: Side, text: Message, now: Moment) -> Li
 }
 
 pub fn Conversation.end(edit self) -> List<Event> {
+  // Whatever was held is delivered.
+  claim every viewer: Side { received(result, viewer) == owed(old self, viewer) }
+  claim @phase is :over and not has_question(result)
+
   match replace(edit @phase, :over) {
     :talking(_) => [:ended]
     :asking(exchange) => exchange.releases() + [:ended]
@@ -73,6 +130,10 @@ pub fn Conversation.due(self) -> Moment? {
 }
 
 fn Conversation.earliest_question(self, cue: Cue) -> Moment? {
+  claim every now: Moment {
+    if is_good_time(self, cue, now) { result is some(earliest) and earliest <= now }
+  }
+
   lull_reached = cue.at + @pace.min_lull
   last = @last_question_at else return lull_reached
   if @messages_since_question < @pace.min_gap_messages { return none }
@@ -99,6 +160,48 @@ pub fn Conversation.advance(
 ) -> List<Event> {
   require tally.counts.size == study.conditions.size
 
+  // **Eligibility and spacing.** A question goes to whoever spoke last, about a phrase of theirs,
+  // at a time that the study allows. It opens an exchange, and is counted.
+  claim every event in result {
+    if event is :question(side, _, choice) {
+      result.size == 1
+        and old @phase is :talking(some(cue))
+        and side == cue.side
+        and is_eligible(choice, study.conditions, old tally, cue.text)
+        and is_good_time(old self, cue, now)
+        and is_asked(self, side)
+        and @last_question_at == now
+        and @messages_since_question == 0
+        and tally.is_one_more(old tally, choice.condition)
+    }
+  }
+
+  claim if not has_question(result) {
+    tally == old tally
+      and @last_question_at == old @last_question_at
+      and @messages_since_question == old @messages_since_question
+  }
+
+  claim if @phase is :talking(some(_)) { @phase == old @phase }
+
+  // When a question may be asked, one is.
+  claim if old @phase is :talking(some(cue)) and is_good_time(old self, cue, now) {
+    every i in 0..study.conditions.size {
+      if could_use(study.conditions, old tally, i, cue.text) { has_question(result) }
+    }
+  }
+
+  // No held message is lost, repeated or reordered, or kept once it has waited as long as it may.
+  claim every viewer: Side {
+    received(result, viewer) + owed(self, viewer) == owed(old self, viewer)
+  }
+
+  claim if old @phase is :asking(exchange)
+      and exchange.held.first() is some(oldest)
+      and now - oldest.sent_at >= @pace.max_hold {
+    @phase is :talking(none)
+  }
+
   due = @due() else return []
   if now < due { return [] }
 
@@ -118,8 +221,9 @@ fn Conversation.ask_about(
   lot: Size,
 ) -> List<Event> {
   require tally.counts.size == study.conditions.size
+  require @phase is :talking(none)
 
-  if now - cue.at > @pace.max_lull { return [] }
+  if not @may_ask(cue, now) { return [] }
   choice = balance.choose(study.conditions, tally, @used, cue.text, lot) else return []
   times_used = @used.get(choice.condition) else 0
   question = study.conditions[choice.condition].question_about(choice.phrase, times_used)
@@ -132,6 +236,17 @@ fn Conversation.ask_about(
   [:question(cue.side, question, choice)]
 }
 
+// `due` only says when to look. This decides, and does so by differences between times, which are
+// exact where a sum could be clamped.
+fn Conversation.may_ask(self, cue: Cue, now: Moment) -> Bool {
+  claim result == is_good_time(self, cue, now)
+
+  silence = now - cue.at
+  if silence < @pace.min_lull or silence > @pace.max_lull { return false }
+  last = @last_question_at else return true
+  now - last >= @pace.min_gap and @messages_since_question >= @pace.min_gap_messages
+}
+
 // Without this, the partner would seem to ignore an answer that they had asked for.
 fn Exchange.acknowledgement(self, study: Study) -> List<Event> {
   if @last_answer_at is none { return [] }
@@ -139,5 +254,8 @@ fn Exchange.acknowledgement(self, study: Study) -> List<Event> {
 }
 
 fn Exchange.releases(self) -> List<Event> {
+  claim received(result, @asked) == @held.map(held => held.text)
+  claim received(result, @asked.other()) == [] and not has_question(result)
+
   @held.map(held => Event.released(@asked.other(), held.text, held.sent_at))
 }

@@ -34,6 +34,16 @@ pub Line is Shown {
 }
 
 pub fn Event.seen_by(self, viewer: Side) -> Line? {
+  // **Secrecy.** No part of an exchange is shown to the other volunteer.
+  claim if self is :question(side, _, _) | :answer(side, _) | :acknowledgement(side, _) {
+    (result is not none) == (viewer == side)
+  }
+
+  // An inserted line looks just like one from the partner.
+  claim if self is :question(side, text, _) | :acknowledgement(side, text) and viewer == side {
+    result is some(:partner(shown)) and shown == text
+  }
+
   match self {
     :said(side, text) => if side == viewer { :you(text) } else { :partner(text) }
     :question(side, text, _) | :acknowledgement(side, text) => if side == viewer {
@@ -45,4 +55,10 @@ pub fn Event.seen_by(self, viewer: Side) -> Line? {
     :released(side, text, _) => if side == viewer { none } else { :partner(text) }
     :ended => none
   }
+}
+
+// The real message from their partner that an event shows to `viewer`, if any.
+pub spec fn delivered(event: Event, viewer: Side) -> Message? {
+  if event is :question(_, _, _) | :acknowledgement(_, _) { return none }
+  if event.seen_by(viewer) is some(:partner(text)) { text } else { none }
 }

@@ -442,3 +442,35 @@ test "a volunteer can't use the researcher's commands" {
     expect send("bo", "export 1") == "you: export 1\n"
   })
 }
+
+// ## Failures
+
+// This runs many times, with a crash, a power loss or a bad disk at each write in turn.
+test "whatever fails in an exchange, it stays hidden and a confirmed message arrives once" {
+  with_server(() => {
+    (ann, bo) = pair("ann", "bo")
+    _ = send("ann", "sort of")
+    (crossing_reply, answer_reply) = simulate(() => {
+      wait(5s)
+      replies = (send("bo", "got it"), send("ann", "teal"))
+      wait(6s)
+      replies
+    })
+
+    wait(2m)
+    ann_saw = rejoin("ann-again", ann)
+    bo_saw = rejoin("bo-again", bo)
+    expect not bo_saw.contains("sort of?") and not bo_saw.contains("partner: ok")
+
+    was_asked = ann_saw.contains("partner: sort of?\n")
+    was_answer = ann_saw.contains("partner: sort of?\nyou: teal\n")
+    expect bo_saw.count("partner: teal\n")
+      == if was_answer { 0 } else { ann_saw.count("you: teal\n") }
+    expect ann_saw.count("partner: got it\n") == bo_saw.count("you: got it\n")
+    if crossing_reply.contains("you: got it\n") { expect bo_saw.count("you: got it\n") == 1 }
+    if answer_reply.contains("you: teal\n") { expect ann_saw.count("you: teal\n") == 1 }
+
+    sign_in_researcher("lena-again")
+    expect send("lena-again", "balance").contains("hedge,{if was_asked { 1 } else { 0 }}\n")
+  })
+}

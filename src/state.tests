@@ -1,0 +1,194 @@
+import random
+import ./debrief
+import ./study { Condition, Pace }
+
+const design = Study {
+  consent: ["Read me."],
+  conditions: [
+    Condition { name: "hedge", phrases: ["maybe"], questions: ["maybe?"] },
+    Condition { name: "vague", phrases: ["thing"], questions: ["thing?"] },
+  ],
+  acknowledgement: "ok",
+  pace: Pace {
+    min_lull: 1s,
+    max_lull: 3s,
+    answer_pause: 2s,
+    max_hold: 4s,
+    min_gap: 7s,
+    min_gap_messages: 2,
+  },
+}
+
+fn with_conversations(count: Int) -> State {
+  var state = State {}
+  expect state.adopt_study(design)
+  for i in 0..count {
+    (a, b) = (state.invite("a{i}"), state.invite("b{i}"))
+    for id in [a, b] { state.agree(id, Moment.epoch()) }
+    _ = state.pair(a, b)
+  }
+
+  state
+}
+
+fn State.whole_record(self, id: ConversationId) -> List<Entry> {
+  @entries_between(id, 0, @entry_count(id)).map(((_, entry)) => entry)
+}
+
+test "a conversation ends when its record is full" {
+  var state = with_conversations(1)
+  seat = Seat { conversation: ConversationId(1), side: :a }
+  for _ in 0..10_000 { expect state.say(seat, "hello", Moment.epoch()) }
+  expect not state.say(seat, "hello", Moment.epoch())
+  expect state.progress(seat.conversation) == (10_001, true)
+}
+
+// ## A model
+
+// One conversation under `design`, written from README.md. It counts whole seconds, numbers the
+// volunteers 0 and 1, and writes straight to their screens.
+type Model {
+  screens: List<List<Text>> = [[], []],
+  latest: (Int, Text, Int)? = none,  // who spoke last, what they said, and when
+  asked: Int? = none,
+  answered_at: Int? = none,
+  held: List<(Text, Int)> = [],
+  last_question_at: Int = -100,
+  messages_since: Int = 100,
+}
+
+fn Model.say(edit self, who: Int, text: Str, now: Int) {
+  @screens[who].push("you: {text}")
+  if @asked is none {
+    @screens[1 - who].push("partner: {text}")
+    @latest = (who, text, now)
+    @messages_since += 1
+  } else if @asked == who {
+    @answered_at = now
+  } else {
+    @held.push((text, now))
+  }
+}
+
+// `lead` is how many more questions "maybe" has had than "thing", over all conversations.
+fn Model.tick(edit self, now: Int, edit lead: Int) {
+  if @asked is some(who) {
+    is_answered = @answered_at is some(at) and now - at >= 2
+    if is_answered or @held.any(((_, at)) => now - at >= 4) {
+      if @answered_at is not none { @screens[who].push("partner: ok") }
+      @release()
+    }
+
+    return
+  }
+
+  (who, text, at) = copy @latest else return
+  if now - at < 1 or now - @last_question_at < 7 or @messages_since < 2 { return }
+  @latest = none
+  (question, change) = if text.contains("maybe") {
+    ("maybe?", 1)
+  } else if text.contains("thing") {
+    ("thing?", -1)
+  } else {
+    return
+  }
+
+  if now - at > 3 or (lead + change).abs() > 1 { return }
+
+  lead += change
+  @screens[who].push("partner: {question}")
+  @asked = who
+  @last_question_at = now
+  @messages_since = 0
+}
+
+fn Model.release(edit self) {
+  who = @asked else return
+  for (text, _) in @held { @screens[who].push("partner: {text}") }
+  @asked = none
+  @answered_at = none
+  @held = []
+}
+
+// Works out the reader's screen and their partner's from nothing but the words of a debrief.
+fn screens_from_debrief(text: Str) -> (List<Text>, List<Text>) {
+  var mine = List<Text>(), theirs = List<Text>()
+  for line in text.lines() {
+    (label, rest) = line.cut_text(": ")
+    message = rest else panic("a line has no message")
+    match label.cut(',').0 {
+      "  you" => {
+        mine.push("you: {message}")
+        theirs.push("partner: {message}")
+      }
+      "  partner" => {
+        mine.push("partner: {message}")
+        theirs.push("you: {message}")
+      }
+      "! written by you" => mine.push("you: {message}")
+      "! written by your partner" => theirs.push("you: {message}")
+      "! sent to you" | "! passed on to you" => mine.push("partner: {message}")
+      "! sent to your partner" | "! passed on to your partner" => theirs.push("partner: {message}")
+      else => panic("a line has an unknown label")
+    }
+  }
+
+  (mine, theirs)
+}
+
+type Word = maybe | thing | hello
+type Pause = Int where 0 <= it <= 5
+data Step { conversation: Int where 0 <= it <= 1, side: Side, word: Word, pause: Pause }
+
+// Returns the number of questions that were asked.
+fn compare_with_model(steps: [Step]) -> Int {
+  var state = with_conversations(2), models = [Model {}, Model {}], lead = 0, now = 0
+  ids = [ConversationId(1), ConversationId(2)]
+  for number, step in steps {
+    text = Message.of("{step.word.name} {number}") else panic("that's a message")
+    expect state.say(
+      Seat { conversation: ids[step.conversation], side: step.side },
+      text,
+      Moment.from_seconds(now),
+    )
+    models[step.conversation].say(Int(step.side), text, now)
+    for _ in 0..step.pause {
+      now += 1
+      for i, id in ids {
+        state.advance(id, Moment.from_seconds(now), 0)
+        models[i].tick(now, edit lead)
+      }
+    }
+  }
+
+  expect state.tally.counts[0] - state.tally.counts[1] == lead
+  for i, id in ids {
+    state.end(id, Moment.from_seconds(now))
+    models[i].release()
+    record = state.whole_record(id)
+    for side in Side.all {
+      (mine, theirs) = (models[i].screens[Int(side)], models[i].screens[1 - Int(side)])
+      expect record.filter_map(entry => entry.event.seen_by(side)).map(line => "{line}") == mine
+      expect screens_from_debrief(record.map(entry => debrief.line(entry, side)).join(""))
+        == (mine, theirs)
+    }
+  }
+
+  state.tally.counts.sum()
+}
+
+test "the screens and the debriefs agree with the model" (steps: List<Step>) {
+  _ = compare_with_model(steps)
+}
+
+test "they agree over a long session with many questions" {
+  var rng = random.new(each(1, 2, 3))
+  steps = List.filled_by(600, _ => Step {
+    conversation: rng.below(2),
+    side: Side.all[rng.below(2)],
+    word: Word.all[rng.below(3)],
+    pause: rng.below(4),
+  })
+
+  expect compare_with_model(steps) > 40
+}
