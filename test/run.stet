@@ -1,0 +1,132 @@
+// Tries the built relay on real sockets and a real clock: many conversations at once, and the
+// largest one that it allows. It starts in an empty folder, with the program's path in PROGRAM and
+// a free port in PORT.
+import codec
+import exec
+import io
+import net
+import settings
+import tasks
+import server/listener { Connection }
+
+const study = """
+  \{
+    "consent": ["Messages may be altered."],
+    "conditions": [\{"name": "hedge", "phrases": ["sort of"], "questions": ["\{phrase}?"]}],
+    "acknowledgement": "ok",
+    "pace": \{
+      "min_lull_ms": 200, "max_lull_ms": 60000, "answer_pause_ms": 200,
+      "max_hold_ms": 60000, "min_gap_ms": 60000, "min_gap_messages": 2
+    }
+  }
+  """
+
+unique type Client { socket: net.Conn, connection: Connection }
+
+fn Client.new(port: net.Port) -> Client {
+  socket = net.connect("127.0.0.1", port)
+  connection = listener.wrap_outgoing(socket.id(), 60s)
+  var client = Client { socket, connection }
+  client.skip_to("* Welcome")
+  client
+}
+
+fn Client.send(edit self, line: Str) { @connection.send("{line}\n") }
+fn Client.receive(edit self) -> Text { @connection.read_line(10_000).utf8_lossy() }
+
+fn Client.skip_to(edit self, start: Str) {
+  while not @receive().starts_with(start) {}
+}
+
+fn Client.check_next(edit self, wanted: Str) {
+  line = @receive()
+  if line != wanted {
+    panic("expected {wanted.first_bytes(60)}, but got {line.first_bytes(60)}")
+  }
+}
+
+fn Client.say(edit self, text: Str) {
+  @send(text)
+  @check_next("you: {text}")
+}
+
+fn researcher(port: net.Port, token: Str) -> Client {
+  var client = Client(port)
+  client.send("researcher {token}")
+  client.check_next("OK")
+  client
+}
+
+fn enroll(port: net.Port, edit lena: Client) -> (Text, Client) {
+  lena.send("invite")
+  reply = lena.receive()
+  ["OK", id, code] = reply.words().list() else panic("nobody was invited")
+  var client = Client(port)
+  client.send("{code}\n/agree")
+  client.skip_to("* Thank you for agreeing")
+  (id, client)
+}
+
+// Runs `talk` with a new pair of volunteers, and returns their conversation's number.
+fn with_pair(
+  port: net.Port,
+  token: Str,
+  talk: fn(edit Client, edit Client) fails listener.EndReason,
+) -> Text {
+  var lena = researcher(port, token)
+  var ann = enroll(port, edit lena), bo = enroll(port, edit lena)
+  lena.send("pair {ann.0} {bo.0}")
+  reply = lena.receive()
+  ann.1.skip_to("* You have a partner")
+  bo.1.skip_to("* You have a partner")
+  talk(edit ann.1, edit bo.1)
+  reply.trim_prefix("OK ")
+}
+
+fn have_exchange(edit ann: Client, edit bo: Client) {
+  ann.say("it's sort of blue")
+  bo.check_next("partner: it's sort of blue")
+  ann.check_next("partner: sort of?")
+  bo.say("got it")
+  ann.say("teal")
+  ann.check_next("partner: ok")
+  ann.check_next("partner: got it")
+  ann.send("/end")
+  if not bo.receive().starts_with("* The conversation is over") { panic("the exchange leaked") }
+}
+
+fn fill_record(edit ann: Client, edit bo: Client) {
+  longest = "word ".repeat(400)
+  for _ in 0..10_000 {
+    ann.say(longest)
+    bo.check_next("partner: {longest}")
+  }
+
+  bo.skip_to("* The conversation is over")
+  for _ in 0..10_000 { bo.check_next("  partner: {longest}") }
+}
+
+fn main() {
+  program = Env.get("PROGRAM") else panic("PROGRAM isn't set")
+  port = settings.port("PORT") else panic("PORT isn't set")
+  token = codec.hex(Random.bytes(16))
+  io.save("study.json", study)
+  command = exec.any_program(program, ["--listen", "127.0.0.1:{port}", "--study", "study.json"])
+  :started(server) = exec.start(command, exec.Start {
+    output: :pipe,
+    error: :inherit,
+    env: [exec.Variable { name: "RESEARCHERS", value: "lena:{token}" }],
+  }) else panic("the server didn't start")
+
+  if Exec.stream(server, :output)?.next() is none { panic("the server didn't start") }
+
+  _ = tasks.map_index(50, _ => with_pair(port, token, have_exchange))
+  largest = with_pair(port, token, fill_record)
+
+  var lena = researcher(port, token)
+  lena.send("balance\nexport {largest}")
+  for line in ["OK 2", "condition,questions", "hedge,50", "OK 10002"] { lena.check_next(line) }
+  lena.skip_to("{largest},10001,")
+
+  if exec.stop(server, :term, 10s) is not :exited(0) { panic("the server didn't stop cleanly") }
+}
