@@ -55,6 +55,15 @@ spec fn owed(chat: Conversation, viewer: Side) -> [Message] {
   }
 }
 
+// Whether these events show nothing to a volunteer whose partner is in an exchange.
+spec fn keeps_secret(before: Conversation, events: [Event]) -> Bool {
+  every side: Side {
+    if is_asked(before, side) {
+      every event in events { event.seen_by(side.other()) is none }
+    }
+  }
+}
+
 spec fn has_question(events: [Event]) -> Bool {
   any event in events { event is :question(_, _, _) }
 }
@@ -78,6 +87,7 @@ pub fn Conversation.say(edit self, side: Side, text: Message, now: Moment) -> Li
   claim received(result, side.other()) + owed(self, side.other())
     == owed(old self, side.other()) + if is_relayed { [text] } else { [] }
   claim received(result, side) == [] and owed(self, side) == owed(old self, side)
+  claim if is_asked(old self, side) { keeps_secret(old self, result) }
 
   // Nothing is delivered during an exchange, and speaking doesn't start or end one.
   claim every viewer: Side { is_asked(self, viewer) == is_asked(old self, viewer) }
@@ -109,7 +119,7 @@ pub fn Conversation.say(edit self, side: Side, text: Message, now: Moment) -> Li
 pub fn Conversation.end(edit self) -> List<Event> {
   // Whatever was held is delivered.
   claim every viewer: Side { received(result, viewer) == owed(old self, viewer) }
-  claim @phase is :over and not has_question(result)
+  claim @phase is :over and not has_question(result) and keeps_secret(old self, result)
 
   match replace(edit @phase, :over) {
     :talking(_) => [:ended]
@@ -183,6 +193,10 @@ pub fn Conversation.advance(
   }
 
   claim if @phase is :talking(some(_)) { @phase == old @phase }
+
+  // Only a question opens an exchange, and its end shows nothing to the other volunteer.
+  claim if @phase is :asking(_) and not has_question(result) { @phase == old @phase }
+  claim keeps_secret(old self, result)
 
   // When a question may be asked, one is.
   claim if old @phase is :talking(some(cue)) and is_good_time(old self, cue, now) {

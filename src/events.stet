@@ -6,6 +6,8 @@ import ./message { Message }
 pub type Side = a | b
 
 pub fn Side.other(self) -> Side {
+  claim result != self
+
   if self is :a { :b } else { :a }
 }
 

@@ -43,6 +43,12 @@ test "a conversation ends when its record is full" {
   expect state.progress(seat.conversation) == (10_001, true)
 }
 
+test "the tally takes its limit from the study" {
+  var state = State {}
+  expect state.adopt_study(Study { ..design, max_lead: 3 })
+  expect state.tally.max_lead == 3 and state.tally.counts == [0, 0]
+}
+
 // ## A model
 
 // One conversation under `design`, written from README.md. It counts whole seconds, numbers the
