@@ -139,6 +139,8 @@ pub fn Conversation.due(self) -> Moment? {
   }
 }
 
+pub fn Conversation.is_due(self, now: Moment) -> Bool { @due() is some(due) and due <= now }
+
 fn Conversation.earliest_question(self, cue: Cue) -> Moment? {
   claim every now: Moment {
     if is_good_time(self, cue, now) { result is some(earliest) and earliest <= now }
@@ -216,8 +218,7 @@ pub fn Conversation.advance(
     @phase is :talking(none)
   }
 
-  due = @due() else return []
-  if now < due { return [] }
+  if not @is_due(now) { return [] }
 
   match replace(edit @phase, :talking(none)) {
     :talking(some(cue)) => @ask_about(cue, study, edit tally, now, lot)

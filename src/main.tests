@@ -1,6 +1,7 @@
 // These tests run the real main on a simulated network, disk and clock.
 import csv
 import tasks
+import time
 import server/scenarios {
   checkpoint, close, send_sigterm, power_loss, set_disk_fault, start, wait, write_bytes,
 }
@@ -33,11 +34,13 @@ const consent = """
 
   """
 
-fn with_server(scenario: fn()) {
+fn with_server(scenario: fn()) { with_study(study_file, scenario) }
+
+fn with_study(study: Str, scenario: fn()) {
   scenarios.run(
     main,
     settings: ["--listen", "127.0.0.1:8090", "--study", "study.json", "RESEARCHERS=lena:{token}"],
-    files: [("study.json", study_file), ("other.json", study_file.replace("may be", "are never"))],
+    files: [("study.json", study), ("other.json", study_file.replace("may be", "are never"))],
     () => {
       sign_in_researcher("lena")
       scenario()
@@ -380,6 +383,7 @@ test "at the end, both volunteers see every change, even one who had left" {
 // ## The researcher's tables
 
 data ExportRow {
+  time: Text,
   event: Text,
   condition: Text,
   phrase: Text,
@@ -440,6 +444,62 @@ test "a volunteer can't use the researcher's commands" {
   with_server(() => {
     _ = pair("ann", "bo")
     expect send("bo", "export 1") == "you: export 1\n"
+  })
+}
+
+// ## Timers
+
+fn ExportRow.at(self) -> Moment { time.parse(@time) else panic("the export has a bad time") }
+
+// The study, with one of its times set to 0.
+fn without_wait(field: Str, ms: Int) -> Text {
+  study_file.replace("\"{field}\": {ms}", "\"{field}\": 0")
+}
+
+test "with no answer pause, an exchange ends with its answer" {
+  with_study(without_wait("answer_pause_ms", 5_000), () => {
+    _ = pair("ann", "bo")
+    prompt_question()
+    expect send("ann", "teal") == "you: teal\npartner: ok\n"
+    _ = send("bo", "got it")
+    rows = table_of<ExportRow>("lena", "export 1")
+    expect rows.map(row => row.event) == ["said", "question", "answer", "acknowledgement", "said"]
+    expect rows[3].at() == rows[2].at()
+  })
+}
+
+test "with no time to hold a message, it's released at once" {
+  with_study(without_wait("max_hold_ms", 20_000), () => {
+    _ = pair("ann", "bo")
+    prompt_question()
+    _ = send("bo", "got it")
+    expect receive("ann") == "partner: got it\n"
+    expect table_of<ExportRow>("lena", "export 1")[3].held_ms == 0
+  })
+}
+
+test "with no lull, a question comes with its phrase" {
+  with_study(without_wait("min_lull_ms", 5_000), () => {
+    _ = pair("ann", "bo")
+    expect send("ann", "sort of") == "you: sort of\npartner: sort of?\n"
+    rows = table_of<ExportRow>("lena", "export 1")
+    expect rows[1].at() == rows[0].at()
+  })
+}
+
+test "an exchange ends at its hundredth held message, even if a timer has run since its first" {
+  with_server(() => {
+    _ = pair("ann", "bo")
+    _ = pair("cy", "di")
+    prompt_question()
+    _ = send("bo", "first")
+    _ = send("cy", "hello")
+    wait(5s)
+    _ = send("bo", "more\n".repeat(110))
+    wait(2s)
+    rows = table_of<ExportRow>("lena", "export 1")
+    expect rows[2..].map(row => row.event[..])
+      == List.filled(100, "held") + List.filled(100, "released") + List.filled(11, "said")
   })
 }
 

@@ -146,12 +146,15 @@ pub fn State.progress(self, id: ConversationId) -> (Int, Bool) {
   (@entry_count(id), @conversation(id).phase is :over)
 }
 
-// Returns false if the conversation is already over.
-pub fn State.say(edit self, seat: Seat, text: Message, now: Moment) -> Bool {
+// Returns false if the conversation is already over. `lot` is a random number.
+pub fn State.say(edit self, seat: Seat, text: Message, now: Moment, lot: Size) -> Bool {
   var conversation = @conversation(seat.conversation)
   if conversation.phase is :over { return false }
   events = conversation.say(seat.side, text, now)
   @record(seat.conversation, conversation, events, now)
+
+  // The timer can take most of a second to notice a time that had already come when it was saved.
+  @advance(seat.conversation, now, lot)
   if @entry_count(seat.conversation) >= max_entries { @end(seat.conversation, now) }
   true
 }
@@ -162,19 +165,23 @@ pub fn State.end(edit self, id: ConversationId, now: Moment) {
   @record(id, conversation, events, now)
 }
 
+// Asks a question or ends an exchange, if one of those is due.
 fn State.advance(edit self, id: ConversationId, now: Moment, lot: Size) {
   var conversation = @conversation(id)
+  if not conversation.is_due(now) { return }
   study = @study()
   events = conversation.advance(study, edit @tally, now, lot)
   @record(id, conversation, events, now)
 }
+
+pub fn draw_lot() -> Size { Random.below(1 << 32) }
 
 // Asks each question and ends each exchange as it falls due, until the server stops.
 pub fn advance_conversations() {
   jobs.when_due(
     database,
     state => state.conversations.times(it => it.due),
-    (state, tx, id) => { state.advance(id, tx.now, Random.below(1 << 32)) },
+    (state, tx, id) => { state.advance(id, tx.now, draw_lot()) },
   )
 }
 

@@ -38,8 +38,8 @@ fn State.whole_record(self, id: ConversationId) -> List<Entry> {
 test "a conversation ends when its record is full" {
   var state = with_conversations(1)
   seat = Seat { conversation: ConversationId(1), side: :a }
-  for _ in 0..10_000 { expect state.say(seat, "hello", Moment.epoch()) }
-  expect not state.say(seat, "hello", Moment.epoch())
+  for _ in 0..10_000 { expect state.say(seat, "hello", Moment.epoch(), 0) }
+  expect not state.say(seat, "hello", Moment.epoch(), 0)
   expect state.progress(seat.conversation) == (10_001, true)
 }
 
@@ -156,6 +156,7 @@ fn compare_with_model(steps: [Step]) -> Int {
       Seat { conversation: ids[step.conversation], side: step.side },
       text,
       Moment.from_seconds(now),
+      0,
     )
     models[step.conversation].say(Int(step.side), text, now)
     for _ in 0..step.pause {

@@ -7,7 +7,7 @@ import server/rules
 import server/saved_state { Tx }
 import ./debrief
 import ./message { max_message_size, Message }
-import ./state { database, Seat, State, VolunteerId }
+import ./state { database, draw_lot, Seat, State, VolunteerId }
 import ./transcript
 
 type Input = agree | end | message(Message)
@@ -69,7 +69,8 @@ fn chat(edit connection: listener.Connection, seat: Seat) {
         state.end(id, tx.now)
       })
       :message(text) => {
-        if save(edit connection, (state, tx) => state.say(seat, text, tx.now)) == false {
+        lot = draw_lot()
+        if save(edit connection, (state, tx) => state.say(seat, text, tx.now, lot)) == false {
           notify(edit connection, "That wasn't sent, since the conversation had ended.")
         }
       }
