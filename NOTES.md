@@ -19,10 +19,11 @@
 - A volunteer is in one conversation only, since the debrief tells them what to look for.
 - A message has at most 2,000 bytes, and no control characters (even tabs) or marks that change the direction of text. Any other is refused with a notice, and a blank line is ignored.
 - Nobody is told when their partner disconnects. Messages wait for the partner's return, and either volunteer can still type `/end`, which before pairing only disconnects.
-- A conversation ends by itself once its record has 10,000 entries, and an exchange once 100 messages are held.
+- A conversation ends by itself at the first message that leaves its record with 10,000 entries or more, and an exchange once 100 messages are held.
 - A message that was held is never asked about, and doesn't count toward `min_gap_messages`.
 - If a message fits several conditions, the one with the fewest questions in the study is used, then the fewest in that conversation, and then one at random. Its first listed phrase that fits is the one that's quoted.
 - Punctuation breaks a phrase, but an apostrophe or a hyphen between letters is part of its word. In Chinese, Japanese, Thai, Lao, Khmer and Burmese, a phrase matches anywhere.
 - A question counts toward the balance once it's inserted, even if it's never answered or its volunteer has disconnected.
 - While the relay is down or can't save, a held message may wait longer than `max_hold_ms`.
+- If the relay is late in ending an exchange, a message from the partner ends it and is passed straight on. One from the asked volunteer is still part of their answer.
 - The export's text is exact. Open it as comma-separated, since another separator could make a spreadsheet take part of a message for a formula.

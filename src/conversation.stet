@@ -79,6 +79,10 @@ spec fn is_good_time(chat: Conversation, cue: Cue, now: Moment) -> Bool {
 
 // ## What the volunteers do
 
+pub fn Conversation.would_hold(self, side: Side) -> Bool {
+  @phase is :asking(exchange) and exchange.asked != side
+}
+
 // This doesn't ask whether an exchange is overdue. Until `advance` ends it, the asked volunteer has
 // seen nothing since the question, so what they send is still an answer.
 pub fn Conversation.say(edit self, side: Side, text: Message, now: Moment) -> List<Event> {

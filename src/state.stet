@@ -148,6 +148,11 @@ pub fn State.progress(self, id: ConversationId) -> (Int, Bool) {
 
 // Returns false if the conversation is already over. `lot` is a random number.
 pub fn State.say(edit self, seat: Seat, text: Message, now: Moment, lot: Size) -> Bool {
+  // If the timer is late, an exchange whose time is up mustn't hold this message.
+  if @conversation(seat.conversation).would_hold(seat.side) {
+    @advance(seat.conversation, now, lot)
+  }
+
   var conversation = @conversation(seat.conversation)
   if conversation.phase is :over { return false }
   events = conversation.say(seat.side, text, now)

@@ -49,6 +49,42 @@ test "the tally takes its limit from the study" {
   expect state.tally.max_lead == 3 and state.tally.counts == [0, 0]
 }
 
+// ## When the timer is late
+
+const ann = Seat { conversation: ConversationId(1), side: :a }
+const bo = Seat { conversation: ConversationId(1), side: :b }
+
+// Ann has answered a question at 2 s, so her exchange should end at 4 s.
+fn after_answer() -> State {
+  var state = with_conversations(1)
+  expect state.say(ann, "maybe", Moment.from_seconds(0), 0)
+  state.advance(ann.conversation, Moment.from_seconds(1), 0)
+  expect state.say(ann, "teal", Moment.from_seconds(2), 0)
+  state
+}
+
+fn State.events_after_answer(self) -> List<Event> {
+  @whole_record(ann.conversation)[3..].map(entry => entry.event)
+}
+
+test "an exchange whose time is up doesn't hold the partner's message" {
+  var state = after_answer()
+  ms = each(3_999, 4_000, 4_300)
+  expect state.say(bo, "got it", Moment.from_ms(ms), 0)
+  expect state.events_after_answer()
+    == if ms < 4_000 {
+      [:held(:b, "got it")]
+    } else {
+      [:acknowledgement(:a, "ok"), :said(:b, "got it")]
+    }
+}
+
+test "the asked volunteer's line is hidden until their exchange has really ended" {
+  var state = after_answer()
+  expect state.say(ann, "or green", Moment.from_ms(4_300), 0)
+  expect state.events_after_answer() == [:answer(:a, "or green")]
+}
+
 // ## A model
 
 // One conversation under `design`, written from README.md. It counts whole seconds, numbers the
