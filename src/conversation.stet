@@ -68,6 +68,17 @@ spec fn has_question(events: [Event]) -> Bool {
   any event in events { event is :question(_, _, _) }
 }
 
+spec fn has_acknowledgement(events: [Event]) -> Bool {
+  any event in events { event is :acknowledgement(_, _) }
+}
+
+// Whether the answer has paused, or a held message has waited its time, or too many are held.
+spec fn is_finished(exchange: Exchange, pace: Pace, now: Moment) -> Bool {
+  has_paused = exchange.last_answer_at is some(at) and now - at >= pace.answer_pause
+  has_waited = exchange.held.first() is some(oldest) and now - oldest.sent_at >= pace.max_hold
+  has_paused or has_waited or exchange.held.size >= 100
+}
+
 // Whether the study's pace allows a question about `cue` at this time.
 spec fn is_good_time(chat: Conversation, cue: Cue, now: Moment) -> Bool {
   is_lull = chat.pace.min_lull <= now - cue.at <= chat.pace.max_lull
@@ -92,6 +103,27 @@ pub fn Conversation.say(edit self, side: Side, text: Message, now: Moment) -> Li
     == owed(old self, side.other()) + if is_relayed { [text] } else { [] }
   claim received(result, side) == [] and owed(self, side) == owed(old self, side)
   claim if is_asked(old self, side) { keeps_secret(old self, result) }
+
+  // **Recording.** A message makes one event, which shows it to its sender. An answer is recorded
+  // as one, and the relay adds nothing of its own.
+  claim if old @phase is :over {
+    result == []
+  } else {
+    result.size == 1 and result[0].seen_by(side) == some(:you(text))
+  }
+
+  claim is_asked(old self, side) == (result == [:answer(side, text)])
+  claim (@phase is :over) == (old @phase is :over) and not has_acknowledgement(result)
+
+  // An exchange's times, which decide when it ends, are those of its own messages.
+  claim if old @phase is :asking(was) and @phase is :asking(exchange) {
+    if side == was.asked {
+      exchange.last_answer_at == now and exchange.held == was.held
+    } else {
+      exchange.last_answer_at == was.last_answer_at
+        and exchange.held == was.held + [Held { text, sent_at: now }]
+    }
+  }
 
   // Nothing is delivered during an exchange, and speaking doesn't start or end one.
   claim every viewer: Side { is_asked(self, viewer) == is_asked(old self, viewer) }
@@ -124,6 +156,7 @@ pub fn Conversation.end(edit self) -> List<Event> {
   // Whatever was held is delivered.
   claim every viewer: Side { received(result, viewer) == owed(old self, viewer) }
   claim @phase is :over and not has_question(result) and keeps_secret(old self, result)
+  claim not has_acknowledgement(result)
 
   match replace(edit @phase, :over) {
     :talking(_) => [:ended]
@@ -136,6 +169,22 @@ pub fn Conversation.end(edit self) -> List<Event> {
 
 // Returns when `advance` will next have something to do, unless someone speaks first.
 pub fn Conversation.due(self) -> Moment? {
+  // The timer is set for no later than a question is allowed, or an exchange is finished. A full
+  // exchange doesn't wait for the timer, since `State.say` ends it.
+  claim every now: Moment {
+    if @phase is :talking(some(cue)) and is_good_time(self, cue, now) {
+      result is some(due) and due <= now
+    }
+  }
+
+  claim every now: Moment {
+    if @phase is :asking(exchange)
+        and exchange.held.size < 100
+        and is_finished(exchange, @pace, now) {
+      result is some(due) and due <= now
+    }
+  }
+
   match @phase {
     :talking(cue) => @earliest_question(try cue)
     :asking(exchange) => exchange.ends_at(@pace)
@@ -143,7 +192,10 @@ pub fn Conversation.due(self) -> Moment? {
   }
 }
 
-pub fn Conversation.is_due(self, now: Moment) -> Bool { @due() is some(due) and due <= now }
+pub fn Conversation.is_due(self, now: Moment) -> Bool {
+  if @phase is :asking(exchange) { return exchange.should_end(@pace, now) }
+  @due() is some(due) and due <= now
+}
 
 fn Conversation.earliest_question(self, cue: Cue) -> Moment? {
   claim every now: Moment {
@@ -166,6 +218,14 @@ fn Exchange.ends_at(self, pace: Pace) -> Moment? {
   min(hold_expires, answer_finished else hold_expires)
 }
 
+// `ends_at` only says when to look. This decides, and ends a full exchange even if the clock has
+// been set back.
+fn Exchange.should_end(self, pace: Pace, now: Moment) -> Bool {
+  if @held.size >= max_held { return true }
+  if @last_answer_at is some(at) and now - at >= pace.answer_pause { return true }
+  @held.first() is some(oldest) and now - oldest.sent_at >= pace.max_hold
+}
+
 // Asks a question or ends an exchange, if one of those is due. `lot` is a random number.
 pub fn Conversation.advance(
   edit self,
@@ -185,7 +245,7 @@ pub fn Conversation.advance(
         and side == cue.side
         and is_eligible(choice, study.conditions, old tally, cue.text)
         and is_good_time(old self, cue, now)
-        and is_asked(self, side)
+        and @phase == :asking(Exchange { asked: side, last_answer_at: none, held: [] })
         and @last_question_at == now
         and @messages_since_question == 0
         and tally.is_one_more(old tally, choice.condition)
@@ -211,16 +271,46 @@ pub fn Conversation.advance(
     }
   }
 
-  // No held message is lost, repeated or reordered, or kept once it has waited as long as it may.
+  // No held message is lost, repeated or reordered.
   claim every viewer: Side {
     received(result, viewer) + owed(self, viewer) == owed(old self, viewer)
   }
 
-  claim if old @phase is :asking(exchange)
-      and exchange.held.first() is some(oldest)
-      and now - oldest.sent_at >= @pace.max_hold {
-    @phase is :talking(none)
+  // **Exchanges.** One ends as soon as it's finished, and no sooner, since the rest of its answer
+  // would then go to the partner.
+  claim if old @phase is :asking(exchange) {
+    if is_finished(exchange, @pace, now) {
+      @phase is :talking(none)
+    } else {
+      @phase == old @phase and result == []
+    }
   }
+
+  // **Acknowledgement.** It's sent only as an exchange ends, to a volunteer who has answered, in
+  // the study's words. It comes once, before what was held.
+  claim every i, event in result {
+    if event is :acknowledgement(side, text) {
+      i == 0
+        and old @phase is :asking(exchange)
+        and side == exchange.asked
+        and exchange.last_answer_at is not none
+        and study.acknowledgement == text
+        and @phase is :talking(none)
+    }
+  }
+
+  claim if old @phase is :asking(exchange) and is_finished(exchange, @pace, now) {
+    if exchange.last_answer_at is not none and study.acknowledgement is not none {
+      has_acknowledgement(result)
+    }
+  }
+
+  // The relay never writes a line as a volunteer's own, or ends their conversation.
+  claim every event in result {
+    event is :question(_, _, _) | :acknowledgement(_, _) | :released(_, _, _)
+  }
+
+  claim (@phase is :over) == (old @phase is :over)
 
   if not @is_due(now) { return [] }
 

@@ -84,6 +84,13 @@ test "a flood of crossing messages ends the exchange early" {
   expect chat.advance_to(3).size == 100
 }
 
+test "a flood ends the exchange even if the clock has been set back" {
+  var chat = after_question()
+  _ = chat.say(:b, "hey", at(3_600))
+  for _ in 0..99 { _ = chat.say(:b, "hey", at(3)) }
+  expect chat.advance_to(3).size == 100
+}
+
 test "the next question needs both enough time and enough messages" {
   var chat = after_question()
   _ = chat.say(:a, "teal", at(3))

@@ -46,6 +46,11 @@ pub fn Event.seen_by(self, viewer: Side) -> Line? {
     result is some(:partner(shown)) and shown == text
   }
 
+  // A volunteer sees their own line, even if their partner doesn't.
+  claim if self is :said(side, text) | :answer(side, text) | :held(side, text) and viewer == side {
+    result is some(:you(shown)) and shown == text
+  }
+
   match self {
     :said(side, text) => if side == viewer { :you(text) } else { :partner(text) }
     :question(side, text, _) | :acknowledgement(side, text) => if side == viewer {
