@@ -14,6 +14,10 @@ import server/saved_state
 import ./state { advance_conversations, database }
 import ./study { Study }
 import ./talk
+import ./volunteer
+
+// Nobody can agree on a volunteer's behalf.
+claim never uses state.State.agree except [volunteer.ask_for_consent]
 
 data Options is cli.Cli {
   listen: net.Address,  // where volunteers and researchers connect

@@ -67,10 +67,29 @@ pub State is saved_state.Stored {
       now?.seat is none or now?.agreed_at is not none
     })
 
-    tx.guard_rule("only a volunteer who has agreed is in a conversation", only_with_consent)
+    kept_only_with_consent =
+      tx.keeps_rule("only a volunteer who has agreed is in a conversation", only_with_consent)
+    proved require kept_only_with_consent
+
+    // A volunteer who moved to another seat would see what was hidden from them.
+    volunteers_stay = after.volunteers.all_changes(before.volunteers, (_, was, now) => {
+      earlier = was else return now?.agreed_at is none
+      later = now else return false
+      later.code_hash == earlier.code_hash
+        and (earlier.agreed_at is none or later.agreed_at == earlier.agreed_at)
+        and (earlier.seat is none or later.seat == earlier.seat)
+    })
+
+    kept_volunteers_stay = tx.keeps_rule(
+      "a volunteer starts without consent, and keeps their code, consent and seat",
+      volunteers_stay,
+    )
+    proved require kept_volunteers_stay
 
     record_is_fixed = after.entries.all_old_rows(before.entries, _ => false)
-    tx.guard_rule("an entry in the record is never changed or removed", record_is_fixed)
+    kept_record_is_fixed =
+      tx.keeps_rule("an entry in the record is never changed or removed", record_is_fixed)
+    proved require kept_record_is_fixed
   }
 }
 

@@ -1,4 +1,5 @@
 import random
+import server/saved_state { fake_tx, run_rules }
 import ./debrief
 import ./study { Condition, Pace }
 
@@ -47,6 +48,51 @@ test "the tally takes its limit from the study" {
   var state = State {}
   expect state.adopt_study(Study { ..design, max_lead: 3 })
   expect state.tally.max_lead == 3 and state.tally.counts == [0, 0]
+}
+
+// ## The rules of every change
+
+// Returns the name of the rule that refuses a change to a state with a conversation between
+// volunteers 1 and 2, in which volunteer 3 has only been invited.
+fn rule_broken_by(change: fn(edit State)) -> Text {
+  var before = after_answer()
+  _ = before.invite("c")
+  var after = copy before, tx = fake_tx("", Moment.epoch())
+  tx.skip_proof()
+  change(edit after)
+  run_rules(before, after, edit tx)
+  tx.broken_rule.map(rule => rule.text()) else "none"
+}
+
+fn State.tamper(edit self, id: Int, change: fn(edit Volunteer)) {
+  expect @volunteers.update(VolunteerId(id), volunteer => change(edit volunteer))
+}
+
+test "a change can't seat a volunteer who hasn't agreed" {
+  expect rule_broken_by(state => state.agree(VolunteerId(3), Moment.epoch())) == "none"
+  expect rule_broken_by(state => state.tamper(3, volunteer => { volunteer.seat = ann }))
+    == "only a volunteer who has agreed is in a conversation"
+}
+
+test "a change can't move or remove a volunteer, or invite one as having agreed" {
+  agreed = Volunteer { code_hash: [0; 32], agreed_at: Moment.epoch() }
+  expect rule_broken_by(state => match each(0..6) {
+    0 => state.tamper(1, volunteer => { volunteer.seat = bo })
+    1 => state.tamper(1, volunteer => { volunteer.seat = none })
+    2 => state.tamper(1, volunteer => { volunteer.agreed_at = Moment.from_seconds(1) })
+    3 => state.tamper(1, volunteer => { volunteer.code_hash = [0; 32] })
+    4 => state.volunteers.remove(VolunteerId(3))
+    else => state.volunteers.put(VolunteerId(4), agreed)
+  }) == "a volunteer starts without consent, and keeps their code, consent and seat"
+}
+
+test "a change can't edit or remove an entry" {
+  key = (ann.conversation, 2)
+  expect rule_broken_by(state => if each(true, false) {
+    state.entries.put(key, Entry { at: Moment.epoch(), event: :ended })
+  } else {
+    state.entries.remove(key)
+  }) == "an entry in the record is never changed or removed"
 }
 
 // ## When the timer is late

@@ -22,6 +22,10 @@ pub fn serve(edit connection: listener.Connection, id: VolunteerId) {
 }
 
 fn ask_for_consent(edit connection: listener.Connection, id: VolunteerId) {
+  // Consent is saved only for this volunteer, straight after they've typed /agree.
+  claim before State.agree(_, who, _) { who == id }
+  claim before save(_, _) { last read_input returned some(:agree) }
+
   if database.state().has_agreed(id) { return }
   for line in database.state().study().consent { notify(edit connection, line) }
 
