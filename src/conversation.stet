@@ -64,7 +64,7 @@ spec fn keeps_secret(before: Conversation, events: [Event]) -> Bool {
   }
 }
 
-spec fn has_question(events: [Event]) -> Bool {
+pub spec fn has_question(events: [Event]) -> Bool {
   any event in events { event is :question(_, _, _) }
 }
 
@@ -80,7 +80,7 @@ spec fn is_finished(exchange: Exchange, pace: Pace, now: Moment) -> Bool {
 }
 
 // Whether the study's pace allows a question about `cue` at this time.
-spec fn is_good_time(chat: Conversation, cue: Cue, now: Moment) -> Bool {
+pub spec fn is_good_time(chat: Conversation, cue: Cue, now: Moment) -> Bool {
   is_lull = chat.pace.min_lull <= now - cue.at <= chat.pace.max_lull
   last = chat.last_question_at else return is_lull
   is_lull

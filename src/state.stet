@@ -1,5 +1,7 @@
 // The stored data, and the changes that can be made to it. A change edits a draft, which is dropped
 // if it fails.
+part validity
+
 import sha256
 import server/jobs
 import server/saved_state
@@ -7,6 +9,7 @@ import server/store
 import ./balance { Tally }
 import ./conversation { Conversation }
 import ./events { Entry, Event, Side }
+import ./history { is_sound, is_step, stamped }
 import ./message { Message }
 import ./study { Study }
 
@@ -90,6 +93,10 @@ pub State is saved_state.Stored {
     kept_record_is_fixed =
       tx.keeps_rule("an entry in the record is never changed or removed", record_is_fixed)
     proved require kept_record_is_fixed
+
+    if not tx.skips_proof {
+      proved require if before.is_valid() { after.is_valid() }
+    }
   }
 }
 
@@ -98,6 +105,8 @@ pub State is saved_state.Stored {
 // Returns false if it's too late for a different study. Once anyone has been invited, their consent
 // and their conversations belong to the one that's saved.
 pub fn State.adopt_study(edit self, study: Study) -> Bool {
+  claim if (old self).is_valid() { @is_valid() }
+
   if @volunteers.size() > 0 { return @study() == study }
   @studies.put(study_key, study)
   @tally = Tally(study.conditions.size, study.max_lead)
@@ -111,6 +120,8 @@ pub fn State.study(self) -> Study {
 // ## Volunteers
 
 pub fn State.invite(edit self, code: Str) -> VolunteerId {
+  claim if (old self).is_valid() { @is_valid() }
+
   id = VolunteerId(@volunteers.size() + 1)
   @volunteers.insert(id, Volunteer { code_hash: sha256.sha256(code) })
   id
@@ -126,6 +137,8 @@ pub fn State.has_agreed(self, id: VolunteerId) -> Bool {
 }
 
 pub fn State.agree(edit self, id: VolunteerId, now: Moment) {
+  claim if (old self).is_valid() { @is_valid() }
+
   if @has_agreed(id) { return }
   _ = @volunteers.update(id, volunteer => { volunteer.agreed_at = now })
 }
@@ -135,6 +148,8 @@ pub fn State.seat(self, id: VolunteerId) -> Seat? { @volunteers.get(id)?.seat }
 // ## Conversations
 
 pub fn State.pair(edit self, a: VolunteerId, b: VolunteerId) -> ConversationId {
+  claim if succeeds and (old self).is_valid() { @is_valid() }
+
   if a == b { fail Refusal.same_volunteer }
   conversation = ConversationId(@conversations.size() + 1)
   @give_seat(a, Seat { conversation, side: :a })
@@ -167,6 +182,9 @@ pub fn State.progress(self, id: ConversationId) -> (Int, Bool) {
 
 // Returns false if the conversation is already over. `lot` is a random number.
 pub fn State.say(edit self, seat: Seat, text: Message, now: Moment, lot: Size) -> Bool {
+  claim if (old self).is_valid() { @is_valid() }
+  claim @only_adds_to(old self)
+
   // If the timer is late, an exchange whose time is up mustn't hold this message.
   if @conversation(seat.conversation).would_hold(seat.side) {
     @advance(seat.conversation, now, lot)
@@ -184,6 +202,9 @@ pub fn State.say(edit self, seat: Seat, text: Message, now: Moment, lot: Size) -
 }
 
 pub fn State.end(edit self, id: ConversationId, now: Moment) {
+  claim if (old self).is_valid() { @is_valid() }
+  claim @only_adds_to(old self)
+
   var conversation = @conversation(id)
   events = conversation.end()
   @record(id, conversation, events, now)
@@ -191,6 +212,9 @@ pub fn State.end(edit self, id: ConversationId, now: Moment) {
 
 // Asks a question or ends an exchange, if one of those is due.
 fn State.advance(edit self, id: ConversationId, now: Moment, lot: Size) {
+  claim if (old self).is_valid() { @is_valid() }
+  claim @only_adds_to(old self)
+
   var conversation = @conversation(id)
   if not conversation.is_due(now) { return }
   study = @study()
@@ -211,6 +235,8 @@ pub fn advance_conversations() {
 
 // ## The record
 
+type Entries = store.Table<(ConversationId, Int), Entry>
+
 // Saves a conversation after a step, along with that step's events.
 fn State.record(
   edit self,
@@ -219,10 +245,44 @@ fn State.record(
   events: [Event],
   now: Moment,
 ) {
-  @conversations.put(id, conversation)
-  for event in events {
-    @entries.insert((id, @entry_count(id) + 1), Entry { at: now, event })
+  proved require @conversations.row(id) is some(before)
+    and is_step(before, conversation, events, now)
+
+  claim if (old self).is_valid() { @is_valid() }
+  claim @only_adds_to(old self)
+
+  proof if @is_valid()
+      and @conversations.row(id) is some(before)
+      and @studies.row(study_key) is some(study) {
+    history.step_keeps_sound(before, conversation, record_of(@entries, id), events, study, now)
   }
+
+  @conversations.put(id, conversation)
+  append_all(edit @entries, id, events, now)
+}
+
+fn append_all(edit entries: Entries, id: ConversationId, events: [Event], now: Moment) {
+  claim keeps_entries(entries, old entries)
+  claim if is_numbered(old entries) {
+    is_numbered(entries) and is_appended(entries, old entries, id, stamped(events, now))
+  }
+
+  for done, event in events {
+    invariant keeps_entries(entries, old entries)
+    invariant if is_numbered(old entries) {
+      is_numbered(entries) and is_appended(entries, old entries, id, stamped(events[..done], now))
+    }
+
+    append(edit entries, id, Entry { at: now, event })
+  }
+}
+
+fn append(edit entries: Entries, id: ConversationId, entry: Entry) {
+  claim keeps_entries(entries, old entries)
+  claim if is_numbered(old entries) { is_numbered(entries) }
+  claim is_appended(entries, old entries, id, [entry])
+
+  entries.insert((id, entries.count_under(id) + 1), entry)
 }
 
 pub fn State.entry_count(self, id: ConversationId) -> Int { @entries.count_under(id) }

@@ -1,0 +1,61 @@
+// What's true of the saved data as a whole. `State.rules` proves that every change keeps it true.
+// None of this runs.
+part of state
+
+// A conversation's entries, in order.
+spec fn record_of(entries: Entries, id: ConversationId) -> [Entry] {
+  opaque
+
+  claim result.size == entries.count_in(:under(id))
+  claim every i in 0..result.size { result[i] == entry_at(entries, id, i + 1) }
+
+  range_list(0, entries.count_in(:under(id))).map(i => entry_at(entries, id, i + 1))
+}
+
+spec fn entry_at(entries: Entries, id: ConversationId, number: Int) -> Entry {
+  missing = Entry { at: Moment.epoch(), event: :ended }
+  if 1 <= number <= Int.max_value() { entries.row((id, number)) else missing } else { missing }
+}
+
+// Each entry is in its conversation's `record_of`, which has no gaps.
+spec fn is_numbered(entries: Entries) -> Bool {
+  every id: ConversationId {
+    every number: Int {
+      (entries.row((id, number)) is not none) == (1 <= number <= entries.count_in(:under(id)))
+    }
+  }
+}
+
+// Whether `entries` is `before` with `added` at the end of one conversation's record.
+spec fn is_appended(entries: Entries, before: Entries, id: ConversationId, added: [Entry]) -> Bool {
+  record_of(entries, id) == record_of(before, id) + added and every other: ConversationId {
+    if other != id { record_of(entries, other) == record_of(before, other) }
+  }
+}
+
+spec fn keeps_entries(entries: Entries, before: Entries) -> Bool {
+  every key: (ConversationId, Int) {
+    if before.row(key) is not none { entries.row(key) == before.row(key) }
+  }
+}
+
+// Whether the volunteers, and the entries that there were, are as they were.
+spec fn State.only_adds_to(self, before: State) -> Bool {
+  identical(@volunteers, before.volunteers) and keeps_entries(@entries, before.entries)
+}
+
+spec fn State.records_are_sound(self) -> Bool {
+  every id: ConversationId {
+    if @conversations.row(id) is some(chat) {
+      @volunteers.size() > 0
+        and @studies.row(study_key) is some(study)
+        and is_sound(chat, record_of(@entries, id), study)
+    } else {
+      record_of(@entries, id) == []
+    }
+  }
+}
+
+spec fn State.is_valid(self) -> Bool { is_numbered(@entries) and @records_are_sound() }
+
+pub proof fn new_state_is_valid() { claim State {}.is_valid() }
