@@ -42,12 +42,12 @@ spec fn is_asked(chat: Conversation, side: Side) -> Bool {
 }
 
 // The partner's real messages that these events show to `viewer`.
-spec fn received(events: [Event], viewer: Side) -> [Message] {
+pub spec fn received(events: [Event], viewer: Side) -> [Message] {
   events.filter_map(event => delivered(event, viewer))
 }
 
 // The partner's messages that `viewer` has yet to be shown.
-spec fn owed(chat: Conversation, viewer: Side) -> [Message] {
+pub spec fn owed(chat: Conversation, viewer: Side) -> [Message] {
   if chat.phase is :asking(exchange) and exchange.asked == viewer {
     exchange.held.map(held => held.text)
   } else {
@@ -156,7 +156,7 @@ pub fn Conversation.end(edit self) -> List<Event> {
   // Whatever was held is delivered.
   claim every viewer: Side { received(result, viewer) == owed(old self, viewer) }
   claim @phase is :over and not has_question(result) and keeps_secret(old self, result)
-  claim not has_acknowledgement(result)
+  claim every event in result { event is :released(_, _, _) | :ended }
 
   match replace(edit @phase, :over) {
     :talking(_) => [:ended]

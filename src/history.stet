@@ -1,7 +1,10 @@
 // What a conversation's whole record has to look like, and the proof that each step keeps it so.
 // None of this runs. validity.stet applies it to the saved data.
-import ./conversation { Conversation, has_question, is_good_time }
-import ./events { Entry, Event }
+import ./conversation { Conversation, has_question, is_good_time, owed, received }
+import ./balance { Choice }
+import ./events { Entry, Event, Side }
+import ./message { Message }
+import ./phrases { has_phrase, words }
 import ./study { Pace, Study }
 
 // ## The rules of a record
@@ -21,6 +24,47 @@ spec fn keeps_spacing(record: [Entry], pace: Pace) -> Bool {
   }
 }
 
+// **Eligibility.** Each question comes in a lull, straight after a message from the volunteer that
+// it goes to. That the message has the phrase is left to `is_step`, since a rule of the store can't
+// call a search that isn't proved to return.
+spec fn asks_in_lulls(record: [Entry], study: Study) -> Bool {
+  every i in 0..record.size {
+    if record[i].event is :question(side, _, choice) {
+      i > 0
+        and record[i - 1].event is :said(speaker, _)
+        and speaker == side
+        and is_in_study(choice, study)
+        and study.pace.min_lull <= record[i].at - record[i - 1].at <= study.pace.max_lull
+    }
+  }
+}
+
+spec fn is_in_study(choice: Choice, study: Study) -> Bool {
+  choice.condition < study.conditions.size
+    and study.conditions[choice.condition].phrases.has(choice.phrase)
+}
+
+// **Delivery.** What a volunteer has been passed, and then what's held for them, is exactly what
+// their partner wrote outside of answers. Nothing is held once the conversation is over.
+spec fn delivers_all(chat: Conversation, record: [Entry]) -> Bool {
+  events = record.map(entry => entry.event)
+  every viewer: Side {
+    received(events, viewer) + owed(chat, viewer) == written_to(events, viewer)
+  }
+}
+
+spec fn written_to(events: [Event], viewer: Side) -> [Message] {
+  claim if (every event in events { event is not :said(_, _) | :held(_, _) }) { result == [] }
+
+  events.filter_map(event => message_to(event, viewer))
+}
+
+spec fn message_to(event: Event, viewer: Side) -> Message? {
+  if event is :said(side, text) | :held(side, text) and side != viewer { text } else { none }
+}
+
+// ## How a conversation matches its record
+
 // The conversation takes no question to be longer ago than it was.
 spec fn remembers_questions(chat: Conversation, record: [Entry]) -> Bool {
   every i in 0..record.size {
@@ -32,11 +76,22 @@ spec fn remembers_questions(chat: Conversation, record: [Entry]) -> Bool {
   }
 }
 
+spec fn remembers_cue(chat: Conversation, record: [Entry]) -> Bool {
+  if chat.phase is :talking(some(cue)) {
+    record.last() == Entry { at: cue.at, event: :said(cue.side, cue.text) }
+  } else {
+    true
+  }
+}
+
 pub spec fn is_sound(chat: Conversation, record: [Entry], study: Study) -> Bool {
   opaque
-  chat.pace == study.pace
-    and keeps_spacing(record, study.pace)
+  keeps_spacing(record, study.pace)
+    and asks_in_lulls(record, study)
+    and delivers_all(chat, record)
+    and chat.pace == study.pace
     and remembers_questions(chat, record)
+    and remembers_cue(chat, record)
 }
 
 // ## Steps
@@ -50,20 +105,38 @@ pub spec fn is_step(
   before: Conversation,
   after: Conversation,
   events: [Event],
+  study: Study,
   now: Moment,
 ) -> Bool {
-  after.pace == before.pace
-    and if has_question(events) {
-      events.size == 1
-        and before.phase is :talking(some(cue))
-        and is_good_time(before, cue, now)
-        and after.last_question_at == now
-        and after.messages_since_question == 0
-    } else {
-      after.last_question_at == before.last_question_at
-        and after.messages_since_question
-          == before.messages_since_question + events.count(event => event is :said(_, _))
-    }
+  asks_fairly = if has_question(events) {
+    events.size == 1
+      and events[0] is :question(side, _, choice)
+      and before.phase is :talking(some(cue))
+      and side == cue.side
+      and is_in_study(choice, study)
+      and has_phrase(words(cue.text), choice.phrase)
+      and is_good_time(before, cue, now)
+      and after.last_question_at == now
+      and after.messages_since_question == 0
+  } else {
+    after.last_question_at == before.last_question_at
+      and after.messages_since_question
+        == before.messages_since_question + events.count(event => event is :said(_, _))
+  }
+
+  has_latest_cue = if after.phase is :talking(some(cue)) {
+    (events == [] and after.phase == before.phase)
+      or (events == [:said(cue.side, cue.text)] and cue.at == now)
+  } else {
+    true
+  }
+
+  loses_nothing = every viewer: Side {
+    received(events, viewer) + owed(after, viewer)
+      == owed(before, viewer) + written_to(events, viewer)
+  }
+
+  after.pace == before.pace and asks_fairly and has_latest_cue and loses_nothing
 }
 
 pub proof fn step_keeps_sound(
@@ -74,7 +147,17 @@ pub proof fn step_keeps_sound(
   study: Study,
   now: Moment,
 ) {
-  require is_sound(before, record, study), is_step(before, after, events, now)
+  require is_sound(before, record, study), is_step(before, after, events, study, now)
 
   claim is_sound(after, record + stamped(events, now), study)
+
+  past = record.map(entry => entry.event)
+  prove (record + stamped(events, now)).map(entry => entry.event) == past + events
+  prove every viewer: Side {
+    received(past + events, viewer) == received(past, viewer) + received(events, viewer)
+      and written_to(past + events, viewer) == written_to(past, viewer) + written_to(events, viewer)
+  }
+
+  prove delivers_all(before, record)
+  prove delivers_all(after, record + stamped(events, now))
 }

@@ -245,8 +245,11 @@ fn State.record(
   events: [Event],
   now: Moment,
 ) {
-  proved require @conversations.row(id) is some(before)
-    and is_step(before, conversation, events, now)
+  proved require @conversations.row(id) is not none
+  proved require if @conversations.row(id) is some(before)
+      and @studies.row(study_key) is some(study) {
+    is_step(before, conversation, events, study, now)
+  }
 
   claim if (old self).is_valid() { @is_valid() }
   claim @only_adds_to(old self)
