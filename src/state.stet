@@ -251,10 +251,10 @@ fn State.record(
     is_step(before, conversation, events, study, now)
   }
 
-  claim if (old self).is_valid() { @is_valid() }
-  claim @only_adds_to(old self)
+  claim if (old self).records_are_sound() { @records_are_sound() }
+  claim @only_adds_to(old self) and adds_questions(@entries, old @entries, events)
 
-  proof if @is_valid()
+  proof if @records_are_sound()
       and @conversations.row(id) is some(before)
       and @studies.row(study_key) is some(study) {
     history.step_keeps_sound(before, conversation, record_of(@entries, id), events, study, now)
@@ -265,13 +265,14 @@ fn State.record(
 }
 
 fn append_all(edit entries: Entries, id: ConversationId, events: [Event], now: Moment) {
-  claim keeps_entries(entries, old entries)
+  claim keeps_entries(entries, old entries) and adds_questions(entries, old entries, events)
   claim if is_numbered(old entries) {
     is_numbered(entries) and is_appended(entries, old entries, id, stamped(events, now))
   }
 
   for done, event in events {
     invariant keeps_entries(entries, old entries)
+    invariant adds_questions(entries, old entries, events[..done])
     invariant if is_numbered(old entries) {
       is_numbered(entries) and is_appended(entries, old entries, id, stamped(events[..done], now))
     }
@@ -281,7 +282,7 @@ fn append_all(edit entries: Entries, id: ConversationId, events: [Event], now: M
 }
 
 fn append(edit entries: Entries, id: ConversationId, entry: Entry) {
-  claim keeps_entries(entries, old entries)
+  claim keeps_entries(entries, old entries) and adds_questions(entries, old entries, [entry.event])
   claim if is_numbered(old entries) { is_numbered(entries) }
   claim is_appended(entries, old entries, id, [entry])
 

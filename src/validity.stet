@@ -45,7 +45,7 @@ spec fn State.only_adds_to(self, before: State) -> Bool {
 }
 
 spec fn State.records_are_sound(self) -> Bool {
-  every id: ConversationId {
+  is_numbered(@entries) and every id: ConversationId {
     if @conversations.row(id) is some(chat) {
       @volunteers.size() > 0
         and @studies.row(study_key) is some(study)
@@ -56,6 +56,47 @@ spec fn State.records_are_sound(self) -> Bool {
   }
 }
 
-spec fn State.is_valid(self) -> Bool { is_numbered(@entries) and @records_are_sound() }
+spec fn asks_for(event: Event, condition: Int) -> Bool {
+  event is :question(_, _, choice) and choice.condition == condition
+}
+
+// How many questions a condition has in all of the records.
+spec fn questions_for(entries: Entries, condition: Int) -> Int {
+  entries.sum(entry => if asks_for(entry.event, condition) { 1 } else { 0 })
+}
+
+// Whether each condition has as many more questions in `entries` as it has in `events`.
+spec fn adds_questions(entries: Entries, before: Entries, events: [Event]) -> Bool {
+  every condition: Int {
+    questions_for(entries, condition)
+      == questions_for(before, condition) + events.count(event => asks_for(event, condition))
+  }
+}
+
+// **The tally** counts exactly the questions in the records, under the study's conditions and
+// limit.
+spec fn State.tally_is_right(self) -> Bool {
+  study = @studies.row(study_key) else return true
+  @tally.max_lead == study.max_lead
+    and @tally.counts.size == study.conditions.size
+    and every i in 0..@tally.counts.size { @tally.counts[i] == questions_for(@entries, i) }
+}
+
+spec fn State.is_valid(self) -> Bool {
+  @records_are_sound()
+    and @tally_is_right()
+    and (@volunteers.size() > 0 or @entries.size() == 0)  // so a new study starts with no questions
+}
 
 pub proof fn new_state_is_valid() { claim State {}.is_valid() }
+
+// **Balance.** In the records themselves, no condition is further ahead than the study allows.
+pub proof fn records_are_balanced(state: State, study: Study) {
+  require state.is_valid(), state.studies.row(study_key) == study
+
+  claim every ahead in 0..study.conditions.size {
+    every behind in 0..study.conditions.size {
+      questions_for(state.entries, ahead) - questions_for(state.entries, behind) <= study.max_lead
+    }
+  }
+}
