@@ -124,6 +124,10 @@ pub fn State.invite(edit self, code: Str) -> VolunteerId {
 
   id = VolunteerId(@volunteers.size() + 1)
   @volunteers.insert(id, Volunteer { code_hash: sha256.sha256(code) })
+  prove every seat: Seat {
+    if (old self).has_sitter(seat) { @has_sitter(seat) }
+  }
+
   id
 }
 
@@ -155,6 +159,24 @@ pub fn State.pair(edit self, a: VolunteerId, b: VolunteerId) -> ConversationId {
   @give_seat(a, Seat { conversation, side: :a })
   @give_seat(b, Seat { conversation, side: :b })
   @conversations.insert(conversation, Conversation(@study().pace))
+  prove @sits_with_consent(a, Seat { conversation, side: :a })
+  prove @sits_with_consent(b, Seat { conversation, side: :b })
+  prove every id: VolunteerId {
+    if id != a and id != b { @volunteers.row(id) == (old @volunteers).row(id) }
+  }
+
+  prove every seat: Seat {
+    if (old self).has_sitter(seat) { @has_sitter(seat) }
+  }
+
+  prove if (old self).seats_are_apart() {
+    every id: VolunteerId {
+      (old @volunteers).row(id)?.seat?.conversation != conversation
+    }
+  }
+
+  prove if (old self).seats_are_apart() { @seats_are_apart() }
+  prove if (old self).both_sides_agreed() { @both_sides_agreed() }
   conversation
 }
 
@@ -253,6 +275,7 @@ fn State.record(
 
   claim if (old self).records_are_sound() { @records_are_sound() }
   claim @only_adds_to(old self) and adds_questions(@entries, old @entries, events)
+  claim if (old self).seats_are_right() { @seats_are_right() }
 
   proof if @records_are_sound()
       and @conversations.row(id) is some(before)

@@ -82,8 +82,41 @@ spec fn State.tally_is_right(self) -> Bool {
     and every i in 0..@tally.counts.size { @tally.counts[i] == questions_for(@entries, i) }
 }
 
+// **Seats.** No two volunteers share one, so nobody else gets a volunteer's view.
+spec fn State.seats_are_apart(self) -> Bool {
+  every one: VolunteerId {
+    if @volunteers.row(one)?.seat is some(seat) {
+      @conversations.row(seat.conversation) is not none and every other: VolunteerId {
+        if other != one { @volunteers.row(other)?.seat != seat }
+      }
+    }
+  }
+}
+
+// **Consent.** Both sides of a conversation are volunteers who have agreed.
+spec fn State.both_sides_agreed(self) -> Bool {
+  every conversation: ConversationId {
+    if @conversations.row(conversation) is not none {
+      @has_sitter(Seat { conversation, side: :a }) and @has_sitter(Seat { conversation, side: :b })
+    }
+  }
+}
+
+spec fn State.has_sitter(self, seat: Seat) -> Bool {
+  any id: VolunteerId { @sits_with_consent(id, seat) }
+}
+
+spec fn State.seats_are_right(self) -> Bool { @seats_are_apart() and @both_sides_agreed() }
+
+spec fn State.sits_with_consent(self, id: VolunteerId, seat: Seat) -> Bool {
+  @volunteers.row(id) is some(volunteer)
+    and volunteer.seat == seat
+    and volunteer.agreed_at is not none
+}
+
 spec fn State.is_valid(self) -> Bool {
   @records_are_sound()
+    and @seats_are_right()
     and @tally_is_right()
     and (@volunteers.size() > 0 or @entries.size() == 0)  // so a new study starts with no questions
 }
