@@ -312,6 +312,9 @@ pub fn Conversation.advance(
 
   claim (@phase is :over) == (old @phase is :over)
 
+  // One call does all that's due.
+  claim not @is_due(now)
+
   if not @is_due(now) { return [] }
 
   match replace(edit @phase, :talking(none)) {

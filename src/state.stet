@@ -207,25 +207,49 @@ pub fn State.say(edit self, seat: Seat, text: Message, now: Moment, lot: Size) -
   claim if (old self).is_valid() { @is_valid() }
   claim @only_adds_to(old self)
 
+  // A message is refused only after the end. Any other is saved, in a new entry that its sender
+  // sees.
+  claim result == not (old self).is_over(seat.conversation)
+  claim if result and (old self).is_valid() { @has_new_line(old self, seat, text) }
+
+  // Nothing that's already due is left for the timer.
+  claim not @is_due(seat.conversation, now)
+
   // If the timer is late, an exchange whose time is up mustn't hold this message.
-  if @conversation(seat.conversation).would_hold(seat.side) {
-    @advance(seat.conversation, now, lot)
-  }
+  id = seat.conversation
+  if @conversation(id).would_hold(seat.side) { @advance(id, now, lot) }
+  if not @add_message(seat, text, now) { return false }
+
+  // The timer can take most of a second to notice a time that had already come when it was saved.
+  @advance(id, now, lot)
+  if @entry_count(id) >= max_entries { @end(id, now) }
+  true
+}
+
+fn State.add_message(edit self, seat: Seat, text: Message, now: Moment) -> Bool {
+  claim if (old self).is_valid() { @is_valid() }
+  claim @only_adds_to(old self)
+  claim result == not (old self).is_over(seat.conversation)
+  claim if result and (old self).is_valid() { @has_new_line(old self, seat, text) }
+  claim @is_over(seat.conversation) == (old self).is_over(seat.conversation)
 
   var conversation = @conversation(seat.conversation)
   if conversation.phase is :over { return false }
   events = conversation.say(seat.side, text, now)
+  spec count = @entry_count(seat.conversation)
   @record(seat.conversation, conversation, events, now)
+  prove record_of(@entries, seat.conversation)[count] == Entry { at: now, event: events[0] }
+  prove if (old self).is_valid() {
+    (old @entries).row((seat.conversation, count + 1)) is none
+      and @entries.row((seat.conversation, count + 1)) == Entry { at: now, event: events[0] }
+  }
 
-  // The timer can take most of a second to notice a time that had already come when it was saved.
-  @advance(seat.conversation, now, lot)
-  if @entry_count(seat.conversation) >= max_entries { @end(seat.conversation, now) }
   true
 }
 
 pub fn State.end(edit self, id: ConversationId, now: Moment) {
   claim if (old self).is_valid() { @is_valid() }
-  claim @only_adds_to(old self)
+  claim @only_adds_to(old self) and @is_over(id)
 
   var conversation = @conversation(id)
   events = conversation.end()
@@ -236,6 +260,7 @@ pub fn State.end(edit self, id: ConversationId, now: Moment) {
 fn State.advance(edit self, id: ConversationId, now: Moment, lot: Size) {
   claim if (old self).is_valid() { @is_valid() }
   claim @only_adds_to(old self)
+  claim not @is_due(id, now) and @is_over(id) == (old self).is_over(id)
 
   var conversation = @conversation(id)
   if not conversation.is_due(now) { return }
@@ -276,6 +301,8 @@ fn State.record(
   claim if (old self).records_are_sound() { @records_are_sound() }
   claim @only_adds_to(old self) and adds_questions(@entries, old @entries, events)
   claim if (old self).seats_are_right() { @seats_are_right() }
+  claim @conversations.row(id) is some(saved) and identical(saved, old conversation)
+  claim is_appended(@entries, old @entries, id, stamped(events, now))
 
   proof if @records_are_sound()
       and @conversations.row(id) is some(before)
@@ -289,16 +316,14 @@ fn State.record(
 
 fn append_all(edit entries: Entries, id: ConversationId, events: [Event], now: Moment) {
   claim keeps_entries(entries, old entries) and adds_questions(entries, old entries, events)
-  claim if is_numbered(old entries) {
-    is_numbered(entries) and is_appended(entries, old entries, id, stamped(events, now))
-  }
+  claim if is_numbered(old entries) { is_numbered(entries) }
+  claim is_appended(entries, old entries, id, stamped(events, now))
 
   for done, event in events {
     invariant keeps_entries(entries, old entries)
     invariant adds_questions(entries, old entries, events[..done])
-    invariant if is_numbered(old entries) {
-      is_numbered(entries) and is_appended(entries, old entries, id, stamped(events[..done], now))
-    }
+    invariant if is_numbered(old entries) { is_numbered(entries) }
+    invariant is_appended(entries, old entries, id, stamped(events[..done], now))
 
     append(edit entries, id, Entry { at: now, event })
   }

@@ -44,6 +44,23 @@ spec fn State.only_adds_to(self, before: State) -> Bool {
   identical(@volunteers, before.volunteers) and keeps_entries(@entries, before.entries)
 }
 
+spec fn State.is_over(self, id: ConversationId) -> Bool {
+  @conversations.row(id) is some(chat) and chat.phase is :over
+}
+
+spec fn State.is_due(self, id: ConversationId, now: Moment) -> Bool {
+  @conversations.row(id) is some(chat) and chat.is_due(now)
+}
+
+// Whether an entry that `before` didn't have shows `text` to this seat as their own.
+spec fn State.has_new_line(self, before: State, seat: Seat, text: Message) -> Bool {
+  any number: Int {
+    before.entries.row((seat.conversation, number)) is none
+      and @entries.row((seat.conversation, number)) is some(entry)
+      and entry.event.seen_by(seat.side) == some(:you(text))
+  }
+}
+
 spec fn State.records_are_sound(self) -> Bool {
   is_numbered(@entries) and every id: ConversationId {
     if @conversations.row(id) is some(chat) {
