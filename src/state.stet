@@ -1,6 +1,6 @@
 // The stored data, and the changes that can be made to it. A change edits a draft, which is dropped
 // if it fails.
-part validity
+part secrecy, validity
 
 import sha256
 import server/jobs
@@ -338,6 +338,24 @@ fn append(edit entries: Entries, id: ConversationId, entry: Entry) {
 }
 
 pub fn State.entry_count(self, id: ConversationId) -> Int { @entries.count_under(id) }
+
+// What a volunteer is sent, while they talk, of the entries above `after` and up to `through`.
+pub fn State.screen(self, seat: Seat, after: Int, through: Int) -> Text {
+  numbers = List.filled_by(max(through - after, 0), i => after + 1 + i)
+  numbers.map(number => @line_for(seat, number)).join("")
+}
+
+fn State.line_for(self, seat: Seat, number: Int) -> Text {
+  // Not even an empty line is sent for the partner's exchange.
+  claim if @entries.row((seat.conversation, number)) is some(entry)
+      and entry.event is :question(side, _, _) | :answer(side, _) | :acknowledgement(side, _)
+      and side != seat.side {
+    result == ""
+  }
+
+  entry = @entries.get((seat.conversation, number)) else panic("a record has no gaps")
+  "{entry.event.seen_by(seat.side) else return ""}\n"
+}
 
 pub fn State.entries_between(
   self,

@@ -13,6 +13,20 @@ import ./transcript
 type Input = agree | end | message(Message)
 
 pub fn serve(edit connection: listener.Connection, id: VolunteerId) {
+  // Until the debrief, the record is read only for the screen of this volunteer's own seat.
+  claim never uses State.entries_between except [show_debrief]
+  claim before transcript.send_screen(_, shown_to, _, _) {
+    any State.seat(_, who) returned found { who == id and found == shown_to }
+  }
+
+  // The debrief is of their own conversation, and waits until that's over.
+  claim before show_debrief(_, shown_to) {
+    (any State.seat(_, who) returned found { who == id and found == shown_to })
+      and any State.progress(_, asked) returned (_, is_over) {
+        asked == shown_to.conversation and is_over
+      }
+  }
+
   connection.idle_timeout = forever  // A volunteer may only listen. TCP keepalive drops a dead one.
   notify(edit connection, "You are volunteer {id}.")
   ask_for_consent(edit connection, id)
@@ -59,10 +73,7 @@ fn chat(edit connection: listener.Connection, seat: Seat) {
   var shown = 0
   loop {
     (count, is_over) = database.state().progress(id)
-    transcript.send(edit connection, id, shown, count, (_, entry) => {
-      if entry.event.seen_by(seat.side) is some(line) { "{line}\n" } else { "" }
-    })
-
+    transcript.send_screen(edit connection, seat, shown, count)
     shown = count
     if is_over { return }
 
