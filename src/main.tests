@@ -340,6 +340,59 @@ test "a message that races with the question is hidden exactly if its sender saw
   })
 }
 
+// ## Hidden answers
+
+// Sends `line`, listens for half a second at most, and notes what came. That's as closely as two
+// runs can be timed, since the simulated network's delays differ even when the answers don't.
+fn note(edit log: List<Text>, connection: Str, line: Str) {
+  reply = write_bytes(connection, line, 500ms)
+  log.push("{connection} {reply.is_closed()} {reply.bytes().utf8_lossy()}")
+}
+
+// Runs a server in which Ann gives this answer, and returns all that the other volunteers are sent
+// from then on, before any conversation ends.
+fn sent_to_others(answer: Str) -> List<Text> {
+  var log = List<Text>()
+  with_server(() => {
+    (ann, bo) = pair("ann", "bo")
+    _ = pair("cy", "di")
+    prompt_question()
+    expect send("ann", answer) == "you: {answer}\n"
+    for line in ["", "got it\n", "/agree\n", "a\tb\n", "{"a".repeat(2_001)}\n"] {
+      note(edit log, "bo", line)
+    }
+
+    note(edit log, "bo-again", "{bo}\n")
+    expect send("ann", answer).ends_with("you: {answer}\n")
+
+    // If a phrase in the answer had counted, Cy's question or Bo's would come differently.
+    note(edit log, "cy", "a thing\n")
+    for _ in 0..6 {
+      for name in ["bo", "cy", "di"] { note(edit log, name, "") }
+    }
+
+    wait(1m)
+    note(edit log, "bo", "well\nsort of\n")
+    for _ in 0..12 { note(edit log, "bo", "") }
+
+    power_loss()
+    start([])
+    note(edit log, "bo-later", "{bo}\n")
+    expect rejoin("ann-again", ann).count("you: {answer}\n") == 2
+  })
+
+  log
+}
+
+test "the others are sent the same bytes at each step, whatever a hidden answer says" {
+  usual = sent_to_others("teal")
+  expect usual.has("cy false partner: what thing?\n")
+  expect usual.has("bo false partner: sort of?\n")
+
+  answer = each("sort of a thing", "?", "got it", "/end it", "* partner: ça", "a".repeat(2_000))
+  expect sent_to_others(answer) == usual
+}
+
 // ## The debrief
 
 fn debrief_of(lines: [Str]) -> Text {
