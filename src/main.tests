@@ -1,11 +1,13 @@
 // These tests run the real main on a simulated network, disk and clock.
 import csv
+import random
 import tasks
 import time
 import server/scenarios {
   checkpoint, close, send_sigterm, power_loss, set_disk_fault, start, wait, write_bytes,
 }
 import ./debrief
+import ./model { Model, Timing, Word }
 
 with scenarios
 
@@ -554,6 +556,146 @@ test "an exchange ends at its hundredth held message, even if a timer has run si
     expect rows[2..].map(row => row.event[..])
       == List.filled(100, "held") + List.filled(100, "released") + List.filled(11, "said")
   })
+}
+
+test "each timer runs within 20 ms of its time" {
+  with_server(() => {
+    _ = pair("ann", "bo")
+    prompt_question()
+    _ = send("ann", "teal")
+    wait(50s)
+    _ = send("bo", "well\nthe thing")
+    wait(15s)
+    _ = send("ann", "hello?")
+    wait(21s)
+    rows = table_of<ExportRow>("lena", "export 1")
+    expect rows.map(row => row.event).join(" ")
+      == "said question answer acknowledgement said said question held released"
+
+    // These are the lull, the answer's pause, the gap and the hold.
+    for (from, to, time) in [(0, 1, 5s), (2, 3, 5s), (1, 6, 60s), (7, 8, 20s)] {
+      expect time <= rows[to].at() - rows[from].at() <= time + 20ms
+    }
+  })
+}
+
+// ## The running relay against the model
+
+// A message is sent every two seconds at most. Under these timings, nothing falls due within 200 ms
+// of one, unless it's due at once, so the order of events never hangs on a timer's lateness.
+const beat = 2_000
+
+const unhurried = Timing {
+  min_lull: 2_200,
+  max_lull: 5_700,
+  answer_pause: 2_400,
+  max_hold: 4_600,
+  min_gap: 15_000,
+}
+
+const timings = [
+  unhurried,
+  Timing { ..unhurried, answer_pause: 0 },
+  Timing { ..unhurried, max_hold: 0 },
+  Timing { ..unhurried, min_lull: 0, min_gap: 0 },
+]
+
+// Balance is left out, since either conversation may win a race for a condition's last place.
+const no_lead_limit = 1_000
+
+fn model_study(timing: Timing) -> Text {
+  """
+    \{
+      "consent": ["Messages may be altered."],
+      "conditions": [
+        \{"name": "hedge", "phrases": ["maybe"], "questions": ["maybe?"]},
+        \{"name": "vague", "phrases": ["thing"], "questions": ["thing?"]}
+      ],
+      "max_lead": {no_lead_limit},
+      "acknowledgement": "ok",
+      "pace": \{
+        "min_lull_ms": {timing.min_lull}, "max_lull_ms": {timing.max_lull},
+        "answer_pause_ms": {timing.answer_pause}, "max_hold_ms": {timing.max_hold},
+        "min_gap_ms": {timing.min_gap}, "min_gap_messages": 2
+      }
+    }
+    """
+}
+
+// Volunteers 0 and 1 have conversation 1, and 2 and 3 have conversation 2.
+const names = ["ann", "bo", "cy", "di"]
+
+data Turn { who: Int where 0 <= it <= 3, word: Word, beats: Int where 1 <= it <= 3 }
+type TimingChoice = Int where 0 <= it <= 3
+type Turns = List<Turn> where it.size <= 16
+
+fn sleep_until(start: Moment, ms: Int) {
+  _ = tasks.sleep(start + Duration.from_ms(ms) - Clock.now())
+}
+
+// Only the relay's own timers act here. Returns the number of questions that were asked.
+fn compare_with_model(timing: Timing, turns: [Turn]) -> Int {
+  var models = [Model(timing, no_lead_limit), Model(timing, no_lead_limit)], questions = 0
+  with_study(model_study(timing), () => {
+    _ = pair("ann", "bo")
+    _ = pair("cy", "di")
+    began = Clock.now()
+    var screens = List.filled(4, Text("")), now = 0, lead = 0
+    for number, turn in turns {
+      text = "{turn.word.name} {number}"
+      sleep_until(began, now)
+      screens[turn.who].add(send(names[turn.who], text))
+      models[turn.who / 2].say(turn.who % 2, text, now)
+      for ms in now..now + turn.beats * beat by 100 {
+        for edit model in models { model.tick(ms, edit lead) }
+      }
+
+      now += turn.beats * beat
+      sleep_until(began, now - 400)
+      for who, news in tasks.map(names, name => receive(name)) {
+        screens[who].add(news)
+        expect screens[who] == models[who / 2].screen(who % 2).map(line => "{line}\n").join("")
+      }
+    }
+
+    for i, model in models {
+      rows = table_of<ExportRow>("lena", "export {i + 1}")
+      check_times(rows, model, began)
+      questions += rows.count(row => row.event == "question")
+    }
+  })
+
+  questions
+}
+
+// A question that waits for the gap is late by as much as the one before it, as well as by its own
+// timer's 10 ms, so this allows more than that.
+fn check_times(rows: [ExportRow], model: Model, began: Moment) {
+  for who in 0..2 {
+    saved = rows.filter(row => (if who == 0 { row.a_saw } else { row.b_saw }) != "")
+    wanted = model.lines.filter(line => line.who == who)
+    expect saved.size == wanted.size
+    for i, line in wanted { expect 0 <= (saved[i].at() - began).ms() - line.at <= 100 }
+  }
+}
+
+test "the running relay shows what the model does, when it does" (
+  choice: TimingChoice,
+  turns: Turns,
+) {
+  _ = compare_with_model(timings[choice], turns)
+}
+
+test "they agree over a long session with many questions" {
+  seed = each(0..4)
+  var rng = random.new(seed)
+  turns = List.filled_by(100, _ => Turn {
+    who: rng.below(4),
+    word: Word.all[rng.below(3)],
+    beats: 1 + rng.below(3),
+  })
+
+  expect compare_with_model(timings[seed], turns) >= 10
 }
 
 // ## Failures

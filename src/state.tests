@@ -1,6 +1,7 @@
 import random
 import server/saved_state { fake_tx, run_rules }
 import ./debrief
+import ./model { Model, Timing, Word }
 import ./study { Condition, Pace }
 
 const design = Study {
@@ -133,71 +134,6 @@ test "the asked volunteer's line is hidden until their exchange has really ended
 
 // ## A model
 
-// One conversation under `design`, written from README.md. It counts whole seconds, numbers the
-// volunteers 0 and 1, and writes straight to their screens.
-type Model {
-  screens: List<List<Text>> = [[], []],
-  latest: (Int, Text, Int)? = none,  // who spoke last, what they said, and when
-  asked: Int? = none,
-  answered_at: Int? = none,
-  held: List<(Text, Int)> = [],
-  last_question_at: Int = -100,
-  messages_since: Int = 100,
-}
-
-fn Model.say(edit self, who: Int, text: Str, now: Int) {
-  @screens[who].push("you: {text}")
-  if @asked is none {
-    @screens[1 - who].push("partner: {text}")
-    @latest = (who, text, now)
-    @messages_since += 1
-  } else if @asked == who {
-    @answered_at = now
-  } else {
-    @held.push((text, now))
-  }
-}
-
-// `lead` is how many more questions "maybe" has had than "thing", over all conversations.
-fn Model.tick(edit self, now: Int, edit lead: Int) {
-  if @asked is some(who) {
-    is_answered = @answered_at is some(at) and now - at >= 2
-    if is_answered or @held.any(((_, at)) => now - at >= 4) {
-      if @answered_at is not none { @screens[who].push("partner: ok") }
-      @release()
-    }
-
-    return
-  }
-
-  (who, text, at) = copy @latest else return
-  if now - at < 1 or now - @last_question_at < 7 or @messages_since < 2 { return }
-  @latest = none
-  (question, change) = if text.contains("maybe") {
-    ("maybe?", 1)
-  } else if text.contains("thing") {
-    ("thing?", -1)
-  } else {
-    return
-  }
-
-  if now - at > 3 or (lead + change).abs() > 1 { return }
-
-  lead += change
-  @screens[who].push("partner: {question}")
-  @asked = who
-  @last_question_at = now
-  @messages_since = 0
-}
-
-fn Model.release(edit self) {
-  who = @asked else return
-  for (text, _) in @held { @screens[who].push("partner: {text}") }
-  @asked = none
-  @answered_at = none
-  @held = []
-}
-
 // Works out the reader's screen and their partner's from nothing but the words of a debrief.
 fn screens_from_debrief(text: Str) -> (List<Text>, List<Text>) {
   var mine = List<Text>(), theirs = List<Text>()
@@ -224,13 +160,24 @@ fn screens_from_debrief(text: Str) -> (List<Text>, List<Text>) {
   (mine, theirs)
 }
 
-type Word = maybe | thing | hello
 type Pause = Int where 0 <= it <= 5
 data Step { conversation: Int where 0 <= it <= 1, side: Side, word: Word, pause: Pause }
 
+// `design`, as the model takes it.
+const timing = Timing {
+  min_lull: 1_000,
+  max_lull: 3_000,
+  answer_pause: 2_000,
+  max_hold: 4_000,
+  min_gap: 7_000,
+}
+
 // Returns the number of questions that were asked.
 fn compare_with_model(steps: [Step]) -> Int {
-  var state = with_conversations(2), models = [Model {}, Model {}], lead = 0, now = 0
+  var state = with_conversations(2)
+  var models = [Model(timing, 1), Model(timing, 1)]
+  var lead = 0
+  var now = 0
   ids = [ConversationId(1), ConversationId(2)]
   for number, step in steps {
     text = Message.of("{step.word.name} {number}") else panic("that's a message")
@@ -240,12 +187,12 @@ fn compare_with_model(steps: [Step]) -> Int {
       Moment.from_seconds(now),
       0,
     )
-    models[step.conversation].say(Int(step.side), text, now)
+    models[step.conversation].say(Int(step.side), text, now * 1_000)
     for _ in 0..step.pause {
       now += 1
       for i, id in ids {
         state.advance(id, Moment.from_seconds(now), 0)
-        models[i].tick(now, edit lead)
+        models[i].tick(now * 1_000, edit lead)
       }
     }
   }
@@ -253,10 +200,10 @@ fn compare_with_model(steps: [Step]) -> Int {
   expect state.tally.counts[0] - state.tally.counts[1] == lead
   for i, id in ids {
     state.end(id, Moment.from_seconds(now))
-    models[i].release()
+    models[i].release(now * 1_000)
     record = state.whole_record(id)
     for side in Side.all {
-      (mine, theirs) = (models[i].screens[Int(side)], models[i].screens[1 - Int(side)])
+      (mine, theirs) = (models[i].screen(Int(side)), models[i].screen(1 - Int(side)))
       expect record.filter_map(entry => entry.event.seen_by(side)).map(line => "{line}") == mine
       expect screens_from_debrief(record.map(entry => debrief.line(entry, side)).join(""))
         == (mine, theirs)

@@ -1,0 +1,84 @@
+// One conversation, written from README.md and sharing no code with the relay. It counts
+// milliseconds, numbers the volunteers 0 and 1, and writes straight to their screens.
+//
+// Its study asks "maybe?" and "thing?" about those words, acknowledges with "ok", and wants two
+// messages between questions.
+
+pub type Word = maybe | thing | hello
+
+pub data Timing { min_lull: Int, max_lull: Int, answer_pause: Int, max_hold: Int, min_gap: Int }
+
+pub data ShownLine { who: Int, text: Text, at: Int }
+
+pub type Model {
+  timing: Timing,
+  max_lead: Int,
+  pub readonly lines: List<ShownLine> = [],
+  latest: (Int, Text, Int)? = none,  // who spoke last, what they said, and when
+  asked: Int? = none,
+  answered_at: Int? = none,
+  held: List<(Text, Int)> = [],
+  last_question_at: Int = -100_000,
+  messages_since: Int = 100,
+}
+
+pub fn Model.new(timing: Timing, max_lead: Int) -> Model { Model { timing, max_lead } }
+
+pub fn Model.screen(self, who: Int) -> List<Text> {
+  @lines.filter(line => line.who == who).map(line => line.text)
+}
+
+fn Model.show(edit self, who: Int, text: Str, at: Int) { @lines.push(ShownLine { who, text, at }) }
+
+pub fn Model.say(edit self, who: Int, text: Str, now: Int) {
+  @show(who, "you: {text}", now)
+  if @asked is none {
+    @show(1 - who, "partner: {text}", now)
+    @latest = (who, text, now)
+    @messages_since += 1
+  } else if @asked == who {
+    @answered_at = now
+  } else {
+    @held.push((text, now))
+  }
+}
+
+// `lead` is how many more questions "maybe" has had than "thing", over all conversations.
+pub fn Model.tick(edit self, now: Int, edit lead: Int) {
+  if @asked is some(who) {
+    is_answered = @answered_at is some(at) and now - at >= @timing.answer_pause
+    if is_answered or @held.any(((_, at)) => now - at >= @timing.max_hold) {
+      if @answered_at is not none { @show(who, "partner: ok", now) }
+      @release(now)
+    }
+
+    return
+  }
+
+  (who, text, at) = copy @latest else return
+  if now - at < @timing.min_lull or now - @last_question_at < @timing.min_gap { return }
+  if @messages_since < 2 { return }
+  @latest = none
+  (question, change) = if text.contains("maybe") {
+    ("maybe?", 1)
+  } else if text.contains("thing") {
+    ("thing?", -1)
+  } else {
+    return
+  }
+
+  if now - at > @timing.max_lull or (lead + change).abs() > @max_lead { return }
+
+  lead += change
+  @show(who, "partner: {question}", now)
+  @asked = who
+  @last_question_at = now
+  @messages_since = 0
+}
+
+pub fn Model.release(edit self, now: Int) {
+  who = @asked else return
+  for (text, _) in replace(edit @held, []) { @show(who, "partner: {text}", now) }
+  @asked = none
+  @answered_at = none
+}
