@@ -21,6 +21,11 @@ pub fn Tally.new(conditions: Size, max_lead: Lead) -> Tally {
 pub fn Tally.has_room_for(self, condition: Size) -> Bool {
   require condition < @counts.size
 
+  // There's room exactly if one more question would leave the conditions within the limit.
+  claim result == every other in 0..@counts.size {
+    other == condition or @counts[condition] + 1 - @counts[other] <= @max_lead
+  }
+
   // Balance never rules out a condition that has had the fewest.
   claim if @counts.all(count => @counts[condition] <= count) { result }
 

@@ -220,6 +220,15 @@ test "a volunteer who connects again sees the conversation so far" {
   })
 }
 
+test "a conversation that takes several batches is shown whole on a new connection" {
+  with_server(() => {
+    (_, bo) = pair("ann", "bo")
+    lines = List.filled_by(each(32, 33, 65), i => "line {i}\n")
+    _ = send("ann", lines.join(""))
+    expect rejoin("bo-again", bo) == lines.map(line => "partner: {line}").join("")
+  })
+}
+
 test "a volunteer or the researcher can end a conversation for both" {
   with_server(() => {
     _ = pair("ann", "bo")

@@ -4,6 +4,11 @@ import unicode
 // A phrase has to appear as whole words, in any case and with any spacing. Punctuation counts as a
 // word, so "kind of" isn't in "That's kind. Of course."
 pub fn has_phrase(message_words: [Text], phrase: Str) -> Bool {
+  // It's found exactly if all of its words come together, in order, somewhere in the message.
+  claim result == any start in 0..=message_words.size - words(phrase).size {
+    message_words[start..start + words(phrase).size] == words(phrase)
+  }
+
   wanted = words(phrase)
   for start in 0..=message_words.size - wanted.size {
     if message_words[start..start + wanted.size] == wanted { return true }

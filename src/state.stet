@@ -339,10 +339,17 @@ fn append(edit entries: Entries, id: ConversationId, entry: Entry) {
 
 pub fn State.entry_count(self, id: ConversationId) -> Int { @entries.count_under(id) }
 
+fn State.entry(self, id: ConversationId, number: Int) -> Entry {
+  @entries.get((id, number)) else panic("a record has no gaps")
+}
+
+fn numbers_between(after: Int, through: Int) -> List<Int> {
+  List.filled_by(max(through - after, 0), i => after + 1 + i)
+}
+
 // What a volunteer is sent, while they talk, of the entries above `after` and up to `through`.
 pub fn State.screen(self, seat: Seat, after: Int, through: Int) -> Text {
-  numbers = List.filled_by(max(through - after, 0), i => after + 1 + i)
-  numbers.map(number => @line_for(seat, number)).join("")
+  numbers_between(after, through).map(number => @line_for(seat, number)).join("")
 }
 
 fn State.line_for(self, seat: Seat, number: Int) -> Text {
@@ -353,8 +360,7 @@ fn State.line_for(self, seat: Seat, number: Int) -> Text {
     result == ""
   }
 
-  entry = @entries.get((seat.conversation, number)) else panic("a record has no gaps")
-  "{entry.event.seen_by(seat.side) else return ""}\n"
+  "{@entry(seat.conversation, number).event.seen_by(seat.side) else return ""}\n"
 }
 
 pub fn State.entries_between(
@@ -363,5 +369,11 @@ pub fn State.entries_between(
   after: Int,
   through: Int,
 ) -> List<(Int, Entry)> {
-  @entries.all().after((id, after)).through((id, through)).map(row => (row.key().1, row.value()))
+  // A debrief or an export gets each of these entries once and in order, and no others.
+  claim result.size == max(through - after, 0)
+  claim every i, (number, entry) in result {
+    number == after + 1 + i and @entries.row((id, number)) == entry
+  }
+
+  numbers_between(after, through).map(number => (number, @entry(id, number)))
 }
