@@ -18,6 +18,11 @@ test "only a message with a phrase gets a condition" {
     == Choice { condition: 0, phrase: "maybe" }
 }
 
+test "the first listed phrase that fits is the one that's quoted" {
+  text = each("maybe sort of", "sort of maybe")
+  expect choose(conditions, Tally(2, 1), Map(), text, 0)?.phrase == "sort of"
+}
+
 test "a condition that's as far ahead as it may be waits for the others" {
   expect choose(conditions, tally_after([0], 1), Map(), "maybe", 0) is none
   expect choose(conditions, tally_after([0, 1], 1), Map(), "maybe", 0) is not none

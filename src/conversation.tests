@@ -108,3 +108,39 @@ test "ending in the middle of an exchange delivers what was held" {
   expect chat.end() == [:released(:b, "bye", at(3)), :ended]
   expect chat.end() == [] and chat.say(:a, "wait", at(4)) == [] and chat.due() is none
 }
+
+// Volunteer a says each of these, and answers its question. Returns the questions. The tally is
+// always level, as if other conversations had caught up, and a tie goes to the first condition.
+fn questions_about(texts: [Message]) -> List<Message> {
+  study = Study {
+    ..design,
+    conditions: [
+      Condition { name: "hedge", phrases: ["sort of"], questions: ["\{phrase}?", "how so?"] },
+      Condition { name: "vague", phrases: ["thing"], questions: ["which?", "what \{phrase}?"] },
+    ],
+  }
+
+  var chat = Conversation(study.pace), questions = List<Message>()
+  for i, text in texts {
+    var tally = Tally(2, 1)
+    for line in ["well", text] { _ = chat.say(:a, line, at(60 * i)) }
+    for event in chat.advance(study, edit tally, at(60 * i + 2), 0) {
+      if event is :question(_, question, _) { questions.push(question) }
+    }
+
+    _ = chat.say(:a, "teal", at(60 * i + 3))
+    _ = chat.advance(study, edit tally, at(60 * i + 6), 0)
+  }
+
+  questions
+}
+
+test "each condition's questions take turns within a conversation" {
+  expect questions_about(["sort of", "thing", "sort of", "sort of", "thing"])
+    == ["sort of?", "which?", "how so?", "sort of?", "what thing?"]
+}
+
+test "a conversation gets the condition that it has had least" {
+  expect questions_about(["sort of", "sort of a thing", "sort of a thing"])
+    == ["sort of?", "which?", "how so?"]
+}

@@ -332,6 +332,25 @@ test "when two conversations want a condition's last place at once, only one get
   })
 }
 
+// This is tried with the timer asking, and with the message's own change asking.
+test "a tie between conditions goes either way" {
+  with_study(each(study_file, without_wait("min_lull_ms", 5_000)), () => {
+    var questions = Set<Text>()
+    for i in 0..40 {
+      _ = pair("a{i}", "b{i}")
+      _ = send("a{i}", "sort of a thing")
+      wait(6s)
+
+      // After an even number of questions, the two conditions are level.
+      question = table_of<ExportRow>("lena", "export {i + 1}")[1]
+      if i % 2 == 0 { questions.add(question.condition) }
+      _ = send("lena", "end {i + 1}")
+    }
+
+    expect questions.size == 2
+  })
+}
+
 test "a message that races with the question is hidden exactly if its sender saw the question first" {
   with_server(() => {
     (ann, bo) = pair("ann", "bo")
@@ -447,6 +466,8 @@ test "at the end, both volunteers see every change, even one who had left" {
 // ## The researcher's tables
 
 data ExportRow {
+  conversation: Int,
+  entry: Int,
   time: Text,
   event: Text,
   condition: Text,
@@ -488,6 +509,20 @@ test "the export aligns what each volunteer saw" {
     expect rows[5].held_ms is some(ms) and 5_100 <= ms < 5_150
     expect send("lena", "export 2") == "ERR no such conversation\n"
     expect send("lena", "balance") == "OK 3\ncondition,questions\nhedge,1\nvague,0\n"
+  })
+}
+
+test "an export has its own conversation's entries, numbered, with each question's condition" {
+  with_server(() => {
+    _ = pair("ann", "bo")
+    _ = pair("cy", "di")
+    prompt_question()
+    _ = send("di", "hello\nthat THING")
+    wait(6s)
+    rows = table_of<ExportRow>("lena", "export 2")
+    expect rows.map(
+      row => "{row.conversation}.{row.entry} {row.condition}/{row.phrase} {row.b_saw}"
+    ) == ["2.1 / you: hello", "2.2 / you: that THING", "2.3 vague/thing partner: what thing?"]
   })
 }
 
