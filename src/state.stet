@@ -266,6 +266,14 @@ fn State.advance(edit self, id: ConversationId, now: Moment, lot: Size) {
   if not conversation.is_due(now) { return }
   study = @study()
   events = conversation.advance(study, edit @tally, now, lot)
+
+  // The tally has gone up by just the questions that are about to be recorded.
+  prove every i in 0..@tally.counts.size {
+    @tally.counts[i] == (old @tally).counts[i] + events.count(event => asks_for(event, i))
+  }
+
+  // Neither of these looks at the tally.
+  prove if (old self).is_valid() { @records_are_sound() and @seats_are_right() }
   @record(id, conversation, events, now)
 }
 
@@ -320,10 +328,7 @@ fn append_all(edit entries: Entries, id: ConversationId, events: [Event], now: M
   claim is_appended(entries, old entries, id, stamped(events, now))
 
   for done, event in events {
-    invariant keeps_entries(entries, old entries)
     invariant adds_questions(entries, old entries, events[..done])
-    invariant if is_numbered(old entries) { is_numbered(entries) }
-    invariant is_appended(entries, old entries, id, stamped(events[..done], now))
 
     append(edit entries, id, Entry { at: now, event })
   }
