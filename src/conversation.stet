@@ -73,7 +73,7 @@ spec fn has_acknowledgement(events: [Event]) -> Bool {
 }
 
 // Whether the answer has paused, or a held message has waited its time, or too many are held.
-spec fn is_finished(exchange: Exchange, pace: Pace, now: Moment) -> Bool {
+pub spec fn is_finished(exchange: Exchange, pace: Pace, now: Moment) -> Bool {
   has_paused = exchange.last_answer_at is some(at) and now - at >= pace.answer_pause
   has_waited = exchange.held.first() is some(oldest) and now - oldest.sent_at >= pace.max_hold
   has_paused or has_waited or exchange.held.size >= 100

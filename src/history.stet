@@ -1,6 +1,6 @@
 // What a conversation's whole record has to look like, and the proof that each step keeps it so.
 // None of this runs. validity.stet applies it to the saved data.
-import ./conversation { Conversation, has_question, is_good_time, owed, received }
+import ./conversation { Conversation, has_question, is_finished, is_good_time, owed, received }
 import ./balance { Choice }
 import ./events { Entry, Event, Side }
 import ./message { Message }
@@ -136,7 +136,36 @@ pub spec fn is_step(
       == owed(before, viewer) + written_to(events, viewer)
   }
 
-  after.pace == before.pace and asks_fairly and has_latest_cue and loses_nothing
+  after.pace == before.pace
+    and asks_fairly
+    and has_latest_cue
+    and loses_nothing
+    and keeps_exchange(before, after, events, now)
+}
+
+// An exchange lasts until it's finished or the conversation ends, and nothing is passed straight on
+// in the meantime. Only the end of one that was answered is acknowledged.
+spec fn keeps_exchange(
+  before: Conversation,
+  after: Conversation,
+  events: [Event],
+  now: Moment,
+) -> Bool {
+  :asking(exchange) = before.phase
+    else return every event in events { event is not :acknowledgement(_, _) | :answer(_, _) }
+
+  has_ended = after.phase is :talking(_) and is_finished(exchange, before.pace, now)
+  is_open = after.phase is :asking(still) and still.asked == exchange.asked
+  (is_open or has_ended or after.phase is :over) and every event in events {
+    match event {
+      :said(_, _) => false
+      :acknowledgement(side, _) =>
+        has_ended and side == exchange.asked and exchange.last_answer_at is not none
+      :answer(side, _) => side == exchange.asked
+      :held(side, _) => side != exchange.asked
+      :question(_, _, _) | :released(_, _, _) | :ended => true
+    }
+  }
 }
 
 pub proof fn step_keeps_sound(
