@@ -25,3 +25,13 @@ test "other languages' phrases are found" {
 test "a phrase is found whatever is written around it" (before: Text, after: Text) {
   expect fits("{before} sort of {after}", "sort of")
 }
+
+test "a word isn't split by a joiner, a soft hyphen, or another keyboard's hyphen or apostrophe" {
+  (text, part) = each(
+    ("نمی\u{200c}دانم", "دانم"),
+    ("man\u{ad}kind of old", "kind of"),
+    ("red\u{2011}ish", "ish"),
+    ("I can´t", "can"),
+  )
+  expect not fits(text, part)
+}
