@@ -35,3 +35,32 @@ test "a word isn't split by a joiner, a soft hyphen, or another keyboard's hyphe
   )
   expect not fits(text, part)
 }
+
+// Every character that has a Unicode property.
+fn chars_with(property: Str) -> List<Char> {
+  ranges = unicode.property_ranges(property) else panic("Unicode has that property")
+  var chars = List<Char>()
+  for at in 0..ranges.size by 2 {
+    for code in ranges[at]..=ranges[at + 1] {
+      if Char.of(u32(code)) is some(c) { chars.push(c) }
+    }
+  }
+
+  chars
+}
+
+test "a character that can't be seen makes no difference to a word" {
+  for c in chars_with("Default_Ignorable_Code_Point") {
+    expect words("ab{c}cd") == if c == '\u{200b}' { words("ab cd") } else { words("abcd") }
+    expect words("{c}ab {c} cd{c}") == words("ab cd")
+    expect not fits("ab", "{c}")
+  }
+}
+
+test "it makes no difference how an apostrophe or a hyphen was typed" {
+  (plain, others) = each(("'", "’‘ʼ´`＇"), ("-", "\u{2010}\u{2011}﹣－"))
+  text = each("a_b", "_ab_", "a__b", "a _ b")
+  for c in others.chars {
+    expect words(text.replace("_", "{c}")) == words(text.replace("_", plain))
+  }
+}
