@@ -4,12 +4,14 @@ import unicode
 // A phrase has to appear as whole words, in any case and with any spacing. Punctuation counts as a
 // word, so "kind of" isn't in "That's kind. Of course."
 pub fn has_phrase(message_words: [Text], phrase: Str) -> Bool {
-  // It's found exactly if all of its words come together, in order, somewhere in the message.
-  claim result == any start in 0..=message_words.size - words(phrase).size {
-    message_words[start..start + words(phrase).size] == words(phrase)
-  }
+  // It's found exactly if it has words, and they come together, in order, somewhere in the message.
+  claim result
+    == (words(phrase).size > 0 and any start in 0..=message_words.size - words(phrase).size {
+      message_words[start..start + words(phrase).size] == words(phrase)
+    })
 
   wanted = words(phrase)
+  if wanted.is_empty() { return false }
   for start in 0..=message_words.size - wanted.size {
     if message_words[start..start + wanted.size] == wanted { return true }
   }
@@ -19,7 +21,8 @@ pub fn has_phrase(message_words: [Text], phrase: Str) -> Bool {
 
 // Splits text into words and punctuation marks, each in a form that's fit to compare.
 pub fn words(text: Str) -> List<Text> {
-  chars = unicode.nfc(unicode.fold_full(unicode.nfkc(text))).replace("’", "'").char_list()
+  plain = text.char_list().map(plain_form).join("")
+  chars = unicode.nfc(unicode.fold_full(unicode.nfkc(plain))).char_list()
   var found = List<Text>(), is_in_word = false
   for at, c in chars {
     // An apostrophe or a hyphen between letters is part of the word, as in "don't" and "red-ish".
@@ -35,6 +38,17 @@ pub fn words(text: Str) -> List<Text> {
   }
 
   found
+}
+
+// Keyboards differ in their apostrophes and hyphens, and some put unseen characters inside a word.
+// This has to come before NFKC, which turns ´ into a space and an accent.
+fn plain_form(c: Char) -> Text {
+  match c {
+    '\'' | '’' | '‘' | 'ʼ' | '´' | '`' | '＇' => "'"
+    '-' | '\u{2010}' | '\u{2011}' | '﹣' | '－' => "-"
+    '\u{200b}' => " "  // a space with no width
+    else => if unicode.is_default_ignorable(c) { "" } else { "{c}" }
+  }
 }
 
 // In a script that puts no spaces between words, each character stands alone, so that a phrase can
