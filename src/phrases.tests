@@ -36,6 +36,19 @@ test "a word isn't split by a joiner, a soft hyphen, or another keyboard's hyphe
   expect not fits(text, part)
 }
 
+test "a phrase is found beside an emoji or a Japanese long vowel, or with a capital İ" {
+  (text, phrase) = each(
+    ("🤷‍♀️I guess", "I guess"),
+    (`¯\_(ツ)_/¯I guess`, "I guess"),
+    ("1️⃣the thing", "the thing"),
+    ("the thing™", "the thing"),
+    ("えーーと", "えー"),
+    ("サーバー2台", "サーバー"),
+    ("İşte öyle", "işte"),
+  )
+  expect fits(text, phrase)
+}
+
 // Every character that has a Unicode property.
 fn chars_with(property: Str) -> List<Char> {
   ranges = unicode.property_ranges(property) else panic("Unicode has that property")
