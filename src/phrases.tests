@@ -77,3 +77,23 @@ test "it makes no difference how an apostrophe or a hyphen was typed" {
     expect words(text.replace("_", "{c}")) == words(text.replace("_", plain))
   }
 }
+
+test "no sign or emoji hides a phrase that it touches" {
+  for c in chars_with("P") + chars_with("S") + chars_with("Emoji") {
+    if c.is_digit() { continue }  // With a keycap, these count as emoji.
+    for sign in ["{c}", "{c}\u{fe0f}"] { expect fits("{sign}sort of{sign}", "sort of") }
+  }
+}
+
+test "a letter of a script that has no spaces is never part of a longer word" {
+  script = each("Han", "Bopomofo", "Hiragana", "Katakana", "Thai", "Lao", "Khmer", "Myanmar")
+
+  // Japanese also has letters that belong to no one script.
+  for c in chars_with(if script is "Han" | "Katakana" { "scx={script}" } else { script }) {
+    if unicode.is_letter(c) { expect fits("ok{c}{c}ok", "ok") and fits("a{c}{c}2", "{c}") }
+  }
+}
+
+test "a capital letter matches its small one" {
+  for c in chars_with("Lu") { expect fits("a{c}b", "a{unicode.lower_char(c)}b") }
+}
