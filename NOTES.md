@@ -24,7 +24,8 @@
 - A conversation ends by itself at the first message that leaves its record with 10,000 entries or more, and an exchange once 100 messages are held.
 - A message that was held is never asked about, and doesn't count toward `min_gap_messages`.
 - If a message fits several conditions, the one with the fewest questions in the study is used, then the fewest in that conversation, and then one at random. Its first listed phrase that fits is the one that's quoted.
-- Punctuation breaks a phrase, but an apostrophe or a hyphen between letters is part of its word, however it's typed (´ and \` count as apostrophes). Characters that can't be seen are ignored, except that a zero-width space is a space. In Chinese, Japanese, Thai, Lao, Khmer and Burmese, a phrase matches anywhere.
+- Punctuation, symbols and emoji break a phrase, but an apostrophe or a hyphen between letters is part of its word, however it's typed (´ and \` count as apostrophes). Characters that can't be seen are ignored, except that a zero-width space is a space. In Chinese, Japanese, Thai, Lao, Khmer and Burmese, a phrase matches anywhere.
+- Case is matched without knowing the language. So İ and I both match i, and a Turkish phrase with ı should also be listed as it's written with a capital I.
 - A question counts toward the balance once it's inserted, even if it's never answered or its volunteer has disconnected.
 - While the relay is down or can't save, a held message may wait longer than `max_hold_ms`.
 - With `answer_pause_ms` at 0, an answer is one line. With `max_hold_ms` at 0, the partner's first message ends the exchange.
