@@ -4,7 +4,7 @@ import random
 import tasks
 import time
 import server/scenarios {
-  checkpoint, close, send_sigterm, power_loss, set_disk_fault, start, wait, write_bytes,
+  checkpoint, close, send_sigterm, power_loss, set_disk_fault, start, wait, write_bytes, write_file,
 }
 import ./debrief
 import ./model { Model, Timing, Word }
@@ -620,6 +620,22 @@ test "each timer runs within 20 ms of its time" {
     for (from, to, time) in [(0, 1, 5s), (2, 3, 5s), (1, 6, 60s), (7, 8, 20s)] {
       expect time <= rows[to].at() - rows[from].at() <= time + 20ms
     }
+  })
+}
+
+// Restarts a relay that has no volunteers yet, with a study that has this range for its lulls.
+fn restart_with_lull(min_ms: Int, max_ms: Int) {
+  lull = "\"min_lull_ms\": {min_ms}, \"max_lull_ms\": {max_ms}"
+  write_file("other.json", study_file.replace(`"min_lull_ms": 5000, "max_lull_ms": 15000`, lull))
+  restart_with("other.json")
+}
+
+test "a study is refused if the timer would miss its lulls" {
+  with_server(() => {
+    since = checkpoint()
+    restart_with_lull(3_000, 3_001)
+    expect since.exit_codes() == [0, 2]
+    expect since.was_logged("max_lull_ms")
   })
 }
 
