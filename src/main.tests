@@ -639,6 +639,30 @@ test "a study is refused if the timer would miss its lulls" {
   })
 }
 
+type Lull = Int where 0 <= it <= 10_000
+type LullRange = Int where 1 <= it <= 200
+
+test "a study asks its questions if it's accepted, and is accepted with 100 ms to ask in" (
+  min_ms: Lull,
+  range_ms: LullRange,
+) {
+  with_server(() => {
+    since = checkpoint()
+    restart_with_lull(min_ms, min_ms + range_ms)
+    if since.exit_codes() == [0, 2] {
+      expect range_ms < 100
+      return
+    }
+
+    close("lena")
+    sign_in_researcher("lena")
+    _ = pair("ann", "bo")
+    reply = send("ann", "sort of")
+    wait(11s)
+    expect reply + receive("ann") == "you: sort of\npartner: sort of?\n"
+  })
+}
+
 // ## The running relay against the model
 
 // A message is sent every two seconds at most. Under these timings, nothing falls due within 200 ms
