@@ -43,7 +43,7 @@ To save an export from bash:
 | `conditions` | Each has a `name`, `phrases` and `questions`. Phrases match whole words in any case. Questions take turns, and `{phrase}` in one is the phrase as the study spells it |
 | `max_lead` | How many more questions one condition may have had than another, over the whole study (1 by default). So a condition whose phrases are rare holds the others back |
 | `acknowledgement` | An optional line that's sent in the partner's name after an answer |
-| `pace.min_lull_ms`, `max_lull_ms` | A question is about the conversation's latest message, and comes when the silence after it is in this range |
+| `pace.min_lull_ms`, `max_lull_ms` | A question is about the conversation's latest message, and comes when the silence after it is in this range, which has to be at least 100 ms wide |
 | `pace.min_gap_ms` | The least time between two questions in a conversation, whoever they go to |
 | `pace.min_gap_messages` | The fewest messages from the end of an exchange to the next question, counting the one with the phrase |
 | `pace.answer_pause_ms` | An exchange ends once the asked volunteer has answered and then been silent for this long |

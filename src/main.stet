@@ -47,6 +47,10 @@ fn main() {
   // allow(mass-assignment): the researcher writes this file, and is meant to set every field
   study = settings.json_file<Study>(options.study.path())
   with saved_state.Store = database.open() {
+    if database.state().volunteers.size() == 0 and not study.pace.leaves_time_to_ask() {
+      fail settings.invalid("--study", "needs max_lull_ms to be at least 100 more than min_lull_ms")
+    }
+
     if not database.change(rules.no_caller(), (state, _) => state.adopt_study(study)) {
       fail settings.invalid("--study", "the data folder belongs to a different study")
     }

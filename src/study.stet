@@ -34,6 +34,10 @@ pub Pace is Json {
   min_gap as "min_gap_ms"
 }
 
+// The timer runs about 10 ms late, so it could miss every lull in a narrower range. This isn't a
+// `where`, since a study that's already saved still has to load.
+pub fn Pace.leaves_time_to_ask(self) -> Bool { @max_lull - @min_lull >= 100ms }
+
 pub data Study {
   consent: List<Message>,  // the lines that a volunteer reads before agreeing
   conditions: List<Condition>,
