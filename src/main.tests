@@ -139,6 +139,14 @@ test "only /agree gives consent, and it's remembered" {
   })
 }
 
+test "/end disconnects a volunteer who hasn't agreed, and their later lines aren't read" {
+  with_server(() => {
+    _ = send("ann", invite())
+    expect write_bytes("ann", "/end\n/agree\n", 1s).is_closed()
+    expect send("lena", "volunteers").ends_with("1,invited,,,\n")
+  })
+}
+
 fn restart_with(study: Str) { start(["--listen", "127.0.0.1:8090", "--study", study]) }
 
 test "the study can be replaced only until someone is invited" {
