@@ -247,6 +247,22 @@ test "a volunteer or the researcher can end a conversation for both" {
   })
 }
 
+type Stage = invited | waiting | talking | asked | held_back
+
+test "/end lets a volunteer go at any stage" {
+  with_server(() => {
+    stage = each(Stage.all)
+    match stage {
+      :invited => _ = send("ann", invite())
+      :waiting => _ = enroll("ann")
+      :talking | :asked | :held_back => _ = pair("ann", "bo")
+    }
+
+    if stage is :asked | :held_back { prompt_question() }
+    expect write_bytes(if stage is :held_back { "bo" } else { "ann" }, "/end\n", 1s).is_closed()
+  })
+}
+
 test "a message that can't be saved isn't relayed, and its sender is told" {
   with_server(() => {
     _ = pair("ann", "bo")
