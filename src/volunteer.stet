@@ -29,26 +29,31 @@ pub fn serve(edit connection: listener.Connection, id: VolunteerId) {
 
   connection.idle_timeout = forever  // A volunteer may only listen. TCP keepalive drops a dead one.
   notify(edit connection, "You are volunteer {id}.")
-  ask_for_consent(edit connection, id)
+  if not ask_for_consent(edit connection, id) { return }
   seat = wait_for_partner(edit connection, id) else return
   chat(edit connection, seat)
   show_debrief(edit connection, seat)
 }
 
-fn ask_for_consent(edit connection: listener.Connection, id: VolunteerId) {
+// Returns false if the volunteer would rather not take part.
+fn ask_for_consent(edit connection: listener.Connection, id: VolunteerId) -> Bool {
   // Consent is saved only for this volunteer, straight after they've typed /agree.
   claim before State.agree(_, who, _) { who == id }
   claim before save(_, _) { last read_input returned some(:agree) }
 
-  if database.state().has_agreed(id) { return }
+  if database.state().has_agreed(id) { return true }
   for line in database.state().study().consent { notify(edit connection, line) }
 
   while not database.state().has_agreed(id) {
     notify(edit connection, "Type /agree to take part, or disconnect if you'd rather not.")
-    if read_input(edit connection, state => state.has_agreed(id)) is some(:agree) {
-      _ = save(edit connection, (state, tx) => state.agree(id, tx.now))
+    match read_input(edit connection, state => state.has_agreed(id)) else continue {
+      :agree => _ = save(edit connection, (state, tx) => state.agree(id, tx.now))
+      :end => return false
+      :message(_) => {}
     }
   }
+
+  true
 }
 
 // Returns none if the volunteer would rather not wait.
