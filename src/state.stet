@@ -106,6 +106,7 @@ pub State is saved_state.Stored {
 // and their conversations belong to the one that's saved.
 pub fn State.adopt_study(edit self, study: Study) -> Bool {
   claim if (old self).is_valid() { @is_valid() }
+  claim every anyone: VolunteerId { @has_same_consent(old self, anyone) }
 
   if @volunteers.size() > 0 { return @study() == study }
   @studies.put(study_key, study)
@@ -121,6 +122,7 @@ pub fn State.study(self) -> Study {
 
 pub fn State.invite(edit self, code: Str) -> VolunteerId {
   claim if (old self).is_valid() { @is_valid() }
+  claim every anyone: VolunteerId { @has_same_consent(old self, anyone) }
 
   id = VolunteerId(@volunteers.size() + 1)
   @volunteers.insert(id, Volunteer { code_hash: sha256.sha256(code) })
@@ -142,6 +144,7 @@ pub fn State.has_agreed(self, id: VolunteerId) -> Bool {
 
 pub fn State.agree(edit self, id: VolunteerId, now: Moment) {
   claim if (old self).is_valid() { @is_valid() }
+  claim every anyone: VolunteerId { anyone == id or @has_same_consent(old self, anyone) }
 
   if @has_agreed(id) { return }
   _ = @volunteers.update(id, volunteer => { volunteer.agreed_at = now })
@@ -153,6 +156,7 @@ pub fn State.seat(self, id: VolunteerId) -> Seat? { @volunteers.get(id)?.seat }
 
 pub fn State.pair(edit self, a: VolunteerId, b: VolunteerId) -> ConversationId {
   claim if succeeds and (old self).is_valid() { @is_valid() }
+  claim every anyone: VolunteerId { @has_same_consent(old self, anyone) }
 
   if a == b { fail Refusal.same_volunteer }
   conversation = ConversationId(@conversations.size() + 1)

@@ -44,6 +44,10 @@ spec fn State.only_adds_to(self, before: State) -> Bool {
   identical(@volunteers, before.volunteers) and keeps_entries(@entries, before.entries)
 }
 
+spec fn State.has_same_consent(self, before: State, id: VolunteerId) -> Bool {
+  @volunteers.row(id)?.agreed_at == before.volunteers.row(id)?.agreed_at
+}
+
 spec fn State.is_over(self, id: ConversationId) -> Bool {
   @conversations.row(id) is some(chat) and chat.phase is :over
 }
