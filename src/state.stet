@@ -150,7 +150,11 @@ pub fn State.agree(edit self, id: VolunteerId, now: Moment) {
   _ = @volunteers.update(id, volunteer => { volunteer.agreed_at = now })
 }
 
-pub fn State.seat(self, id: VolunteerId) -> Seat? { @volunteers.get(id)?.seat }
+pub fn State.seat(self, id: VolunteerId) -> Seat? {
+  claim result == @volunteers.row(id)?.seat
+
+  @volunteers.get(id)?.seat
+}
 
 // ## Conversations
 
@@ -203,6 +207,8 @@ fn State.conversation(self, id: ConversationId) -> Conversation {
 
 // Returns the number of entries in a conversation's record, and whether there will be no more.
 pub fn State.progress(self, id: ConversationId) -> (Int, Bool) {
+  claim result.1 == @is_over(id)
+
   (@entry_count(id), @conversation(id).phase is :over)
 }
 

@@ -72,6 +72,10 @@ fn wait_for_partner(edit connection: listener.Connection, id: VolunteerId) -> Se
 
 // Returns once the conversation is over.
 fn chat(edit connection: listener.Connection, seat: Seat) {
+  // A volunteer speaks only from their own seat, and ends only their own conversation.
+  claim before State.say(_, speaker, _, _, _) { speaker == seat }
+  claim before State.end(_, ended, _) { ended == seat.conversation }
+
   id = seat.conversation
   notify(edit connection, "You have a partner. Type a line to send it, or /end to finish.")
 
@@ -99,6 +103,9 @@ fn chat(edit connection: listener.Connection, seat: Seat) {
 }
 
 fn show_debrief(edit connection: listener.Connection, seat: Seat) {
+  claim before State.entries_between(_, id, _, _) { id == seat.conversation }
+  claim before debrief.line(_, reader) { reader == seat.side }
+
   (count, is_over) = database.state().progress(seat.conversation)
   if not is_over {
     panic("a debrief would show the partner's exchanges too soon")
