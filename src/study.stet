@@ -61,7 +61,9 @@ fn fill(question: Str, phrase: Str) -> Message? {
 
 // Words a question about one of this condition's phrases. The questions are used in turn, so that
 // a volunteer doesn't keep getting the same one.
-pub fn Condition.question_about(self, phrase: Str, times_used: Size) -> Message {
+pub fn Condition.question_about(self, phrase: Message, times_used: Size) -> Message {
+  proved require @phrases.has(phrase)
+
   fill(@questions[times_used % @questions.size], phrase)
     else panic("each pair was tried when the study was read")
 }
