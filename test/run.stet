@@ -1,7 +1,8 @@
-// Tries the built relay on real sockets and a real clock: many conversations at once, and the
-// largest one that it allows. It starts in an empty folder, with the program's path in PROGRAM and
-// a free port in PORT.
+// Tries the built relay on real sockets and a real clock: many conversations at once, the largest
+// one that it allows, and a relay that's short of memory. It starts in an empty folder, with the
+// program's path in PROGRAM and a free port in PORT.
 import codec
+import error
 import exec
 import io
 import net
@@ -67,20 +68,26 @@ fn enroll(port: net.Port, edit lena: Client) -> (Text, Client) {
   (id, client)
 }
 
-// Runs `talk` with a new pair of volunteers, and returns their conversation's number.
-fn with_pair(
-  port: net.Port,
-  token: Str,
-  talk: fn(edit Client, edit Client) fails listener.EndReason,
-) -> Text {
+// Returns a new conversation's number, and its volunteers.
+fn pair(port: net.Port, token: Str) -> (Text, Client, Client) {
   var lena = researcher(port, token)
   var ann = enroll(port, edit lena), bo = enroll(port, edit lena)
   lena.send("pair {ann.0} {bo.0}")
   reply = lena.receive()
   ann.1.skip_to("* You have a partner")
   bo.1.skip_to("* You have a partner")
-  talk(edit ann.1, edit bo.1)
-  reply.trim_prefix("OK ")
+  (reply.trim_prefix("OK "), take ann.1, take bo.1)
+}
+
+// Runs `talk` with a new pair of volunteers, and returns their conversation's number.
+fn with_pair(
+  port: net.Port,
+  token: Str,
+  talk: fn(edit Client, edit Client) fails listener.EndReason,
+) -> Text {
+  var paired = pair(port, token)
+  talk(edit paired.1, edit paired.2)
+  paired.0
 }
 
 fn have_exchange(edit ann: Client, edit bo: Client) {
@@ -106,20 +113,7 @@ fn fill_record(edit ann: Client, edit bo: Client) {
   for _ in 0..10_000 { bo.check_next("  partner: {longest}") }
 }
 
-fn main() {
-  program = Env.get("PROGRAM") else panic("PROGRAM isn't set")
-  port = settings.port("PORT") else panic("PORT isn't set")
-  token = codec.hex(Random.bytes(16))
-  io.save("study.json", study)
-  command = exec.any_program(program, ["--listen", "127.0.0.1:{port}", "--study", "study.json"])
-  :started(server) = exec.start(command, exec.Start {
-    output: :pipe,
-    error: :inherit,
-    env: [exec.Variable { name: "RESEARCHERS", value: "lena:{token}" }],
-  }) else panic("the server didn't start")
-
-  if Exec.stream(server, :output)?.next() is none { panic("the server didn't start") }
-
+fn try_many_and_largest(port: net.Port, token: Str) {
   _ = tasks.map_index(50, _ => with_pair(port, token, have_exchange))
   largest = with_pair(port, token, fill_record)
 
@@ -127,6 +121,74 @@ fn main() {
   lena.send("balance\nexport {largest}")
   for line in ["OK 2", "condition,questions", "hedge,50", "OK 10002"] { lena.check_next(line) }
   lena.skip_to("{largest},10001,")
+}
 
+// Repeats `text` until it's refused 30 times in a row. Returns false if the record fills up first.
+fn repeat_until_refused(edit ann: Client, text: Str) -> Bool {
+  var refusals = 0
+  for _ in 0..9_999 {
+    ann.send(text)
+    refusals = if ann.receive() == "* Sorry, that didn't go through." { refusals + 1 } else { 0 }
+    if refusals == 30 { return true }
+  }
+
+  false
+}
+
+fn fill_memory(port: net.Port, token: Str) {
+  var talkers = List<Client>()
+  for _ in 0..12 {
+    (_, ann, _) = pair(port, token)
+    talkers.push(ann)
+  }
+
+  // Short messages take up the last of the room.
+  for text in ["word ".repeat(400), "a"] {
+    loop {
+      var ann = talkers.pop() else panic("memory wasn't filled")
+      if repeat_until_refused(edit ann, text) { break }
+    }
+  }
+}
+
+// A volunteer and the researcher can each still end a conversation.
+fn try_short_of_memory(port: net.Port, token: Str) {
+  var lena = researcher(port, token), first = pair(port, token), second = pair(port, token)
+  fill_memory(port, token)
+  lena.send("end {first.0}")
+  lena.check_next("OK")
+  second.1.send("/end")
+  if not second.1.receive().starts_with("* The conversation is over") { panic("/end was refused") }
+}
+
+// Starts a relay on a new data folder, calls `use` with its port and token, and stops it.
+fn with_relay(
+  folder: Str,
+  memory: Str,
+  use: fn(net.Port, Str) fails listener.EndReason | error.Error,
+) {
+  program = Env.get("PROGRAM") else panic("PROGRAM isn't set")
+  port = settings.port("PORT") else panic("PORT isn't set")
+  token = codec.hex(Random.bytes(16))
+  command = exec.any_program(program, ["--listen", "127.0.0.1:{port}", "--study", "study.json"])
+  :started(server) = exec.start(command, exec.Start {
+    output: :pipe,
+    error: :inherit,
+    env: [
+      exec.Variable { name: "RESEARCHERS", value: "lena:{token}" },
+      exec.Variable { name: "DATA", value: folder },
+      exec.Variable { name: "STET_MEMORY", value: memory },
+    ],
+  }) else panic("the server didn't start")
+
+  if Exec.stream(server, :output)?.next() is none { panic("the server didn't start") }
+
+  use(port, token)
   if exec.stop(server, :term, 10s) is not :exited(0) { panic("the server didn't stop cleanly") }
+}
+
+fn main() {
+  io.save("study.json", study)
+  with_relay("roomy", "1G", try_many_and_largest)
+  with_relay("cramped", "64M", try_short_of_memory)
 }
