@@ -19,6 +19,11 @@ pub fn serve(edit connection: listener.Connection, id: VolunteerId) {
     any State.seat(_, who) returned found { who == id and found == shown_to }
   }
 
+  // They talk from that seat too.
+  claim before chat(_, taken) {
+    any State.seat(_, who) returned found { who == id and found == taken }
+  }
+
   // The debrief is of their own conversation, and waits until that's over.
   claim before show_debrief(_, shown_to) {
     (any State.seat(_, who) returned found { who == id and found == shown_to })
