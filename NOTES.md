@@ -3,9 +3,13 @@
 ## Open questions about the spec
 - **Does "never reach the other volunteer" include the end?** The spec also says that both can then see exactly what was changed. We take "never" to cover the conversation. Once it's over, both see every inserted question and hidden answer, since one was asked in their name and the other was written to them.
 - **What is balanced: each conversation, or the study?** The study. Holding both can leave a conversation with no condition that it may use. Where there's a choice, a conversation gets the condition that it has had least.
-- **Which messages are the answer?** The relay can't read minds, so it goes by time: whatever the asked volunteer sends until the exchange ends. A line that they were already typing is hidden too, and an answer that comes after the exchange has ended is passed on like any message.
+- **Which messages are the answer?** The relay can't read minds, so it goes by time: whatever the asked volunteer sends until the exchange ends. A line that they were already typing is hidden too, and an answer that comes after the exchange has ended is passed on like any message, which shows the partner a reply to a question that they never asked. An outage longer than `max_hold_ms` can cause that too, since the exchange then ends before the volunteer can reconnect. The alternative is to hide their next line however late it comes, which may be a real message.
 - **Is the acknowledgement an insertion that the spacing covers?** The spec says that insertions come only at eligible phrases, and never too close together. We count a question and its acknowledgement as one insertion, and space the questions. A study that can't accept that should leave `acknowledgement` out.
 - **Can a volunteer take their data back?** The spec doesn't say. They can end the conversation at any time, but nothing is erased.
+- **Should `/end` before pairing withdraw a volunteer?** It only disconnects them. They're still listed as waiting and can be paired, which uses up their partner's one conversation. The alternative is to record that they've left.
+- **Should a volunteer who has disconnected be asked a question?** They are. It counts toward the balance, and the export lists it as seen, though they see it only if they return. The alternative is to track who is connected.
+- **Must a conversation end even when nothing can be saved?** The end is saved like any change, so a failing disk can refuse `/end`. So can full memory, while about 100 KB of messages are held. The volunteer is told, and has to try again for their debrief.
+- **Must the relay cope with its clock being reset?** It follows a step of over a minute. After a step back, an open exchange can last that much longer, hiding the asked volunteer's next lines, and a delay can be reported as negative. After a step forward, questions can be closer together in real time. The alternative is a clock of its own, whose times wouldn't match the machine's.
 
 ## Rules that must always hold
 1. Nobody's conversation is altered unless they agreed to that first.
@@ -26,7 +30,8 @@
 - If a message fits several conditions, the one with the fewest questions in the study is used, then the fewest in that conversation, and then one at random. Its first listed phrase that fits is the one that's quoted.
 - Punctuation, symbols and emoji break a phrase, but an apostrophe or a hyphen between letters is part of its word, however it's typed (´ and \` count as apostrophes). Characters that can't be seen are ignored, except that a zero-width space is a space. In Chinese, Japanese, Thai, Lao, Khmer and Burmese, a phrase matches anywhere.
 - Case is matched without knowing the language. So İ and I both match i, and a Turkish phrase with ı should also be listed as it's written with a capital I.
-- A question counts toward the balance once it's inserted, even if it's never answered or its volunteer has disconnected.
+- A condition's questions take turns within a conversation, starting from the first. So short conversations use the first most, and only the conditions are balanced.
+- A question counts toward the balance once it's inserted, even if it's never answered.
 - While the relay is down or can't save, a held message may wait longer than `max_hold_ms`.
 - With `answer_pause_ms` at 0, an answer is one line. With `max_hold_ms` at 0, the partner's first message ends the exchange.
 - If the relay is late in ending an exchange, a message from the partner ends it and is passed straight on. One from the asked volunteer is still part of their answer.

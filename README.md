@@ -60,7 +60,8 @@ To save an export from bash:
 
 These hold of a data folder that only the relay has written to, and aren't checked at startup. Each save is also checked as it runs, for consent, and for an edit to an entry or to a volunteer's code, consent or side.
 
-**Proved of each step** (src/conversation.stet, src/events.stet, src/balance.stet and src/state.stet):
+**Proved of each step** (src/conversation.stet, src/events.stet, src/balance.stet, src/state.stet and src/volunteer.stet):
+- A volunteer's connection speaks only as that volunteer, and ends only their own conversation.
 - A message that's accepted is saved in an entry that shows it to its sender, and the rules refuse one only after the end. It's recorded as an answer exactly if its sender is being asked.
 - An inserted line or an answer is never in the other volunteer's view, and an inserted line looks like any other from the partner.
 - A question is asked only if the words of one of its condition's phrases come together in the message. When the rules are consulted at a moment that allows a question, one is asked. Splitting text into words, choosing among conditions that fit, and wording the question are only tested.
@@ -72,12 +73,12 @@ These hold of a data folder that only the relay has written to, and aren't check
 **Proved of secrecy** (src/secrecy.stet and src/volunteer.stet):
 - What an answer says makes no difference to the conversation's state, and rewording one in the record changes nothing on anyone's screen but its author's.
 - A connection is sent the screen and the debrief of its own volunteer's side, and the debrief only once the conversation is over.
-- Consent is saved only for the connection's own volunteer, after a line that was read as `/agree`.
+- Consent is saved only for the connection's own volunteer, after a line that was read as `/agree`. No other command or timer changes anyone's consent.
 
 These are separate proofs. That they add up to the same bytes on the partner's connection, notices included, is tested by running the whole relay with different answers. Neither hides that there was an answer: its timing and its number of lines can affect when the partner is next asked a question, and when a very long conversation ends.
 
 **Where the proofs stop.** Times are the machine's clock when a change is saved, and not when a line reaches a screen. The proofs take the store library's word for what it saves, and say nothing of a change that panics.
 
-**Only tested:** signing in, reading lines, sending every entry to a connection once and in order, the timers, recovery after a crash, and the wording of the debrief and the export. The tests compare whole conversations with a separate model, both on the rules alone and on the running relay with its own timers. They also rebuild both screens from each debrief, simulate crashes, bad disks and races, and run the built program on the largest conversation.
+**Only tested:** signing in, reading lines, sending every entry to a connection once and in order, the timers, recovery after a crash, and the wording of the debrief and the export. The tests compare whole conversations with a separate model, both on the rules alone and on the running relay with its own timers. They also rebuild both screens from each debrief, simulate crashes, bad disks and races, and run the built program on the largest conversation. When memory is full, it's tested that messages are refused and that a conversation with nothing held can still be ended.
 
-**Neither:** what happens when the relay is short of memory.
+**Neither:** the timers and restarts when memory is full. NOTES.md says when `/end` can be refused.
