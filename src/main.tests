@@ -4,7 +4,8 @@ import random
 import tasks
 import time
 import server/scenarios {
-  checkpoint, close, send_sigterm, power_loss, set_disk_fault, start, wait, write_bytes, write_file,
+  checkpoint, close, kill, send_sigterm, power_loss, set_disk_fault, start, wait, write_bytes,
+  write_file,
 }
 import ./debrief
 import ./model { Model, Timing, Word }
@@ -684,6 +685,72 @@ test "a study asks its questions if it's accepted, and is accepted with 100 ms t
     reply = send("ann", "sort of")
     wait(11s)
     expect reply + receive("ann") == "you: sort of\npartner: sort of?\n"
+  })
+}
+
+// ## Outages
+
+const brisk_study = """
+  \{
+    "consent": ["Messages may be altered."],
+    "conditions": [\{"name": "hedge", "phrases": ["sort of"], "questions": ["\{phrase}?"]}],
+    "acknowledgement": "oh ok",
+    "pace": \{
+      "min_lull_ms": 500, "max_lull_ms": 2000, "answer_pause_ms": 1000,
+      "max_hold_ms": 3000, "min_gap_ms": 60000, "min_gap_messages": 1
+    }
+  }
+  """
+
+// Starts the relay after it has stopped, and signs the researcher in again. Returns when that was.
+fn start_again() -> Moment {
+  start([])
+  started = Clock.now()
+  close("lena")
+  sign_in_researcher("lena")
+  started
+}
+
+// Under the brisk study, Ann is asked a question. Returns both volunteers' codes.
+fn open_exchange() -> (Text, Text) {
+  codes = pair("ann", "bo")
+  expect send("ann", "sort of blue") == "you: sort of blue\n"
+  wait(500ms)
+  expect receive("ann") == "partner: sort of?\n"
+  codes
+}
+
+// Bo's message is held, and then the relay is down for 5 s. Both come back, on new connections.
+// Returns when the relay started.
+fn interrupt_exchange() -> Moment {
+  (ann, bo) = open_exchange()
+  _ = send("bo", "got it")
+  kill()
+  wait(5s)
+  started = start_again()
+  expect rejoin("ann-again", ann) == "you: sort of blue\npartner: sort of?\n"
+  expect rejoin("bo-again", bo) == "partner: sort of blue\nyou: got it\n"
+  started
+}
+
+test "an answer is still hidden after an outage that's longer than a message may be held" {
+  with_study(brisk_study, () => {
+    _ = interrupt_exchange()
+    expect send("ann-again", "more like teal") == "you: more like teal\n"
+    wait(1s)
+    expect receive("ann-again") == "partner: oh ok\npartner: got it\n"
+    expect receive("bo-again") == ""
+    expect table_of<ExportRow>("lena", "export 1")[5].held_ms is some(ms) and ms > 6_000
+  })
+}
+
+test "with no answer after an outage, a held message waits its whole time again" {
+  with_study(brisk_study, () => {
+    started = interrupt_exchange()
+    sleep_until(started, 2_000)
+    expect receive("ann-again") == ""
+    sleep_until(started, 3_800)
+    expect receive("ann-again") == "partner: got it\n"
   })
 }
 
