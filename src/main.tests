@@ -754,6 +754,67 @@ test "with no answer after an outage, a held message waits its whole time again"
   })
 }
 
+type Stop = killed | power_cut | shut_down | shut_down_slowly
+
+// `up_ms` is how long the relay runs before this outage. That's too short for either wait.
+data Outage { up_ms: Int where 0 <= it <= 500, stop: Stop, down_ms: Int where 0 <= it <= 10_000 }
+type Outages = List<Outage> where 1 <= it.size <= 3
+
+// Returns when the relay started again.
+fn go_through(outage: Outage, stalling_code: Str) -> Moment {
+  wait(Duration.from_ms(outage.up_ms))
+  match outage.stop {
+    :killed => kill()
+    :power_cut => power_loss()
+    :shut_down => send_sigterm()
+    :shut_down_slowly => {
+      // A shutdown takes seconds if a connection isn't reading what it's sent.
+      _ = write_bytes("stalled", "{stalling_code}\n", 0s)
+      wait(100ms)
+      send_sigterm()
+      close("stalled")
+    }
+  }
+
+  wait(Duration.from_ms(outage.down_ms))
+  start_again()
+}
+
+type Progress = unanswered | answered | crossed | answered_and_crossed
+
+test "however the relay stops, and however often, an exchange gets whole waits once it starts" (
+  progress: Progress,
+  outages: Outages,
+) {
+  with_study(brisk_study, () => {
+    _ = open_exchange()
+    (cy, _) = pair("cy", "di")
+    _ = send("cy", "{"a".repeat(2_000)}\n".repeat(100))
+    if progress is :crossed | :answered_and_crossed { _ = send("bo", "got it") }
+    if progress is :answered | :answered_and_crossed { _ = send("ann", "teal") }
+
+    var started = Clock.now()
+    for outage in outages { started = go_through(outage, cy) }
+    wait(5s)
+
+    rows = table_of<ExportRow>("lena", "export 1")
+    ending = rows.filter(row => row.event is "acknowledgement" | "released")
+    (count, whole_wait) = match progress {
+      :unanswered => (0, forever)
+      :answered => (1, 1s)
+      :crossed => (1, 3s)
+      :answered_and_crossed => (2, 1s)
+    }
+
+    expect ending.size == count
+
+    // A scene takes up to 60 ms to notice that the relay has started.
+    for row in ending {
+      expect whole_wait - 60ms <= row.at() - started <= whole_wait + 20ms
+    }
+  })
+}
+
 // ## The running relay against the model
 
 // A message is sent every two seconds at most. Under these timings, nothing falls due within 200 ms
