@@ -11,9 +11,10 @@ import server/config
 import server/listener
 import server/rules
 import server/saved_state
-import ./state { advance_conversations, database }
+import ./state { database }
 import ./study { Study }
 import ./talk
+import ./timer
 import ./volunteer
 
 // Nobody can agree on a volunteer's behalf.
@@ -32,7 +33,7 @@ fn serve(address: net.Address, researchers: config.Tokens) {
     port => Console.line("listening on {address.line_with_port(port)}"),
     connection => talk.handle_connection(edit connection, researchers),
     talk.send_goodbye,
-    background: advance_conversations,
+    background: timer.run,
   )
   if not has_listened { tasks.quit(1) }
 }

@@ -4,8 +4,8 @@ import random
 import tasks
 import time
 import server/scenarios {
-  checkpoint, close, kill, send_sigterm, power_loss, set_disk_fault, start, wait, write_bytes,
-  write_file,
+  checkpoint, close, kill, move_clock, send_sigterm, power_loss, set_disk_fault, start, wait,
+  write_bytes, write_file,
 }
 import ./debrief
 import ./model { Model, Timing, Word }
@@ -645,6 +645,48 @@ test "each timer runs within 20 ms of its time" {
     for (from, to, time) in [(0, 1, 5s), (2, 3, 5s), (1, 6, 60s), (7, 8, 20s)] {
       expect time <= rows[to].at() - rows[from].at() <= time + 20ms
     }
+  })
+}
+
+test "a timer is on time even if it's set while a later one is being waited for" {
+  with_study(study_file.replace(`"answer_pause_ms": 5000`, `"answer_pause_ms": 150`), () => {
+    _ = pair("ann", "bo")
+    _ = pair("cy", "di")
+    prompt_question()
+    _ = send("cy", "hello")
+    wait(Duration.from_ms(each(0, 300, 600)))
+    _ = send("ann", "teal")
+    wait(2s)
+    rows = table_of<ExportRow>("lena", "export 1")
+    expect 150ms <= rows[3].at() - rows[2].at() <= 170ms
+  })
+}
+
+test "a timer whose change can't be saved is tried again, about once a second" {
+  with_server(() => {
+    _ = pair("ann", "bo")
+    prompt_question()
+    _ = send("bo", "got it")
+    since = checkpoint()
+    set_disk_fault(each(:full, :error))
+    wait(30s)
+    expect receive("ann") == ""
+    expect 5 <= since.log_lines().count(line => line.contains("can't advance")) <= 15
+
+    set_disk_fault(:ok)
+    wait(10s)
+    expect receive("ann") == "partner: got it\n"
+  })
+}
+
+test "the timers follow the machine's clock" {
+  with_server(() => {
+    _ = pair("ann", "bo")
+    prompt_question()
+    _ = send("bo", "got it")
+    move_clock(1h)
+    wait(1s)
+    expect receive("ann") == "partner: got it\n"
   })
 }
 

@@ -3,7 +3,6 @@
 part secrecy, validity
 
 import sha256
-import server/jobs
 import server/saved_state
 import server/store
 import ./balance { Tally }
@@ -38,11 +37,11 @@ pub VolunteerIndexes is store.Indexes<VolunteerId, Volunteer> {
   }
 }
 
-pub data ConversationIndexes { due: store.Due }
+pub data ConversationIndexes { due: store.Index<Moment> }
 
 pub ConversationIndexes is store.Indexes<ConversationId, Conversation> {
   fn add_keys(edit self, _id: ConversationId, conversation: Conversation) {
-    @due.add(conversation.due())
+    if conversation.due() is some(due) { @due.add(due) }
   }
 }
 
@@ -230,7 +229,7 @@ pub fn State.say(edit self, seat: Seat, text: Message, now: Moment, lot: Size) -
   if @conversation(id).would_hold(seat.side) { @advance(id, now, lot) }
   if not @add_message(seat, text, now) { return false }
 
-  // The timer can take most of a second to notice a time that had already come when it was saved.
+  // If this waited for the timer, another message could get in first.
   @advance(id, now, lot)
   if @entry_count(id) >= max_entries { @end(id, now) }
   true
@@ -267,7 +266,7 @@ pub fn State.end(edit self, id: ConversationId, now: Moment) {
 }
 
 // Asks a question or ends an exchange, if one of those is due.
-fn State.advance(edit self, id: ConversationId, now: Moment, lot: Size) {
+pub fn State.advance(edit self, id: ConversationId, now: Moment, lot: Size) {
   claim if (old self).is_valid() { @is_valid() }
   claim @only_adds_to(old self)
   claim not @is_due(id, now) and @is_over(id) == (old self).is_over(id)
@@ -289,13 +288,16 @@ fn State.advance(edit self, id: ConversationId, now: Moment, lot: Size) {
 
 pub fn draw_lot() -> Size { Random.below(1 << 32) }
 
-// Asks each question and ends each exchange as it falls due, until the server stops.
-pub fn advance_conversations() {
-  jobs.when_due(
-    database,
-    state => state.conversations.times(it => it.due),
-    (state, tx, id) => { state.advance(id, tx.now, draw_lot()) },
-  )
+pub fn State.due_by(self, now: Moment) -> List<ConversationId> {
+  @conversations.all_by(it => it.due).through(now).keys()
+}
+
+pub fn State.next_due(self, except: Set<ConversationId>) -> Moment? {
+  for row in @conversations.all_by(it => it.due) {
+    if not except.has(row.key()) { return row.value().due() }
+  }
+
+  none
 }
 
 // ## The record
