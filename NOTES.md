@@ -3,7 +3,7 @@
 ## Open questions about the spec
 - **Does "never reach the other volunteer" include the end?** The spec also says that both can then see exactly what was changed. We take "never" to cover the conversation. Once it's over, both see every inserted question and hidden answer, since one was asked in their name and the other was written to them.
 - **What is balanced: each conversation, or the study?** The study. Holding both can leave a conversation with no condition that it may use. Where there's a choice, a conversation gets the condition that it has had least.
-- **Which messages are the answer?** The relay can't read minds, so it goes by time: whatever the asked volunteer sends until the exchange ends. A line that they were already typing is hidden too, and an answer that comes after the exchange has ended is passed on like any message, which shows the partner a reply to a question that they never asked. An outage longer than `max_hold_ms` can cause that too, since the exchange then ends before the volunteer can reconnect. The alternative is to hide their next line however late it comes, which may be a real message.
+- **Which messages are the answer?** The relay can't read minds, so it goes by time: whatever the asked volunteer sends until the exchange ends. A line that they were already typing is hidden too, and an answer that comes after the exchange has ended is passed on like any message, which shows the partner a reply to a question that they never asked. The alternative is to hide their next line however late it comes, which may be a real message.
 - **Is the acknowledgement an insertion that the spacing covers?** The spec says that insertions come only at eligible phrases, and never too close together. We count a question and its acknowledgement as one insertion, and space the questions. A study that can't accept that should leave `acknowledgement` out.
 - **Can a volunteer take their data back?** The spec doesn't say. They can end the conversation at any time, but nothing is erased.
 - **Should `/end` before pairing withdraw a volunteer?** It only disconnects them. They're still listed as waiting and can be paired, which uses up their partner's one conversation. The alternative is to record that they've left.
@@ -20,6 +20,7 @@
 6. No condition gets further ahead of another than the study allows.
 7. At the end, we can both see exactly what was changed, and the researcher's record shows what each of us really saw.
 8. My exchange lasts until my answer has paused, a held message has waited its time, 100 are held, or the conversation ends. I get an acknowledgement only as it ends, and only if I answered.
+9. Time that the relay spends down never ends my exchange.
 
 ## Other rules that a user would notice
 - A volunteer is in one conversation only, since the debrief tells them what to look for.
@@ -33,6 +34,7 @@
 - A condition's questions take turns within a conversation, starting from the first. So short conversations use the first most, and only the conditions are balanced.
 - A question counts toward the balance once it's inserted, even if it's never answered.
 - While the relay is down or can't save, a held message may wait longer than `max_hold_ms`.
+- The timers stop as soon as a shutdown begins, since nobody can answer from then on.
 - With `answer_pause_ms` at 0, an answer is one line. With `max_hold_ms` at 0, the partner's first message ends the exchange.
 - If the relay is late in ending an exchange, a message from the partner ends it and is passed straight on. One from the asked volunteer is still part of their answer.
 - The export's text is exact. Open it as comma-separated, since another separator could make a spreadsheet take part of a message for a formula.

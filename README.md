@@ -49,6 +49,8 @@ To save an export from bash:
 | `pace.answer_pause_ms` | An exchange ends once the asked volunteer has answered and then been silent for this long |
 | `pace.max_hold_ms` | It also ends once a message has been held for this long. Until one of those happens, the question stays open |
 
+After a restart, both of those waits count from no earlier than the start, so that the asked volunteer can come back and answer. `held_ms` and the debrief's delay still count from when the message was sent.
+
 ## How far you can rely on it
 **Proved of the saved data,** whichever command, message or timer changes it (src/history.stet, src/validity.stet and `State.rules`):
 - Both sides of a conversation are volunteers who have agreed, and no two volunteers share a side. A volunteer's code, consent and side never change once they're set.

@@ -15,7 +15,12 @@ pub data Held { text: Message, sent_at: Moment }
 
 // An exchange begins with an inserted question. While it lasts, whatever the asked volunteer sends
 // is their answer, and whatever the other one sends is held.
-pub data Exchange { asked: Side, last_answer_at: Moment? = none, held: List<Held> = [] }
+pub data Exchange {
+  asked: Side,
+  last_answer_at: Moment? = none,
+  held: List<Held> = [],
+  resumed_at: Moment? = none,  // a start of the relay, which neither wait counts from before
+}
 
 pub type Phase = talking(Cue?) | asking(Exchange) | over
 
@@ -72,10 +77,15 @@ spec fn has_acknowledgement(events: [Event]) -> Bool {
   any event in events { event is :acknowledgement(_, _) }
 }
 
-// Whether the answer has paused, or a held message has waited its time, or too many are held.
-pub spec fn is_finished(exchange: Exchange, pace: Pace, now: Moment) -> Bool {
-  has_paused = exchange.last_answer_at is some(at) and now - at >= pace.answer_pause
-  has_waited = exchange.held.first() is some(oldest) and now - oldest.sent_at >= pace.max_hold
+// Whether the answer has paused, or a held message has waited its time, or too many are held. A
+// wait has to have passed since `start` too.
+pub spec fn is_finished(exchange: Exchange, pace: Pace, start: Moment?, now: Moment) -> Bool {
+  has_paused = exchange.last_answer_at is some(at)
+    and now - at >= pace.answer_pause
+    and now - (start else at) >= pace.answer_pause
+  has_waited = exchange.held.first() is some(oldest)
+    and now - oldest.sent_at >= pace.max_hold
+    and now - (start else oldest.sent_at) >= pace.max_hold
   has_paused or has_waited or exchange.held.size >= 100
 }
 
@@ -180,7 +190,7 @@ pub fn Conversation.due(self) -> Moment? {
   claim every now: Moment {
     if @phase is :asking(exchange)
         and exchange.held.size < 100
-        and is_finished(exchange, @pace, now) {
+        and is_finished(exchange, @pace, exchange.resumed_at, now) {
       result is some(due) and due <= now
     }
   }
@@ -211,10 +221,10 @@ fn Conversation.earliest_question(self, cue: Cue) -> Moment? {
 // An exchange ends when the answer is finished, or when a message has been held for as long as it
 // may. So a question stays open while nobody is waiting, and a slow answer is still captured.
 fn Exchange.ends_at(self, pace: Pace) -> Moment? {
-  answer_finished = @last_answer_at.map(at => at + pace.answer_pause)
+  answer_finished = @last_answer_at.map(at => @wait_start(at) + pace.answer_pause)
   oldest = @held.first() else return answer_finished
   if @held.size >= max_held { return oldest.sent_at }
-  hold_expires = oldest.sent_at + pace.max_hold
+  hold_expires = @wait_start(oldest.sent_at) + pace.max_hold
   min(hold_expires, answer_finished else hold_expires)
 }
 
@@ -222,15 +232,19 @@ fn Exchange.ends_at(self, pace: Pace) -> Moment? {
 // been set back.
 fn Exchange.should_end(self, pace: Pace, now: Moment) -> Bool {
   if @held.size >= max_held { return true }
-  if @last_answer_at is some(at) and now - at >= pace.answer_pause { return true }
-  @held.first() is some(oldest) and now - oldest.sent_at >= pace.max_hold
+  if @last_answer_at is some(at) and now - @wait_start(at) >= pace.answer_pause { return true }
+  @held.first() is some(oldest) and now - @wait_start(oldest.sent_at) >= pace.max_hold
 }
 
-// Asks a question or ends an exchange, if one of those is due. `lot` is a random number.
+fn Exchange.wait_start(self, sent_at: Moment) -> Moment { max(sent_at, @resumed_at else sent_at) }
+
+// Asks a question or ends an exchange, if one of those is due. The relay has been up since
+// `started_at`, and `lot` is a random number.
 pub fn Conversation.advance(
   edit self,
   study: Study,
   edit tally: Tally,
+  started_at: Moment,
   now: Moment,
   lot: Size,
 ) -> List<Event> {
@@ -261,7 +275,7 @@ pub fn Conversation.advance(
   claim if @phase is :talking(some(_)) { @phase == old @phase }
 
   // Only a question opens an exchange, and its end shows nothing to the other volunteer.
-  claim if @phase is :asking(_) and not has_question(result) { @phase == old @phase }
+  claim if @phase is :asking(_) and not has_question(result) { old @phase is :asking(_) }
   claim keeps_secret(old self, result)
 
   // When a question may be asked, one is.
@@ -277,12 +291,12 @@ pub fn Conversation.advance(
   }
 
   // **Exchanges.** One ends as soon as it's finished, and no sooner, since the rest of its answer
-  // would then go to the partner.
+  // would then go to the partner. Time from before the relay started doesn't count.
   claim if old @phase is :asking(exchange) {
-    if is_finished(exchange, @pace, now) {
+    if is_finished(exchange, @pace, started_at, now) {
       @phase is :talking(none)
     } else {
-      @phase == old @phase and result == []
+      @phase == :asking(Exchange { ..exchange, resumed_at: started_at }) and result == []
     }
   }
 
@@ -299,7 +313,7 @@ pub fn Conversation.advance(
     }
   }
 
-  claim if old @phase is :asking(exchange) and is_finished(exchange, @pace, now) {
+  claim if old @phase is :asking(exchange) and is_finished(exchange, @pace, started_at, now) {
     if exchange.last_answer_at is not none and study.acknowledgement is not none {
       has_acknowledgement(result)
     }
@@ -315,6 +329,7 @@ pub fn Conversation.advance(
   // One call does all that's due.
   claim not @is_due(now)
 
+  if edit @phase is :asking(exchange) { exchange.resumed_at = started_at }
   if not @is_due(now) { return [] }
 
   match replace(edit @phase, :talking(none)) {

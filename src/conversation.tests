@@ -21,7 +21,7 @@ fn at(seconds: Int) -> Moment { Moment.from_seconds(seconds) }
 
 fn Conversation.advance_to(edit self, seconds: Int) -> List<Event> {
   var tally = Tally(1, 1)
-  @advance(design, edit tally, at(seconds), 0)
+  @advance(design, edit tally, at(0), at(seconds), 0)
 }
 
 // Volunteer a was asked a question at 2 s.
@@ -124,12 +124,12 @@ fn questions_about(texts: [Message]) -> List<Message> {
   for i, text in texts {
     var tally = Tally(2, 1)
     for line in ["well", text] { _ = chat.say(:a, line, at(60 * i)) }
-    for event in chat.advance(study, edit tally, at(60 * i + 2), 0) {
+    for event in chat.advance(study, edit tally, at(0), at(60 * i + 2), 0) {
       if event is :question(_, question, _) { questions.push(question) }
     }
 
     _ = chat.say(:a, "teal", at(60 * i + 3))
-    _ = chat.advance(study, edit tally, at(60 * i + 6), 0)
+    _ = chat.advance(study, edit tally, at(0), at(60 * i + 6), 0)
   }
 
   questions

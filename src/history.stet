@@ -154,7 +154,7 @@ spec fn keeps_exchange(
   :asking(exchange) = before.phase
     else return every event in events { event is not :acknowledgement(_, _) | :answer(_, _) }
 
-  has_ended = after.phase is :talking(_) and is_finished(exchange, before.pace, now)
+  has_ended = after.phase is :talking(_) and is_finished(exchange, before.pace, none, now)
   is_open = after.phase is :asking(still) and still.asked == exchange.asked
   (is_open or has_ended or after.phase is :over) and every event in events {
     match event {

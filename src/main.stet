@@ -11,6 +11,7 @@ import server/config
 import server/listener
 import server/rules
 import server/saved_state
+import ./presence { Present, Register }
 import ./state { database }
 import ./study { Study }
 import ./talk
@@ -56,6 +57,8 @@ fn main() {
       fail settings.invalid("--study", "the data folder belongs to a different study")
     }
 
-    database.upkeep().run(() => serve(options.listen, researchers))
+    database.upkeep().run(() => {
+      with Present = Register() { serve(options.listen, researchers) }
+    })
   }
 }

@@ -681,6 +681,7 @@ test "a timer whose change can't be saved is tried again, about once a second" {
 
 test "the timers follow the machine's clock" {
   with_server(() => {
+    wait(20s)  // No step of the clock ends a wait until the relay has been up for that long.
     _ = pair("ann", "bo")
     prompt_question()
     _ = send("bo", "got it")
@@ -793,6 +794,16 @@ test "with no answer after an outage, a held message waits its whole time again"
     expect receive("ann-again") == ""
     sleep_until(started, 3_800)
     expect receive("ann-again") == "partner: got it\n"
+  })
+}
+
+test "an exchange ends on time if the clock was set back since the relay started" {
+  with_study(brisk_study, () => {
+    move_clock(-1h)
+    _ = open_exchange()
+    _ = send("ann", "teal")
+    wait(1s)
+    expect receive("ann") == "partner: oh ok\n"
   })
 }
 

@@ -43,6 +43,12 @@ pub fn Model.say(edit self, who: Int, text: Str, now: Int) {
   }
 }
 
+// The relay has started again, so an exchange's waits begin again too.
+pub fn Model.restart(edit self, now: Int) {
+  if @answered_at is not none { @answered_at = now }
+  for edit message in @held { message.1 = now }
+}
+
 // `lead` is how many more questions "maybe" has had than "thing", over all conversations.
 pub fn Model.tick(edit self, now: Int, edit lead: Int) {
   if @asked is some(who) {

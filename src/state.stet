@@ -211,8 +211,15 @@ pub fn State.progress(self, id: ConversationId) -> (Int, Bool) {
   (@entry_count(id), @conversation(id).phase is :over)
 }
 
-// Returns false if the conversation is already over. `lot` is a random number.
-pub fn State.say(edit self, seat: Seat, text: Message, now: Moment, lot: Size) -> Bool {
+// Returns false if the conversation is already over. `started_at` and `lot` are as for `advance`.
+pub fn State.say(
+  edit self,
+  seat: Seat,
+  text: Message,
+  started_at: Moment,
+  now: Moment,
+  lot: Size,
+) -> Bool {
   claim if (old self).is_valid() { @is_valid() }
   claim @only_adds_to(old self)
 
@@ -224,13 +231,15 @@ pub fn State.say(edit self, seat: Seat, text: Message, now: Moment, lot: Size) -
   // Nothing that's already due is left for the timer.
   claim not @is_due(seat.conversation, now)
 
+  claim before State.advance(_, _, start, time, _) { start == started_at and time == now }
+
   // If the timer is late, an exchange whose time is up mustn't hold this message.
   id = seat.conversation
-  if @conversation(id).would_hold(seat.side) { @advance(id, now, lot) }
+  if @conversation(id).would_hold(seat.side) { @advance(id, started_at, now, lot) }
   if not @add_message(seat, text, now) { return false }
 
   // If this waited for the timer, another message could get in first.
-  @advance(id, now, lot)
+  @advance(id, started_at, now, lot)
   if @entry_count(id) >= max_entries { @end(id, now) }
   true
 }
@@ -265,16 +274,21 @@ pub fn State.end(edit self, id: ConversationId, now: Moment) {
   @record(id, conversation, events, now)
 }
 
-// Asks a question or ends an exchange, if one of those is due.
-pub fn State.advance(edit self, id: ConversationId, now: Moment, lot: Size) {
+// Asks a question or ends an exchange, if one of those is due. The relay has been up since
+// `started_at`, and `lot` is a random number.
+//
+// An exchange that an outage has interrupted falls due at its old time, and gets its new one here.
+// So a start needn't save anything.
+pub fn State.advance(edit self, id: ConversationId, started_at: Moment, now: Moment, lot: Size) {
   claim if (old self).is_valid() { @is_valid() }
   claim @only_adds_to(old self)
   claim not @is_due(id, now) and @is_over(id) == (old self).is_over(id)
+  claim @outlasts_outage(old self, id, now - started_at)
 
   var conversation = @conversation(id)
   if not conversation.is_due(now) { return }
   study = @study()
-  events = conversation.advance(study, edit @tally, now, lot)
+  events = conversation.advance(study, edit @tally, started_at, now, lot)
 
   // The tally has gone up by just the questions that are about to be recorded.
   prove every i in 0..@tally.counts.size {

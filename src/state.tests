@@ -37,11 +37,20 @@ fn State.whole_record(self, id: ConversationId) -> List<Entry> {
   @entries_between(id, 0, @entry_count(id)).map(((_, entry)) => entry)
 }
 
+// These are for a relay that has been up all along.
+fn State.say_at(edit self, seat: Seat, text: Message, now: Moment) -> Bool {
+  @say(seat, text, Moment.epoch(), now, 0)
+}
+
+fn State.advance_at(edit self, id: ConversationId, now: Moment) {
+  @advance(id, Moment.epoch(), now, 0)
+}
+
 test "a conversation ends when its record is full" {
   var state = with_conversations(1)
   seat = Seat { conversation: ConversationId(1), side: :a }
-  for _ in 0..10_000 { expect state.say(seat, "hello", Moment.epoch(), 0) }
-  expect not state.say(seat, "hello", Moment.epoch(), 0)
+  for _ in 0..10_000 { expect state.say_at(seat, "hello", Moment.epoch()) }
+  expect not state.say_at(seat, "hello", Moment.epoch())
   expect state.progress(seat.conversation) == (10_001, true)
 }
 
@@ -104,9 +113,9 @@ const bo = Seat { conversation: ConversationId(1), side: :b }
 // Ann has answered a question at 2 s, so her exchange should end at 4 s.
 fn after_answer() -> State {
   var state = with_conversations(1)
-  expect state.say(ann, "maybe", Moment.from_seconds(0), 0)
-  state.advance(ann.conversation, Moment.from_seconds(1), 0)
-  expect state.say(ann, "teal", Moment.from_seconds(2), 0)
+  expect state.say_at(ann, "maybe", Moment.from_seconds(0))
+  state.advance_at(ann.conversation, Moment.from_seconds(1))
+  expect state.say_at(ann, "teal", Moment.from_seconds(2))
   state
 }
 
@@ -117,7 +126,7 @@ fn State.events_after_answer(self) -> List<Event> {
 test "an exchange whose time is up doesn't hold the partner's message" {
   var state = after_answer()
   ms = each(3_999, 4_000, 4_300)
-  expect state.say(bo, "got it", Moment.from_ms(ms), 0)
+  expect state.say_at(bo, "got it", Moment.from_ms(ms))
   expect state.events_after_answer()
     == if ms < 4_000 {
       [:held(:b, "got it")]
@@ -128,7 +137,7 @@ test "an exchange whose time is up doesn't hold the partner's message" {
 
 test "the asked volunteer's line is hidden until their exchange has really ended" {
   var state = after_answer()
-  expect state.say(ann, "or green", Moment.from_ms(4_300), 0)
+  expect state.say_at(ann, "or green", Moment.from_ms(4_300))
   expect state.events_after_answer() == [:answer(:a, "or green")]
 }
 
@@ -161,7 +170,15 @@ fn screens_from_debrief(text: Str) -> (List<Text>, List<Text>) {
 }
 
 type Pause = Int where 0 <= it <= 5
-data Step { conversation: Int where 0 <= it <= 1, side: Side, word: Word, pause: Pause }
+
+// `outage` is how long the relay is down just before the message, if it is.
+data Step {
+  conversation: Int where 0 <= it <= 1,
+  side: Side,
+  word: Word,
+  pause: Pause,
+  outage: Pause?,
+}
 
 // `design`, as the model takes it.
 const timing = Timing {
@@ -177,13 +194,20 @@ fn compare_with_model(steps: [Step]) -> Int {
   var state = with_conversations(2)
   var models = [Model(timing, 1), Model(timing, 1)]
   var lead = 0
-  var now = 0
+  var now = 0, started_at = Moment.epoch()
   ids = [ConversationId(1), ConversationId(2)]
   for number, step in steps {
+    if step.outage is some(seconds) {
+      now += seconds
+      started_at = Moment.from_seconds(now)
+      for edit model in models { model.restart(now * 1_000) }
+    }
+
     text = Message.of("{step.word.name} {number}") else panic("that's a message")
     expect state.say(
       Seat { conversation: ids[step.conversation], side: step.side },
       text,
+      started_at,
       Moment.from_seconds(now),
       0,
     )
@@ -191,7 +215,7 @@ fn compare_with_model(steps: [Step]) -> Int {
     for _ in 0..step.pause {
       now += 1
       for i, id in ids {
-        state.advance(id, Moment.from_seconds(now), 0)
+        state.advance(id, started_at, Moment.from_seconds(now), 0)
         models[i].tick(now * 1_000, edit lead)
       }
     }
@@ -224,6 +248,7 @@ test "they agree over a long session with many questions" {
     side: Side.all[rng.below(2)],
     word: Word.all[rng.below(3)],
     pause: rng.below(4),
+    outage: if rng.below(20) == 0 { rng.below(6) } else { none },
   })
 
   expect compare_with_model(steps) > 40

@@ -5,6 +5,7 @@
 import tasks
 import server/listener
 import server/rules
+import ./presence { Present }
 import ./state { ConversationId, database, draw_lot }
 
 // The longest that it takes to try a failed step again, or to notice that the clock has been reset.
@@ -24,7 +25,11 @@ pub fn run() {
 // Returns false if the step failed.
 fn advance(id: ConversationId) -> Bool {
   tasks.isolated(() => {
-    database.change(rules.no_caller(), (state, tx) => state.advance(id, tx.now, draw_lot()))
+    started_at = Present.relay_since()
+    database.change(
+      rules.no_caller(),
+      (state, tx) => state.advance(id, started_at, tx.now, draw_lot()),
+    )
   }) catch failure {
     Log.line("can't advance conversation {id}: {failure}")
     return false

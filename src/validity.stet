@@ -56,6 +56,17 @@ spec fn State.is_due(self, id: ConversationId, now: Moment) -> Bool {
   @conversations.row(id) is some(chat) and chat.is_due(now)
 }
 
+// **Outages.** However long the relay was down, an exchange that isn't full stays open until the
+// relay has been up for the whole of one of its waits.
+spec fn State.outlasts_outage(self, before: State, id: ConversationId, up_for: Duration) -> Bool {
+  chat = before.conversations.row(id) else return true
+  :asking(exchange) = chat.phase else return true
+  (@conversations.row(id) is some(later) and later.phase is :asking(_))
+    or exchange.held.size >= 100
+    or (exchange.held.size > 0 and up_for >= chat.pace.max_hold)
+    or (exchange.last_answer_at is not none and up_for >= chat.pace.answer_pause)
+}
+
 // Whether an entry that `before` didn't have shows `text` to this seat as their own.
 spec fn State.has_new_line(self, before: State, seat: Seat, text: Message) -> Bool {
   any number: Int {

@@ -7,6 +7,7 @@ import server/rules
 import server/saved_state { Tx }
 import ./debrief
 import ./message { max_message_size, Message }
+import ./presence { Present }
 import ./state { database, draw_lot, Seat, State, VolunteerId }
 import ./transcript
 
@@ -78,7 +79,7 @@ fn wait_for_partner(edit connection: listener.Connection, id: VolunteerId) -> Se
 // Returns once the conversation is over.
 fn chat(edit connection: listener.Connection, seat: Seat) {
   // A volunteer speaks only from their own seat, and ends only their own conversation.
-  claim before State.say(_, speaker, _, _, _) { speaker == seat }
+  claim before State.say(_, speaker, _, _, _, _) { speaker == seat }
   claim before State.end(_, ended, _) { ended == seat.conversation }
 
   id = seat.conversation
@@ -99,7 +100,10 @@ fn chat(edit connection: listener.Connection, seat: Seat) {
       })
       :message(text) => {
         lot = draw_lot()
-        if save(edit connection, (state, tx) => state.say(seat, text, tx.now, lot)) == false {
+        started_at = Present.relay_since()
+        was_sent =
+          save(edit connection, (state, tx) => state.say(seat, text, started_at, tx.now, lot))
+        if was_sent == false {
           notify(edit connection, "That wasn't sent, since the conversation had ended.")
         }
       }
