@@ -868,6 +868,43 @@ test "however the relay stops, and however often, an exchange gets whole waits o
   })
 }
 
+// ## Volunteers who aren't connected
+
+fn hedge_count() -> Text { send("lena", "balance").lines()[2] }
+
+test "a volunteer who has gone isn't asked, even if they return within the lull" {
+  with_study(brisk_study, () => {
+    (ann, _) = pair("ann", "bo")
+    sent = Clock.now()
+    expect send("ann", "sort of red") == "you: sort of red\n"
+    close("ann")
+    sleep_until(sent, 1_200)
+    expect rejoin("ann", ann) == "you: sort of red\n"
+    sleep_until(sent, 3_000)
+    expect table_of<ExportRow>("lena", "export 1").map(row => row.event) == ["said"]
+    expect hedge_count() == "hedge,0"
+
+    _ = send("bo", "hello?")
+    expect receive("ann") == "partner: hello?\n"
+    expect send("ann", "sort of pink") == "you: sort of pink\n"
+    wait(400ms)
+    expect receive("ann") == "partner: sort of?\n"
+    expect hedge_count() == "hedge,1"
+  })
+}
+
+test "one connection is enough to be asked, even if the partner has none" {
+  with_study(brisk_study, () => {
+    (ann, _) = pair("ann", "bo")
+    _ = rejoin("ann-too", ann)
+    _ = send("ann", "sort of red")
+    close("ann")
+    close("bo")
+    wait(500ms)
+    expect receive("ann-too") == "you: sort of red\npartner: sort of?\n"
+  })
+}
+
 // ## The running relay against the model
 
 // A message is sent every two seconds at most. Under these timings, nothing falls due within 200 ms
