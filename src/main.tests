@@ -905,6 +905,69 @@ test "one connection is enough to be asked, even if the partner has none" {
   })
 }
 
+// Each of these opens a connection or closes it, or starts the relay or kills it.
+type Switch = speaker | speaker_too | listener | relay
+type Switches = List<Switch> where it.size <= 6
+
+// The switches come 1.5 s apart, so the question falls due after the third, with 10 s of lull left.
+test "a question is asked and counted exactly if its volunteer is connected when it falls due" (
+  is_speaker_a: Bool,
+  switches: Switches,
+) {
+  with_server(() => {
+    (speaker, listener) = if is_speaker_a {
+      pair("speaker", "listener")
+    } else {
+      (a, b) = pair("listener", "speaker")
+      (b, a)
+    }
+
+    sent = Clock.now()
+    _ = send("speaker", "sort of")
+    var open = Set.of([Switch.speaker, :listener]), is_up = true, was_there = true
+    for i, switch in switches {
+      sleep_until(sent, 1_500 * (i + 1))
+      if switch is :relay {
+        if is_up { kill() } else { _ = start_again() }
+        is_up = not is_up
+        for name in replace(edit open, Set()) { close(name.name) }
+      } else if open.swap_remove(switch) {
+        close(switch.name)
+      } else if is_up {
+        _ = rejoin(switch.name, if switch is :listener { listener } else { speaker })
+        _ = open.add(switch)
+      }
+
+      if i < 3 { was_there = open.has(:speaker) or open.has(:speaker_too) }
+    }
+
+    sleep_until(sent, 10_500)
+    if not is_up { _ = start_again() }
+    _ = rejoin("speaker-later", speaker)
+    wait(6s)
+    expect table_of<ExportRow>("lena", "export 1").map(row => row.event[..])
+      == if was_there { ["said", "question"] } else { ["said"] }
+    expect hedge_count() == if was_there { "hedge,1" } else { "hedge,0" }
+  })
+}
+
+// The relay can't act when the question falls due here, and only gets to it 3 s later.
+test "a late question still needs its volunteer to be there, and to have been there on time" {
+  with_server(() => {
+    (ann, _) = pair("ann", "bo")
+    _ = send("ann", "sort of")
+    set_disk_fault(each(:full, :error))
+    (leaves, returns) = each((false, false), (true, false), (true, true))
+    if leaves { close("ann") }
+    wait(7s)
+    if returns { _ = rejoin("ann", ann) }
+    wait(1s)
+    set_disk_fault(:ok)
+    wait(10s)
+    expect hedge_count() == if leaves { "hedge,0" } else { "hedge,1" }
+  })
+}
+
 // ## The running relay against the model
 
 // A message is sent every two seconds at most. Under these timings, nothing falls due within 200 ms
