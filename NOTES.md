@@ -7,7 +7,6 @@
 - **Is the acknowledgement an insertion that the spacing covers?** The spec says that insertions come only at eligible phrases, and never too close together. We count a question and its acknowledgement as one insertion, and space the questions. A study that can't accept that should leave `acknowledgement` out.
 - **Can a volunteer take their data back?** The spec doesn't say. They can end the conversation at any time, but nothing is erased.
 - **Should `/end` before pairing withdraw a volunteer?** It only disconnects them. They're still listed as waiting and can be paired, which uses up their partner's one conversation. The alternative is to record that they've left.
-- **Should a volunteer who has disconnected be asked a question?** They are. It counts toward the balance, and the export lists it as seen, though they see it only if they return. The alternative is to track who is connected.
 - **Must a conversation end even when nothing can be saved?** The end is saved like any change, so a failing disk can refuse `/end`. So can full memory, while about 100 KB of messages are held. The volunteer is told, and has to try again for their debrief.
 - **Must the relay cope with its clock being reset?** It follows a step of over a minute. After a step back, an open exchange can last that much longer, hiding the asked volunteer's next lines, and a delay can be reported as negative. After a step forward, questions can be closer together in real time. The alternative is a clock of its own, whose times wouldn't match the machine's.
 
@@ -21,12 +20,14 @@
 7. At the end, we can both see exactly what was changed, and the researcher's record shows what each of us really saw.
 8. My exchange lasts until my answer has paused, a held message has waited its time, 100 are held, or the conversation ends. I get an acknowledgement only as it ends, and only if I answered.
 9. Time that the relay spends down never ends my exchange.
+10. No question is put to me, or counted, while I have no connection.
 
 ## Other rules that a user would notice
 - A volunteer is in one conversation only, since the debrief tells them what to look for.
 - A message has at most 2,000 bytes, and no control characters (even tabs) or marks that change the direction of text. Any other is refused with a notice, and a blank line is ignored.
 - Nobody is told when their partner disconnects. Messages wait for the partner's return, and either volunteer can still type `/end`, which before pairing only disconnects.
 - A conversation ends by itself at the first message that leaves its record with 10,000 entries or more, and an exchange once 100 messages are held.
+- A question falls due once the lull and the gap have both passed. If the relay is late in asking it, the volunteer has to have been connected ever since, so one that fell due during an outage is passed over.
 - A message that was held is never asked about, and doesn't count toward `min_gap_messages`.
 - If a message fits several conditions, the one with the fewest questions in the study is used, then the fewest in that conversation, and then one at random. Its first listed phrase that fits is the one that's quoted.
 - Punctuation, symbols and emoji break a phrase, but an apostrophe or a hyphen between letters is part of its word, however it's typed (´ and \` count as apostrophes). Characters that can't be seen are ignored, except that a zero-width space is a space. In Chinese, Japanese, Thai, Lao, Khmer and Burmese, a phrase matches anywhere.

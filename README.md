@@ -51,6 +51,11 @@ To save an export from bash:
 
 After a restart, both of those waits count from no earlier than the start, so that the asked volunteer can come back and answer. `held_ms` and the debrief's delay still count from when the message was sent.
 
+## When someone is away
+A question goes only to a volunteer who has a connection open. If they have none when it falls due, that message is passed over, even if they return within the lull. Nothing is recorded or counted for it, and it doesn't start a new gap. Whether the partner is connected makes no difference, and an exchange that's already open carries on.
+
+That has two limits. A dead connection counts as open until the relay notices. And `a_saw` and `b_saw` include lines that were waiting for a volunteer who never came back.
+
 ## How far you can rely on it
 **Proved of the saved data,** whichever command, message or timer changes it (src/history.stet, src/validity.stet and `State.rules`):
 - Both sides of a conversation are volunteers who have agreed, and no two volunteers share a side. A volunteer's code, consent and side never change once they're set.

@@ -22,6 +22,13 @@ pub data Exchange {
   resumed_at: Moment? = none,  // a start of the relay, which neither wait counts from before
 }
 
+// Since when the relay has been up, and each side connected, without a break. This isn't saved.
+pub data Presence { relay: Moment, a: Moment?, b: Moment? }
+
+pub fn Presence.of(self, side: Side) -> Moment? {
+  if side is :a { @a } else { @b }
+}
+
 pub type Phase = talking(Cue?) | asking(Exchange) | over
 
 pub type Conversation {
@@ -96,6 +103,18 @@ pub spec fn is_good_time(chat: Conversation, cue: Cue, now: Moment) -> Bool {
   is_lull
     and now - last >= chat.pace.min_gap
     and chat.messages_since_question >= chat.pace.min_gap_messages
+}
+
+// Whether the cue's author is connected, and already was when the lull and the gap had both passed.
+spec fn was_there(chat: Conversation, cue: Cue, presence: Presence) -> Bool {
+  arrived = match cue.side {
+    :a => presence.a
+    :b => presence.b
+  }
+
+  arrived is some(at)
+    and (at - cue.at <= chat.pace.min_lull
+      or (chat.last_question_at is some(last) and at - last <= chat.pace.min_gap))
 }
 
 // ## What the volunteers do
@@ -238,20 +257,20 @@ fn Exchange.should_end(self, pace: Pace, now: Moment) -> Bool {
 
 fn Exchange.wait_start(self, sent_at: Moment) -> Moment { max(sent_at, @resumed_at else sent_at) }
 
-// Asks a question or ends an exchange, if one of those is due. The relay has been up since
-// `started_at`, and `lot` is a random number.
+// Asks a question or ends an exchange, if one of those is due. `lot` is a random number.
 pub fn Conversation.advance(
   edit self,
   study: Study,
   edit tally: Tally,
-  started_at: Moment,
+  presence: Presence,
   now: Moment,
   lot: Size,
 ) -> List<Event> {
   require tally.counts.size == study.conditions.size
 
   // **Eligibility and spacing.** A question goes to whoever spoke last, about a phrase of theirs,
-  // at a time that the study allows. It opens an exchange, and is counted.
+  // at a time that the study allows, if they were there when it fell due. It opens an exchange,
+  // and is counted.
   claim every event in result {
     if event is :question(side, _, choice) {
       result.size == 1
@@ -259,6 +278,7 @@ pub fn Conversation.advance(
         and side == cue.side
         and is_eligible(choice, study.conditions, old tally, cue.text)
         and is_good_time(old self, cue, now)
+        and was_there(old self, cue, presence)
         and @phase == :asking(Exchange { asked: side, last_answer_at: none, held: [] })
         and @last_question_at == now
         and @messages_since_question == 0
@@ -279,7 +299,9 @@ pub fn Conversation.advance(
   claim keeps_secret(old self, result)
 
   // When a question may be asked, one is.
-  claim if old @phase is :talking(some(cue)) and is_good_time(old self, cue, now) {
+  claim if old @phase is :talking(some(cue))
+      and is_good_time(old self, cue, now)
+      and was_there(old self, cue, presence) {
     every i in 0..study.conditions.size {
       if could_use(study.conditions, old tally, i, cue.text) { has_question(result) }
     }
@@ -293,10 +315,10 @@ pub fn Conversation.advance(
   // **Exchanges.** One ends as soon as it's finished, and no sooner, since the rest of its answer
   // would then go to the partner. Time from before the relay started doesn't count.
   claim if old @phase is :asking(exchange) {
-    if is_finished(exchange, @pace, started_at, now) {
+    if is_finished(exchange, @pace, presence.relay, now) {
       @phase is :talking(none)
     } else {
-      @phase == :asking(Exchange { ..exchange, resumed_at: started_at }) and result == []
+      @phase == :asking(Exchange { ..exchange, resumed_at: presence.relay }) and result == []
     }
   }
 
@@ -313,7 +335,7 @@ pub fn Conversation.advance(
     }
   }
 
-  claim if old @phase is :asking(exchange) and is_finished(exchange, @pace, started_at, now) {
+  claim if old @phase is :asking(exchange) and is_finished(exchange, @pace, presence.relay, now) {
     if exchange.last_answer_at is not none and study.acknowledgement is not none {
       has_acknowledgement(result)
     }
@@ -329,14 +351,24 @@ pub fn Conversation.advance(
   // One call does all that's due.
   claim not @is_due(now)
 
-  if edit @phase is :asking(exchange) { exchange.resumed_at = started_at }
+  if edit @phase is :asking(exchange) { exchange.resumed_at = presence.relay }
   if not @is_due(now) { return [] }
 
   match replace(edit @phase, :talking(none)) {
+    :talking(some(cue)) if @was_away(cue, presence) => []
     :talking(some(cue)) => @ask_about(cue, study, edit tally, now, lot)
     :asking(exchange) => exchange.acknowledgement(study) + exchange.releases()
     :talking(none) | :over => panic("nothing is due then")
   }
+}
+
+// Whether the cue's author has been without a connection since a question about it fell due. The
+// timer can be late, as after an outage, so it isn't enough that they have one now.
+fn Conversation.was_away(self, cue: Cue, presence: Presence) -> Bool {
+  arrived = presence.of(cue.side) else return true
+  if arrived - cue.at <= @pace.min_lull { return false }
+  last = @last_question_at else return true
+  arrived - last > @pace.min_gap
 }
 
 fn Conversation.ask_about(

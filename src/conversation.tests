@@ -19,9 +19,11 @@ const question_to_a = Event.question(:a, "sort of?", Choice { condition: 0, phra
 
 fn at(seconds: Int) -> Moment { Moment.from_seconds(seconds) }
 
+const all_along = Presence { relay: at(0), a: at(0), b: at(0) }
+
 fn Conversation.advance_to(edit self, seconds: Int) -> List<Event> {
   var tally = Tally(1, 1)
-  @advance(design, edit tally, at(0), at(seconds), 0)
+  @advance(design, edit tally, all_along, at(seconds), 0)
 }
 
 // Volunteer a was asked a question at 2 s.
@@ -102,6 +104,17 @@ test "the next question needs both enough time and enough messages" {
   expect chat.advance_to(22) == [question_to_a]
 }
 
+test "a question that waits for the gap needs its volunteer only from the end of the gap" {
+  var chat = after_question(), tally = Tally(1, 1)
+  _ = chat.say(:a, "teal", at(3))
+  _ = chat.advance_to(6)
+  for _ in 0..2 { _ = chat.say(:a, "sort of", at(18)) }
+  arrived = each(21, 22, 23)
+  expect chat.advance(design, edit tally, Presence { ..all_along, a: at(arrived) }, at(23), 0)
+    == if arrived <= 22 { [question_to_a] } else { [] }
+  expect chat.due() is none
+}
+
 test "ending in the middle of an exchange delivers what was held" {
   var chat = after_question()
   _ = chat.say(:b, "bye", at(3))
@@ -124,12 +137,12 @@ fn questions_about(texts: [Message]) -> List<Message> {
   for i, text in texts {
     var tally = Tally(2, 1)
     for line in ["well", text] { _ = chat.say(:a, line, at(60 * i)) }
-    for event in chat.advance(study, edit tally, at(0), at(60 * i + 2), 0) {
+    for event in chat.advance(study, edit tally, all_along, at(60 * i + 2), 0) {
       if event is :question(_, question, _) { questions.push(question) }
     }
 
     _ = chat.say(:a, "teal", at(60 * i + 3))
-    _ = chat.advance(study, edit tally, at(0), at(60 * i + 6), 0)
+    _ = chat.advance(study, edit tally, all_along, at(60 * i + 6), 0)
   }
 
   questions

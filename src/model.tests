@@ -15,6 +15,7 @@ pub type Model {
   max_lead: Int,
   pub readonly lines: List<ShownLine> = [],
   latest: (Int, Text, Int)? = none,  // who spoke last, what they said, and when
+  connected: Set<Int> = Set(),
   asked: Int? = none,
   answered_at: Int? = none,
   held: List<(Text, Int)> = [],
@@ -31,6 +32,7 @@ pub fn Model.screen(self, who: Int) -> List<Text> {
 fn Model.show(edit self, who: Int, text: Str, at: Int) { @lines.push(ShownLine { who, text, at }) }
 
 pub fn Model.say(edit self, who: Int, text: Str, now: Int) {
+  @connected.add(who)
   @show(who, "you: {text}", now)
   if @asked is none {
     @show(1 - who, "partner: {text}", now)
@@ -43,8 +45,11 @@ pub fn Model.say(edit self, who: Int, text: Str, now: Int) {
   }
 }
 
-// The relay has started again, so an exchange's waits begin again too.
+pub fn Model.hang_up(edit self, who: Int) { @connected.swap_remove(who) }
+
+// The relay has started again, so nobody is connected, and an exchange's waits begin again.
 pub fn Model.restart(edit self, now: Int) {
+  @connected.clear()
   if @answered_at is not none { @answered_at = now }
   for edit message in @held { message.1 = now }
 }
@@ -65,6 +70,7 @@ pub fn Model.tick(edit self, now: Int, edit lead: Int) {
   if now - at < @timing.min_lull or now - @last_question_at < @timing.min_gap { return }
   if @messages_since < 2 { return }
   @latest = none
+  if not @connected.has(who) { return }
   (question, change) = if text.contains("maybe") {
     ("maybe?", 1)
   } else if text.contains("thing") {

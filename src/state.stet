@@ -6,7 +6,7 @@ import sha256
 import server/saved_state
 import server/store
 import ./balance { Tally }
-import ./conversation { Conversation }
+import ./conversation { Conversation, Presence }
 import ./events { Entry, Event, Side }
 import ./history { is_sound, is_step, stamped }
 import ./message { Message }
@@ -29,11 +29,16 @@ pub data Seat { conversation: ConversationId, side: Side }
 
 // Only a hash of the volunteer's code is kept, so the saved data lets nobody sign in.
 pub data Volunteer { code_hash: [u8; 32], agreed_at: Moment? = none, seat: Seat? = none }
-pub data VolunteerIndexes { code_hash: store.Index<[u8; 32]> }
+
+pub data VolunteerIndexes {
+  code_hash: store.Index<[u8; 32]>,
+  seat: store.Index<(ConversationId, Text)>,
+}
 
 pub VolunteerIndexes is store.Indexes<VolunteerId, Volunteer> {
   fn add_keys(edit self, _id: VolunteerId, volunteer: Volunteer) {
     @code_hash.add_unique(volunteer.code_hash)
+    if volunteer.seat is some(seat) { @seat.add_unique((seat.conversation, seat.side.name)) }
   }
 }
 
@@ -155,6 +160,12 @@ pub fn State.seat(self, id: VolunteerId) -> Seat? {
   @volunteers.get(id)?.seat
 }
 
+pub fn State.volunteer_in(self, seat: Seat) -> VolunteerId {
+  (id, _) = @volunteers.find(it => it.seat, (seat.conversation, seat.side.name))
+    else panic("both sides of a conversation are volunteers")
+  id
+}
+
 // ## Conversations
 
 pub fn State.pair(edit self, a: VolunteerId, b: VolunteerId) -> ConversationId {
@@ -211,12 +222,12 @@ pub fn State.progress(self, id: ConversationId) -> (Int, Bool) {
   (@entry_count(id), @conversation(id).phase is :over)
 }
 
-// Returns false if the conversation is already over. `started_at` and `lot` are as for `advance`.
+// Returns false if the conversation is already over. `lot` is a random number.
 pub fn State.say(
   edit self,
   seat: Seat,
   text: Message,
-  started_at: Moment,
+  presence: Presence,
   now: Moment,
   lot: Size,
 ) -> Bool {
@@ -231,15 +242,15 @@ pub fn State.say(
   // Nothing that's already due is left for the timer.
   claim not @is_due(seat.conversation, now)
 
-  claim before State.advance(_, _, start, time, _) { start == started_at and time == now }
+  claim before State.advance(_, _, present, time, _) { present == presence and time == now }
 
   // If the timer is late, an exchange whose time is up mustn't hold this message.
   id = seat.conversation
-  if @conversation(id).would_hold(seat.side) { @advance(id, started_at, now, lot) }
+  if @conversation(id).would_hold(seat.side) { @advance(id, presence, now, lot) }
   if not @add_message(seat, text, now) { return false }
 
   // If this waited for the timer, another message could get in first.
-  @advance(id, started_at, now, lot)
+  @advance(id, presence, now, lot)
   if @entry_count(id) >= max_entries { @end(id, now) }
   true
 }
@@ -274,21 +285,27 @@ pub fn State.end(edit self, id: ConversationId, now: Moment) {
   @record(id, conversation, events, now)
 }
 
-// Asks a question or ends an exchange, if one of those is due. The relay has been up since
-// `started_at`, and `lot` is a random number.
+// Asks a question or ends an exchange, if one of those is due. `lot` is a random number.
 //
 // An exchange that an outage has interrupted falls due at its old time, and gets its new one here.
 // So a start needn't save anything.
-pub fn State.advance(edit self, id: ConversationId, started_at: Moment, now: Moment, lot: Size) {
+pub fn State.advance(edit self, id: ConversationId, presence: Presence, now: Moment, lot: Size) {
   claim if (old self).is_valid() { @is_valid() }
   claim @only_adds_to(old self)
   claim not @is_due(id, now) and @is_over(id) == (old self).is_over(id)
-  claim @outlasts_outage(old self, id, now - started_at)
+  claim @outlasts_outage(old self, id, now - presence.relay)
+
+  // Nothing is asked, recorded or counted for a volunteer who has no connection.
+  claim if (old @conversations).row(id) is some(chat)
+      and chat.phase is :talking(some(cue))
+      and presence.of(cue.side) is none {
+    @tally == old @tally and record_of(@entries, id) == record_of(old @entries, id)
+  }
 
   var conversation = @conversation(id)
   if not conversation.is_due(now) { return }
   study = @study()
-  events = conversation.advance(study, edit @tally, started_at, now, lot)
+  events = conversation.advance(study, edit @tally, presence, now, lot)
 
   // The tally has gone up by just the questions that are about to be recorded.
   prove every i in 0..@tally.counts.size {

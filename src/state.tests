@@ -37,14 +37,13 @@ fn State.whole_record(self, id: ConversationId) -> List<Entry> {
   @entries_between(id, 0, @entry_count(id)).map(((_, entry)) => entry)
 }
 
-// These are for a relay that has been up all along.
+const all_along = Presence { relay: Moment.epoch(), a: Moment.epoch(), b: Moment.epoch() }
+
 fn State.say_at(edit self, seat: Seat, text: Message, now: Moment) -> Bool {
-  @say(seat, text, Moment.epoch(), now, 0)
+  @say(seat, text, all_along, now, 0)
 }
 
-fn State.advance_at(edit self, id: ConversationId, now: Moment) {
-  @advance(id, Moment.epoch(), now, 0)
-}
+fn State.advance_at(edit self, id: ConversationId, now: Moment) { @advance(id, all_along, now, 0) }
 
 test "a conversation ends when its record is full" {
   var state = with_conversations(1)
@@ -171,13 +170,15 @@ fn screens_from_debrief(text: Str) -> (List<Text>, List<Text>) {
 
 type Pause = Int where 0 <= it <= 5
 
-// `outage` is how long the relay is down just before the message, if it is.
+// `outage` is how long the relay is down just before the message, if it is. The sender connects
+// if they have to, and if `hangs_up` they disconnect straight afterward.
 data Step {
   conversation: Int where 0 <= it <= 1,
   side: Side,
   word: Word,
   pause: Pause,
   outage: Pause?,
+  hangs_up: Bool,
 }
 
 // `design`, as the model takes it.
@@ -189,33 +190,47 @@ const timing = Timing {
   min_gap: 7_000,
 }
 
+fn Presence.set(edit self, side: Side, since: Moment?) {
+  if side is :a { @a = since } else { @b = since }
+}
+
 // Returns the number of questions that were asked.
 fn compare_with_model(steps: [Step]) -> Int {
   var state = with_conversations(2)
   var models = [Model(timing, 1), Model(timing, 1)]
   var lead = 0
-  var now = 0, started_at = Moment.epoch()
+  var now = 0
+  var present = [Presence { relay: Moment.epoch(), a: none, b: none }; 2]
   ids = [ConversationId(1), ConversationId(2)]
   for number, step in steps {
     if step.outage is some(seconds) {
       now += seconds
-      started_at = Moment.from_seconds(now)
+      present = [Presence { relay: Moment.from_seconds(now), a: none, b: none }; 2]
       for edit model in models { model.restart(now * 1_000) }
     }
 
+    present[step.conversation].set(
+      step.side,
+      present[step.conversation].of(step.side) else Moment.from_seconds(now),
+    )
     text = Message.of("{step.word.name} {number}") else panic("that's a message")
     expect state.say(
       Seat { conversation: ids[step.conversation], side: step.side },
       text,
-      started_at,
+      present[step.conversation],
       Moment.from_seconds(now),
       0,
     )
     models[step.conversation].say(Int(step.side), text, now * 1_000)
+    if step.hangs_up {
+      present[step.conversation].set(step.side, none)
+      models[step.conversation].hang_up(Int(step.side))
+    }
+
     for _ in 0..step.pause {
       now += 1
       for i, id in ids {
-        state.advance(id, started_at, Moment.from_seconds(now), 0)
+        state.advance(id, present[i], Moment.from_seconds(now), 0)
         models[i].tick(now * 1_000, edit lead)
       }
     }
@@ -249,6 +264,7 @@ test "they agree over a long session with many questions" {
     word: Word.all[rng.below(3)],
     pause: rng.below(4),
     outage: if rng.below(20) == 0 { rng.below(6) } else { none },
+    hangs_up: rng.below(10) == 0,
   })
 
   expect compare_with_model(steps) > 40

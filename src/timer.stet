@@ -5,7 +5,7 @@
 import tasks
 import server/listener
 import server/rules
-import ./presence { Present }
+import ./presence
 import ./state { ConversationId, database, draw_lot }
 
 // The longest that it takes to try a failed step again, or to notice that the clock has been reset.
@@ -25,10 +25,10 @@ pub fn run() {
 // Returns false if the step failed.
 fn advance(id: ConversationId) -> Bool {
   tasks.isolated(() => {
-    started_at = Present.relay_since()
+    present = presence.in_conversation(id)
     database.change(
       rules.no_caller(),
-      (state, tx) => state.advance(id, started_at, tx.now, draw_lot()),
+      (state, tx) => state.advance(id, present, tx.now, draw_lot()),
     )
   }) catch failure {
     Log.line("can't advance conversation {id}: {failure}")

@@ -33,6 +33,7 @@ pub fn serve(edit connection: listener.Connection, id: VolunteerId) {
       }
   }
 
+  _signed_in = Present.sign_in(id)
   connection.idle_timeout = forever  // A volunteer may only listen. TCP keepalive drops a dead one.
   notify(edit connection, "You are volunteer {id}.")
   if not ask_for_consent(edit connection, id) { return }
@@ -100,9 +101,8 @@ fn chat(edit connection: listener.Connection, seat: Seat) {
       })
       :message(text) => {
         lot = draw_lot()
-        started_at = Present.relay_since()
-        was_sent =
-          save(edit connection, (state, tx) => state.say(seat, text, started_at, tx.now, lot))
+        present = presence.in_conversation(id)
+        was_sent = save(edit connection, (state, tx) => state.say(seat, text, present, tx.now, lot))
         if was_sent == false {
           notify(edit connection, "That wasn't sent, since the conversation had ended.")
         }
