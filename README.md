@@ -24,7 +24,7 @@ Everyone connects with a line client, such as `nc 127.0.0.1 7000`. Lines are UTF
 | Command | Reply |
 |-|-|
 | `invite` | A new volunteer's number, and the code to give them, which is shown only once |
-| `volunteers` | A table of who is invited, waiting, talking or finished |
+| `volunteers` | A table of who is invited, waiting, talking or finished. Its last column, `connected`, is `yes` or `no`, so look there before you pair |
 | `pair 1 2` | The number of a new conversation, in which volunteer 1 is side a and 2 is side b |
 | `end 1` | Ends conversation 1 |
 | `balance` | A table of how many questions each condition has had |

@@ -144,7 +144,7 @@ test "/end disconnects a volunteer who hasn't agreed, and their later lines aren
   with_server(() => {
     _ = send("ann", invite())
     expect write_bytes("ann", "/end\n/agree\n", 1s).is_closed()
-    expect send("lena", "volunteers").ends_with("1,invited,,,\n")
+    expect send("lena", "volunteers").ends_with("1,invited,,,,no\n")
   })
 }
 
@@ -504,7 +504,7 @@ data ExportRow {
 
 ExportRow is csv.Csv
 
-data VolunteerRow { status: Text, conversation: Int?, side: Text }
+data VolunteerRow { status: Text, conversation: Int?, side: Text, connected: Text }
 VolunteerRow is csv.Csv
 
 fn table_of<T: csv.Csv + Owned>(connection: Str, command: Str) -> List<T> {
@@ -870,6 +870,10 @@ test "however the relay stops, and however often, an exchange gets whole waits o
 
 // ## Volunteers who aren't connected
 
+fn who_is_connected() -> List<Text> {
+  table_of<VolunteerRow>("lena", "volunteers").map(row => row.connected)
+}
+
 fn hedge_count() -> Text { send("lena", "balance").lines()[2] }
 
 test "a volunteer who has gone isn't asked, even if they return within the lull" {
@@ -902,6 +906,28 @@ test "one connection is enough to be asked, even if the partner has none" {
     close("bo")
     wait(500ms)
     expect receive("ann-too") == "you: sort of red\npartner: sort of?\n"
+    expect who_is_connected() == ["yes", "no"]
+  })
+}
+
+test "the researcher can see who is connected, at any stage and after a restart" {
+  with_server(() => {
+    _ = pair("ann", "bo")
+    _ = enroll("cy")
+    _ = send("di", invite())
+    _ = invite()
+    expect who_is_connected() == ["yes", "yes", "yes", "yes", "no"]
+    expect send("lena", "volunteers").lines()[1]
+      == "volunteer,status,agreed_at,conversation,side,connected"
+
+    _ = send("ann", "/end")
+    close("cy")
+    wait(100ms)
+    expect who_is_connected() == ["no", "no", "no", "yes", "no"]
+
+    kill()
+    _ = start_again()
+    expect who_is_connected() == ["no", "no", "no", "no", "no"]
   })
 }
 

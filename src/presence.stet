@@ -45,6 +45,8 @@ fn by_the_clock(time: MonotonicTime) -> Moment {
   Moment.from_ms((Clock.now() - elapsed).ms())
 }
 
+pub fn is_connected(id: VolunteerId) -> Bool { Present.volunteer_since(id) is not none }
+
 pub fn in_conversation(conversation: ConversationId) -> Presence {
   state = database.state()
   Presence {

@@ -1,7 +1,7 @@
 // The tables that a researcher can ask for, as CSV. No cell has a line break, so a row is a line.
 import csv
 import ./events { Entry, Event, Side }
-import ./state { ConversationId, State }
+import ./state { ConversationId, State, VolunteerId }
 import ./study { Study }
 
 // Cells are written exactly. One with a volunteer's text begins with "you: " or "partner: ", so a
@@ -63,10 +63,10 @@ pub fn balance(state: State) -> List<Text> {
   rows
 }
 
-pub fn volunteers(state: State) -> List<Text> {
-  var rows: List<Text> = ["volunteer,status,agreed_at,conversation,side\n"]
+pub fn volunteers(state: State, is_connected: fn(VolunteerId) -> Bool) -> List<Text> {
+  var rows: List<Text> = ["volunteer,status,agreed_at,conversation,side,connected\n"]
   for (id, volunteer) in state.volunteers.all().to_list() {
-    rows.push(row(match (volunteer.agreed_at, volunteer.seat) {
+    cells: List<Text> = match (volunteer.agreed_at, volunteer.seat) {
       (none, _) => ["{id}", "invited", "", "", ""]
       (some(agreed_at), none) => ["{id}", "waiting", "{agreed_at}", "", ""]
       (some(agreed_at), some(seat)) => {
@@ -74,7 +74,9 @@ pub fn volunteers(state: State) -> List<Text> {
         status: Text = if is_over { "finished" } else { "talking" }
         ["{id}", status, "{agreed_at}", "{seat.conversation}", seat.side.name]
       }
-    }))
+    }
+
+    rows.push(row(cells + [if is_connected(id) { "yes" } else { "no" }]))
   }
 
   rows

@@ -4,6 +4,7 @@ import codec
 import error
 import server/listener
 import server/rules
+import ./presence
 import ./reports
 import ./state { ConversationId, database, Refusal, VolunteerId }
 import ./transcript
@@ -75,7 +76,8 @@ fn run(edit connection: listener.Connection, command: Command) {
 
       connection.send("OK\n")
     }
-    :volunteers => send_table(edit connection, reports.volunteers(database.state()))
+    :volunteers =>
+      send_table(edit connection, reports.volunteers(database.state(), presence.is_connected))
     :balance => send_table(edit connection, reports.balance(database.state()))
     :export(id) => send_export(edit connection, id)
   }
