@@ -994,6 +994,63 @@ test "a late question still needs its volunteer to be there, and to have been th
   })
 }
 
+// ## Leaving
+
+const farewell = "* You have left. Your code will let you join again.\n"
+const thanks = "* Thank you for agreeing. Please wait for a partner.\n"
+
+fn row_of(volunteer: Int) -> Text { send("lena", "volunteers").lines()[volunteer + 1] }
+
+// Sends `text`, and returns what comes back before the relay closes the connection.
+fn last_words(connection: Str, text: Str) -> Text {
+  reply = write_bytes(connection, text, 1s)
+  expect reply.is_closed()
+  reply.bytes().utf8_lossy()
+}
+
+// Ann and Bo are waiting, and Ann leaves, with two connections open. Returns her code, and when she
+// agreed.
+fn ann_leaves() -> (Text, Text) {
+  (_, ann) = enroll("ann")
+  _ = enroll("bo")
+  _ = send("ann-too", ann)
+  waiting = row_of(1)
+  agreed_at = waiting.split(',').get(2) else panic("the row is too short")
+  expect last_words("ann", "/end\n") == farewell
+  expect last_words("ann-too", "") == farewell
+  (ann, agreed_at)
+}
+
+test "a waiting volunteer who types /end has left, and can't be paired even after a restart" {
+  with_study(brisk_study, () => {
+    (_, agreed_at) = ann_leaves()
+    if each(false, true) {
+      power_loss()
+      _ = start_again()
+    }
+
+    expect send("lena", "pair 1 2") == "ERR volunteer left\n"
+    expect send("lena", "pair 2 1") == "ERR volunteer left\n"
+    expect row_of(1) == "1,left,{agreed_at},,,no"
+    expect row_of(2).starts_with("2,waiting,")
+  })
+}
+
+test "a volunteer who has left is waiting again only once they agree again" {
+  with_study(brisk_study, () => {
+    (ann, agreed_at) = ann_leaves()
+    expect send("ann-again", ann) == "{welcome}* You are volunteer 1.\n{consent}"
+    expect row_of(1) == "1,left,{agreed_at},,,yes"
+    expect send("lena", "pair 1 2") == "ERR volunteer left\n"
+    expect send("ann-again", "/agree") == thanks
+    expect row_of(1) == "1,waiting,{agreed_at},,,yes"
+    close("ann-again")
+    wait(100ms)
+    expect row_of(1) == "1,waiting,{agreed_at},,,no"
+    expect send("lena", "pair 1 2") == "OK 1\n"
+  })
+}
+
 // ## The running relay against the model
 
 // A message is sent every two seconds at most. Under these timings, nothing falls due within 200 ms
