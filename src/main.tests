@@ -1051,6 +1051,117 @@ test "a volunteer who has left is waiting again only once they agree again" {
   })
 }
 
+// `agree` and `end` are typed on the connection, which signs in first if it isn't open.
+type Act = sign_in | agree | end | hang_up | restart
+data Move { on_second: Bool, act: Act }
+type Moves = List<Move> where it.size <= 12
+
+test "whatever a volunteer does, they're paired only if they've agreed since they last left" (
+  moves: Moves,
+) {
+  with_server(() => {
+    ann = invite()
+    _ = enroll("bo")
+    var status = "invited", open = Set<Text>()
+    for move in moves {
+      name: Text = if move.on_second { "ann-too" } else { "ann" }
+      if move.act is :sign_in | :agree | :end and open.add(name) {
+        expect send(name, ann).ends_with(if status == "waiting" { thanks } else { consent })
+      }
+
+      match move.act {
+        :sign_in => {}
+        :agree => {
+          _ = send(name, "/agree")
+          status = "waiting"
+        }
+        :end if status == "waiting" => {
+          expect last_words(name, "/end\n").ends_with(farewell)
+          open.swap_remove(name)
+          for other in replace(edit open, Set()) {
+            expect last_words(other, "").ends_with(farewell)
+          }
+
+          status = "left"
+        }
+        :end => {
+          expect last_words(name, "/end\n") == ""
+          open.swap_remove(name)
+        }
+        :hang_up => if open.swap_remove(name) { close(name) }
+        :restart => {
+          power_loss()
+          for other in replace(edit open, Set()) { close(other) }
+          _ = start_again()
+        }
+      }
+
+      wait(100ms)
+      row = table_of<VolunteerRow>("lena", "volunteers")[0]
+      expect row.status == status and (row.connected == "no") == open.is_empty()
+    }
+
+    expect send("lena", "pair 2 1") == match status {
+      "waiting" => "OK 1\n"
+      "left" => "ERR volunteer left\n"
+      else => "ERR not agreed\n"
+    }
+  })
+}
+
+// With a slow disk, the second of these arrives while the first is still being saved.
+test "/end that races with a pairing either stops it or ends its conversation" {
+  var replies = Set<Text>()
+  for delay in [-50, -5, 0, 5, 50] {
+    with_server(() => {
+      for name in ["ann", "bo"] { _ = enroll(name) }
+      set_disk_fault(:slow(20ms))
+      began = Clock.now()
+      (ann_saw, reply) = tasks.all(
+        () => {
+          sleep_until(began, 50 + delay)
+          last_words("ann", "/end\n")
+        },
+        () => {
+          sleep_until(began, 50)
+          send("lena", "pair 1 2")
+        },
+      )
+
+      statuses = table_of<VolunteerRow>("lena", "volunteers").map(row => row.status)
+      if reply == "OK 1\n" {
+        expect statuses == ["finished", "finished"] and ann_saw.ends_with("{debrief.closing}\n")
+      } else {
+        expect statuses == ["left", "waiting"] and ann_saw == farewell
+      }
+
+      replies.add(reply)
+    })
+  }
+
+  expect replies == Set.of([Text("OK 1\n"), "ERR volunteer left\n"])
+}
+
+test "a volunteer who is told that they've left has left, whatever their other connection sends" {
+  with_server(() => {
+    ann = invite()
+    for name in ["ann", "ann-too"] { _ = send(name, ann) }
+    set_disk_fault(:slow(20ms))
+    began = Clock.now()
+    delay = each(0, 10, 15, 25, 30, 35)
+    (first, second) = tasks.all(
+      () => last_words("ann", "/agree\n/end\n"),
+      () => {
+        sleep_until(began, delay)
+        last_words("ann-too", "/agree\n")
+      },
+    )
+
+    expect first.ends_with(farewell) and second.ends_with(farewell)
+    expect row_of(1).starts_with("1,left,")
+  })
+}
+
 // ## The running relay against the model
 
 // A message is sent every two seconds at most. Under these timings, nothing falls due within 200 ms
