@@ -6,7 +6,6 @@
 - **Which messages are the answer?** The relay can't read minds, so it goes by time: whatever the asked volunteer sends until the exchange ends. A line that they were already typing is hidden too, and an answer that comes after the exchange has ended is passed on like any message, which shows the partner a reply to a question that they never asked. The alternative is to hide their next line however late it comes, which may be a real message.
 - **Is the acknowledgement an insertion that the spacing covers?** The spec says that insertions come only at eligible phrases, and never too close together. We count a question and its acknowledgement as one insertion, and space the questions. A study that can't accept that should leave `acknowledgement` out.
 - **Can a volunteer take their data back?** The spec doesn't say. They can end the conversation at any time, but nothing is erased.
-- **Should `/end` before pairing withdraw a volunteer?** It only disconnects them. They're still listed as waiting and can be paired, which uses up their partner's one conversation. The alternative is to record that they've left.
 - **Must a conversation end even when nothing can be saved?** The end is saved like any change, so a failing disk can refuse `/end`. So can full memory, while about 100 KB of messages are held. The volunteer is told, and has to try again for their debrief.
 - **Must the relay cope with its clock being reset?** It follows a step of over a minute. After a step back, an open exchange can last that much longer, hiding the asked volunteer's next lines, and a delay can be reported as negative. After a step forward, questions can be closer together in real time. The alternative is a clock of its own, whose times wouldn't match the machine's.
 
@@ -21,11 +20,13 @@
 8. My exchange lasts until my answer has paused, a held message has waited its time, 100 are held, or the conversation ends. I get an acknowledgement only as it ends, and only if I answered.
 9. Time that the relay spends down never ends my exchange.
 10. No question is put to me, or counted, while I have no connection.
+11. Once I've left, I'm not paired unless I agree again.
 
 ## Other rules that a user would notice
 - A volunteer is in one conversation only, since the debrief tells them what to look for.
 - A message has at most 2,000 bytes, and no control characters (even tabs) or marks that change the direction of text. Any other is refused with a notice, and a blank line is ignored.
-- Nobody is told when their partner disconnects. Messages wait for the partner's return, and either volunteer can still type `/end`, which before pairing only disconnects.
+- Nobody is told when their partner disconnects. Messages wait for the partner's return, and either volunteer can still type `/end`.
+- `/agree` does nothing on a connection that was open when its volunteer left. They have to sign in again.
 - A conversation ends by itself at the first message that leaves its record with 10,000 entries or more, and an exchange once 100 messages are held.
 - A question falls due once the lull and the gap have both passed. If the relay is late in asking it, the volunteer has to have been connected ever since, so one that fell due during an outage is passed over.
 - A message that was held is never asked about, and doesn't count toward `min_gap_messages`.

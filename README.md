@@ -19,13 +19,15 @@ Everyone connects with a line client, such as `nc 127.0.0.1 7000`. Lines are UTF
 
 **A volunteer** types their code, reads the consent text and types `/agree`. Once they're paired, each line is a message, which comes back after `you: ` when it has been saved. `/end` ends the conversation for both and shows the debrief. The same code reconnects, or shows the debrief again. Lines that begin with `*` are from the relay.
 
+`/end` while waiting for a partner records that they've left, and closes all of their connections. If they sign in again they get the consent text, and only `/agree` makes them `waiting`, though `agreed_at` keeps its first time. If they were paired just before their `/end`, it ends that conversation. At the consent prompt, `/end` only disconnects.
+
 **A researcher** types `researcher TOKEN`, and then commands. A reply is `OK …` or `ERR reason`, and a table is `OK n` and then n lines of CSV.
 
 | Command | Reply |
 |-|-|
 | `invite` | A new volunteer's number, and the code to give them, which is shown only once |
-| `volunteers` | A table of who is invited, waiting, talking or finished. Its last column, `connected`, is `yes` or `no`, so look there before you pair |
-| `pair 1 2` | The number of a new conversation, in which volunteer 1 is side a and 2 is side b |
+| `volunteers` | A table of who is invited, waiting, left, talking or finished. Its last column, `connected`, is `yes` or `no`, so look there before you pair |
+| `pair 1 2` | The number of a new conversation, in which volunteer 1 is side a and 2 is side b. It's `ERR volunteer left` if either has left, but one who has merely disconnected can be paired |
 | `end 1` | Ends conversation 1 |
 | `balance` | A table of how many questions each condition has had |
 | `export 1` | A table of conversation 1's events, with the line that each side saw in `a_saw` and `b_saw` |

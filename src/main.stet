@@ -18,8 +18,9 @@ import ./talk
 import ./timer
 import ./volunteer
 
-// Nobody can agree on a volunteer's behalf.
+// Nobody can agree or leave on a volunteer's behalf.
 claim never uses state.State.agree except [volunteer.ask_for_consent]
+claim never uses state.State.leave except [volunteer.wait_for_partner]
 
 data Options is cli.Cli {
   listen: net.Address,  // where volunteers and researchers connect

@@ -68,7 +68,10 @@ pub fn volunteers(state: State, is_connected: fn(VolunteerId) -> Bool) -> List<T
   for (id, volunteer) in state.volunteers.all().to_list() {
     cells: List<Text> = match (volunteer.agreed_at, volunteer.seat) {
       (none, _) => ["{id}", "invited", "", "", ""]
-      (some(agreed_at), none) => ["{id}", "waiting", "{agreed_at}", "", ""]
+      (some(agreed_at), none) => {
+        status: Text = if volunteer.has_left { "left" } else { "waiting" }
+        ["{id}", status, "{agreed_at}", "", ""]
+      }
       (some(agreed_at), some(seat)) => {
         (_, is_over) = state.progress(seat.conversation)
         status: Text = if is_over { "finished" } else { "talking" }

@@ -23,12 +23,19 @@ pub type Refusal =
   | no_such_conversation
   | same_volunteer
   | not_agreed
+  | volunteer_left
   | already_paired
 
 pub data Seat { conversation: ConversationId, side: Side }
 
 // Only a hash of the volunteer's code is kept, so the saved data lets nobody sign in.
-pub data Volunteer { code_hash: [u8; 32], agreed_at: Moment? = none, seat: Seat? = none }
+pub data Volunteer {
+  code_hash: [u8; 32],
+  agreed_at: Moment? = none,  // the first time
+  seat: Seat? = none,
+  has_left: Bool = false,  // until they agree again
+  departures: Int = 0,     // so that a connection can't miss one, however soon they're back
+}
 
 pub data VolunteerIndexes {
   code_hash: store.Index<[u8; 32]>,
@@ -71,7 +78,7 @@ pub State is saved_state.Stored {
   // This runs after every change, and nothing is saved if a rule is broken.
   fn rules(before: State, after: State, edit tx: saved_state.Tx) {
     only_with_consent = after.volunteers.all_changes(before.volunteers, (_, _, now) => {
-      now?.seat is none or now?.agreed_at is not none
+      now?.seat is none or (now?.agreed_at is not none and now?.has_left == false)
     })
 
     kept_only_with_consent =
@@ -143,15 +150,52 @@ pub fn State.volunteer_with_code(self, code: Str) -> VolunteerId? {
 }
 
 pub fn State.has_agreed(self, id: VolunteerId) -> Bool {
-  @volunteers.get(id)?.agreed_at is not none
+  @volunteers.get(id) is some(volunteer)
+    and volunteer.agreed_at is not none
+    and not volunteer.has_left
 }
 
-pub fn State.agree(edit self, id: VolunteerId, now: Moment) {
+// A volunteer's time on one connection, which lasts until they next leave.
+pub data Visit { id: VolunteerId, departures: Int }
+
+pub fn State.visit(self, id: VolunteerId) -> Visit {
+  claim result.id == id
+
+  volunteer = @volunteers.get(id) else panic("the id is from a code")
+  Visit { id, departures: volunteer.departures }
+}
+
+pub fn State.has_left_during(self, visit: Visit) -> Bool { @visit(visit.id) != visit }
+
+// This does nothing on a connection from before they left, which is about to be told that they
+// have.
+pub fn State.agree(edit self, visit: Visit, now: Moment) {
+  claim if (old self).is_valid() { @is_valid() }
+  claim every anyone: VolunteerId { anyone == visit.id or @has_same_consent(old self, anyone) }
+
+  if @has_agreed(visit.id) or @has_left_during(visit) { return }
+  _ = @volunteers.update(visit.id, volunteer => {
+    volunteer.agreed_at = volunteer.agreed_at else now
+    volunteer.has_left = false
+  })
+}
+
+// A volunteer who was waiting may have been paired just now, and then this ends that conversation.
+pub fn State.leave(edit self, id: VolunteerId, now: Moment) {
   claim if (old self).is_valid() { @is_valid() }
   claim every anyone: VolunteerId { anyone == id or @has_same_consent(old self, anyone) }
+  claim if (old @volunteers).row(id)?.seat is some(seat) {
+    @is_over(seat.conversation) and @has_same_consent(old self, id)
+  } else {
+    not @has_consent(id)
+  }
 
-  if @has_agreed(id) { return }
-  _ = @volunteers.update(id, volunteer => { volunteer.agreed_at = now })
+  if @seat(id) is some(seat) { return @end(seat.conversation, now) }
+  if not @has_agreed(id) { return }
+  _ = @volunteers.update(id, volunteer => {
+    volunteer.has_left = true
+    volunteer.departures += 1
+  })
 }
 
 pub fn State.seat(self, id: VolunteerId) -> Seat? {
@@ -170,6 +214,7 @@ pub fn State.volunteer_in(self, seat: Seat) -> VolunteerId {
 
 pub fn State.pair(edit self, a: VolunteerId, b: VolunteerId) -> ConversationId {
   claim if succeeds and (old self).is_valid() { @is_valid() }
+  claim if succeeds { (old self).has_consent(a) and (old self).has_consent(b) }
   claim every anyone: VolunteerId { @has_same_consent(old self, anyone) }
 
   if a == b { fail Refusal.same_volunteer }
@@ -201,6 +246,7 @@ pub fn State.pair(edit self, a: VolunteerId, b: VolunteerId) -> ConversationId {
 fn State.give_seat(edit self, id: VolunteerId, seat: Seat) {
   volunteer = @volunteers.get(id) else fail Refusal.no_such_volunteer
   if volunteer.agreed_at is none { fail Refusal.not_agreed }
+  if volunteer.has_left { fail Refusal.volunteer_left }
 
   // After one conversation, a volunteer knows what to look for.
   if volunteer.seat is not none { fail Refusal.already_paired }

@@ -26,7 +26,7 @@ fn with_conversations(count: Int) -> State {
   expect state.adopt_study(design)
   for i in 0..count {
     (a, b) = (state.invite("a{i}"), state.invite("b{i}"))
-    for id in [a, b] { state.agree(id, Moment.epoch()) }
+    for id in [a, b] { state.agree(state.visit(id), Moment.epoch()) }
     _ = state.pair(a, b)
   }
 
@@ -78,8 +78,13 @@ fn State.tamper(edit self, id: Int, change: fn(edit Volunteer)) {
 }
 
 test "a change can't seat a volunteer who hasn't agreed" {
-  expect rule_broken_by(state => state.agree(VolunteerId(3), Moment.epoch())) == "none"
+  expect rule_broken_by(state => state.agree(state.visit(VolunteerId(3)), Moment.epoch())) == "none"
   expect rule_broken_by(state => state.tamper(3, volunteer => { volunteer.seat = ann }))
+    == "only a volunteer who has agreed is in a conversation"
+}
+
+test "a change can't leave a volunteer both seated and gone" {
+  expect rule_broken_by(state => state.tamper(1, volunteer => { volunteer.has_left = true }))
     == "only a volunteer who has agreed is in a conversation"
 }
 

@@ -44,8 +44,14 @@ spec fn State.only_adds_to(self, before: State) -> Bool {
   identical(@volunteers, before.volunteers) and keeps_entries(@entries, before.entries)
 }
 
+// Whether a volunteer has agreed, and hasn't left since.
+spec fn State.has_consent(self, id: VolunteerId) -> Bool {
+  @volunteers.row(id)?.agreed_at is not none and @volunteers.row(id)?.has_left == false
+}
+
 spec fn State.has_same_consent(self, before: State, id: VolunteerId) -> Bool {
   @volunteers.row(id)?.agreed_at == before.volunteers.row(id)?.agreed_at
+    and @has_consent(id) == before.has_consent(id)
 }
 
 spec fn State.is_over(self, id: ConversationId) -> Bool {
@@ -125,7 +131,7 @@ spec fn State.seats_are_apart(self) -> Bool {
   }
 }
 
-// **Consent.** Both sides of a conversation are volunteers who have agreed.
+// **Consent.** Both sides of a conversation are volunteers who have agreed, and haven't left.
 spec fn State.both_sides_agreed(self) -> Bool {
   every conversation: ConversationId {
     if @conversations.row(conversation) is not none {
@@ -144,6 +150,7 @@ spec fn State.sits_with_consent(self, id: VolunteerId, seat: Seat) -> Bool {
   @volunteers.row(id) is some(volunteer)
     and volunteer.seat == seat
     and volunteer.agreed_at is not none
+    and not volunteer.has_left
 }
 
 spec fn State.is_valid(self) -> Bool {

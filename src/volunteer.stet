@@ -8,7 +8,7 @@ import server/saved_state { Tx }
 import ./debrief
 import ./message { max_message_size, Message }
 import ./presence { Present }
-import ./state { database, draw_lot, Seat, State, VolunteerId }
+import ./state { database, draw_lot, Seat, State, Visit, VolunteerId }
 import ./transcript
 
 type Input = agree | end | message(Message)
@@ -33,28 +33,33 @@ pub fn serve(edit connection: listener.Connection, id: VolunteerId) {
       }
   }
 
+  // They agree and leave only for themselves.
+  claim before ask_for_consent(_, asked) { asked.id == id }
+  claim before wait_for_partner(_, waiting) { waiting.id == id }
+
   _signed_in = Present.sign_in(id)
+  visit = database.state().visit(id)
   connection.idle_timeout = forever  // A volunteer may only listen. TCP keepalive drops a dead one.
   notify(edit connection, "You are volunteer {id}.")
-  if not ask_for_consent(edit connection, id) { return }
-  seat = wait_for_partner(edit connection, id) else return
+  if not ask_for_consent(edit connection, visit) { return }
+  seat = wait_for_partner(edit connection, visit) else return
   chat(edit connection, seat)
   show_debrief(edit connection, seat)
 }
 
 // Returns false if the volunteer would rather not take part.
-fn ask_for_consent(edit connection: listener.Connection, id: VolunteerId) -> Bool {
+fn ask_for_consent(edit connection: listener.Connection, visit: Visit) -> Bool {
   // Consent is saved only for this volunteer, straight after they've typed /agree.
-  claim before State.agree(_, who, _) { who == id }
+  claim before State.agree(_, who, _) { who == visit }
   claim before save(_, _) { last read_input returned some(:agree) }
 
-  if database.state().has_agreed(id) { return true }
+  if has_decided(database.state(), visit) { return true }
   for line in database.state().study().consent { notify(edit connection, line) }
 
-  while not database.state().has_agreed(id) {
+  while not has_decided(database.state(), visit) {
     notify(edit connection, "Type /agree to take part, or disconnect if you'd rather not.")
-    match read_input(edit connection, state => state.has_agreed(id)) else continue {
-      :agree => _ = save(edit connection, (state, tx) => state.agree(id, tx.now))
+    match read_input(edit connection, state => has_decided(state, visit)) else continue {
+      :agree => _ = save(edit connection, (state, tx) => state.agree(visit, tx.now))
       :end => return false
       :message(_) => {}
     }
@@ -63,18 +68,39 @@ fn ask_for_consent(edit connection: listener.Connection, id: VolunteerId) -> Boo
   true
 }
 
-// Returns none if the volunteer would rather not wait.
-fn wait_for_partner(edit connection: listener.Connection, id: VolunteerId) -> Seat? {
-  if database.state().seat(id) is none {
+// On another connection, they may have agreed and then left before this one has noticed.
+fn has_decided(state: State, visit: Visit) -> Bool {
+  state.has_agreed(visit.id) or state.has_left_during(visit)
+}
+
+// Returns none if the volunteer leaves, on this connection or another.
+fn wait_for_partner(edit connection: listener.Connection, visit: Visit) -> Seat? {
+  // Only this volunteer leaves, straight after they've typed /end.
+  claim before State.leave(_, who, _) { who == visit.id }
+  claim before save(_, _) { last read_input returned some(:end) }
+
+  if is_waiting(database.state(), visit) {
     notify(edit connection, "Thank you for agreeing. Please wait for a partner.")
   }
 
-  loop {
-    if database.state().seat(id) is some(seat) { return seat }
-    input = read_input(edit connection, state => state.seat(id) is not none) else continue
-    if input is :end { return none }
-    notify(edit connection, "That wasn't sent, since you have no partner yet.")
+  while is_waiting(database.state(), visit) {
+    match read_input(edit connection, state => not is_waiting(state, visit)) else continue {
+      :end => _ = save(edit connection, (state, tx) => {
+        tx.allow_when_full()
+        state.leave(visit.id, tx.now)
+      })
+      :agree | :message(_) =>
+        notify(edit connection, "That wasn't sent, since you have no partner yet.")
+    }
   }
+
+  if not database.state().has_left_during(visit) { return database.state().seat(visit.id) }
+  notify(edit connection, "You have left. Your code will let you join again.")
+  none
+}
+
+fn is_waiting(state: State, visit: Visit) -> Bool {
+  state.seat(visit.id) is none and not state.has_left_during(visit)
 }
 
 // Returns once the conversation is over.

@@ -151,10 +151,14 @@ fn fill_memory(port: net.Port, token: Str) {
   }
 }
 
-// A volunteer and the researcher can each still end a conversation.
+// A volunteer and the researcher can each still end a conversation, and one who's waiting can
+// leave.
 fn try_short_of_memory(port: net.Port, token: Str) {
   var lena = researcher(port, token), first = pair(port, token), second = pair(port, token)
+  var waiting = enroll(port, edit lena)
   fill_memory(port, token)
+  waiting.1.send("/end")
+  waiting.1.check_next("* You have left. Your code will let you join again.")
   lena.send("end {first.0}")
   lena.check_next("OK")
   second.1.send("/end")
