@@ -488,6 +488,17 @@ test "at the end, both volunteers see every change, even one who had left" {
   })
 }
 
+test "signing in after the end doesn't invite a message" {
+  with_server(() => {
+    (ann, _) = pair("ann", "bo")
+    _ = send("ann", "hello")
+    greeting = "{welcome}* You are volunteer 1.\n"
+    expect send("ann-before", ann) == "{greeting}{paired}you: hello\n"
+    _ = send("ann", "/end")
+    expect send("ann-after", ann) == "{greeting}you: hello\n{debrief_of(["  you: hello"])}"
+  })
+}
+
 // ## The researcher's tables
 
 data ExportRow {
