@@ -499,6 +499,20 @@ test "signing in after the end doesn't invite a message" {
   })
 }
 
+test "signing in says that there's a partner exactly if a message would then be sent" {
+  with_server(() => {
+    (ann, bo) = pair("ann", "bo")
+    if each(false, true) { prompt_question() }
+    (ender, line) = each(("ann", "/end"), ("bo", "/end"), ("lena", "end 1"), ("lena", "balance"))
+    _ = send(ender, line)
+    if each(false, true) { start([]) }
+
+    reply = send("again", "{each(ann, bo)}\nanyone there?")
+    expect reply.contains(paired) == reply.contains("you: anyone there?\n")
+    expect reply.contains(paired) != reply.contains(debrief.heading)
+  })
+}
+
 // ## The researcher's tables
 
 data ExportRow {
