@@ -476,8 +476,8 @@ test "at the end, both volunteers see every change, even one who had left" {
       "! sent to you, as if from your partner: ok",
       "! passed on to you, 5.1 s late: got it",
     ])
-    expect rejoin("bo", bo)
-      == "partner: it's sort of blue\nyou: got it\n" + debrief_of([
+    expect send("bo", bo)
+      == "{welcome}* You are volunteer 2.\npartner: it's sort of blue\nyou: got it\n" + debrief_of([
         "  partner: it's sort of blue",
         "! sent to your partner, as if from you: sort of?",
         "! written by you, and held back: got it",

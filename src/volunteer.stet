@@ -110,7 +110,10 @@ fn chat(edit connection: listener.Connection, seat: Seat) {
   claim before State.end(_, ended, _) { ended == seat.conversation }
 
   id = seat.conversation
-  notify(edit connection, "You have a partner. Type a line to send it, or /end to finish.")
+  (_, was_over) = database.state().progress(id)
+  if not was_over {
+    notify(edit connection, "You have a partner. Type a line to send it, or /end to finish.")
+  }
 
   var shown = 0
   loop {
