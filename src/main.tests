@@ -673,6 +673,23 @@ test "each timer runs within 20 ms of its time" {
   })
 }
 
+test "a question is on time even if it falls due before one that's already being waited for" {
+  with_study(study_file.replace(`"min_lull_ms": 5000`, `"min_lull_ms": 150`), () => {
+    _ = pair("ann", "bo")
+    _ = pair("cy", "di")
+    _ = send("cy", "a thing")
+    wait(200ms)
+    _ = send("cy", "that one")
+    wait(6s)
+    _ = send("di", "well\nanother thing")  // This has to wait for the gap.
+    wait(Duration.from_ms(each(0, 300, 600)))
+    _ = send("ann", "sort of")
+    wait(2s)
+    rows = table_of<ExportRow>("lena", "export 1")
+    expect 150ms <= rows[1].at() - rows[0].at() <= 170ms
+  })
+}
+
 test "a timer is on time even if it's set while a later one is being waited for" {
   with_study(study_file.replace(`"answer_pause_ms": 5000`, `"answer_pause_ms": 150`), () => {
     _ = pair("ann", "bo")
@@ -687,16 +704,30 @@ test "a timer is on time even if it's set while a later one is being waited for"
   })
 }
 
-test "a timer whose change can't be saved is tried again, about once a second" {
+test "a question that can't be saved is tried again, about once a second" {
+  with_server(() => {
+    _ = pair("ann", "bo")
+    _ = send("ann", "sort of")
+    since = checkpoint()
+    set_disk_fault(each(:full, :error))
+    wait(12s)
+    expect receive("ann") == ""
+    expect 5 <= since.log_lines().count(line => line.contains("can't advance")) <= 15
+
+    set_disk_fault(:ok)
+    wait(3s)
+    expect receive("ann") == "partner: sort of?\n"
+  })
+}
+
+test "the end of an exchange that can't be saved is tried again" {
   with_server(() => {
     _ = pair("ann", "bo")
     prompt_question()
     _ = send("bo", "got it")
-    since = checkpoint()
     set_disk_fault(each(:full, :error))
     wait(30s)
     expect receive("ann") == ""
-    expect 5 <= since.log_lines().count(line => line.contains("can't advance")) <= 15
 
     set_disk_fault(:ok)
     wait(10s)

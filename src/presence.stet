@@ -3,7 +3,7 @@
 import ./conversation { Presence }
 import ./state { ConversationId, database, Seat, VolunteerId }
 
-pub shared port Present = Register { sign_in, sign_out, relay_since, volunteer_since }
+pub shared port Present = Register { sign_in, sign_out, relay_started, volunteer_since }
 
 // A volunteer has had at least one connection open ever since `began`.
 data Stay { began: MonotonicTime, connections: Set<Int> = Set() }
@@ -31,7 +31,7 @@ fn Register.sign_out(edit self, id: VolunteerId, number: Int) {
   if stay.connections.is_empty() { @stays.swap_remove(id) }
 }
 
-fn Register.relay_since(self) -> Moment { by_the_clock(@started) }
+fn Register.relay_started(self) -> MonotonicTime { @started }
 
 // Returns none if they have no connection.
 fn Register.volunteer_since(self, id: VolunteerId) -> Moment? {
@@ -40,7 +40,7 @@ fn Register.volunteer_since(self, id: VolunteerId) -> Moment? {
 
 // Times are kept by the steady clock, so that they stay in the past if the machine's is set back.
 // This rounds down to a whole millisecond, as a change's time does.
-fn by_the_clock(time: MonotonicTime) -> Moment {
+pub fn by_the_clock(time: MonotonicTime) -> Moment {
   elapsed = Clock.monotonic() - time
   Moment.from_ms((Clock.now() - elapsed).ms())
 }
@@ -50,7 +50,7 @@ pub fn is_connected(id: VolunteerId) -> Bool { Present.volunteer_since(id) is no
 pub fn in_conversation(conversation: ConversationId) -> Presence {
   state = database.state()
   Presence {
-    relay: Present.relay_since(),
+    relay: by_the_clock(Present.relay_started()),
     a: Present.volunteer_since(state.volunteer_in(Seat { conversation, side: :a })),
     b: Present.volunteer_since(state.volunteer_in(Seat { conversation, side: :b })),
   }

@@ -49,11 +49,12 @@ pub VolunteerIndexes is store.Indexes<VolunteerId, Volunteer> {
   }
 }
 
-pub data ConversationIndexes { due: store.Index<Moment> }
+pub data ConversationIndexes { question_due: store.Index<Moment>, exchange_ends: store.Due }
 
 pub ConversationIndexes is store.Indexes<ConversationId, Conversation> {
   fn add_keys(edit self, _id: ConversationId, conversation: Conversation) {
-    if conversation.due() is some(due) { @due.add(due) }
+    due = conversation.due() else return
+    if conversation.phase is :asking(_) { @exchange_ends.add(due) } else { @question_due.add(due) }
   }
 }
 
@@ -365,12 +366,16 @@ pub fn State.advance(edit self, id: ConversationId, presence: Presence, now: Mom
 
 pub fn draw_lot() -> Size { Random.below(1 << 32) }
 
-pub fn State.due_by(self, now: Moment) -> List<ConversationId> {
-  @conversations.all_by(it => it.due).through(now).keys()
+pub fn State.exchange_ends(self) -> store.Times<ConversationId> {
+  @conversations.times(it => it.exchange_ends)
 }
 
-pub fn State.next_due(self, except: Set<ConversationId>) -> Moment? {
-  for row in @conversations.all_by(it => it.due) {
+pub fn State.questions_due_by(self, now: Moment) -> List<ConversationId> {
+  @conversations.all_by(it => it.question_due).through(now).keys()
+}
+
+pub fn State.next_question_due(self, except: Set<ConversationId>) -> Moment? {
+  for row in @conversations.all_by(it => it.question_due) {
     if not except.has(row.key()) { return row.value().due() }
   }
 

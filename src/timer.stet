@@ -1,35 +1,55 @@
 // Asks each question and ends each exchange as it falls due.
-//
-// `jobs.when_due` won't do here, since it runs on through a shutdown, when nobody can answer, and
-// its step can't be told anything that isn't in the store.
 import tasks
-import server/listener
+import server/jobs
 import server/rules
-import ./presence
+import ./conversation { Presence }
+import ./presence { Present }
 import ./state { ConversationId, database, draw_lot }
 
-// The longest that it takes to try a failed step again, or to notice that the clock has been reset.
+// The longest that it takes to try a question again, or to notice that the clock has been reset.
 const longest_sleep = 1s
 
-const steps_at_once = 100
+const questions_at_once = 100
 
-// Returns once the relay is stopping.
+// This returns as soon as a shutdown begins. One can take seconds, in which nobody can answer.
 pub fn run() {
-  while not listener.is_stopping() and not tasks.is_canceled() {
-    due = database.state().due_by(Clock.now())
-    failed = tasks.map(due, max_tasks: steps_at_once, id => if advance(id) { none } else { id })
+  tasks.cancel_when(
+    () => { _ = tasks.all(end_exchanges, ask_questions) },
+    () => { _ = Signal.wait_for_term() },
+  )
+}
+
+// Unlike a change of our own, the library's step can release large messages when memory is full.
+fn end_exchanges() {
+  started = Present.relay_started()
+  jobs.when_due(
+    database,
+    state => state.exchange_ends(),
+    (state, tx, id) => {
+      // Who is connected makes no difference to an exchange.
+      present = Presence { relay: presence.by_the_clock(started), a: none, b: none }
+      state.advance(id, present, tx.now, draw_lot())
+    },
+  )
+}
+
+// `jobs.when_due` won't do here, since its step can't ask who is connected.
+fn ask_questions() {
+  while not tasks.is_canceled() {
+    due = database.state().questions_due_by(Clock.now())
+    failed = tasks.map(due, max_tasks: questions_at_once, id => if ask(id) { none } else { id })
     sleep_until_due(except: Set.of(failed.filter_map(id => id)))
   }
 }
 
-// Returns false if the step failed.
-fn advance(id: ConversationId) -> Bool {
+// Asks a question that's due, or passes its message over. Returns false if the change failed.
+fn ask(id: ConversationId) -> Bool {
   tasks.isolated(() => {
     present = presence.in_conversation(id)
-    database.change(
-      rules.no_caller(),
-      (state, tx) => state.advance(id, present, tx.now, draw_lot()),
-    )
+    database.change(rules.no_caller(), (state, tx) => {
+      tx.allow_when_full()
+      state.advance(id, present, tx.now, draw_lot())
+    })
   }) catch failure {
     Log.line("can't advance conversation {id}: {failure}")
     return false
@@ -40,9 +60,9 @@ fn advance(id: ConversationId) -> Bool {
 
 // This may return early. The conversations in `except` are overdue, and mustn't hold up the others.
 fn sleep_until_due(except: Set<ConversationId>) {
-  next = database.state().next_due(except)
+  next = database.state().next_question_due(except)
   sleep = min(next.map(at => at - Clock.now()) else forever, longest_sleep)
-  news = database.watch(state => state.next_due(except) != next) catch _ {
+  news = database.watch(state => state.next_question_due(except) != next) catch _ {
     _ = tasks.sleep(sleep)
     return
   }

@@ -16,8 +16,8 @@ const study = """
     "conditions": [\{"name": "hedge", "phrases": ["sort of"], "questions": ["\{phrase}?"]}],
     "acknowledgement": "ok",
     "pace": \{
-      "min_lull_ms": 200, "max_lull_ms": 60000, "answer_pause_ms": 200,
-      "max_hold_ms": 60000, "min_gap_ms": 60000, "min_gap_messages": 2
+      "min_lull_ms": 200, "max_lull_ms": 60000, "answer_pause_ms": 2000,
+      "max_hold_ms": 600000, "min_gap_ms": 60000, "min_gap_messages": 2
     }
   }
   """
@@ -151,12 +151,34 @@ fn fill_memory(port: net.Port, token: Str) {
   }
 }
 
-// A volunteer and the researcher can each still end a conversation, and one who's waiting can
-// leave.
+// Ann is asked a question, and 180 KB of Bo's messages are held.
+fn hold_messages(edit ann: Client, edit bo: Client) {
+  ann.say("it's sort of blue")
+  bo.check_next("partner: it's sort of blue")
+  ann.check_next("partner: sort of?")
+  for _ in 0..90 { bo.say("word ".repeat(400)) }
+}
+
+// Keeps Ann's exchange open until memory is full.
+fn answer_while_filling(edit ann: Client, port: net.Port, token: Str) {
+  tasks.cancel_when(
+    () => {
+      while tasks.sleep(100ms) is :woke { tasks.uncanceled(10s, () => ann.send("teal")) }
+    },
+    () => fill_memory(port, token) catch e { panic("memory wasn't filled: {e}") },
+  )
+}
+
+// A volunteer and the researcher can each still end a conversation, one who's waiting can leave,
+// and held messages are released.
 fn try_short_of_memory(port: net.Port, token: Str) {
   var lena = researcher(port, token), first = pair(port, token), second = pair(port, token)
   var waiting = enroll(port, edit lena)
-  fill_memory(port, token)
+  var asked = pair(port, token)
+  hold_messages(edit asked.1, edit asked.2)
+  answer_while_filling(edit asked.1, port, token)
+  for _ in 0..90 { asked.1.skip_to("partner: word") }
+
   waiting.1.send("/end")
   waiting.1.check_next("* You have left. Your code will let you join again.")
   lena.send("end {first.0}")
