@@ -1,13 +1,7 @@
 # Notes
 
 ## Open questions about the spec
-- **Does "never reach the other volunteer" include the end?** The spec also says that both can then see exactly what was changed. We take "never" to cover the conversation. Once it's over, both see every inserted question and hidden answer, since one was asked in their name and the other was written to them.
-- **What is balanced: each conversation, or the study?** The study. Holding both can leave a conversation with no condition that it may use. Where there's a choice, a conversation gets the condition that it has had least.
-- **Which messages are the answer?** The relay can't read minds, so it goes by time: whatever the asked volunteer sends until the exchange ends. A line that they were already typing is hidden too, and an answer that comes after the exchange has ended is passed on like any message, which shows the partner a reply to a question that they never asked. The alternative is to hide their next line however late it comes, which may be a real message.
-- **Is the acknowledgement an insertion that the spacing covers?** The spec says that insertions come only at eligible phrases, and never too close together. We count a question and its acknowledgement as one insertion, and space the questions. A study that can't accept that should leave `acknowledgement` out.
-- **Can a volunteer take their data back?** The spec doesn't say. They can end the conversation at any time, but nothing is erased.
-- **Must a conversation end even when nothing can be saved?** The end is saved like any change, so a failing disk can refuse `/end`. So can full memory, while about 100 KB of messages are held. The volunteer is told, and has to try again for their debrief.
-- **Must the relay cope with its clock being reset?** It follows a step of over a minute. After a step back, an open exchange can last that much longer, hiding the asked volunteer's next lines, and a delay can be reported as negative. After a step forward, questions can be closer together in real time. The alternative is a clock of its own, whose times wouldn't match the machine's.
+- **Should time when the relay can't save count as time that it's down?** It doesn't, since the waits begin again only at a start. While the disk is failing, an answer is refused with a notice. If that outlasts `max_hold_ms`, the exchange ends once the disk works, and an answer that's sent again then reaches the partner. The alternative is to begin the waits again after a failed save too.
 
 ## Rules that must always hold
 1. Nobody's conversation is altered unless they agreed to that first.
@@ -23,6 +17,9 @@
 11. Once I've left, I'm not paired unless I agree again.
 
 ## Other rules that a user would notice
+- A question and its acknowledgement are one insertion, so the spacing is between questions.
+- Nothing is erased, even for a volunteer who has left.
+- `/end` can be refused when nothing can be saved, and the volunteer is told so. A failing disk can cause that, and so can full memory while about 100 KB of messages are held.
 - A volunteer is in one conversation only, since the debrief tells them what to look for.
 - A message has at most 2,000 bytes, and no control characters (even tabs) or marks that change the direction of text. Any other is refused with a notice, and a blank line is ignored.
 - Nobody is told when their partner disconnects. Messages wait for the partner's return, and either volunteer can still type `/end`.

@@ -1,6 +1,6 @@
 # The Question Nobody Asked
 
-A chat relay for studying how people explain themselves. It pairs volunteers who have agreed to altered messages, and watches for the researcher's phrases. At a lull it sends a short question that seems to come from the partner, hides the answer, and holds the partner's messages until the exchange ends. Afterward, both volunteers see every change, and the researcher gets both views aligned.
+A chat relay for studying how people explain themselves. It pairs volunteers who have agreed to altered messages, and watches for the researcher's phrases. At a lull it sends a short question that seems to come from the partner, hides the answer, and holds the partner's messages until the exchange ends. At the end, and never before, both volunteers see every change, and the researcher gets both views aligned.
 
     Ann sees                        Bo sees
     you: it's sort of blue          partner: it's sort of blue
@@ -16,6 +16,8 @@ A chat relay for studying how people explain themselves. It pairs volunteers who
     RESEARCHERS=lena:$TOKEN tmp/main --listen 127.0.0.1:7000 --study study.json &
 
 Everyone connects with a line client, such as `nc 127.0.0.1 7000`. Lines are UTF-8 and aren't encrypted, so put TLS or an SSH tunnel in front of anything but a trusted network. Everything is saved in the folder that DATA names, or else in data/, and conversations carry on after a restart.
+
+**Don't reset the machine's clock during a conversation,** since the relay follows it. After a step back, an open exchange can last that much longer, hiding real messages, and a delay can be reported as negative. After a step forward, an exchange can end early, and questions can be closer together than the study allows.
 
 **A volunteer** types their code, reads the consent text and types `/agree`. Once they're paired, each line is a message, which comes back after `you: ` when it has been saved. `/end` ends the conversation for both and shows the debrief. The same code reconnects, or shows the debrief again. Lines that begin with `*` are from the relay.
 
@@ -51,7 +53,9 @@ To save an export from bash:
 | `pace.answer_pause_ms` | An exchange ends once the asked volunteer has answered and then been silent for this long |
 | `pace.max_hold_ms` | It also ends once a message has been held for this long. Until one of those happens, the question stays open |
 
-After a restart, both of those waits count from no earlier than the start, so that the asked volunteer can come back and answer. `held_ms` and the debrief's delay still count from when the message was sent.
+**An answer is recognized by time alone:** it's whatever the asked volunteer sends until the exchange ends. That has two costs. A late answer reaches the partner, who never asked the question. And a line that was already being typed when the question came is hidden, though it isn't an answer. Set `answer_pause_ms` longer than a line takes to type, or an answer's second line will be late.
+
+After a restart, both of an exchange's waits count from no earlier than the start, so that the asked volunteer can come back and answer. `held_ms` and the debrief's delay still count from when the message was sent.
 
 ## When someone is away
 A question goes only to a volunteer who has a connection open. If they have none when it falls due, that message is passed over, even if they return within the lull. Nothing is recorded or counted for it, and it doesn't start a new gap. Whether the partner is connected makes no difference, and an exchange that's already open carries on.
