@@ -64,21 +64,22 @@ That has two limits. A dead connection counts as open until the relay notices. A
 
 ## How far you can rely on it
 **Proved of the saved data,** whichever command, message or timer changes it (src/history.stet, src/validity.stet and `State.rules`):
-- Both sides of a conversation are volunteers who have agreed, and no two volunteers share a side. A volunteer's code, consent and side never change once they're set.
+- Both sides of a conversation are volunteers who have agreed and haven't left, and no two volunteers share a side. A volunteer's code, `agreed_at` and side never change once they're set.
 - An entry in a record is never edited or removed.
 - Any two questions in a record are at least the study's time and number of messages apart.
 - Each question comes in a lull, straight after a message from the volunteer that it goes to.
 - What a record has passed to a volunteer, followed by what's still held, is exactly what their partner wrote outside of answers, in order. Nothing is held after the end.
 - The tally equals the questions in the records, and no condition there is more than `max_lead` ahead of another.
 
-These hold of a data folder that only the relay has written to, and aren't checked at startup. Each save is also checked as it runs, for consent, and for an edit to an entry or to a volunteer's code, consent or side.
+These hold of a data folder that only the relay has written to, and aren't checked at startup. Each save is also checked as it runs, for consent, and for an edit to an entry or to a volunteer's code, `agreed_at` or side.
 
 **Proved of each step** (src/conversation.stet, src/events.stet, src/balance.stet, src/state.stet and src/volunteer.stet):
 - A volunteer's connection speaks only as that volunteer, and ends only their own conversation.
+- Leaving withdraws a volunteer's consent, or ends their conversation if they've just been paired. Pairing needs both volunteers' consent, so one who has left isn't paired until they agree again.
 - A message that's accepted is saved in an entry that shows it to its sender, and the rules refuse one only after the end. It's recorded as an answer exactly if its sender is being asked.
 - An inserted line or an answer is never in the other volunteer's view, and an inserted line looks like any other from the partner.
-- A question is asked only if the words of one of its condition's phrases come together in the message. When the rules are consulted at a moment that allows a question, one is asked. Splitting text into words, choosing among conditions that fit, and wording the question are only tested.
-- When the rules are consulted, an exchange ends exactly if its answer has paused, a held message has waited its time, or 100 are held. Ending the conversation ends it too.
+- A question is asked only if the words of one of its condition's phrases come together in the message. When the rules are consulted at a moment that allows a question, one is asked exactly if they're told that its volunteer has been connected since it fell due. For one with no connection, nothing is recorded or counted. Keeping track of who is connected, splitting text into words, choosing among conditions that fit, and wording the question are only tested.
+- When the rules are consulted, an exchange ends exactly if its answer has paused, a held message has waited its time, or 100 are held. Neither wait counts any time from before the start that the rules are given. Ending the conversation ends it too. That they're given the relay's real start, and that a shutdown stops the timers, is only tested.
 - An acknowledgement is sent once, in the study's words, as an exchange ends, and only to a volunteer who has answered.
 - A message leaves nothing that's already due undone, and the timer is set no later than the next question or the end of an exchange. That it then runs on time is only tested.
 - The debrief picks out as changes exactly the events that only one volunteer saw.
@@ -86,12 +87,12 @@ These hold of a data folder that only the relay has written to, and aren't check
 **Proved of secrecy** (src/secrecy.stet and src/volunteer.stet):
 - What an answer says makes no difference to the conversation's state, and rewording one in the record changes nothing on anyone's screen but its author's.
 - A connection is sent the screen and the debrief of its own volunteer's side, and the debrief only once the conversation is over.
-- Consent is saved only for the connection's own volunteer, after a line that was read as `/agree`. No other command or timer changes anyone's consent.
+- Consent is saved only for the connection's own volunteer, after a line that was read as `/agree`, and withdrawn only after one that was read as `/end`. No other command or timer changes anyone's consent.
 
 These are separate proofs. That they add up to the same bytes on the partner's connection, notices included, is tested by running the whole relay with different answers. Neither hides that there was an answer: its timing and its number of lines can affect when the partner is next asked a question, and when a very long conversation ends.
 
 **Where the proofs stop.** Times are the machine's clock when a change is saved, and not when a line reaches a screen. The proofs take the store library's word for what it saves, and say nothing of a change that panics.
 
-**Only tested:** signing in, reading lines, sending every entry to a connection once and in order, the timers, recovery after a crash, and the wording of the debrief and the export. The tests compare whole conversations with a separate model, both on the rules alone and on the running relay with its own timers. They also rebuild both screens from each debrief, simulate crashes, bad disks and races, and run the built program on the largest conversation. When memory is full, it's tested that messages are refused and that a conversation with nothing held can still be ended.
+**Only tested:** signing in, reading lines, closing every connection of a volunteer who has left, sending every entry to a connection once and in order, the timers, recovery after a crash, and the wording of the debrief and the export. The tests compare whole conversations with a separate model, both on the rules alone and on the running relay with its own timers. They also rebuild both screens from each debrief, simulate crashes, bad disks and races, and run the built program on the largest conversation. When memory is full, it's tested that messages are refused, that held ones are still released, that a waiting volunteer can leave, and that a conversation with nothing held can still be ended.
 
-**Neither:** the timers and restarts when memory is full. NOTES.md says when `/end` can be refused.
+**Neither:** questions and restarts when memory is full. NOTES.md says when `/end` can be refused.
