@@ -33,7 +33,6 @@
 - A condition's questions take turns within a conversation, starting from the first. So short conversations use the first most, and only the conditions are balanced.
 - A question counts toward the balance once it's inserted, even if it's never answered.
 - While the relay is down or can't save, a held message may wait longer than `max_hold_ms`.
-- The timers stop as soon as a shutdown begins, since nobody can answer from then on.
 - With `answer_pause_ms` at 0, an answer is one line. With `max_hold_ms` at 0, the partner's first message ends the exchange.
 - If the relay is late in ending an exchange, a message from the partner ends it and is passed straight on. One from the asked volunteer is still part of their answer.
 - The export's text is exact. Open it as comma-separated, since another separator could make a spreadsheet take part of a message for a formula.

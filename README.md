@@ -79,7 +79,7 @@ These hold of a data folder that only the relay has written to, and aren't check
 - A message that's accepted is saved in an entry that shows it to its sender, and the rules refuse one only after the end. It's recorded as an answer exactly if its sender is being asked.
 - An inserted line or an answer is never in the other volunteer's view, and an inserted line looks like any other from the partner.
 - A question is asked only if the words of one of its condition's phrases come together in the message. When the rules are consulted at a moment that allows a question, one is asked exactly if they're told that its volunteer has been connected since it fell due. For one with no connection, nothing is recorded or counted. Keeping track of who is connected, splitting text into words, choosing among conditions that fit, and wording the question are only tested.
-- When the rules are consulted, an exchange ends exactly if its answer has paused, a held message has waited its time, or 100 are held. Neither wait counts any time from before the start that the rules are given. Ending the conversation ends it too. That they're given the relay's real start, and that a shutdown stops the timers, is only tested.
+- When the rules are consulted, an exchange ends exactly if its answer has paused, a held message has waited its time, or 100 are held. Neither wait counts any time from before the start that the rules are given. Ending the conversation ends it too. That they're given the relay's real start, and that no exchange ends during a slow shutdown, is only tested.
 - An acknowledgement is sent once, in the study's words, as an exchange ends, and only to a volunteer who has answered.
 - A message leaves nothing that's already due undone, and the timer is set no later than the next question or the end of an exchange. That it then runs on time is only tested.
 - The debrief picks out as changes exactly the events that only one volunteer saw.

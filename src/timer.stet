@@ -1,6 +1,7 @@
 // Asks each question and ends each exchange as it falls due.
 import tasks
 import server/jobs
+import server/listener
 import server/rules
 import ./conversation { Presence }
 import ./presence { Present }
@@ -11,13 +12,8 @@ const longest_sleep = 1s
 
 const questions_at_once = 100
 
-// This returns as soon as a shutdown begins. One can take seconds, in which nobody can answer.
-pub fn run() {
-  tasks.cancel_when(
-    () => { _ = tasks.all(end_exchanges, ask_questions) },
-    () => { _ = Signal.wait_for_term() },
-  )
-}
+// Both of these stop once a shutdown begins. One can take seconds, in which nobody can answer.
+pub fn run() { _ = tasks.all(end_exchanges, ask_questions) }
 
 // Unlike a change of our own, the library's step can release large messages when memory is full.
 fn end_exchanges() {
@@ -35,7 +31,7 @@ fn end_exchanges() {
 
 // `jobs.when_due` won't do here, since its step can't ask who is connected.
 fn ask_questions() {
-  while not tasks.is_canceled() {
+  while not listener.is_stopping() and not tasks.is_canceled() {
     due = database.state().questions_due_by(Clock.now())
     failed = tasks.map(due, max_tasks: questions_at_once, id => if ask(id) { none } else { id })
     sleep_until_due(except: Set.of(failed.filter_map(id => id)))
