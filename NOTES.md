@@ -1,33 +1,37 @@
 # Notes
 
 ## Open questions about the spec
-- **Should time when the relay can't save count as time that it's down?** It doesn't, since the waits begin again only at a start. While the disk is failing, an answer is refused with a notice. If that outlasts `max_hold_ms`, the exchange ends once the disk works, and an answer that's sent again then reaches the partner. The alternative is to begin the waits again after a failed save too.
+None.
 
 ## Rules that must always hold
+A *trial* is a question or a control.
+
 1. Nobody's conversation is altered unless they agreed to that first.
 2. While we talk, my partner never sees a question that was put to me in their name, or my answer to it.
 3. Everything else that I send reaches my partner once, unchanged and in order, even if it's held for a while.
-4. A question comes only in a lull, straight after a message of mine that has one of its condition's phrases.
-5. Two questions in a conversation are never closer together than the study allows.
-6. No condition gets further ahead of another than the study allows.
+4. A trial comes only in a lull, straight after a message of mine that has one of its condition's phrases.
+5. Two trials in a conversation, of either kind, are never closer together than the study allows.
+6. No condition, control or not, gets further ahead of another than the study allows.
 7. At the end, we can both see exactly what was changed, and the researcher's record shows what each of us really saw.
 8. My exchange lasts until my answer has paused, a held message has waited its time, 100 are held, or the conversation ends. I get an acknowledgement only as it ends, and only if I answered.
 9. Time that the relay spends down never ends my exchange.
-10. No question is put to me, or counted, while I have no connection.
+10. I get no trial, and none is counted for me, while I have no connection.
 11. Once I've left, I'm not paired unless I agree again.
+12. A control is never shown to either of us, and never holds or hides a message.
+13. Every trial is in `trials` exactly once, with what was really said in it and nothing from another exchange.
 
 ## Other rules that a user would notice
-- A question and its acknowledgement are one insertion, so the spacing is between questions.
+- A question and its acknowledgement are one insertion, so the spacing counts from the question.
 - Nothing is erased, even for a volunteer who has left.
 - `/end` can be refused when nothing can be saved, and the volunteer is told so. A failing disk can cause that, and so can full memory while about 100 KB of messages are held.
 - A volunteer is in one conversation only, since the debrief tells them what to look for.
 - A message has at most 2,000 bytes, and no control characters (even tabs) or marks that change the direction of text. Any other is refused with a notice, and a blank line is ignored.
 - Nobody is told when their partner disconnects. Messages wait for the partner's return, and either volunteer can still type `/end`.
 - `/agree` does nothing on a connection that was open when its volunteer left. They have to sign in again.
-- A conversation ends by itself at the first message that leaves its record with 10,000 entries or more, and an exchange once 100 messages are held.
-- A question falls due once the lull and the gap have both passed. If the relay is late in asking it, the volunteer has to have been connected ever since, so one that fell due during an outage is passed over.
-- A message that was held is never asked about, and doesn't count toward `min_gap_messages`.
-- If a message fits several conditions, the one with the fewest questions in the study is used, then the fewest in that conversation, and then one at random. Its first listed phrase that fits is the one that's quoted.
+- A conversation ends by itself at the first message that leaves its record with 10,000 entries or more, and an exchange once 100 messages are held. A control counts as one of those entries.
+- A trial falls due once the lull and the gap have both passed. If the relay is late with it, the volunteer has to have been connected ever since, so one that fell due during an outage is passed over.
+- A message that was held never gets a trial, and doesn't count toward `min_gap_messages`.
+- If a message fits several conditions, the one with the fewest trials in the study is used, then the fewest in that conversation, and then one at random. Its first listed phrase that fits is the one that's quoted.
 - Punctuation, symbols and emoji break a phrase, but an apostrophe or a hyphen between letters is part of its word, however it's typed (´ and \` count as apostrophes). Characters that can't be seen are ignored, except that a zero-width space is a space. In Chinese, Japanese, Thai, Lao, Khmer and Burmese, a phrase matches anywhere.
 - Case is matched without knowing the language. So İ and I both match i, and a Turkish phrase with ı should also be listed as it's written with a capital I.
 - A condition's questions take turns within a conversation, starting from the first. So short conversations use the first most, and only the conditions are balanced.
@@ -35,4 +39,6 @@
 - While the relay is down or can't save, a held message may wait longer than `max_hold_ms`.
 - With `answer_pause_ms` at 0, an answer is one line. With `max_hold_ms` at 0, the partner's first message ends the exchange.
 - If the relay is late in ending an exchange, a message from the partner ends it and is passed straight on. One from the asked volunteer is still part of their answer.
-- The export's text is exact. Open it as comma-separated, since another separator could make a spreadsheet take part of a message for a formula.
+- The second column of `balance` is still headed `questions`, though it counts controls too.
+- In `trials`, one message can be both a trial's `next` and the following trial's `trigger`. An `answer` of several lines is always in quotes.
+- The text in the export and in `trials` is exact. Open them as comma-separated, since another separator could make a spreadsheet take part of a message for a formula.

@@ -57,6 +57,8 @@ To save an export from bash:
 
 After a restart, both of an exchange's waits count from no earlier than the start, so that the asked volunteer can come back and answer. `held_ms` and the debrief's delay still count from when the message was sent.
 
+**Time in which the relay can't save doesn't count as an outage,** so the waits don't begin again after it. While the disk is failing, an answer is refused with a notice. If that outlasts one of the waits, the exchange ends once the disk works, and an answer that's sent again then reaches the partner.
+
 ## When someone is away
 A question goes only to a volunteer who has a connection open. If they have none when it falls due, that message is passed over, even if they return within the lull. Nothing is recorded or counted for it, and it doesn't start a new gap. Whether the partner is connected makes no difference, and an exchange that's already open carries on.
 
