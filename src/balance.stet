@@ -1,10 +1,10 @@
-// Chooses a condition for a question, and keeps the conditions level across the whole study.
+// Chooses a condition for a trial, and keeps the conditions level across the whole study.
 import server/store
 import ./message { Message }
 import ./phrases { has_phrase, words }
 import ./study { Condition, Lead }
 
-// How many questions each condition has had, in the order of the study's conditions.
+// How many trials each condition has had, in the order of the study's conditions.
 pub type Tally { pub readonly counts: List<Size>, pub readonly max_lead: Lead }
   // **Balance.** No condition is further ahead of another than the study allows.
   // allow(slow-guard): a study has only a few conditions
@@ -21,7 +21,7 @@ pub fn Tally.new(conditions: Size, max_lead: Lead) -> Tally {
 pub fn Tally.has_room_for(self, condition: Size) -> Bool {
   require condition < @counts.size
 
-  // There's room exactly if one more question would leave the conditions within the limit.
+  // There's room exactly if one more trial would leave the conditions within the limit.
   claim result == every other in 0..@counts.size {
     other == condition or @counts[condition] + 1 - @counts[other] <= @max_lead
   }
@@ -67,7 +67,7 @@ pub spec fn could_use(conditions: [Condition], tally: Tally, condition: Int, tex
 }
 
 // Chooses among the conditions that have a phrase in `text` and have room. It prefers the one with
-// the fewest questions in the study, and then in this conversation. `lot` settles a tie.
+// the fewest trials in the study, and then in this conversation. `lot` settles a tie.
 pub fn choose(
   conditions: [Condition],
   tally: Tally,

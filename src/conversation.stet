@@ -8,7 +8,7 @@ import ./study { Pace, Study }
 // An exchange ends early once this many messages are held, since each step saves all of them.
 const max_held = 100
 
-// The latest message, which a question may be about if a lull follows.
+// The latest message, which a trial may be about if a lull follows.
 pub data Cue { side: Side, text: Message, at: Moment }
 
 pub data Held { text: Message, sent_at: Moment }
@@ -34,16 +34,19 @@ pub type Phase = talking(Cue?) | asking(Exchange) | over
 pub type Conversation {
   pub readonly pace: Pace,
   pub readonly phase: Phase = :talking(none),
-  pub readonly last_question_at: Moment? = none,
-  pub readonly messages_since_question: Size = 0,  // those that were passed straight on
-  used: Map<Size, Size> = Map(),                   // how many questions each condition has had here
+  pub readonly last_trial_at: Moment? = none,
+  pub readonly messages_since_trial: Size = 0,  // those that were passed straight on
+  used: Map<Size, Size> = Map(),                // how many trials each condition has had here
 }
   claim every method { @pace == old @pace }
   claim every method {
     if old @phase is :over { @phase is :over }
   }
 
-pub Conversation is store.Row
+pub Conversation is store.Row {
+  last_trial_at as "last_question_at"
+  messages_since_trial as "messages_since_question"
+}
 
 pub fn Conversation.new(pace: Pace) -> Conversation { Conversation { pace } }
 
@@ -96,13 +99,13 @@ pub spec fn is_finished(exchange: Exchange, pace: Pace, start: Moment?, now: Mom
   has_paused or has_waited or exchange.held.size >= 100
 }
 
-// Whether the study's pace allows a question about `cue` at this time.
+// Whether the study's pace allows a trial about `cue` at this time.
 pub spec fn is_good_time(chat: Conversation, cue: Cue, now: Moment) -> Bool {
   is_lull = chat.pace.min_lull <= now - cue.at <= chat.pace.max_lull
-  last = chat.last_question_at else return is_lull
+  last = chat.last_trial_at else return is_lull
   is_lull
     and now - last >= chat.pace.min_gap
-    and chat.messages_since_question >= chat.pace.min_gap_messages
+    and chat.messages_since_trial >= chat.pace.min_gap_messages
 }
 
 // Whether the cue's author is connected, and already was when the lull and the gap had both passed.
@@ -114,7 +117,7 @@ spec fn was_there(chat: Conversation, cue: Cue, presence: Presence) -> Bool {
 
   arrived is some(at)
     and (at - cue.at <= chat.pace.min_lull
-      or (chat.last_question_at is some(last) and at - last <= chat.pace.min_gap))
+      or (chat.last_trial_at is some(last) and at - last <= chat.pace.min_gap))
 }
 
 // ## What the volunteers do
@@ -160,14 +163,14 @@ pub fn Conversation.say(edit self, side: Side, text: Message, now: Moment) -> Li
 
   // Only the latest message can be asked about, and only those passed straight on are counted.
   claim if @phase is :talking(cue) { cue == Cue { side, text, at: now } }
-  claim @messages_since_question
-    == old @messages_since_question + result.count(event => event is :said(_, _))
-  claim not has_question(result) and @last_question_at == old @last_question_at
+  claim @messages_since_trial
+    == old @messages_since_trial + result.count(event => event is :said(_, _))
+  claim not has_question(result) and @last_trial_at == old @last_trial_at
 
   match edit @phase {
     :talking(cue) => {
       cue = Cue { side, text, at: now }
-      @messages_since_question += 1
+      @messages_since_trial += 1
       [:said(side, text)]
     }
     :asking(exchange) => if side == exchange.asked {
@@ -198,7 +201,7 @@ pub fn Conversation.end(edit self) -> List<Event> {
 
 // Returns when `advance` will next have something to do, unless someone speaks first.
 pub fn Conversation.due(self) -> Moment? {
-  // The timer is set for no later than a question is allowed, or an exchange is finished. A full
+  // The timer is set for no later than a trial is allowed, or an exchange is finished. A full
   // exchange doesn't wait for the timer, since `State.say` ends it.
   claim every now: Moment {
     if @phase is :talking(some(cue)) and is_good_time(self, cue, now) {
@@ -215,7 +218,7 @@ pub fn Conversation.due(self) -> Moment? {
   }
 
   match @phase {
-    :talking(cue) => @earliest_question(try cue)
+    :talking(cue) => @earliest_trial(try cue)
     :asking(exchange) => exchange.ends_at(@pace)
     :over => none
   }
@@ -226,14 +229,14 @@ pub fn Conversation.is_due(self, now: Moment) -> Bool {
   @due() is some(due) and due <= now
 }
 
-fn Conversation.earliest_question(self, cue: Cue) -> Moment? {
+fn Conversation.earliest_trial(self, cue: Cue) -> Moment? {
   claim every now: Moment {
     if is_good_time(self, cue, now) { result is some(earliest) and earliest <= now }
   }
 
   lull_reached = cue.at + @pace.min_lull
-  last = @last_question_at else return lull_reached
-  if @messages_since_question < @pace.min_gap_messages { return none }
+  last = @last_trial_at else return lull_reached
+  if @messages_since_trial < @pace.min_gap_messages { return none }
   max(lull_reached, last + @pace.min_gap)
 }
 
@@ -257,7 +260,7 @@ fn Exchange.should_end(self, pace: Pace, now: Moment) -> Bool {
 
 fn Exchange.wait_start(self, sent_at: Moment) -> Moment { max(sent_at, @resumed_at else sent_at) }
 
-// Asks a question or ends an exchange, if one of those is due. `lot` is a random number.
+// Begins a trial or ends an exchange, if one of those is due. `lot` is a random number.
 pub fn Conversation.advance(
   edit self,
   study: Study,
@@ -280,16 +283,16 @@ pub fn Conversation.advance(
         and is_good_time(old self, cue, now)
         and was_there(old self, cue, presence)
         and @phase == :asking(Exchange { asked: side, last_answer_at: none, held: [] })
-        and @last_question_at == now
-        and @messages_since_question == 0
+        and @last_trial_at == now
+        and @messages_since_trial == 0
         and tally.is_one_more(old tally, choice.condition)
     }
   }
 
   claim if not has_question(result) {
     tally == old tally
-      and @last_question_at == old @last_question_at
-      and @messages_since_question == old @messages_since_question
+      and @last_trial_at == old @last_trial_at
+      and @messages_since_trial == old @messages_since_trial
   }
 
   claim if @phase is :talking(some(_)) { @phase == old @phase }
@@ -356,22 +359,22 @@ pub fn Conversation.advance(
 
   match replace(edit @phase, :talking(none)) {
     :talking(some(cue)) if @was_away(cue, presence) => []
-    :talking(some(cue)) => @ask_about(cue, study, edit tally, now, lot)
+    :talking(some(cue)) => @begin_trial(cue, study, edit tally, now, lot)
     :asking(exchange) => exchange.acknowledgement(study) + exchange.releases()
     :talking(none) | :over => panic("nothing is due then")
   }
 }
 
-// Whether the cue's author has been without a connection since a question about it fell due. The
+// Whether the cue's author has been without a connection since a trial about it fell due. The
 // timer can be late, as after an outage, so it isn't enough that they have one now.
 fn Conversation.was_away(self, cue: Cue, presence: Presence) -> Bool {
   arrived = presence.of(cue.side) else return true
   if arrived - cue.at <= @pace.min_lull { return false }
-  last = @last_question_at else return true
+  last = @last_trial_at else return true
   arrived - last > @pace.min_gap
 }
 
-fn Conversation.ask_about(
+fn Conversation.begin_trial(
   edit self,
   cue: Cue,
   study: Study,
@@ -382,28 +385,28 @@ fn Conversation.ask_about(
   require tally.counts.size == study.conditions.size
   require @phase is :talking(none)
 
-  if not @may_ask(cue, now) { return [] }
+  if not @allows_trial(cue, now) { return [] }
   choice = balance.choose(study.conditions, tally, @used, cue.text, lot) else return []
   times_used = @used.get(choice.condition) else 0
   question = study.conditions[choice.condition].question_about(choice.phrase, times_used)
 
   tally.add(choice.condition)
   @used[choice.condition] = times_used + 1
-  @last_question_at = now
-  @messages_since_question = 0
+  @last_trial_at = now
+  @messages_since_trial = 0
   @phase = :asking(Exchange { asked: cue.side })
   [:question(cue.side, question, choice)]
 }
 
 // `due` only says when to look. This decides, and does so by differences between times, which are
 // exact where a sum could be clamped.
-fn Conversation.may_ask(self, cue: Cue, now: Moment) -> Bool {
+fn Conversation.allows_trial(self, cue: Cue, now: Moment) -> Bool {
   claim result == is_good_time(self, cue, now)
 
   silence = now - cue.at
   if silence < @pace.min_lull or silence > @pace.max_lull { return false }
-  last = @last_question_at else return true
-  now - last >= @pace.min_gap and @messages_since_question >= @pace.min_gap_messages
+  last = @last_trial_at else return true
+  now - last >= @pace.min_gap and @messages_since_trial >= @pace.min_gap_messages
 }
 
 // Without this, the partner would seem to ignore an answer that they had asked for.

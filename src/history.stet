@@ -69,9 +69,9 @@ spec fn message_to(event: Event, viewer: Side) -> Message? {
 spec fn remembers_questions(chat: Conversation, record: [Entry]) -> Bool {
   every i in 0..record.size {
     if is_question(record[i]) {
-      chat.last_question_at is some(last)
+      chat.last_trial_at is some(last)
         and record[i].at <= last
-        and chat.messages_since_question <= count_said(record) - count_said(record[..i])
+        and chat.messages_since_trial <= count_said(record) - count_said(record[..i])
     }
   }
 }
@@ -116,12 +116,12 @@ pub spec fn is_step(
       and is_in_study(choice, study)
       and has_phrase(words(cue.text), choice.phrase)
       and is_good_time(before, cue, now)
-      and after.last_question_at == now
-      and after.messages_since_question == 0
+      and after.last_trial_at == now
+      and after.messages_since_trial == 0
   } else {
-    after.last_question_at == before.last_question_at
-      and after.messages_since_question
-        == before.messages_since_question + events.count(event => event is :said(_, _))
+    after.last_trial_at == before.last_trial_at
+      and after.messages_since_trial
+        == before.messages_since_trial + events.count(event => event is :said(_, _))
   }
 
   has_latest_cue = if after.phase is :talking(some(cue)) {

@@ -49,12 +49,12 @@ pub VolunteerIndexes is store.Indexes<VolunteerId, Volunteer> {
   }
 }
 
-pub data ConversationIndexes { question_due: store.Index<Moment>, exchange_ends: store.Due }
+pub data ConversationIndexes { trial_due: store.Index<Moment>, exchange_ends: store.Due }
 
 pub ConversationIndexes is store.Indexes<ConversationId, Conversation> {
   fn add_keys(edit self, _id: ConversationId, conversation: Conversation) {
     due = conversation.due() else return
-    if conversation.phase is :asking(_) { @exchange_ends.add(due) } else { @question_due.add(due) }
+    if conversation.phase is :asking(_) { @exchange_ends.add(due) } else { @trial_due.add(due) }
   }
 }
 
@@ -332,7 +332,7 @@ pub fn State.end(edit self, id: ConversationId, now: Moment) {
   @record(id, conversation, events, now)
 }
 
-// Asks a question or ends an exchange, if one of those is due. `lot` is a random number.
+// Begins a trial or ends an exchange, if one of those is due. `lot` is a random number.
 //
 // An exchange that an outage has interrupted falls due at its old time, and gets its new one here.
 // So a start needn't save anything.
@@ -370,12 +370,12 @@ pub fn State.exchange_ends(self) -> store.Times<ConversationId> {
   @conversations.times(it => it.exchange_ends)
 }
 
-pub fn State.questions_due_by(self, now: Moment) -> List<ConversationId> {
-  @conversations.all_by(it => it.question_due).through(now).keys()
+pub fn State.trials_due_by(self, now: Moment) -> List<ConversationId> {
+  @conversations.all_by(it => it.trial_due).through(now).keys()
 }
 
-pub fn State.next_question_due(self, except: Set<ConversationId>) -> Moment? {
-  for row in @conversations.all_by(it => it.question_due) {
+pub fn State.next_trial_due(self, except: Set<ConversationId>) -> Moment? {
+  for row in @conversations.all_by(it => it.trial_due) {
     if not except.has(row.key()) { return row.value().due() }
   }
 

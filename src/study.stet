@@ -13,14 +13,14 @@ pub data Condition { name: Message, phrases: List<Message>, questions: List<Mess
     questions.all(question => phrases.all(phrase => fill(question, phrase) is not none)),
     "has a question that's too long with its phrase, or has braces around anything but `phrase`"
 
-// When questions may be asked, and how long an exchange may take.
+// When trials may come, and how long an exchange may take.
 pub data Pace {
-  min_lull: Milliseconds,      // the silence after a phrase before a question
+  min_lull: Milliseconds,      // the silence after a phrase before a trial
   max_lull: Milliseconds,      // the silence after which it's too late to ask
   answer_pause: Milliseconds,  // the silence that ends an answer
   max_hold: Milliseconds,      // the longest that a crossing message waits
-  min_gap: Milliseconds,       // the time from one question to the next
-  min_gap_messages: Size,      // the messages from one exchange to the next question
+  min_gap: Milliseconds,       // the time from one trial to the next
+  min_gap_messages: Size,      // the messages from the end of one trial to the next
 }
   where min_lull >= 0s and answer_pause >= 0s and max_hold >= 0s and min_gap >= 0s,
     "can't have a negative time",
@@ -41,7 +41,7 @@ pub fn Pace.leaves_time_to_ask(self) -> Bool { @max_lull - @min_lull >= 100ms }
 pub data Study {
   consent: List<Message>,  // the lines that a volunteer reads before agreeing
   conditions: List<Condition>,
-  max_lead: Lead = 1,  // how many more questions one condition may have had than another
+  max_lead: Lead = 1,                // how many more trials one condition may have had than another
   acknowledgement: Message? = none,  // sent in the partner's name after an answer
   pace: Pace,
 }
