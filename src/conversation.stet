@@ -79,8 +79,12 @@ spec fn keeps_secret(before: Conversation, events: [Event]) -> Bool {
   }
 }
 
-pub spec fn has_question(events: [Event]) -> Bool {
+spec fn has_question(events: [Event]) -> Bool {
   any event in events { event is :question(_, _, _) }
+}
+
+pub spec fn has_trial(events: [Event]) -> Bool {
+  any event in events { event is :question(_, _, _) | :control(_, _) }
 }
 
 spec fn has_acknowledgement(events: [Event]) -> Bool {
@@ -165,7 +169,7 @@ pub fn Conversation.say(edit self, side: Side, text: Message, now: Moment) -> Li
   claim if @phase is :talking(cue) { cue == Cue { side, text, at: now } }
   claim @messages_since_trial
     == old @messages_since_trial + result.count(event => event is :said(_, _))
-  claim not has_question(result) and @last_trial_at == old @last_trial_at
+  claim not has_trial(result) and @last_trial_at == old @last_trial_at
 
   match edit @phase {
     :talking(cue) => {
@@ -187,7 +191,7 @@ pub fn Conversation.say(edit self, side: Side, text: Message, now: Moment) -> Li
 pub fn Conversation.end(edit self) -> List<Event> {
   // Whatever was held is delivered.
   claim every viewer: Side { received(result, viewer) == owed(old self, viewer) }
-  claim @phase is :over and not has_question(result) and keeps_secret(old self, result)
+  claim @phase is :over and not has_trial(result) and keeps_secret(old self, result)
   claim every event in result { event is :released(_, _, _) | :ended }
 
   match replace(edit @phase, :over) {
@@ -271,25 +275,33 @@ pub fn Conversation.advance(
 ) -> List<Event> {
   require tally.counts.size == study.conditions.size
 
-  // **Eligibility and spacing.** A question goes to whoever spoke last, about a phrase of theirs,
-  // at a time that the study allows, if they were there when it fell due. It opens an exchange,
-  // and is counted.
+  // **Eligibility and spacing.** A trial goes to whoever spoke last, about a phrase of theirs, at a
+  // time that the study allows, if they were there when it fell due. It's counted.
   claim every event in result {
-    if event is :question(side, _, choice) {
+    if event is :question(side, _, choice) | :control(side, choice) {
       result.size == 1
         and old @phase is :talking(some(cue))
         and side == cue.side
         and is_eligible(choice, study.conditions, old tally, cue.text)
         and is_good_time(old self, cue, now)
         and was_there(old self, cue, presence)
-        and @phase == :asking(Exchange { asked: side, last_answer_at: none, held: [] })
         and @last_trial_at == now
         and @messages_since_trial == 0
         and tally.is_one_more(old tally, choice.condition)
     }
   }
 
-  claim if not has_question(result) {
+  // A question opens an exchange. A control opens none, and leaves its message no other trial.
+  claim every event in result {
+    match event {
+      :question(side, _, choice) => not study.conditions[choice.condition].control
+        and @phase == :asking(Exchange { asked: side, last_answer_at: none, held: [] })
+      :control(_, choice) => study.conditions[choice.condition].control and @phase is :talking(none)
+      else => true
+    }
+  }
+
+  claim if not has_trial(result) {
     tally == old tally
       and @last_trial_at == old @last_trial_at
       and @messages_since_trial == old @messages_since_trial
@@ -301,12 +313,12 @@ pub fn Conversation.advance(
   claim if @phase is :asking(_) and not has_question(result) { old @phase is :asking(_) }
   claim keeps_secret(old self, result)
 
-  // When a question may be asked, one is.
+  // When there may be a trial, there is one.
   claim if old @phase is :talking(some(cue))
       and is_good_time(old self, cue, now)
       and was_there(old self, cue, presence) {
     every i in 0..study.conditions.size {
-      if could_use(study.conditions, old tally, i, cue.text) { has_question(result) }
+      if could_use(study.conditions, old tally, i, cue.text) { has_trial(result) }
     }
   }
 
@@ -346,7 +358,7 @@ pub fn Conversation.advance(
 
   // The relay never writes a line as a volunteer's own, or ends their conversation.
   claim every event in result {
-    event is :question(_, _, _) | :acknowledgement(_, _) | :released(_, _, _)
+    event is :question(_, _, _) | :control(_, _) | :acknowledgement(_, _) | :released(_, _, _)
   }
 
   claim (@phase is :over) == (old @phase is :over)
@@ -388,14 +400,16 @@ fn Conversation.begin_trial(
   if not @allows_trial(cue, now) { return [] }
   choice = balance.choose(study.conditions, tally, @used, cue.text, lot) else return []
   times_used = @used.get(choice.condition) else 0
-  question = study.conditions[choice.condition].question_about(choice.phrase, times_used)
 
   tally.add(choice.condition)
   @used[choice.condition] = times_used + 1
   @last_trial_at = now
   @messages_since_trial = 0
+
+  condition = study.conditions[choice.condition]
+  if condition.control { return [:control(cue.side, choice)] }
   @phase = :asking(Exchange { asked: cue.side })
-  [:question(cue.side, question, choice)]
+  [:question(cue.side, condition.question_about(choice.phrase, times_used), choice)]
 }
 
 // `due` only says when to look. This decides, and does so by differences between times, which are
@@ -417,7 +431,7 @@ fn Exchange.acknowledgement(self, study: Study) -> List<Event> {
 
 fn Exchange.releases(self) -> List<Event> {
   claim received(result, @asked) == @held.map(held => held.text)
-  claim received(result, @asked.other()) == [] and not has_question(result)
+  claim received(result, @asked.other()) == [] and not has_trial(result)
 
   @held.map(held => Event.released(@asked.other(), held.text, held.sent_at))
 }

@@ -7,7 +7,7 @@ pub const heading =
 pub const closing =
   "Nothing else was changed. Your code will show you this again. Thank you for taking part."
 
-// Returns one entry's line, which is empty for the end of the conversation.
+// Returns one entry's line, which is empty for a control and for the end of the conversation.
 pub fn line(entry: Entry, reader: Side) -> Text {
   if describe_change(entry, reader) is some(change) { return "! {change}\n" }
   "  {entry.event.seen_by(reader) else return ""}\n"
@@ -28,7 +28,7 @@ fn describe_change(entry: Entry, reader: Side) -> Text? {
       delay = (entry.at - sent_at).float_seconds().to_fixed(1)
       "passed on to {name(side.other(), reader)}, {delay} s late: {text}"
     }
-    :said(_, _) | :ended => none
+    :said(_, _) | :ended | :control(_, _) => none
   }
 }
 

@@ -11,7 +11,7 @@ pub fn Side.other(self) -> Side {
   if self is :a { :b } else { :a }
 }
 
-// `side` is the volunteer who wrote the text, or the one that the relay sent it to.
+// `side` is the volunteer who wrote the text, or the one that the relay sent it to or would have.
 pub type Event =
   | said(side: Side, text: Message)                       // passed straight on
   | question(side: Side, text: Message, choice: Choice)   // inserted in the partner's name
@@ -20,6 +20,7 @@ pub type Event =
   | held(side: Side, text: Message)                       // sent during the partner's exchange
   | released(side: Side, text: Message, sent_at: Moment)  // a held message, now passed on
   | ended
+  | control(side: Side, choice: Choice)  // a trial in which nothing was asked
 
 pub data Entry { at: Moment, event: Event }
 
@@ -41,6 +42,9 @@ pub fn Event.seen_by(self, viewer: Side) -> Line? {
     (result is not none) == (viewer == side)
   }
 
+  // **Controls.** Neither volunteer is shown one.
+  claim if self is :control(_, _) { result is none }
+
   // An inserted line looks just like one from the partner.
   claim if self is :question(side, text, _) | :acknowledgement(side, text) and viewer == side {
     result is some(:partner(shown)) and shown == text
@@ -60,7 +64,7 @@ pub fn Event.seen_by(self, viewer: Side) -> Line? {
     }
     :answer(side, text) | :held(side, text) => if side == viewer { :you(text) } else { none }
     :released(side, text, _) => if side == viewer { none } else { :partner(text) }
-    :ended => none
+    :ended | :control(_, _) => none
   }
 }
 

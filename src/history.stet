@@ -1,6 +1,6 @@
 // What a conversation's whole record has to look like, and the proof that each step keeps it so.
 // None of this runs. validity.stet applies it to the saved data.
-import ./conversation { Conversation, has_question, is_finished, is_good_time, owed, received }
+import ./conversation { Conversation, has_trial, is_finished, is_good_time, owed, received }
 import ./balance { Choice }
 import ./events { Entry, Event, Side }
 import ./message { Message }
@@ -9,14 +9,14 @@ import ./study { Pace, Study }
 
 // ## The rules of a record
 
-spec fn is_question(entry: Entry) -> Bool { entry.event is :question(_, _, _) }
+spec fn is_trial(entry: Entry) -> Bool { entry.event is :question(_, _, _) | :control(_, _) }
 spec fn count_said(record: [Entry]) -> Int { record.count(entry => entry.event is :said(_, _)) }
 
-// **Spacing.** Any two questions are at least the study's time and number of messages apart.
+// **Spacing.** Any two trials are at least the study's time and number of messages apart.
 spec fn keeps_spacing(record: [Entry], pace: Pace) -> Bool {
   every later in 0..record.size {
     every earlier in 0..later {
-      if is_question(record[earlier]) and is_question(record[later]) {
+      if is_trial(record[earlier]) and is_trial(record[later]) {
         record[later].at - record[earlier].at >= pace.min_gap
           and count_said(record[..later]) - count_said(record[..earlier]) >= pace.min_gap_messages
       }
@@ -24,12 +24,12 @@ spec fn keeps_spacing(record: [Entry], pace: Pace) -> Bool {
   }
 }
 
-// **Eligibility.** Each question comes in a lull, straight after a message from the volunteer that
+// **Eligibility.** Each trial comes in a lull, straight after a message from the volunteer that
 // it goes to. That the message has the phrase is left to `is_step`, since a rule of the store can't
 // call a search that isn't proved to return.
 spec fn asks_in_lulls(record: [Entry], study: Study) -> Bool {
   every i in 0..record.size {
-    if record[i].event is :question(side, _, choice) {
+    if record[i].event is :question(side, _, choice) | :control(side, choice) {
       i > 0
         and record[i - 1].event is :said(speaker, _)
         and speaker == side
@@ -65,10 +65,10 @@ spec fn message_to(event: Event, viewer: Side) -> Message? {
 
 // ## How a conversation matches its record
 
-// The conversation takes no question to be longer ago than it was.
-spec fn remembers_questions(chat: Conversation, record: [Entry]) -> Bool {
+// The conversation takes no trial to be longer ago than it was.
+spec fn remembers_trials(chat: Conversation, record: [Entry]) -> Bool {
   every i in 0..record.size {
-    if is_question(record[i]) {
+    if is_trial(record[i]) {
       chat.last_trial_at is some(last)
         and record[i].at <= last
         and chat.messages_since_trial <= count_said(record) - count_said(record[..i])
@@ -90,7 +90,7 @@ pub spec fn is_sound(chat: Conversation, record: [Entry], study: Study) -> Bool 
     and asks_in_lulls(record, study)
     and delivers_all(chat, record)
     and chat.pace == study.pace
-    and remembers_questions(chat, record)
+    and remembers_trials(chat, record)
     and remembers_cue(chat, record)
 }
 
@@ -108,9 +108,9 @@ pub spec fn is_step(
   study: Study,
   now: Moment,
 ) -> Bool {
-  asks_fairly = if has_question(events) {
+  asks_fairly = if has_trial(events) {
     events.size == 1
-      and events[0] is :question(side, _, choice)
+      and events[0] is :question(side, _, choice) | :control(side, choice)
       and before.phase is :talking(some(cue))
       and side == cue.side
       and is_in_study(choice, study)
@@ -158,7 +158,7 @@ spec fn keeps_exchange(
   is_open = after.phase is :asking(still) and still.asked == exchange.asked
   (is_open or has_ended or after.phase is :over) and every event in events {
     match event {
-      :said(_, _) => false
+      :said(_, _) | :control(_, _) => false
       :acknowledgement(side, _) =>
         has_ended and side == exchange.asked and exchange.last_answer_at is not none
       :answer(side, _) => side == exchange.asked

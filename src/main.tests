@@ -1218,6 +1218,179 @@ test "a volunteer who is told that they've left has left, whatever their other c
   })
 }
 
+// ## Controls
+
+const hedge = `{"name": "hedge", "phrases": ["sort of"], "questions": ["{phrase}?"]}`
+const quiet = `{"name": "quiet", "phrases": ["sort of", "maybe"], "control": true}`
+
+fn study_of(conditions: [Str], min_gap_ms: Int = 0, min_gap_messages: Int = 1) -> Text {
+  """
+    \{
+      "consent": ["Messages may be altered."],
+      "conditions": [{conditions.join(", ")}],
+      "max_lead": 1,
+      "acknowledgement": "oh ok",
+      "pace": \{
+        "min_lull_ms": 500, "max_lull_ms": 2000, "answer_pause_ms": 1000,
+        "max_hold_ms": 3000, "min_gap_ms": {min_gap_ms}, "min_gap_messages": {min_gap_messages}
+      }
+    }
+    """
+}
+
+fn with_control(scenario: fn()) { with_study(study_of([hedge, quiet]), scenario) }
+
+// Sends a message, and lets a second pass.
+fn say_and_pause(connection: Str, text: Str) {
+  sent = Clock.now()
+  expect send(connection, text).ends_with("you: {text}\n")
+  sleep_until(sent, 1_000)
+}
+
+fn counts() -> List<Text> { send("lena", "balance").lines()[2..].map(line => Text(line)) }
+
+fn events_of(conversation: Int) -> Text {
+  table_of<ExportRow>("lena", "export {conversation}").map(row => row.event).join(" ")
+}
+
+test "a control is recorded and counted, but is on no screen and in no debrief" {
+  with_control(() => {
+    _ = pair("ann", "bo")
+    say_and_pause("ann", "maybe blue")
+    expect send("bo", "which blue?") == "partner: maybe blue\nyou: which blue?\n"
+    expect receive("ann") == "partner: which blue?\n"
+    expect send("ann", "=teal, I think") == "you: =teal, I think\n"
+    expect send("ann", "/end")
+      == debrief_of(["  you: maybe blue", "  partner: which blue?", "  you: =teal, I think"])
+    expect receive("bo")
+      == "partner: =teal, I think\n"
+        + debrief_of(["  partner: maybe blue", "  you: which blue?", "  partner: =teal, I think"])
+
+    rows = table_of<ExportRow>("lena", "export 1")
+    expect send("lena", "export 1").lines()[3] == "1,2,{rows[1].time},control,quiet,maybe,,,"
+    expect 500ms <= rows[1].at() - rows[0].at() <= 520ms
+    expect counts() == ["hedge,0", "quiet,1"]
+  })
+}
+
+test "a control doesn't disturb a line that's being typed" {
+  with_control(() => {
+    _ = pair("ann", "bo")
+    _ = send("ann", "maybe blue")
+    expect write_bytes("ann", "or may", 1s).bytes() == ""
+    expect events_of(1) == "said control"
+    expect send("ann", "be not") == "you: or maybe not\n"
+    expect receive("bo") == "partner: maybe blue\npartner: or maybe not\n"
+  })
+}
+
+// Under a gap of two messages, Ann gets a control, and Bo is asked about his second message.
+fn ask_after_control() {
+  _ = pair("ann", "bo")
+  say_and_pause("ann", "maybe blue")
+  say_and_pause("bo", "sort of red")
+  expect receive("bo") == ""
+  say_and_pause("bo", "sort of pink")
+  expect receive("bo") == "partner: sort of?\n"
+}
+
+test "the gap in messages starts again from a control" {
+  with_study(study_of([hedge, quiet], min_gap_messages: 2), () => {
+    ask_after_control()
+    expect events_of(1) == "said control said said question"
+  })
+}
+
+test "the gap in time starts again from a control, even across a restart" {
+  with_study(study_of([hedge, quiet], min_gap_ms: 60_000, min_gap_messages: 2), () => {
+    (ann, bo) = pair("ann", "bo")
+    say_and_pause("ann", "maybe blue")
+    if each(false, true) {
+      kill()
+      _ = start_again()
+      for (name, code) in [("ann", ann), ("bo", bo)] {
+        close(name)
+        _ = rejoin(name, code)
+      }
+    }
+
+    for text in ["sort of red", "sort of pink"] { say_and_pause("bo", text) }
+    wait(1m)
+    expect events_of(1) == "said control said said"
+  })
+}
+
+test "a control needs a lull, and a volunteer who is connected" {
+  with_control(() => {
+    _ = pair("ann", "bo")
+    sent = Clock.now()
+    _ = send("ann", "maybe blue")
+    sleep_until(sent, 200)
+    _ = send("bo", "ok")
+    expect send("ann", "maybe red").ends_with("you: maybe red\n")
+    close("ann")
+    wait(3s)
+    expect counts() == ["hedge,0", "quiet,0"]
+  })
+}
+
+test "a message gets one trial, even if no gap is needed" {
+  with_study(study_of([hedge, quiet], min_gap_messages: 0), () => {
+    _ = pair("ann", "bo")
+    _ = send("ann", "sort of blue")
+    wait(3s)
+    expect events_of(1) is "said control" | "said question"
+  })
+}
+
+test "twenty conversations that use a shared phrase at once are split evenly" {
+  with_control(() => {
+    speakers = List.filled_by(20, i => "a{i}")
+    for i, name in speakers { _ = pair(name, "b{i}") }
+    _ = tasks.map(speakers, name => send(name, "sort of blue"))
+    wait(1s)
+    screens = tasks.map(speakers, name => receive(name))
+    expect screens.sorted() == List.filled(10, Text("")) + List.filled(10, "partner: sort of?\n")
+    expect counts() == ["hedge,10", "quiet,10"]
+  })
+}
+
+// Stops the relay, and returns whether it starts with these conditions. If not, it exits with 2.
+fn starts_with_conditions(conditions: [Str]) -> Bool {
+  send_sigterm()
+  since = checkpoint()
+  write_file("other.json", study_of(conditions))
+  restart_with("other.json")
+  expect since.exit_codes() is [] | [2]
+  since.exit_codes().is_empty()
+}
+
+fn with_field(condition: Str, field: Str) -> Text { "{condition.trim_suffix("}")}, {field}}" }
+
+test "a control needs phrases and no questions, and any other condition needs questions" {
+  with_control(() => {
+    case = each(0..5)
+    expect (case >= 3) == starts_with_conditions(match case {
+      0 => [hedge, with_field(quiet, `"questions": ["why?"]`)]
+      1 => [hedge, quiet.replace(`"sort of", "maybe"`, "")]
+      2 => [hedge.replace(`, "questions": ["{phrase}?"]`, ""), quiet]
+      3 => [hedge, with_field(quiet, `"questions": []`)]
+      else => [quiet]
+    })
+  })
+}
+
+test "once someone is invited, a condition can't be made a control" {
+  with_control(() => {
+    _ = invite()
+    expect starts_with_conditions([with_field(hedge, `"control": false`), quiet])
+    since = checkpoint()
+    as_control = hedge.replace(`"questions": ["{phrase}?"]`, `"control": true`)
+    expect not starts_with_conditions([as_control, quiet])
+    expect since.was_logged("belongs to a different study")
+  })
+}
+
 // ## The running relay against the model
 
 // A message is sent every two seconds at most. Under these timings, nothing falls due within 200 ms

@@ -18,7 +18,7 @@ pub const export_header = "conversation,entry,time,event,condition,phrase,held_m
 
 pub fn export_row(study: Study, id: ConversationId, number: Int, entry: Entry) -> Text {
   event = entry.event
-  (condition, phrase): (Text, Text) = if event is :question(_, _, choice) {
+  (condition, phrase): (Text, Text) = if event is :question(_, _, choice) | :control(_, choice) {
     (study.conditions[choice.condition].name, choice.phrase)
   } else {
     ("", "")
@@ -49,6 +49,7 @@ fn event_name(event: Event) -> Text {
     :held(_, _) => "held"
     :released(_, _, _) => "released"
     :ended => "ended"
+    :control(_, _) => "control"
   }
 }
 

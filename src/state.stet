@@ -354,9 +354,9 @@ pub fn State.advance(edit self, id: ConversationId, presence: Presence, now: Mom
   study = @study()
   events = conversation.advance(study, edit @tally, presence, now, lot)
 
-  // The tally has gone up by just the questions that are about to be recorded.
+  // The tally has gone up by just the trials that are about to be recorded.
   prove every i in 0..@tally.counts.size {
-    @tally.counts[i] == (old @tally).counts[i] + events.count(event => asks_for(event, i))
+    @tally.counts[i] == (old @tally).counts[i] + events.count(event => is_trial_of(event, i))
   }
 
   // Neither of these looks at the tally.
@@ -401,7 +401,7 @@ fn State.record(
   }
 
   claim if (old self).records_are_sound() { @records_are_sound() }
-  claim @only_adds_to(old self) and adds_questions(@entries, old @entries, events)
+  claim @only_adds_to(old self) and adds_trials(@entries, old @entries, events)
   claim if (old self).seats_are_right() { @seats_are_right() }
   claim @conversations.row(id) is some(saved) and identical(saved, old conversation)
   claim is_appended(@entries, old @entries, id, stamped(events, now))
@@ -417,19 +417,19 @@ fn State.record(
 }
 
 fn append_all(edit entries: Entries, id: ConversationId, events: [Event], now: Moment) {
-  claim keeps_entries(entries, old entries) and adds_questions(entries, old entries, events)
+  claim keeps_entries(entries, old entries) and adds_trials(entries, old entries, events)
   claim if is_numbered(old entries) { is_numbered(entries) }
   claim is_appended(entries, old entries, id, stamped(events, now))
 
   for done, event in events {
-    invariant adds_questions(entries, old entries, events[..done])
+    invariant adds_trials(entries, old entries, events[..done])
 
     append(edit entries, id, Entry { at: now, event })
   }
 }
 
 fn append(edit entries: Entries, id: ConversationId, entry: Entry) {
-  claim keeps_entries(entries, old entries) and adds_questions(entries, old entries, [entry.event])
+  claim keeps_entries(entries, old entries) and adds_trials(entries, old entries, [entry.event])
   claim if is_numbered(old entries) { is_numbered(entries) }
   claim is_appended(entries, old entries, id, [entry])
 

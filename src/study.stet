@@ -6,10 +6,16 @@ import ./message { Message }
 pub type Lead = Int where it >= 1
 
 // A kind of phrase, and the questions to ask about it. In a question, {phrase} stands for the
-// phrase that was found.
-pub data Condition { name: Message, phrases: List<Message>, questions: List<Message> }
+// phrase that was found. A control only marks the moment at which a question would have come.
+pub data Condition {
+  name: Message,
+  phrases: List<Message>,
+  questions: List<Message> = [],
+  control: Bool = false,
+}
   where not phrases.is_empty(), "needs a phrase",
-    not questions.is_empty(), "needs a question",
+    control or not questions.is_empty(), "needs a question",
+    not control or questions.is_empty(), "is a control, so it can't have a question",
     questions.all(question => phrases.all(phrase => fill(question, phrase) is not none)),
     "has a question that's too long with its phrase, or has braces around anything but `phrase`"
 
@@ -62,7 +68,7 @@ fn fill(question: Str, phrase: Str) -> Message? {
 // Words a question about one of this condition's phrases. The questions are used in turn, so that
 // a volunteer doesn't keep getting the same one.
 pub fn Condition.question_about(self, phrase: Message, times_used: Size) -> Message {
-  proved require @phrases.has(phrase)
+  proved require @phrases.has(phrase) and not @control
 
   fill(@questions[times_used % @questions.size], phrase)
     else panic("each pair was tried when the study was read")

@@ -29,6 +29,17 @@ test "a study that couldn't be run is refused" {
   expect with_conditions(conditions) fails json.Error { .. }
 }
 
+test "a condition is a control exactly if it says so, and then has no questions" {
+  control = each("", `, "control": false`, `, "control": true`)
+  questions = each("", `, "questions": []`, `, "questions": ["why?"]`)
+  condition = `{"name": "quiet", "phrases": ["maybe"]` + control + questions + "}"
+  if control.contains("true") != questions.contains("why?") {
+    expect with_conditions(condition).conditions[0].control == control.contains("true")
+  } else {
+    expect with_conditions(condition) fails json.Error { .. }
+  }
+}
+
 test "a pace can't be negative, or leave no time to ask" {
   expect json.decode_strict<Pace>(pace).min_gap == 5ms
   (good, bad) = each(("1", "-1"), ("2", "1"), ("3", "-3"), ("4", "-4"), ("5", "-5"), ("6", "-6"))

@@ -94,30 +94,30 @@ spec fn State.records_are_sound(self) -> Bool {
   }
 }
 
-spec fn asks_for(event: Event, condition: Int) -> Bool {
-  event is :question(_, _, choice) and choice.condition == condition
+spec fn is_trial_of(event: Event, condition: Int) -> Bool {
+  event is :question(_, _, choice) | :control(_, choice) and choice.condition == condition
 }
 
-// How many questions a condition has in all of the records.
-spec fn questions_for(entries: Entries, condition: Int) -> Int {
-  entries.sum(entry => if asks_for(entry.event, condition) { 1 } else { 0 })
+// How many trials a condition has in all of the records.
+spec fn trials_for(entries: Entries, condition: Int) -> Int {
+  entries.sum(entry => if is_trial_of(entry.event, condition) { 1 } else { 0 })
 }
 
-// Whether each condition has as many more questions in `entries` as it has in `events`.
-spec fn adds_questions(entries: Entries, before: Entries, events: [Event]) -> Bool {
+// Whether each condition has as many more trials in `entries` as it has in `events`.
+spec fn adds_trials(entries: Entries, before: Entries, events: [Event]) -> Bool {
   every condition: Int {
-    questions_for(entries, condition)
-      == questions_for(before, condition) + events.count(event => asks_for(event, condition))
+    trials_for(entries, condition)
+      == trials_for(before, condition) + events.count(event => is_trial_of(event, condition))
   }
 }
 
-// **The tally** counts exactly the questions in the records, under the study's conditions and
+// **The tally** counts exactly the trials in the records, under the study's conditions and
 // limit.
 spec fn State.tally_is_right(self) -> Bool {
   study = @studies.row(study_key) else return true
   @tally.max_lead == study.max_lead
     and @tally.counts.size == study.conditions.size
-    and every i in 0..@tally.counts.size { @tally.counts[i] == questions_for(@entries, i) }
+    and every i in 0..@tally.counts.size { @tally.counts[i] == trials_for(@entries, i) }
 }
 
 // **Seats.** No two volunteers share one, so nobody else gets a volunteer's view.
@@ -157,7 +157,7 @@ spec fn State.is_valid(self) -> Bool {
   @records_are_sound()
     and @seats_are_right()
     and @tally_is_right()
-    and (@volunteers.size() > 0 or @entries.size() == 0)  // so a new study starts with no questions
+    and (@volunteers.size() > 0 or @entries.size() == 0)  // so a new study starts with no trials
 }
 
 pub proof fn new_state_is_valid() { claim State {}.is_valid() }
@@ -168,7 +168,7 @@ pub proof fn records_are_balanced(state: State, study: Study) {
 
   claim every ahead in 0..study.conditions.size {
     every behind in 0..study.conditions.size {
-      questions_for(state.entries, ahead) - questions_for(state.entries, behind) <= study.max_lead
+      trials_for(state.entries, ahead) - trials_for(state.entries, behind) <= study.max_lead
     }
   }
 }
