@@ -1415,13 +1415,14 @@ const timings = [
 // Balance is left out, since either conversation may win a race for a condition's last place.
 const no_lead_limit = 1_000
 
-fn model_study(timing: Timing) -> Text {
+fn model_study(timing: Timing, has_control: Bool) -> Text {
+  kind = if has_control { `"control": true` } else { `"questions": ["thing?"]` }
   """
     \{
       "consent": ["Messages may be altered."],
       "conditions": [
         \{"name": "hedge", "phrases": ["maybe"], "questions": ["maybe?"]},
-        \{"name": "vague", "phrases": ["thing"], "questions": ["thing?"]}
+        \{"name": "vague", "phrases": ["thing"], {kind}}
       ],
       "max_lead": {no_lead_limit},
       "acknowledgement": "ok",
@@ -1445,10 +1446,10 @@ fn sleep_until(start: Moment, ms: Int) {
   _ = tasks.sleep(start + Duration.from_ms(ms) - Clock.now())
 }
 
-// Only the relay's own timers act here. Returns the number of questions that were asked.
-fn compare_with_model(timing: Timing, turns: [Turn]) -> Int {
-  var models = [Model(timing, no_lead_limit), Model(timing, no_lead_limit)], questions = 0
-  with_study(model_study(timing), () => {
+// Only the relay's own timers act here. Returns the number of trials.
+fn compare_with_model(timing: Timing, has_control: Bool, turns: [Turn]) -> Int {
+  var models = List.filled(2, Model(timing, no_lead_limit, has_control)), trials = 0
+  with_study(model_study(timing, has_control), () => {
     _ = pair("ann", "bo")
     _ = pair("cy", "di")
     began = Clock.now()
@@ -1473,11 +1474,11 @@ fn compare_with_model(timing: Timing, turns: [Turn]) -> Int {
     for i, model in models {
       rows = table_of<ExportRow>("lena", "export {i + 1}")
       check_times(rows, model, began)
-      questions += rows.count(row => row.event == "question")
+      trials += rows.count(row => row.event is "question" | "control")
     }
   })
 
-  questions
+  trials
 }
 
 // A question that waits for the gap is late by as much as the one before it, as well as by its own
@@ -1493,12 +1494,13 @@ fn check_times(rows: [ExportRow], model: Model, began: Moment) {
 
 test "the running relay shows what the model does, when it does" (
   choice: TimingChoice,
+  has_control: Bool,
   turns: Turns,
 ) {
-  _ = compare_with_model(timings[choice], turns)
+  _ = compare_with_model(timings[choice], has_control, turns)
 }
 
-test "they agree over a long session with many questions" {
+test "they agree over a long session with many trials" {
   seed = each(0..4)
   var rng = random.new(seed)
   turns = List.filled_by(100, _ => Turn {
@@ -1507,7 +1509,7 @@ test "they agree over a long session with many questions" {
     beats: 1 + rng.below(3),
   })
 
-  expect compare_with_model(timings[seed], turns) >= 10
+  expect compare_with_model(timings[seed], each(false, true), turns) >= 10
 }
 
 // ## Failures

@@ -2,7 +2,7 @@
 // milliseconds, numbers the volunteers 0 and 1, and writes straight to their screens.
 //
 // Its study asks "maybe?" and "thing?" about those words, acknowledges with "ok", and wants two
-// messages between questions.
+// messages between trials. If `has_control` is set, "thing" is a control.
 
 pub type Word = maybe | thing | hello
 
@@ -13,17 +13,20 @@ pub data ShownLine { who: Int, text: Text, at: Int }
 pub type Model {
   timing: Timing,
   max_lead: Int,
+  has_control: Bool,
   pub readonly lines: List<ShownLine> = [],
   latest: (Int, Text, Int)? = none,  // who spoke last, what they said, and when
   connected: Set<Int> = Set(),
   asked: Int? = none,
   answered_at: Int? = none,
   held: List<(Text, Int)> = [],
-  last_question_at: Int = -100_000,
+  last_trial_at: Int = -100_000,
   messages_since: Int = 100,
 }
 
-pub fn Model.new(timing: Timing, max_lead: Int) -> Model { Model { timing, max_lead } }
+pub fn Model.new(timing: Timing, max_lead: Int, has_control: Bool) -> Model {
+  Model { timing, max_lead, has_control }
+}
 
 pub fn Model.screen(self, who: Int) -> List<Text> {
   @lines.filter(line => line.who == who).map(line => line.text)
@@ -54,7 +57,7 @@ pub fn Model.restart(edit self, now: Int) {
   for edit message in @held { message.1 = now }
 }
 
-// `lead` is how many more questions "maybe" has had than "thing", over all conversations.
+// `lead` is how many more trials "maybe" has had than "thing", over all conversations.
 pub fn Model.tick(edit self, now: Int, edit lead: Int) {
   if @asked is some(who) {
     is_answered = @answered_at is some(at) and now - at >= @timing.answer_pause
@@ -67,7 +70,7 @@ pub fn Model.tick(edit self, now: Int, edit lead: Int) {
   }
 
   (who, text, at) = copy @latest else return
-  if now - at < @timing.min_lull or now - @last_question_at < @timing.min_gap { return }
+  if now - at < @timing.min_lull or now - @last_trial_at < @timing.min_gap { return }
   if @messages_since < 2 { return }
   @latest = none
   if not @connected.has(who) { return }
@@ -82,10 +85,11 @@ pub fn Model.tick(edit self, now: Int, edit lead: Int) {
   if now - at > @timing.max_lull or (lead + change).abs() > @max_lead { return }
 
   lead += change
+  @last_trial_at = now
+  @messages_since = 0
+  if @has_control and question == "thing?" { return }
   @show(who, "partner: {question}", now)
   @asked = who
-  @last_question_at = now
-  @messages_since = 0
 }
 
 pub fn Model.release(edit self, now: Int) {

@@ -21,9 +21,17 @@ const design = Study {
   },
 }
 
-fn with_conversations(count: Int) -> State {
+const design_with_control = Study {
+  ..design,
+  conditions: [
+    design.conditions[0],
+    Condition { name: "vague", phrases: ["thing"], control: true },
+  ],
+}
+
+fn with_conversations(count: Int, study: Study = design) -> State {
   var state = State {}
-  expect state.adopt_study(design)
+  expect state.adopt_study(study)
   for i in 0..count {
     (a, b) = (state.invite("a{i}"), state.invite("b{i}"))
     for id in [a, b] { state.agree(state.visit(id), Moment.epoch()) }
@@ -199,10 +207,10 @@ fn Presence.set(edit self, side: Side, since: Moment?) {
   if side is :a { @a = since } else { @b = since }
 }
 
-// Returns the number of questions that were asked.
-fn compare_with_model(steps: [Step]) -> Int {
-  var state = with_conversations(2)
-  var models = [Model(timing, 1), Model(timing, 1)]
+// Returns the number of trials.
+fn compare_with_model(steps: [Step], has_control: Bool) -> Int {
+  var state = with_conversations(2, if has_control { design_with_control } else { design })
+  var models = [Model(timing, 1, has_control), Model(timing, 1, has_control)]
   var lead = 0
   var now = 0
   var present = [Presence { relay: Moment.epoch(), a: none, b: none }; 2]
@@ -258,10 +266,10 @@ fn compare_with_model(steps: [Step]) -> Int {
 }
 
 test "the screens and the debriefs agree with the model" (steps: List<Step>) {
-  _ = compare_with_model(steps)
+  for has_control in [false, true] { _ = compare_with_model(steps, has_control) }
 }
 
-test "they agree over a long session with many questions" {
+test "they agree over a long session with many trials" {
   var rng = random.new(each(1, 2, 3))
   steps = List.filled_by(600, _ => Step {
     conversation: rng.below(2),
@@ -272,5 +280,5 @@ test "they agree over a long session with many questions" {
     hangs_up: rng.below(10) == 0,
   })
 
-  expect compare_with_model(steps) > 40
+  expect compare_with_model(steps, each(false, true)) > 40
 }
