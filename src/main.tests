@@ -532,6 +532,9 @@ ExportRow is csv.Csv
 data VolunteerRow { status: Text, conversation: Int?, side: Text, connected: Text }
 VolunteerRow is csv.Csv
 
+data TrialRow { conversation: Int, outcome: Text }
+TrialRow is csv.Csv
+
 fn table_of<T: csv.Csv + Owned>(connection: Str, command: Str) -> List<T> {
   reply = send(connection, command)
   (status, rest) = reply.cut('\n')
@@ -592,7 +595,8 @@ test "the researcher can see where each volunteer has got to" {
 test "a volunteer can't use the researcher's commands" {
   with_server(() => {
     _ = pair("ann", "bo")
-    expect send("bo", "export 1") == "you: export 1\n"
+    command = each("export 1", "trials")
+    expect send("bo", command) == "you: {command}\n"
   })
 }
 
@@ -1330,7 +1334,7 @@ test "a control needs a lull, and a volunteer who is connected" {
     expect send("ann", "maybe red").ends_with("you: maybe red\n")
     close("ann")
     wait(3s)
-    expect counts() == ["hedge,0", "quiet,0"]
+    expect counts() == ["hedge,0", "quiet,0"] and trials() == []
   })
 }
 
@@ -1352,6 +1356,8 @@ test "twenty conversations that use a shared phrase at once are split evenly" {
     screens = tasks.map(speakers, name => receive(name))
     expect screens.sorted() == List.filled(10, Text("")) + List.filled(10, "partner: sort of?\n")
     expect counts() == ["hedge,10", "quiet,10"]
+    expect table_of<TrialRow>("lena", "trials").map(row => "{row.conversation} {row.outcome}")
+      == List.filled_by(20, i => "{i + 1} {if screens[i] == "" { "control" } else { "open" }}")
   })
 }
 
@@ -1388,6 +1394,124 @@ test "once someone is invited, a condition can't be made a control" {
     as_control = hedge.replace(`"questions": ["{phrase}?"]`, `"control": true`)
     expect not starts_with_conditions([as_control, quiet])
     expect since.was_logged("belongs to a different study")
+  })
+}
+
+// ## The table of trials
+
+const trials_header = "conversation,entry,time,volunteer,condition,phrase,outcome,trigger,question,"
+  + "latency_ms,answer_lines,answer,held_lines,next_ms,next"
+
+// Returns the rows under the header.
+fn trials(command: Str = "trials") -> List<Text> {
+  reply = send("lena", command)
+  lines = reply.lines()
+  expect lines[0] == "OK {lines.size - 1}" and lines[1] == trials_header
+  lines[2..].map(line => Text(line))
+}
+
+// Fills in a row from the export. TIME is its entry's time, and <n> is the ms from that to entry n.
+fn timed(row: Str) -> Text {
+  [conversation, number, ..] = row.split(',').list() else panic("the row is too short")
+  entries = table_of<ExportRow>("lena", "export {conversation}")
+  trial =
+    entries.first_where(entry => "{entry.entry}" == number) else panic("there's no such entry")
+  var filled = row.replace("TIME", trial.time)
+  for entry in entries {
+    filled = filled.replace("<{entry.entry}>", "{(entry.at() - trial.at()).ms()}")
+  }
+
+  filled
+}
+
+test "a control's row has what its volunteer said next" {
+  with_control(() => {
+    expect trials() == []
+    _ = pair("ann", "bo")
+    say_and_pause("ann", "maybe blue")
+    _ = send("bo", "which blue?")
+    _ = send("ann", "=teal, I think")
+    _ = send("ann", "/end")
+    expect trials()
+      == [timed(`1,2,TIME,1,quiet,maybe,control,you: maybe blue,,,0,,0,<4>,"you: =teal, I think"`)]
+  })
+}
+
+test "a question's row follows its exchange, and is the same after a restart" {
+  with_control(() => {
+    _ = pair("ann", "bo")
+    for text in ["maybe blue", "maybe green"] { say_and_pause("ann", text) }
+    say_and_pause("bo", "sort of red")
+    _ = send("ann", "ok")
+    _ = send("bo", "dark")
+    while_open = trials()[1]
+    _ = send("bo", "like wine")
+    wait(1s)
+    expect receive("bo") == "partner: oh ok\npartner: ok\n"
+    _ = send("bo", "next one")
+
+    expect while_open == timed(
+      "1,5,TIME,2,hedge,sort of,open,you: sort of red,partner: sort of?,<7>,1,you: dark,1,,"
+    )
+    rows = [
+      timed("1,2,TIME,1,quiet,maybe,control,you: maybe blue,,,0,,0,<3>,you: maybe green"),
+      timed(
+        "1,5,TIME,2,hedge,sort of,answered,you: sort of red,partner: sort of?,<7>,2,"
+          + "\"you: dark\tyou: like wine\",1,<11>,you: next one"
+      ),
+    ]
+    expect trials() == rows
+    kill()
+    _ = start_again()
+    expect trials() == rows
+  })
+}
+
+test "what's said after the next trial isn't a trial's next message" {
+  with_study(study_of([hedge, quiet], min_gap_messages: 2), () => {
+    ask_after_control()
+    _ = send("ann", "held back")
+    wait(4s)
+    _ = send("ann", "passed on")
+    expect trials()[0] == timed("1,2,TIME,1,quiet,maybe,control,you: maybe blue,,,0,,0,,")
+  })
+}
+
+test "a question is unanswered if its exchange ends with no line captured" {
+  with_study(study_of([hedge]), () => {
+    _ = open_exchange()
+    _ = send("bo", "got it")
+    wait(3s)
+    expect send("ann", "I meant teal") == "partner: got it\nyou: I meant teal\n"
+    say_and_pause("bo", "sort of odd")
+    _ = send("bo", "/end")
+    expect trials() == [
+      timed(
+        "1,2,TIME,1,hedge,sort of,unanswered,you: sort of blue,partner: sort of?,,0,,1,<5>,"
+          + "you: I meant teal"
+      ),
+      timed("1,7,TIME,2,hedge,sort of,unanswered,you: sort of odd,partner: sort of?,,0,,0,,"),
+    ]
+  })
+}
+
+test "trials are listed by conversation, and one conversation's can be asked for" {
+  with_control(() => {
+    _ = pair("ann", "bo")
+    _ = pair("cy", "di")
+    say_and_pause("di", "Maybe")
+    say_and_pause("ann", "sort of blue")
+    question = timed("1,2,TIME,1,hedge,sort of,open,you: sort of blue,partner: sort of?,,0,,0,,")
+    control = timed("2,2,TIME,4,quiet,maybe,control,you: Maybe,,,0,,0,,")
+    expect trials() == [question, control]
+    expect trials("trials 1") == [question] and trials("trials 2") == [control]
+    for id in [3, 0, -1] {
+      expect send("lena", "trials {id}") == "ERR no such conversation\n"
+    }
+
+    for rest in ["x", "1 2"] {
+      expect send("lena", "trials {rest}") == "ERR unknown command\n"
+    }
   })
 }
 

@@ -1,7 +1,7 @@
 // The tables that a researcher can ask for, as CSV. No cell has a line break, so a row is a line.
 import csv
 import ./events { Entry, Event, Side }
-import ./state { ConversationId, State, VolunteerId }
+import ./state { ConversationId, State, Trial, VolunteerId }
 import ./study { Study }
 
 // Cells are written exactly. One with a volunteer's text begins with "you: " or "partner: ", so a
@@ -51,6 +51,46 @@ fn event_name(event: Event) -> Text {
     :ended => "ended"
     :control(_, _) => "control"
   }
+}
+
+// ## Trials
+
+pub const trials_header = "conversation,entry,time,volunteer,condition,phrase,outcome,trigger,"
+  + "question,latency_ms,answer_lines,answer,held_lines,next_ms,next\n"
+
+// An answer can be 20 MB, so a row comes in parts: this, a part for each of the answer's lines, and
+// then `after_answer`.
+pub fn before_answer(study: Study, trial: Trial, volunteer: VolunteerId) -> Text {
+  cells = row([
+    "{trial.seat.conversation}",
+    "{trial.number}",
+    "{trial.at}",
+    "{volunteer}",
+    study.conditions[trial.choice.condition].name,
+    trial.choice.phrase,
+    trial.outcome.name,
+    view(trial.trigger.event, trial.seat.side),
+    trial.question.map(line => "{line}") else "",
+    trial.latency.map(latency => "{latency.ms()}") else "",
+    "{trial.answers.size}",
+  ])
+
+  "{cells.trim_suffix("\n")},"
+}
+
+// Several lines are always quoted, since a later one may need it.
+pub fn answer_part(trial: Trial, index: Size, entry: Entry) -> Text {
+  line = view(entry.event, trial.seat.side)
+  if trial.answers.size == 1 { return row([line]).trim_suffix("\n") }
+  opening = if index == 0 { `"` } else { "\t" }
+  closing = if index == trial.answers.size - 1 { `"` } else { "" }
+  "{opening}{line.replace(`"`, `""`)}{closing}"
+}
+
+pub fn after_answer(trial: Trial) -> Text {
+  next_ms = trial.next.map(next => "{(next.at - trial.at).ms()}") else ""
+  next = trial.next.map(entry => view(entry.event, trial.seat.side)) else ""
+  ",{row(["{trial.held_lines}", next_ms, next])}"
 }
 
 // ## The study so far

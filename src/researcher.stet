@@ -2,15 +2,17 @@
 // comes as `OK n` and then n lines.
 import codec
 import error
+import tasks
 import server/listener
 import server/rules
 import ./presence
 import ./reports
-import ./state { ConversationId, database, Refusal, VolunteerId }
+import ./state { ConversationId, database, Mark, Refusal, VolunteerId }
 import ./transcript
 
 const max_command_size = 256
 const code_bytes = 16
+const batch_bytes = 32 << 10
 
 type Command =
   | invite
@@ -19,6 +21,8 @@ type Command =
   | volunteers
   | balance
   | export(ConversationId)
+  | all_trials
+  | trials(ConversationId)
 
 fn parse_command(line: Str) -> Command? {
   match line.words().list() {
@@ -28,6 +32,8 @@ fn parse_command(line: Str) -> Command? {
     ["volunteers"] => :volunteers
     ["balance"] => :balance
     ["export", id] => :export(ConversationId(try id.to_int()))
+    ["trials"] => :all_trials
+    ["trials", id] => :trials(ConversationId(try id.to_int()))
     else => none
   }
 }
@@ -80,6 +86,11 @@ fn run(edit connection: listener.Connection, command: Command) {
       send_table(edit connection, reports.volunteers(database.state(), presence.is_connected))
     :balance => send_table(edit connection, reports.balance(database.state()))
     :export(id) => send_export(edit connection, id)
+    :all_trials => send_trials(edit connection, database.state().marks())
+    :trials(id) => {
+      database.state().check_conversation(id)
+      send_trials(edit connection, [database.state().mark(id)])
+    }
   }
 }
 
@@ -99,4 +110,45 @@ fn send_export(edit connection: listener.Connection, id: ConversationId) {
     count,
     (number, entry) => reports.export_row(study, id, number, entry),
   )
+}
+
+// Shows these conversations as they were when they were marked. It reads them twice, so that it can
+// send the number of rows without keeping them.
+fn send_trials(edit connection: listener.Connection, marks: [Mark]) {
+  var count = 0
+  for mark in marks {
+    count += database.state().trial_numbers(mark).size
+    give_way()
+  }
+
+  study = database.state().study()
+  var unsent = "OK {count + 1}\n{reports.trials_header}"
+  for mark in marks {
+    for number in database.state().trial_numbers(mark) {
+      trial = database.state().trial(mark, number)
+      volunteer = database.state().volunteer_in(trial.seat)
+      add_part(edit connection, edit unsent, reports.before_answer(study, trial, volunteer))
+      for index in 0..trial.answers.size {
+        entry = database.state().answer_line(trial, index)
+        add_part(edit connection, edit unsent, reports.answer_part(trial, index, entry))
+      }
+
+      add_part(edit connection, edit unsent, reports.after_answer(trial))
+    }
+
+    give_way()
+  }
+
+  connection.send(unsent)
+}
+
+fn add_part(edit connection: listener.Connection, edit unsent: Text, text: Str) {
+  unsent.add(text)
+  if unsent.size >= batch_bytes { connection.send(replace(edit unsent, "")) }
+  give_way()
+}
+
+// Without this, a large study would hold up the volunteers and the timers.
+fn give_way() {
+  if not tasks.yield_now() { fail listener.EndReason.aborted }
 }

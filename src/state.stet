@@ -1,13 +1,13 @@
 // The stored data, and the changes that can be made to it. A change edits a draft, which is dropped
 // if it fails.
-part secrecy, validity
+part secrecy, trials, validity
 
 import sha256
 import server/saved_state
 import server/store
-import ./balance { Tally }
+import ./balance { Choice, Tally }
 import ./conversation { Conversation, Presence }
-import ./events { Entry, Event, Side }
+import ./events { Entry, Event, Line, Side }
 import ./history { is_sound, is_step, stamped }
 import ./message { Message }
 import ./study { Study }

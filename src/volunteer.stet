@@ -16,6 +16,9 @@ type Input = agree | end | message(Message)
 pub fn serve(edit connection: listener.Connection, id: VolunteerId) {
   // Until the debrief, the record is read only for the screen of this volunteer's own seat.
   claim never uses State.entries_between except [show_debrief]
+  claim never uses State.trial_numbers
+  claim never uses State.trial
+  claim never uses State.answer_line
   claim before transcript.send_screen(_, shown_to, _, _) {
     any State.seat(_, who) returned found { who == id and found == shown_to }
   }
