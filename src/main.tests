@@ -1515,6 +1515,59 @@ test "trials are listed by conversation, and one conversation's can be asked for
   })
 }
 
+test "an answered question is no longer open, even if its end leaves no entry" {
+  with_study(study_of([hedge]).replace(`"acknowledgement": "oh ok",`, ""), () => {
+    _ = open_exchange()
+    _ = send("ann", `"teal", really`)
+    for outcome in ["open", "answered"] {
+      expect trials() == [
+        timed(
+          "1,2,TIME,1,hedge,sort of,{outcome},you: sort of blue,partner: sort of?,<3>,1,"
+            + `"you: ""teal"", really",0,,`
+        ),
+      ]
+      wait(1s)
+    }
+
+    expect events_of(1) == "said question answer"
+  })
+}
+
+test "a trial's durations include an outage" {
+  with_study(brisk_study, () => {
+    _ = interrupt_exchange()
+    _ = send("ann-again", "teal")
+    wait(1s)
+    _ = send("ann-again", "so")
+    expect trials() == [
+      timed(
+        "1,2,TIME,1,hedge,sort of,answered,you: sort of blue,partner: sort of?,<4>,1,you: teal,1,"
+          + "<7>,you: so"
+      ),
+    ]
+  })
+}
+
+test "the table shows one moment, however much is said while it's being sent" {
+  with_study(study_of([hedge]), () => {
+    _ = open_exchange()
+    _ = send("ann", "{"a".repeat(2_000)}\n".repeat(300))
+    _ = pair("cy", "di")
+    say_and_pause("cy", "sort of red")
+    before = send("lena", "trials")
+    expect before.lines().size == 4 and before.ends_with(",,0,,0,,\n")
+
+    // Lena doesn't read yet, so the relay has to stop within the first row.
+    beginning = write_bytes("lena", "trials\n", 0s).bytes()
+    _ = tasks.all(() => send("cy", "dark"), () => send("di", "got it"))
+    wait(1s)
+    say_and_pause("di", "sort of odd")
+    expect (beginning + write_bytes("lena", "", 1s).bytes()).utf8_lossy() == before
+    expect table_of<TrialRow>("lena", "trials").map(row => row.outcome)
+      == ["answered", "answered", "open"]
+  })
+}
+
 // ## The running relay against the model
 
 // A message is sent every two seconds at most. Under these timings, nothing falls due within 200 ms

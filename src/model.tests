@@ -10,11 +10,27 @@ pub data Timing { min_lull: Int, max_lull: Int, answer_pause: Int, max_hold: Int
 
 pub data ShownLine { who: Int, text: Text, at: Int }
 
+// A row of `trials`, which is filled in as things happen.
+pub data ModelTrial {
+  who: Int,
+  at: Int,
+  phrase: Text,
+  outcome: Text = "control",
+  trigger: Text,
+  question: Text = "",
+  latency_ms: Int? = none,
+  answer: List<Text> = [],
+  held_lines: Int = 0,
+  next_ms: Int? = none,
+  next: Text = "",
+}
+
 pub type Model {
   timing: Timing,
   max_lead: Int,
   has_control: Bool,
   pub readonly lines: List<ShownLine> = [],
+  pub readonly trials: List<ModelTrial> = [],
   latest: (Int, Text, Int)? = none,  // who spoke last, what they said, and when
   connected: Set<Int> = Set(),
   asked: Int? = none,
@@ -37,6 +53,7 @@ fn Model.show(edit self, who: Int, text: Str, at: Int) { @lines.push(ShownLine {
 pub fn Model.say(edit self, who: Int, text: Str, now: Int) {
   @connected.add(who)
   @show(who, "you: {text}", now)
+  @add_to_trial(who, "you: {text}", now)
   if @asked is none {
     @show(1 - who, "partner: {text}", now)
     @latest = (who, text, now)
@@ -45,6 +62,19 @@ pub fn Model.say(edit self, who: Int, text: Str, now: Int) {
     @answered_at = now
   } else {
     @held.push((text, now))
+  }
+}
+
+fn Model.add_to_trial(edit self, who: Int, line: Str, now: Int) {
+  edit trial = @trials.last() else return
+  if @asked == who {
+    trial.latency_ms = trial.latency_ms else (now - trial.at)
+    trial.answer.push(line)
+  } else if who == trial.who and trial.next_ms is none {
+    trial.next_ms = now - trial.at
+    trial.next = line
+  } else if @asked is not none {
+    trial.held_lines += 1
   }
 }
 
@@ -87,7 +117,9 @@ pub fn Model.tick(edit self, now: Int, edit lead: Int) {
   lead += change
   @last_trial_at = now
   @messages_since = 0
-  if @has_control and question == "thing?" { return }
+  trial = ModelTrial { who, at: now, phrase: question.trim_suffix("?"), trigger: "you: {text}" }
+  if @has_control and question == "thing?" { return @trials.push(trial) }
+  @trials.push(ModelTrial { ..trial, outcome: "open", question: "partner: {question}" })
   @show(who, "partner: {question}", now)
   @asked = who
 }
@@ -95,6 +127,25 @@ pub fn Model.tick(edit self, now: Int, edit lead: Int) {
 pub fn Model.release(edit self, now: Int) {
   who = @asked else return
   for (text, _) in replace(edit @held, []) { @show(who, "partner: {text}", now) }
+  @trials[@trials.size - 1].outcome = if @answered_at is none { "unanswered" } else { "answered" }
   @asked = none
   @answered_at = none
+}
+
+// The cells from `volunteer` on. The model's volunteer 0 has the number `first_volunteer`.
+pub fn ModelTrial.cells(self, first_volunteer: Int) -> List<Text> {
+  [
+    "{first_volunteer + @who}",
+    if @phrase == "maybe" { "hedge" } else { "vague" },
+    @phrase,
+    @outcome,
+    @trigger,
+    @question,
+    @latency_ms.map(ms => "{ms}") else "",
+    "{@answer.size}",
+    @answer.join("\t"),
+    "{@held_lines}",
+    @next_ms.map(ms => "{ms}") else "",
+    @next,
+  ]
 }

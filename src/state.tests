@@ -1,7 +1,9 @@
+import csv
 import random
 import server/saved_state { fake_tx, run_rules }
 import ./debrief
 import ./model { Model, Timing, Word }
+import ./reports
 import ./study { Condition, Pace }
 
 const design = Study {
@@ -207,6 +209,22 @@ fn Presence.set(edit self, side: Side, since: Moment?) {
   if side is :a { @a = since } else { @b = since }
 }
 
+// The cells of a conversation's trials, from `volunteer` on.
+fn State.trial_cells(self, mark: Mark) -> List<List<Text>> {
+  var text = ""
+  for number in @trial_numbers(mark) {
+    trial = @trial(mark, number)
+    text.add(reports.before_answer(@study(), trial, @volunteer_in(trial.seat)))
+    for i in 0..trial.answers.size {
+      text.add(reports.answer_part(trial, i, @answer_line(trial, i)))
+    }
+
+    text.add(reports.after_answer(trial))
+  }
+
+  csv.rows(text, ',').map(cells => copy cells[3..])
+}
+
 // Returns the number of trials.
 fn compare_with_model(steps: [Step], has_control: Bool) -> Int {
   var state = with_conversations(2, if has_control { design_with_control } else { design })
@@ -214,6 +232,7 @@ fn compare_with_model(steps: [Step], has_control: Bool) -> Int {
   var lead = 0
   var now = 0
   var present = [Presence { relay: Moment.epoch(), a: none, b: none }; 2]
+  var marked = List<(Mark, List<List<Text>>)>()
   ids = [ConversationId(1), ConversationId(2)]
   for number, step in steps {
     if step.outage is some(seconds) {
@@ -226,7 +245,8 @@ fn compare_with_model(steps: [Step], has_control: Bool) -> Int {
       step.side,
       present[step.conversation].of(step.side) else Moment.from_seconds(now),
     )
-    text = Message.of("{step.word.name} {number}") else panic("that's a message")
+    tail = ["", ", well", ` "so"`][number % 3]
+    text = Message.of("{step.word.name} {number}{tail}") else panic("that's a message")
     expect state.say(
       Seat { conversation: ids[step.conversation], side: step.side },
       text,
@@ -247,12 +267,16 @@ fn compare_with_model(steps: [Step], has_control: Bool) -> Int {
         models[i].tick(now * 1_000, edit lead)
       }
     }
+
+    rows = models[step.conversation].trials.map(trial => trial.cells(2 * step.conversation + 1))
+    marked.push((state.mark(ids[step.conversation]), rows))
   }
 
   expect state.tally.counts[0] - state.tally.counts[1] == lead
   for i, id in ids {
     state.end(id, Moment.from_seconds(now))
     models[i].release(now * 1_000)
+    marked.push((state.mark(id), models[i].trials.map(trial => trial.cells(2 * i + 1))))
     record = state.whole_record(id)
     for side in Side.all {
       (mine, theirs) = (models[i].screen(Int(side)), models[i].screen(1 - Int(side)))
@@ -262,10 +286,13 @@ fn compare_with_model(steps: [Step], has_control: Bool) -> Int {
     }
   }
 
+  // Each mark still gives the trials as they were when it was made.
+  for (mark, rows) in marked { expect state.trial_cells(mark) == rows }
+
   state.tally.counts.sum()
 }
 
-test "the screens and the debriefs agree with the model" (steps: List<Step>) {
+test "the screens, the debriefs and the trials agree with the model" (steps: List<Step>) {
   for has_control in [false, true] { _ = compare_with_model(steps, has_control) }
 }
 
