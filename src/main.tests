@@ -1718,5 +1718,23 @@ test "whatever fails in an exchange, it stays hidden and a confirmed message arr
 
     sign_in_researcher("lena-again")
     expect send("lena-again", "balance").contains("hedge,{if was_asked { 1 } else { 0 }}\n")
+    expect table_of<TrialRow>("lena-again", "trials").size == if was_asked { 1 } else { 0 }
+  })
+}
+
+test "whatever fails around a control, it's counted at most once and changes no screen" {
+  with_control(() => {
+    (ann, bo) = pair("ann", "bo")
+    _ = send("ann", "maybe blue")
+    simulate(() => wait(1s))
+
+    wait(2m)
+    expect rejoin("ann-again", ann) == "you: maybe blue\n"
+    expect rejoin("bo-again", bo) == "partner: maybe blue\n"
+    close("lena")
+    sign_in_researcher("lena")
+    count = trials().size
+    expect events_of(1) == ["said", "said control"][count]
+    expect counts() == ["hedge,0", "quiet,{count}"]
   })
 }

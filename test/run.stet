@@ -1,6 +1,6 @@
 // Tries the built relay on real sockets and a real clock: many conversations at once, the largest
-// one that it allows, and a relay that's short of memory. It starts in an empty folder, with the
-// program's path in PROGRAM and a free port in PORT.
+// one and the longest answer that it allows, and a relay that's short of memory. It starts in an
+// empty folder, with the program's path in PROGRAM and a free port in PORT.
 import codec
 import error
 import exec
@@ -121,6 +121,35 @@ fn try_many_and_largest(port: net.Port, token: Str) {
   lena.send("balance\nexport {largest}")
   for line in ["OK 2", "condition,questions", "hedge,50", "OK 10002"] { lena.check_next(line) }
   lena.skip_to("{largest},10001,")
+  lena.send("trials")
+  lena.check_next("OK 51")
+  lena.skip_to("conversation,")
+  for id in 1..=50 {
+    row = lena.receive()
+    if not (row.starts_with("{id},2,") and row.ends_with(",1,you: teal,1,,")) {
+      panic("a trial's row is wrong: {row}")
+    }
+  }
+}
+
+// Ann's answer takes up the rest of the record.
+fn answer_at_length(edit ann: Client, edit _bo: Client) {
+  ann.say("it's sort of blue")
+  ann.check_next("partner: sort of?")
+  for _ in 0..9_998 { ann.say(`"`.repeat(2_000)) }
+  ann.skip_to("* The conversation is over")
+}
+
+// The row is 40 MB, which wouldn't fit in the relay's memory beside the record.
+fn try_longest_answer(port: net.Port, token: Str) {
+  _ = with_pair(port, token, answer_at_length)
+  var lena = researcher(port, token)
+  lena.send("trials")
+  lena.check_next("OK 2")
+  lena.skip_to("conversation,")
+  row = lena.connection.read_line(50_000_000).utf8_lossy()
+  answer = List.filled(9_998, "you: {`""`.repeat(2_000)}").join("\t")
+  if not row.ends_with(",9998,\"{answer}\",0,,") { panic("the answer isn't whole") }
 }
 
 // Repeats `text` until it's refused 30 times in a row. Returns false if the record fills up first.
@@ -216,5 +245,6 @@ fn with_relay(
 fn main() {
   io.save("study.json", study)
   with_relay("roomy", "1G", try_many_and_largest)
+  with_relay("wordy", "64M", try_longest_answer)
   with_relay("cramped", "64M", try_short_of_memory)
 }
