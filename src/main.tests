@@ -1551,11 +1551,11 @@ test "a trial's durations include an outage" {
 test "the table shows one moment, however much is said while it's being sent" {
   with_study(study_of([hedge]), () => {
     _ = open_exchange()
-    _ = send("ann", "{"a".repeat(2_000)}\n".repeat(300))
+    for _ in 0..200 { _ = send("ann", "a".repeat(2_000)) }
     _ = pair("cy", "di")
     say_and_pause("cy", "sort of red")
     before = send("lena", "trials")
-    expect before.lines().size == 4 and before.ends_with(",,0,,0,,\n")
+    expect before.size > 400_000 and before.ends_with(",,0,,0,,\n")
 
     // Lena doesn't read yet, so the relay has to stop within the first row.
     beginning = write_bytes("lena", "trials\n", 0s).bytes()
