@@ -149,6 +149,7 @@ pub fn Conversation.say(edit self, side: Side, text: Message, now: Moment) -> Li
   }
 
   claim is_asked(old self, side) == (result == [:answer(side, text)])
+  claim is_asked(old self, side.other()) == (result == [:held(side, text)])
   claim (@phase is :over) == (old @phase is :over) and not has_acknowledgement(result)
 
   // An exchange's times, which decide when it ends, are those of its own messages.

@@ -44,6 +44,25 @@ spec fn is_in_study(choice: Choice, study: Study) -> Bool {
     and study.conditions[choice.condition].phrases.has(choice.phrase)
 }
 
+// The volunteer whose exchange an event opens or carries on.
+spec fn asked_in(event: Event) -> Side? {
+  match event {
+    :question(side, _, _) | :answer(side, _) => side
+    :held(side, _) => side.other()
+    else => none
+  }
+}
+
+// **Exchanges.** A message is hidden or held only in an unbroken run of such messages after a
+// question, which went to the one whose lines are hidden. So that never happens after a control.
+spec fn hides_only_after_questions(record: [Entry]) -> Bool {
+  every i in 0..record.size {
+    if record[i].event is :answer(_, _) | :held(_, _) {
+      i > 0 and asked_in(record[i - 1].event) == asked_in(record[i].event)
+    }
+  }
+}
+
 // **Delivery.** What a volunteer has been passed, and then what's held for them, is exactly what
 // their partner wrote outside of answers. Nothing is held once the conversation is over.
 spec fn delivers_all(chat: Conversation, record: [Entry]) -> Bool {
@@ -84,14 +103,24 @@ spec fn remembers_cue(chat: Conversation, record: [Entry]) -> Bool {
   }
 }
 
+spec fn remembers_exchange(chat: Conversation, record: [Entry]) -> Bool {
+  if chat.phase is :asking(exchange) {
+    record.last() is some(last) and asked_in(last.event) == exchange.asked
+  } else {
+    true
+  }
+}
+
 pub spec fn is_sound(chat: Conversation, record: [Entry], study: Study) -> Bool {
   opaque
   keeps_spacing(record, study.pace)
     and asks_in_lulls(record, study)
+    and hides_only_after_questions(record)
     and delivers_all(chat, record)
     and chat.pace == study.pace
     and remembers_trials(chat, record)
     and remembers_cue(chat, record)
+    and remembers_exchange(chat, record)
 }
 
 // ## Steps
@@ -131,6 +160,13 @@ pub spec fn is_step(
     true
   }
 
+  has_latest_exchange = if after.phase is :asking(exchange) {
+    (events == [] and before.phase is :asking(_))
+      or (events.size == 1 and asked_in(events[0]) == exchange.asked)
+  } else {
+    every event in events { event is not :answer(_, _) | :held(_, _) }
+  }
+
   loses_nothing = every viewer: Side {
     received(events, viewer) + owed(after, viewer)
       == owed(before, viewer) + written_to(events, viewer)
@@ -139,6 +175,7 @@ pub spec fn is_step(
   after.pace == before.pace
     and asks_fairly
     and has_latest_cue
+    and has_latest_exchange
     and loses_nothing
     and keeps_exchange(before, after, events, now)
 }
@@ -151,8 +188,9 @@ spec fn keeps_exchange(
   events: [Event],
   now: Moment,
 ) -> Bool {
-  :asking(exchange) = before.phase
-    else return every event in events { event is not :acknowledgement(_, _) | :answer(_, _) }
+  :asking(exchange) = before.phase else return every event in events {
+    event is not :acknowledgement(_, _) | :answer(_, _) | :held(_, _)
+  }
 
   has_ended = after.phase is :talking(_) and is_finished(exchange, before.pace, none, now)
   is_open = after.phase is :asking(still) and still.asked == exchange.asked
