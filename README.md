@@ -1,6 +1,6 @@
 # The Question Nobody Asked
 
-A chat relay for studying how people explain themselves. It pairs volunteers who have agreed to altered messages, and watches for the researcher's phrases. At a lull it sends a short question that seems to come from the partner, hides the answer, and holds the partner's messages until the exchange ends. At the end, and never before, both volunteers see every change, and the researcher gets both views aligned.
+A chat relay for studying how people explain themselves. It pairs volunteers who have agreed to altered messages, and watches for the researcher's phrases. At a lull it sends a short question that seems to come from the partner, hides the answer, and holds the partner's messages until the exchange ends. At the end, and never before, both volunteers see every change, and the researcher gets both views aligned. A study can also have controls, which mark comparable moments at which nothing was asked. A *trial* is a question or a control.
 
     Ann sees                        Bo sees
     you: it's sort of blue          partner: it's sort of blue
@@ -17,7 +17,7 @@ A chat relay for studying how people explain themselves. It pairs volunteers who
 
 Everyone connects with a line client, such as `nc 127.0.0.1 7000`. Lines are UTF-8 and aren't encrypted, so put TLS or an SSH tunnel in front of anything but a trusted network. Everything is saved in the folder that DATA names, or else in data/, and conversations carry on after a restart.
 
-**Don't reset the machine's clock during a conversation,** since the relay follows it. After a step back, an open exchange can last that much longer, hiding real messages, and a delay can be reported as negative. After a step forward, an exchange can end early, and questions can be closer together than the study allows.
+**Don't reset the machine's clock during a conversation,** since the relay follows it. After a step back, an open exchange can last that much longer, hiding real messages, and a delay can be reported as negative. After a step forward, an exchange can end early, and trials can be closer together than the study allows.
 
 **A volunteer** types their code, reads the consent text and types `/agree`. Once they're paired, each line is a message, which comes back after `you: ` when it has been saved. `/end` ends the conversation for both and shows the debrief. The same code reconnects, or shows the debrief again. Lines that begin with `*` are from the relay.
 
@@ -31,12 +31,15 @@ Everyone connects with a line client, such as `nc 127.0.0.1 7000`. Lines are UTF
 | `volunteers` | A table of who is invited, waiting, left, talking or finished. Its last column, `connected`, is `yes` or `no`, so look there before you pair |
 | `pair 1 2` | The number of a new conversation, in which volunteer 1 is side a and 2 is side b. It's `ERR volunteer left` if either has left, but one who has merely disconnected can be paired |
 | `end 1` | Ends conversation 1 |
-| `balance` | A table of how many questions each condition has had |
+| `balance` | A table of how many trials each condition has had |
 | `export 1` | A table of conversation 1's events, with the line that each side saw in `a_saw` and `b_saw` |
+| `trials` | A table with a row for each trial in the study, by conversation and then by entry |
+| `trials 1` | The same, for conversation 1 alone |
 
-To save an export from bash:
+To save an export, or the table of trials, from bash:
 
     { printf 'researcher %s\nexport 1\n' $TOKEN >&0; read; read; read _ n; head -n "$n"; } <>/dev/tcp/127.0.0.1/7000 >conversation-1.csv
+    { printf 'researcher %s\ntrials\n' $TOKEN >&0; read; read; read _ n; head -n "$n"; } <>/dev/tcp/127.0.0.1/7000 >trials.csv
 
 ## The study
 [study.json](study.json) is a sample. Once anyone has been invited, a different study needs a new data folder.
@@ -44,12 +47,12 @@ To save an export from bash:
 | Field | Meaning |
 |-|-|
 | `consent` | The lines that a volunteer reads before agreeing |
-| `conditions` | Each has a `name`, `phrases` and `questions`. Phrases match whole words in any case. Questions take turns, and `{phrase}` in one is the phrase as the study spells it |
-| `max_lead` | How many more questions one condition may have had than another, over the whole study (1 by default). So a condition whose phrases are rare holds the others back |
+| `conditions` | Each has a `name`, `phrases` and `questions`. Phrases match whole words in any case. Questions take turns, and `{phrase}` in one is the phrase as the study spells it. One with `"control": true` has no questions |
+| `max_lead` | How many more trials one condition may have had than another, over the whole study (1 by default). So a condition whose phrases are rare holds the others back |
 | `acknowledgement` | An optional line that's sent in the partner's name after an answer |
-| `pace.min_lull_ms`, `max_lull_ms` | A question is about the conversation's latest message, and comes when the silence after it is in this range, which has to be at least 100 ms wide |
-| `pace.min_gap_ms` | The least time between two questions in a conversation, whoever they go to |
-| `pace.min_gap_messages` | The fewest messages from the end of an exchange to the next question, counting the one with the phrase |
+| `pace.min_lull_ms`, `max_lull_ms` | A trial is about the conversation's latest message, and comes when the silence after it is in this range, which has to be at least 100 ms wide |
+| `pace.min_gap_ms` | The least time between two trials in a conversation, whoever they go to |
+| `pace.min_gap_messages` | The fewest messages from a control, or the end of an exchange, to the next trial, counting the one with the phrase |
 | `pace.answer_pause_ms` | An exchange ends once the asked volunteer has answered and then been silent for this long |
 | `pace.max_hold_ms` | It also ends once a message has been held for this long. Until one of those happens, the question stays open |
 
@@ -59,8 +62,44 @@ After a restart, both of an exchange's waits count from no earlier than the star
 
 **Time in which the relay can't save doesn't count as an outage,** so the waits don't begin again after it. While the disk is failing, an answer is refused with a notice. If that outlasts one of the waits, the exchange ends once the disk works, and an answer that's sent again then reaches the partner.
 
+## Controls
+In this study, "sort of" is questioned about half of the time, and otherwise only recorded:
+
+    {
+      "consent": ["The relay may add questions, hide replies and delay messages."],
+      "conditions": [
+        {"name": "hedge", "phrases": ["sort of"], "questions": ["{phrase}?"]},
+        {"name": "quiet", "phrases": ["sort of"], "control": true}
+      ],
+      "acknowledgement": "oh ok",
+      "pace": {
+        "min_lull_ms": 3000, "max_lull_ms": 10000, "answer_pause_ms": 5000,
+        "max_hold_ms": 45000, "min_gap_ms": 60000, "min_gap_messages": 4
+      }
+    }
+
+A control is chosen exactly as a question would be. It counts in `balance` and against `max_lead`, both gaps start again from it, and its message gets no other trial. But nothing is sent, held or hidden, and neither screen nor debrief shows it. The export has it as the event `control`, with its condition and phrase.
+
+A control's `questions` is left out or empty, and any other condition needs at least one. A pilot study may be all controls.
+
+## The table of trials
+`trials` works while people talk, and shows the study at one moment.
+
+| Column | Meaning |
+|-|-|
+| `conversation`, `entry`, `time`, `condition`, `phrase` | As in the export's row for the question or control |
+| `trigger`, `volunteer` | The message with the phrase, and its author's number |
+| `outcome` | `control` for a control. A question is `open` while its exchange lasts. However that ends, it's then `answered` if a line was captured, and otherwise `unanswered` |
+| `question` | The question as it was sent |
+| `latency_ms` | From the question to the answer's first line |
+| `answer`, `answer_lines` | Every captured line, in order, with a tab between lines, and how many there are |
+| `held_lines` | How many of the partner's messages were held in that exchange |
+| `next`, `next_ms` | The volunteer's first message after the trial that isn't an answer, if it comes before the conversation's next trial, and the time from the trial to it. This shows what people add unprompted, and answers that came too late |
+
+Each line of text is as on that volunteer's screen, with its `you: ` or `partner: `. Durations are differences between the export's times, outages included. Where there's nothing to give, a count is 0 and any other cell is empty.
+
 ## When someone is away
-A question goes only to a volunteer who has a connection open. If they have none when it falls due, that message is passed over, even if they return within the lull. Nothing is recorded or counted for it, and it doesn't start a new gap. Whether the partner is connected makes no difference, and an exchange that's already open carries on.
+A trial goes only to a volunteer who has a connection open. If they have none when it falls due, that message is passed over, even if they return within the lull. Nothing is recorded or counted for it, and it doesn't start a new gap. Whether the partner is connected makes no difference, and an exchange that's already open carries on.
 
 That has two limits. A dead connection counts as open until the relay notices. And `a_saw` and `b_saw` include lines that were waiting for a volunteer who never came back.
 
@@ -68,10 +107,11 @@ That has two limits. A dead connection counts as open until the relay notices. A
 **Proved of the saved data,** whichever command, message or timer changes it (src/history.stet, src/validity.stet and `State.rules`):
 - Both sides of a conversation are volunteers who have agreed and haven't left, and no two volunteers share a side. A volunteer's code, `agreed_at` and side never change once they're set.
 - An entry in a record is never edited or removed.
-- Any two questions in a record are at least the study's time and number of messages apart.
-- Each question comes in a lull, straight after a message from the volunteer that it goes to.
+- Any two trials in a record, of either kind, are at least the study's time and number of messages apart.
+- Each trial comes in a lull, straight after a message from the volunteer that it goes to.
+- A message is hidden or held only in an unbroken run of such messages after a question, and so never after a control. The hidden ones are the asked volunteer's, and the held ones are their partner's.
 - What a record has passed to a volunteer, followed by what's still held, is exactly what their partner wrote outside of answers, in order. Nothing is held after the end.
-- The tally equals the questions in the records, and no condition there is more than `max_lead` ahead of another.
+- The tally equals the trials in the records, and no condition there is more than `max_lead` ahead of another.
 
 These hold of a data folder that only the relay has written to, and aren't checked at startup. Each save is also checked as it runs, for consent, and for an edit to an entry or to a volunteer's code, `agreed_at` or side.
 
@@ -80,21 +120,28 @@ These hold of a data folder that only the relay has written to, and aren't check
 - Leaving withdraws a volunteer's consent, or ends their conversation if they've just been paired. Pairing needs both volunteers' consent, so one who has left isn't paired until they agree again.
 - A message that's accepted is saved in an entry that shows it to its sender, and the rules refuse one only after the end. It's recorded as an answer exactly if its sender is being asked.
 - An inserted line or an answer is never in the other volunteer's view, and an inserted line looks like any other from the partner.
-- A question is asked only if the words of one of its condition's phrases come together in the message. When the rules are consulted at a moment that allows a question, one is asked exactly if they're told that its volunteer has been connected since it fell due. For one with no connection, nothing is recorded or counted. Keeping track of who is connected, splitting text into words, choosing among conditions that fit, and wording the question are only tested.
+- A control is in neither volunteer's view, and opens no exchange. A trial is a control exactly if its condition is one.
+- There's a trial only if the words of one of its condition's phrases come together in the message. When the rules are consulted at a moment that allows a trial, there is one exactly if they're told that its volunteer has been connected since it fell due. For one with no connection, nothing is recorded or counted. Keeping track of who is connected, splitting text into words, choosing among conditions that fit, and wording the question are only tested.
 - When the rules are consulted, an exchange ends exactly if its answer has paused, a held message has waited its time, or 100 are held. Neither wait counts any time from before the start that the rules are given. Ending the conversation ends it too. That they're given the relay's real start, and that no exchange ends during a slow shutdown, is only tested.
 - An acknowledgement is sent once, in the study's words, as an exchange ends, and only to a volunteer who has answered.
-- A message leaves nothing that's already due undone, and the timer is set no later than the next question or the end of an exchange. That it then runs on time is only tested.
+- A message leaves nothing that's already due undone, and the timer is set no later than the next trial or the end of an exchange. That it then runs on time is only tested.
 - The debrief picks out as changes exactly the events that only one volunteer saw.
+
+**Proved of the table of trials** (src/trials.stet), for a conversation up to a given entry:
+- Each of its trials is found once and in order, and nothing else is.
+- A trial's trigger is the entry just before it. Its answer's entries, its count of held messages and its next message are exactly those between it and the following trial, and its outcome and latency follow from them and from whether an exchange was open.
+
+Covering every conversation at one moment, looking up the volunteer's number and the answer's text, and writing the rows are only tested.
 
 **Proved of secrecy** (src/secrecy.stet and src/volunteer.stet):
 - What an answer says makes no difference to the conversation's state, and rewording one in the record changes nothing on anyone's screen but its author's.
 - A connection is sent the screen and the debrief of its own volunteer's side, and the debrief only once the conversation is over.
 - Consent is saved only for the connection's own volunteer, after a line that was read as `/agree`, and withdrawn only after one that was read as `/end`. No other command or timer changes anyone's consent.
 
-These are separate proofs. That they add up to the same bytes on the partner's connection, notices included, is tested by running the whole relay with different answers. Neither hides that there was an answer: its timing and its number of lines can affect when the partner is next asked a question, and when a very long conversation ends.
+These are separate proofs. That they add up to the same bytes on the partner's connection, notices included, is tested by running the whole relay with different answers. Neither hides that there was an answer: its timing and its number of lines can affect when the partner is next asked a question, and when a very long conversation ends. So can a control.
 
 **Where the proofs stop.** Times are the machine's clock when a change is saved, and not when a line reaches a screen. The proofs take the store library's word for what it saves, and say nothing of a change that panics.
 
-**Only tested:** signing in, reading lines, closing every connection of a volunteer who has left, sending every entry to a connection once and in order, the timers, recovery after a crash, and the wording of the debrief and the export. The tests compare whole conversations with a separate model, both on the rules alone and on the running relay with its own timers. They also rebuild both screens from each debrief, simulate crashes, bad disks and races, and run the built program on the largest conversation. When memory is full, it's tested that messages are refused, that held ones are still released, that a waiting volunteer can leave, and that a conversation with nothing held can still be ended.
+**Only tested:** signing in, reading lines, closing every connection of a volunteer who has left, sending every entry to a connection once and in order, the timers, recovery after a crash, and the wording of the debrief and the export. The tests compare whole conversations with a separate model, both on the rules alone and on the running relay with its own timers. They also compare the trials with the model's, rebuild both screens from each debrief, simulate crashes, bad disks and races, and run the built program on the largest conversation and the longest answer. When memory is full, it's tested that messages are refused, that held ones are still released, that a waiting volunteer can leave, and that a conversation with nothing held can still be ended.
 
-**Neither:** questions and restarts when memory is full. NOTES.md says when `/end` can be refused.
+**Neither:** new trials, the table of trials and restarts when memory is full. NOTES.md says when `/end` can be refused.
