@@ -1,13 +1,13 @@
 # Notes
 
 ## Open questions about the spec
-None.
+**What should `/re` quote just after an exchange?** The latest `partner:` line on my screen can then be the inserted question or its acknowledgement, and quoting that would show it to my partner, against rule 2. So the relay quotes the latest message that my partner really sent, or says that there's nothing to reply to. An attentive volunteer could notice that a line was passed over. The alternative is a different quotation on each screen, which would be a change for the debrief to show.
 
 ## Rules that must always hold
 A *trial* is a question or a control.
 
 1. Nobody's conversation is altered unless they agreed to that first.
-2. While we talk, my partner never sees a question that was put to me in their name, or my answer to it.
+2. While we talk, my partner never sees a question that was put to me in their name, or my answer to it, even as a quotation.
 3. Everything else that I send reaches my partner once, unchanged and in order, even if it's held for a while.
 4. A trial comes only in a lull, straight after a message of mine that has one of its condition's phrases.
 5. Two trials in a conversation, of either kind, are never closer together than the study allows.
@@ -19,6 +19,8 @@ A *trial* is a question or a control.
 11. Once I've left, I'm not paired unless I agree again.
 12. A control is never shown to either of us, and never holds or hides a message.
 13. Every trial is in `trials` exactly once, with what was really said in it and nothing from another exchange.
+14. Quoting never changes my own words.
+15. A phrase that I only quoted never brings me a trial.
 
 ## Other rules that a user would notice
 - A question and its acknowledgement are one insertion, so the spacing counts from the question.
@@ -26,6 +28,10 @@ A *trial* is a question or a control.
 - `/end` can be refused when nothing can be saved, and the volunteer is told so. A failing disk can cause that, and so can full memory while about 100 KB of messages are held.
 - A volunteer is in one conversation only, since the debrief tells them what to look for.
 - A message has at most 2,000 bytes, and no control characters (even tabs) or marks that change the direction of text. Any other is refused with a notice, and a blank line is ignored.
+- While I'm being asked, `/re` quotes the inserted question, and my reply is hidden like any other answer. At any other time it quotes only what my partner really sent, and never an acknowledgement or a message that's still held.
+- A reply's quotation is chosen as the reply is saved, so it can be of a message that arrived while the reply was being typed. A reply that's held keeps its quotation.
+- Any white space may come before `/re`, as before `/end`, and it doesn't count toward the 2,000 bytes. Only a plain space separates `/re` from its text.
+- A `/re` line that's itself over 2,000 bytes is refused as too long, even if it's blank or there's nothing to quote. Text that isn't plain gets its usual notice, even if there's nothing to quote.
 - Nobody is told when their partner disconnects. Messages wait for the partner's return, and either volunteer can still type `/end`.
 - `/agree` does nothing on a connection that was open when its volunteer left. They have to sign in again.
 - A conversation ends by itself at the first message that leaves its record with 10,000 entries or more, and an exchange once 100 messages are held. A control counts as one of those entries.
