@@ -3,15 +3,18 @@ import server/store
 import ./balance { could_use, is_eligible, Tally }
 import ./events { delivered, Event, Side }
 import ./message { Message }
+import ./post { Post }
 import ./study { Pace, Study }
 
 // An exchange ends early once this many messages are held, since each step saves all of them.
 const max_held = 100
 
-// The latest message, which a trial may be about if a lull follows.
+// The latest message, which a trial may be about if a lull follows. `text` has no quotation.
 pub data Cue { side: Side, text: Message, at: Moment }
 
-pub data Held { text: Message, sent_at: Moment }
+pub data Held { post: Post, sent_at: Moment }
+
+pub Held is store.Row { post as "text" }
 
 // An exchange begins with an inserted question. While it lasts, whatever the asked volunteer sends
 // is their answer, and whatever the other one sends is held.
@@ -57,14 +60,14 @@ spec fn is_asked(chat: Conversation, side: Side) -> Bool {
 }
 
 // The partner's real messages that these events show to `viewer`.
-pub spec fn received(events: [Event], viewer: Side) -> [Message] {
+pub spec fn received(events: [Event], viewer: Side) -> [Post] {
   events.filter_map(event => delivered(event, viewer))
 }
 
 // The partner's messages that `viewer` has yet to be shown.
-pub spec fn owed(chat: Conversation, viewer: Side) -> [Message] {
+pub spec fn owed(chat: Conversation, viewer: Side) -> [Post] {
   if chat.phase is :asking(exchange) and exchange.asked == viewer {
-    exchange.held.map(held => held.text)
+    exchange.held.map(held => held.post)
   } else {
     []
   }
@@ -132,11 +135,11 @@ pub fn Conversation.would_hold(self, side: Side) -> Bool {
 
 // This doesn't ask whether an exchange is overdue. Until `advance` ends it, the asked volunteer has
 // seen nothing since the question, so what they send is still an answer.
-pub fn Conversation.say(edit self, side: Side, text: Message, now: Moment) -> List<Event> {
+pub fn Conversation.say(edit self, side: Side, post: Post, now: Moment) -> List<Event> {
   // **Delivery.** A message joins the end of what its sender's partner gets, unless it's an answer.
   spec is_relayed = old @phase is not :over and not is_asked(old self, side)
   claim received(result, side.other()) + owed(self, side.other())
-    == owed(old self, side.other()) + if is_relayed { [text] } else { [] }
+    == owed(old self, side.other()) + if is_relayed { [post] } else { [] }
   claim received(result, side) == [] and owed(self, side) == owed(old self, side)
   claim if is_asked(old self, side) { keeps_secret(old self, result) }
 
@@ -145,11 +148,11 @@ pub fn Conversation.say(edit self, side: Side, text: Message, now: Moment) -> Li
   claim if old @phase is :over {
     result == []
   } else {
-    result.size == 1 and result[0].seen_by(side) == some(:you(text))
+    result.size == 1 and result[0].seen_by(side) == some(:you(post))
   }
 
-  claim is_asked(old self, side) == (result == [:answer(side, text)])
-  claim is_asked(old self, side.other()) == (result == [:held(side, text)])
+  claim is_asked(old self, side) == (result == [:answer(side, post)])
+  claim is_asked(old self, side.other()) == (result == [:held(side, post)])
   claim (@phase is :over) == (old @phase is :over) and not has_acknowledgement(result)
 
   // An exchange's times, which decide when it ends, are those of its own messages.
@@ -158,7 +161,7 @@ pub fn Conversation.say(edit self, side: Side, text: Message, now: Moment) -> Li
       exchange.last_answer_at == now and exchange.held == was.held
     } else {
       exchange.last_answer_at == was.last_answer_at
-        and exchange.held == was.held + [Held { text, sent_at: now }]
+        and exchange.held == was.held + [Held { post, sent_at: now }]
     }
   }
 
@@ -167,23 +170,23 @@ pub fn Conversation.say(edit self, side: Side, text: Message, now: Moment) -> Li
   claim if old @phase is :asking(_) { received(result, side.other()) == [] }
 
   // Only the latest message can be asked about, and only those passed straight on are counted.
-  claim if @phase is :talking(cue) { cue == Cue { side, text, at: now } }
+  claim if @phase is :talking(cue) { cue == Cue { side, text: post.text, at: now } }
   claim @messages_since_trial
     == old @messages_since_trial + result.count(event => event is :said(_, _))
   claim not has_trial(result) and @last_trial_at == old @last_trial_at
 
   match edit @phase {
     :talking(cue) => {
-      cue = Cue { side, text, at: now }
+      cue = Cue { side, text: post.text, at: now }
       @messages_since_trial += 1
-      [:said(side, text)]
+      [:said(side, post)]
     }
     :asking(exchange) => if side == exchange.asked {
       exchange.last_answer_at = now
-      [:answer(side, text)]
+      [:answer(side, post)]
     } else {
-      exchange.held.push(Held { text, sent_at: now })
-      [:held(side, text)]
+      exchange.held.push(Held { post, sent_at: now })
+      [:held(side, post)]
     }
     :over => []
   }
@@ -431,8 +434,8 @@ fn Exchange.acknowledgement(self, study: Study) -> List<Event> {
 }
 
 fn Exchange.releases(self) -> List<Event> {
-  claim received(result, @asked) == @held.map(held => held.text)
+  claim received(result, @asked) == @held.map(held => held.post)
   claim received(result, @asked.other()) == [] and not has_trial(result)
 
-  @held.map(held => Event.released(@asked.other(), held.text, held.sent_at))
+  @held.map(held => Event.released(@asked.other(), held.post, held.sent_at))
 }

@@ -29,7 +29,7 @@ fn Conversation.advance_to(edit self, seconds: Int) -> List<Event> {
 // Volunteer a was asked a question at 2 s.
 fn after_question() -> Conversation {
   var chat = Conversation(design.pace)
-  _ = chat.say(:a, "it's sort of blue", at(0))
+  _ = chat.say(:a, Post("it's sort of blue"), at(0))
   expect chat.advance_to(1) == []
   expect chat.advance_to(2) == [question_to_a]
   chat
@@ -37,15 +37,15 @@ fn after_question() -> Conversation {
 
 test "a question is only about the latest message" {
   var chat = Conversation(design.pace)
-  _ = chat.say(:a, "it's sort of blue", at(0))
-  _ = chat.say(each(Side.all), "no, green", at(1))
+  _ = chat.say(:a, Post("it's sort of blue"), at(0))
+  _ = chat.say(each(Side.all), Post("no, green"), at(1))
   expect chat.advance_to(2) == [] and chat.advance_to(3) == []
   expect chat.due() is none
 }
 
 test "a phrase is let go once the lull has lasted too long" {
   var chat = Conversation(design.pace)
-  _ = chat.say(:a, "sort of", at(0))
+  _ = chat.say(:a, Post("sort of"), at(0))
   seconds = each(5, 6)
   expect chat.advance_to(seconds) == if seconds == 5 { [question_to_a] } else { [] }
   expect chat.due() is none
@@ -53,62 +53,65 @@ test "a phrase is let go once the lull has lasted too long" {
 
 test "an answer may take several lines, and crossing messages follow it in order" {
   var chat = after_question()
-  expect chat.say(:b, "one", at(3)) == [:held(:b, "one")]
-  expect chat.say(:a, "well", at(4)) == [:answer(:a, "well")]
-  expect chat.say(:b, "two", at(5)) == [:held(:b, "two")]
-  expect chat.say(:a, "teal", at(6)) == [:answer(:a, "teal")]
+  expect chat.say(:b, Post("one"), at(3)) == [:held(:b, Post("one"))]
+  expect chat.say(:a, Post("well"), at(4)) == [:answer(:a, Post("well"))]
+  expect chat.say(:b, Post("two"), at(5)) == [:held(:b, Post("two"))]
+  expect chat.say(:a, Post("teal"), at(6)) == [:answer(:a, Post("teal"))]
   expect chat.advance_to(8) == []
-  expect chat.advance_to(9)
-    == [:acknowledgement(:a, "ok"), :released(:b, "one", at(3)), :released(:b, "two", at(5))]
-  expect chat.say(:a, "three", at(10)) == [:said(:a, "three")]
+  expect chat.advance_to(9) == [
+    :acknowledgement(:a, "ok"),
+    :released(:b, Post("one"), at(3)),
+    :released(:b, Post("two"), at(5)),
+  ]
+  expect chat.say(:a, Post("three"), at(10)) == [:said(:a, Post("three"))]
 }
 
 test "an unanswered question stays open until it has kept the partner waiting" {
   var chat = after_question()
   expect chat.due() is none
-  _ = chat.say(:b, "hello?", at(100))
+  _ = chat.say(:b, Post("hello?"), at(100))
   expect chat.advance_to(109) == []
-  expect chat.advance_to(110) == [:released(:b, "hello?", at(100))]
+  expect chat.advance_to(110) == [:released(:b, Post("hello?"), at(100))]
 }
 
 test "an endless answer doesn't keep the partner's message held" {
   var chat = after_question()
-  _ = chat.say(:b, "hello?", at(3))
-  for seconds in 4..13 { _ = chat.say(:a, "and", at(seconds)) }
+  _ = chat.say(:b, Post("hello?"), at(3))
+  for seconds in 4..13 { _ = chat.say(:a, Post("and"), at(seconds)) }
   expect chat.due() == at(13)
 }
 
 test "a flood of crossing messages ends the exchange early" {
   var chat = after_question()
-  for _ in 0..99 { _ = chat.say(:b, "hey", at(3)) }
+  for _ in 0..99 { _ = chat.say(:b, Post("hey"), at(3)) }
   expect chat.advance_to(3) == []
-  _ = chat.say(:b, "hey", at(3))
+  _ = chat.say(:b, Post("hey"), at(3))
   expect chat.advance_to(3).size == 100
 }
 
 test "a flood ends the exchange even if the clock has been set back" {
   var chat = after_question()
-  _ = chat.say(:b, "hey", at(3_600))
-  for _ in 0..99 { _ = chat.say(:b, "hey", at(3)) }
+  _ = chat.say(:b, Post("hey"), at(3_600))
+  for _ in 0..99 { _ = chat.say(:b, Post("hey"), at(3)) }
   expect chat.advance_to(3).size == 100
 }
 
 test "the next question needs both enough time and enough messages" {
   var chat = after_question()
-  _ = chat.say(:a, "teal", at(3))
+  _ = chat.say(:a, Post("teal"), at(3))
   _ = chat.advance_to(6)
-  _ = chat.say(:a, "sort of", at(17))
+  _ = chat.say(:a, Post("sort of"), at(17))
   expect chat.due() is none
-  _ = chat.say(:a, "sort of", at(18))
+  _ = chat.say(:a, Post("sort of"), at(18))
   expect chat.advance_to(21) == []
   expect chat.advance_to(22) == [question_to_a]
 }
 
 test "a question that waits for the gap needs its volunteer only from the end of the gap" {
   var chat = after_question(), tally = Tally(1, 1)
-  _ = chat.say(:a, "teal", at(3))
+  _ = chat.say(:a, Post("teal"), at(3))
   _ = chat.advance_to(6)
-  for _ in 0..2 { _ = chat.say(:a, "sort of", at(18)) }
+  for _ in 0..2 { _ = chat.say(:a, Post("sort of"), at(18)) }
   arrived = each(21, 22, 23)
   expect chat.advance(design, edit tally, Presence { ..all_along, a: at(arrived) }, at(23), 0)
     == if arrived <= 22 { [question_to_a] } else { [] }
@@ -117,9 +120,9 @@ test "a question that waits for the gap needs its volunteer only from the end of
 
 test "ending in the middle of an exchange delivers what was held" {
   var chat = after_question()
-  _ = chat.say(:b, "bye", at(3))
-  expect chat.end() == [:released(:b, "bye", at(3)), :ended]
-  expect chat.end() == [] and chat.say(:a, "wait", at(4)) == [] and chat.due() is none
+  _ = chat.say(:b, Post("bye"), at(3))
+  expect chat.end() == [:released(:b, Post("bye"), at(3)), :ended]
+  expect chat.end() == [] and chat.say(:a, Post("wait"), at(4)) == [] and chat.due() is none
 }
 
 // Volunteer a says each of these, and answers its question. Returns the questions. The tally is
@@ -136,12 +139,12 @@ fn questions_about(texts: [Message]) -> List<Message> {
   var chat = Conversation(study.pace), questions = List<Message>()
   for i, text in texts {
     var tally = Tally(2, 1)
-    for line in ["well", text] { _ = chat.say(:a, line, at(60 * i)) }
+    for line in ["well", text] { _ = chat.say(:a, Post(line), at(60 * i)) }
     for event in chat.advance(study, edit tally, all_along, at(60 * i + 2), 0) {
       if event is :question(_, question, _) { questions.push(question) }
     }
 
-    _ = chat.say(:a, "teal", at(60 * i + 3))
+    _ = chat.say(:a, Post("teal"), at(60 * i + 3))
     _ = chat.advance(study, edit tally, all_along, at(60 * i + 6), 0)
   }
 

@@ -21,12 +21,12 @@ fn describe_change(entry: Entry, reader: Side) -> Text? {
   match entry.event {
     :question(side, text, _) | :acknowledgement(side, text) =>
       "sent to {name(side, reader)}, as if from {name(side.other(), reader)}: {text}"
-    :answer(side, text) =>
-      "written by {name(side, reader)}, and hidden from {name(side.other(), reader)}: {text}"
-    :held(side, text) => "written by {name(side, reader)}, and held back: {text}"
-    :released(side, text, sent_at) => {
+    :answer(side, post) =>
+      "written by {name(side, reader)}, and hidden from {name(side.other(), reader)}: {post}"
+    :held(side, post) => "written by {name(side, reader)}, and held back: {post}"
+    :released(side, post, sent_at) => {
       delay = (entry.at - sent_at).float_seconds().to_fixed(1)
-      "passed on to {name(side.other(), reader)}, {delay} s late: {text}"
+      "passed on to {name(side.other(), reader)}, {delay} s late: {post}"
     }
     :said(_, _) | :ended | :control(_, _) => none
   }

@@ -2,6 +2,7 @@
 // their debriefs and the researcher's export are all made from these events alone.
 import ./balance { Choice }
 import ./message { Message }
+import ./post { Post }
 
 pub type Side = a | b
 
@@ -13,25 +14,25 @@ pub fn Side.other(self) -> Side {
 
 // `side` is the volunteer who wrote the text, or the one that the relay sent it to or would have.
 pub type Event =
-  | said(side: Side, text: Message)                       // passed straight on
-  | question(side: Side, text: Message, choice: Choice)   // inserted in the partner's name
-  | answer(side: Side, text: Message)                     // hidden from the partner
-  | acknowledgement(side: Side, text: Message)            // inserted in the partner's name
-  | held(side: Side, text: Message)                       // sent during the partner's exchange
-  | released(side: Side, text: Message, sent_at: Moment)  // a held message, now passed on
+  | said(side: Side, post: Post)                         // passed straight on
+  | question(side: Side, text: Message, choice: Choice)  // inserted in the partner's name
+  | answer(side: Side, post: Post)                       // hidden from the partner
+  | acknowledgement(side: Side, text: Message)           // inserted in the partner's name
+  | held(side: Side, post: Post)                         // sent during the partner's exchange
+  | released(side: Side, post: Post, sent_at: Moment)    // a held message, now passed on
   | ended
   | control(side: Side, choice: Choice)  // a trial in which nothing was asked
 
 pub data Entry { at: Moment, event: Event }
 
 // A line on a volunteer's screen.
-pub type Line = you(Message) | partner(Message)
+pub type Line = you(Post) | partner(Post)
 
 pub Line is Shown {
   fn text(self) -> Text {
     match self {
-      :you(text) => "you: {text}"
-      :partner(text) => "partner: {text}"
+      :you(post) => "you: {post}"
+      :partner(post) => "partner: {post}"
     }
   }
 }
@@ -47,29 +48,29 @@ pub fn Event.seen_by(self, viewer: Side) -> Line? {
 
   // An inserted line looks just like one from the partner.
   claim if self is :question(side, text, _) | :acknowledgement(side, text) and viewer == side {
-    result is some(:partner(shown)) and shown == text
+    result is some(:partner(shown)) and shown.text == text and shown.quote is none
   }
 
   // A volunteer sees their own line, even if their partner doesn't.
-  claim if self is :said(side, text) | :answer(side, text) | :held(side, text) and viewer == side {
-    result is some(:you(shown)) and shown == text
+  claim if self is :said(side, post) | :answer(side, post) | :held(side, post) and viewer == side {
+    result is some(:you(shown)) and shown == post
   }
 
   match self {
-    :said(side, text) => if side == viewer { :you(text) } else { :partner(text) }
+    :said(side, post) => if side == viewer { :you(post) } else { :partner(post) }
     :question(side, text, _) | :acknowledgement(side, text) => if side == viewer {
-      :partner(text)
+      :partner(Post(text))
     } else {
       none
     }
-    :answer(side, text) | :held(side, text) => if side == viewer { :you(text) } else { none }
-    :released(side, text, _) => if side == viewer { none } else { :partner(text) }
+    :answer(side, post) | :held(side, post) => if side == viewer { :you(post) } else { none }
+    :released(side, post, _) => if side == viewer { none } else { :partner(post) }
     :ended | :control(_, _) => none
   }
 }
 
 // The real message from their partner that an event shows to `viewer`, if any.
-pub spec fn delivered(event: Event, viewer: Side) -> Message? {
+pub spec fn delivered(event: Event, viewer: Side) -> Post? {
   if event is :question(_, _, _) | :acknowledgement(_, _) { return none }
-  if event.seen_by(viewer) is some(:partner(text)) { text } else { none }
+  if event.seen_by(viewer) is some(:partner(post)) { post } else { none }
 }

@@ -1,10 +1,10 @@
 // What a conversation's whole record has to look like, and the proof that each step keeps it so.
 // None of this runs. validity.stet applies it to the saved data.
-import ./conversation { Conversation, has_trial, is_finished, is_good_time, owed, received }
+import ./conversation { Conversation, Cue, has_trial, is_finished, is_good_time, owed, received }
 import ./balance { Choice }
 import ./events { Entry, Event, Side }
-import ./message { Message }
 import ./phrases { has_phrase, words }
+import ./post { Post }
 import ./study { Pace, Study }
 
 // ## The rules of a record
@@ -72,14 +72,14 @@ spec fn delivers_all(chat: Conversation, record: [Entry]) -> Bool {
   }
 }
 
-spec fn written_to(events: [Event], viewer: Side) -> [Message] {
+spec fn written_to(events: [Event], viewer: Side) -> [Post] {
   claim if (every event in events { event is not :said(_, _) | :held(_, _) }) { result == [] }
 
   events.filter_map(event => message_to(event, viewer))
 }
 
-spec fn message_to(event: Event, viewer: Side) -> Message? {
-  if event is :said(side, text) | :held(side, text) and side != viewer { text } else { none }
+spec fn message_to(event: Event, viewer: Side) -> Post? {
+  if event is :said(side, post) | :held(side, post) and side != viewer { post } else { none }
 }
 
 // ## How a conversation matches its record
@@ -95,9 +95,13 @@ spec fn remembers_trials(chat: Conversation, record: [Entry]) -> Bool {
   }
 }
 
+spec fn is_cue_of(cue: Cue, event: Event) -> Bool {
+  event is :said(side, post) and side == cue.side and post.text == cue.text
+}
+
 spec fn remembers_cue(chat: Conversation, record: [Entry]) -> Bool {
   if chat.phase is :talking(some(cue)) {
-    record.last() == Entry { at: cue.at, event: :said(cue.side, cue.text) }
+    record.last() is some(last) and last.at == cue.at and is_cue_of(cue, last.event)
   } else {
     true
   }
@@ -155,7 +159,7 @@ pub spec fn is_step(
 
   has_latest_cue = if after.phase is :talking(some(cue)) {
     (events == [] and after.phase == before.phase)
-      or (events == [:said(cue.side, cue.text)] and cue.at == now)
+      or (events.size == 1 and is_cue_of(cue, events[0]) and cue.at == now)
   } else {
     true
   }

@@ -1689,6 +1689,40 @@ test "they agree over a long session with many trials" {
   expect compare_with_model(timings[seed], each(false, true), turns) >= 10
 }
 
+// ## Older data
+
+// A relay that had no replies wrote these files, and was killed. Ann had sent Bo "left or right?".
+// Cy had answered a question with "teal", and Di's "[re: x] y" was being held.
+const old_files = embed "../test/before_replies/"
+
+const old_codes = [
+  ("ann", "be4565be4145e0e53547dbca1681d050"),
+  ("bo", "3b76172964ed606c922ed52f4e09fe97"),
+  ("cy", "f4cfaed62c213306262460bd85e151ed"),
+  ("di", "f7bd43d055bdaf82b8496b1f3f5e55e3"),
+]
+
+// Starts the relay on that folder, and returns what each volunteer is shown as they sign in.
+fn start_on_old_data() -> List<Text> {
+  kill()
+  for (name, bytes) in old_files { write_file("old/{name}", bytes) }
+  start(["DATA=old"])
+  old_codes.map(((name, code)) => rejoin(name, code))
+}
+
+test "conversations from before there were replies carry on" {
+  with_study(study_of([hedge]), () => {
+    expect start_on_old_data() == [
+      "you: left or right?\n",
+      "partner: left or right?\n",
+      "you: sort of blue\npartner: sort of?\nyou: teal\n",
+      "partner: sort of blue\nyou: [re: x] y\n",
+    ]
+    wait(3s)
+    expect receive("cy") == "partner: oh ok\npartner: [re: x] y\n"
+  })
+}
+
 // ## Failures
 
 // This runs many times, with a crash, a power loss or a bad disk at each write in turn.

@@ -6,8 +6,8 @@ part of state
 // Two different answers leave the very same conversation, so no later step can tell them apart.
 pub fn answer_leaves_no_trace(
   chat: Conversation,
-  one: Message,
-  other: Message,
+  one: Post,
+  other: Post,
   now: Moment,
 ) -> ProofOnly<Bool> fails nothing {
   claim result
@@ -27,7 +27,7 @@ pub fn answer_changes_no_screen(
   through: Int,
   id: ConversationId,
   number: Int,
-  other: Message,
+  other: Post,
 ) -> Bool fails nothing {
   claim result
 

@@ -9,7 +9,7 @@ import ./balance { Choice, Tally }
 import ./conversation { Conversation, Presence }
 import ./events { Entry, Event, Line, Side }
 import ./history { is_sound, is_step, stamped }
-import ./message { Message }
+import ./post { Post }
 import ./study { Study }
 
 const study_key = 0
@@ -273,7 +273,7 @@ pub fn State.progress(self, id: ConversationId) -> (Int, Bool) {
 pub fn State.say(
   edit self,
   seat: Seat,
-  text: Message,
+  post: Post,
   presence: Presence,
   now: Moment,
   lot: Size,
@@ -284,7 +284,7 @@ pub fn State.say(
   // A message is refused only after the end. Any other is saved, in a new entry that its sender
   // sees.
   claim result == not (old self).is_over(seat.conversation)
-  claim if result and (old self).is_valid() { @has_new_line(old self, seat, text) }
+  claim if result and (old self).is_valid() { @has_new_line(old self, seat, post) }
 
   // Nothing that's already due is left for the timer.
   claim not @is_due(seat.conversation, now)
@@ -294,7 +294,7 @@ pub fn State.say(
   // If the timer is late, an exchange whose time is up mustn't hold this message.
   id = seat.conversation
   if @conversation(id).would_hold(seat.side) { @advance(id, presence, now, lot) }
-  if not @add_message(seat, text, now) { return false }
+  if not @add_message(seat, post, now) { return false }
 
   // If this waited for the timer, another message could get in first.
   @advance(id, presence, now, lot)
@@ -302,16 +302,16 @@ pub fn State.say(
   true
 }
 
-fn State.add_message(edit self, seat: Seat, text: Message, now: Moment) -> Bool {
+fn State.add_message(edit self, seat: Seat, post: Post, now: Moment) -> Bool {
   claim if (old self).is_valid() { @is_valid() }
   claim @only_adds_to(old self)
   claim result == not (old self).is_over(seat.conversation)
-  claim if result and (old self).is_valid() { @has_new_line(old self, seat, text) }
+  claim if result and (old self).is_valid() { @has_new_line(old self, seat, post) }
   claim @is_over(seat.conversation) == (old self).is_over(seat.conversation)
 
   var conversation = @conversation(seat.conversation)
   if conversation.phase is :over { return false }
-  events = conversation.say(seat.side, text, now)
+  events = conversation.say(seat.side, post, now)
   spec count = @entry_count(seat.conversation)
   @record(seat.conversation, conversation, events, now)
   prove record_of(@entries, seat.conversation)[count] == Entry { at: now, event: events[0] }

@@ -2,6 +2,7 @@ import csv
 import random
 import server/saved_state { fake_tx, run_rules }
 import ./debrief
+import ./message { Message }
 import ./model { Model, Timing, Word }
 import ./reports
 import ./study { Condition, Pace }
@@ -50,7 +51,7 @@ fn State.whole_record(self, id: ConversationId) -> List<Entry> {
 const all_along = Presence { relay: Moment.epoch(), a: Moment.epoch(), b: Moment.epoch() }
 
 fn State.say_at(edit self, seat: Seat, text: Message, now: Moment) -> Bool {
-  @say(seat, text, all_along, now, 0)
+  @say(seat, Post(text), all_along, now, 0)
 }
 
 fn State.advance_at(edit self, id: ConversationId, now: Moment) { @advance(id, all_along, now, 0) }
@@ -143,16 +144,16 @@ test "an exchange whose time is up doesn't hold the partner's message" {
   expect state.say_at(bo, "got it", Moment.from_ms(ms))
   expect state.events_after_answer()
     == if ms < 4_000 {
-      [:held(:b, "got it")]
+      [:held(:b, Post("got it"))]
     } else {
-      [:acknowledgement(:a, "ok"), :said(:b, "got it")]
+      [:acknowledgement(:a, "ok"), :said(:b, Post("got it"))]
     }
 }
 
 test "the asked volunteer's line is hidden until their exchange has really ended" {
   var state = after_answer()
   expect state.say_at(ann, "or green", Moment.from_ms(4_300))
-  expect state.events_after_answer() == [:answer(:a, "or green")]
+  expect state.events_after_answer() == [:answer(:a, Post("or green"))]
 }
 
 // ## A model
@@ -249,7 +250,7 @@ fn compare_with_model(steps: [Step], has_control: Bool) -> Int {
     text = Message.of("{step.word.name} {number}{tail}") else panic("that's a message")
     expect state.say(
       Seat { conversation: ids[step.conversation], side: step.side },
-      text,
+      Post(text),
       present[step.conversation],
       Moment.from_seconds(now),
       0,

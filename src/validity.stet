@@ -73,12 +73,12 @@ spec fn State.outlasts_outage(self, before: State, id: ConversationId, up_for: D
     or (exchange.last_answer_at is not none and up_for >= chat.pace.answer_pause)
 }
 
-// Whether an entry that `before` didn't have shows `text` to this seat as their own.
-spec fn State.has_new_line(self, before: State, seat: Seat, text: Message) -> Bool {
+// Whether an entry that `before` didn't have shows `post` to this seat as their own.
+spec fn State.has_new_line(self, before: State, seat: Seat, post: Post) -> Bool {
   any number: Int {
     before.entries.row((seat.conversation, number)) is none
       and @entries.row((seat.conversation, number)) is some(entry)
-      and entry.event.seen_by(seat.side) == some(:you(text))
+      and entry.event.seen_by(seat.side) == some(:you(post))
   }
 }
 

@@ -7,6 +7,7 @@ import server/rules
 import server/saved_state { Tx }
 import ./debrief
 import ./message { max_message_size, Message }
+import ./post { Post }
 import ./presence { Present }
 import ./state { database, draw_lot, Seat, State, Visit, VolunteerId }
 import ./transcript
@@ -134,7 +135,8 @@ fn chat(edit connection: listener.Connection, seat: Seat) {
       :message(text) => {
         lot = draw_lot()
         present = presence.in_conversation(id)
-        was_sent = save(edit connection, (state, tx) => state.say(seat, text, present, tx.now, lot))
+        was_sent =
+          save(edit connection, (state, tx) => state.say(seat, Post(text), present, tx.now, lot))
         if was_sent == false {
           notify(edit connection, "That wasn't sent, since the conversation had ended.")
         }
