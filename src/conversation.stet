@@ -129,6 +129,10 @@ spec fn was_there(chat: Conversation, cue: Cue, presence: Presence) -> Bool {
 
 // ## What the volunteers do
 
+pub fn Conversation.is_asking(self, side: Side) -> Bool {
+  @phase is :asking(exchange) and exchange.asked == side
+}
+
 pub fn Conversation.would_hold(self, side: Side) -> Bool {
   @phase is :asking(exchange) and exchange.asked != side
 }

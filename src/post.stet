@@ -1,6 +1,8 @@
 // A message as it's recorded and shown.
 import server/store
-import ./message { Message }
+import ./message { max_message_size, Message }
+
+const max_quoted_chars = 40
 
 // `text` is its author's own words. A quotation is kept apart from them, since a line can also be
 // typed to look like a reply.
@@ -20,3 +22,27 @@ pub Post is Shown {
 }
 
 pub fn Post.new(text: Message) -> Post { Post { text } }
+
+// Returns none if the whole message, with its quotation, would be too long.
+pub fn Post.reply(text: Message, original: Message) -> Post? {
+  post = Post { text, quote: excerpt(original) }
+  if "{post}".size <= max_message_size { post } else { none }
+}
+
+fn excerpt(original: Str) -> Text {
+  start = original.first_chars(max_quoted_chars)
+  if start.size == original.size { start } else { "{start}..." }
+}
+
+test "a quotation is cut after 40 code points" {
+  char = each("a", " ", "é", "\u{301}", "👩")
+  forty = "x{char.repeat(39)}"
+  expect Post.reply("ok", forty).map(post => "{post}") == "[re: {forty}] ok"
+  expect Post.reply("ok", "{forty}{char}").map(post => "{post}") == "[re: {forty}...] ok"
+}
+
+test "a quotation's bytes count toward the limit" {
+  (original, room): (Message, Int) = each(("hi", 1_991), ("é", 1_991), ("é".repeat(41), 1_910))
+  expect Post.reply("x".repeat(room), original).map(post => "{post}".size) == 2_000
+  expect Post.reply("x".repeat(room + 1), original) is none
+}

@@ -1,6 +1,6 @@
 // The stored data, and the changes that can be made to it. A change edits a draft, which is dropped
 // if it fails.
-part secrecy, trials, validity
+part replies, secrecy, trials, validity
 
 import sha256
 import server/saved_state
@@ -9,6 +9,7 @@ import ./balance { Choice, Tally }
 import ./conversation { Conversation, Presence }
 import ./events { Entry, Event, Line, Side }
 import ./history { is_sound, is_step, stamped }
+import ./message { Message }
 import ./post { Post }
 import ./study { Study }
 

@@ -2,7 +2,6 @@ import csv
 import random
 import server/saved_state { fake_tx, run_rules }
 import ./debrief
-import ./message { Message }
 import ./model { Model, Timing, Word }
 import ./reports
 import ./study { Condition, Pace }
@@ -154,6 +153,72 @@ test "the asked volunteer's line is hidden until their exchange has really ended
   var state = after_answer()
   expect state.say_at(ann, "or green", Moment.from_ms(4_300))
   expect state.events_after_answer() == [:answer(:a, Post("or green"))]
+}
+
+// ## Replies
+
+// Returns the reply as its sender sees it, or else why it was refused.
+fn State.reply_at(edit self, seat: Seat, text: Message, seconds: Int) -> Text {
+  sending = @reply(seat, text, all_along, Moment.from_seconds(seconds), 0)
+  if sending is not :sent { return sending.name }
+  count = @entry_count(seat.conversation)
+  @screen(seat, count - 1, count).trim()
+}
+
+test "a reply quotes the partner's latest own words, in its own conversation" {
+  var state = with_conversations(2)
+  expect state.say_at(bo, "red?", Moment.epoch()) and state.say_at(bo, "blue?", Moment.epoch())
+  expect state.say_at(Seat { ..bo, conversation: ConversationId(2) }, "hm", Moment.epoch())
+  expect state.reply_at(ann, "yes", 0) == "you: [re: blue?] yes"
+  expect state.reply_at(ann, "dark", 0) == "you: [re: blue?] dark"
+  expect state.reply_at(bo, "good", 0) == "you: [re: dark] good"
+}
+
+test "a reply that's refused leaves no entry" {
+  var state = with_conversations(1)
+  expect state.say_at(ann, "hi", Moment.epoch())
+  expect state.reply_at(ann, "hello?", 0) == "nothing_to_quote"
+  expect state.reply_at(bo, "x".repeat(1_992), 0) == "too_long"
+  state.end(ann.conversation, Moment.epoch())
+  expect state.reply_at(bo, "bye", 0) == "after_end"
+  expect state.entry_count(ann.conversation) == 2
+}
+
+test "an answer quotes the question, and stays hidden even if the timer is late" {
+  var state = after_answer()
+  expect state.say_at(bo, "got it", Moment.from_seconds(2))
+  expect state.reply_at(ann, "or green", each(3, 5)) == "you: [re: maybe?] or green"
+  expect state.screen(bo, 0, state.entry_count(bo.conversation)) == "partner: maybe\nyou: got it\n"
+}
+
+test "the partner never quotes an exchange, whether it's open, overdue or over" {
+  var state = after_answer()
+  seconds = each(3, 5)
+  if each(false, true) {
+    state.advance_at(ann.conversation, Moment.from_seconds(seconds))
+  }
+
+  expect state.reply_at(bo, "ok", seconds) == "you: [re: maybe] ok"
+}
+
+test "after an exchange, a reply passes over the lines that were inserted" {
+  var state = with_conversations(1, Study { ..design, acknowledgement: each(some("ok"), none) })
+  has_spoken = each(false, true)
+  if has_spoken { expect state.say_at(bo, "which?", Moment.epoch()) }
+  expect state.say_at(ann, "maybe", Moment.epoch())
+  state.advance_at(ann.conversation, Moment.from_seconds(1))
+  expect state.reply_at(ann, "teal", 2) == "you: [re: maybe?] teal"
+  state.advance_at(ann.conversation, Moment.from_seconds(4))
+  expect state.reply_at(ann, "so", 5)
+    == if has_spoken { "you: [re: which?] so" } else { "nothing_to_quote" }
+}
+
+test "a held reply keeps its quotation, and its own words can be quoted once it's released" {
+  var state = after_answer()
+  expect state.reply_at(bo, "got it", 3) == "you: [re: maybe] got it"
+  state.advance_at(ann.conversation, Moment.from_seconds(4))
+  expect state.screen(ann, 4, 6) == "partner: ok\npartner: [re: maybe] got it\n"
+  expect state.reply_at(ann, "good", 5) == "you: [re: got it] good"
 }
 
 // ## A model
