@@ -14,7 +14,9 @@ with scenarios
 
 const token = "a-token-of-sixteen-bytes-or-more"
 const welcome = "* Welcome. Please type your code.\n"
-const paired = "* You have a partner. Type a line to send it, or /end to finish.\n"
+
+const paired = "* You have a partner. Type a line to send it, /re and a line to quote their latest "
+  + "message, or /end to finish.\n"
 
 const study_file = """
   \{
@@ -1568,6 +1570,149 @@ test "the table shows one moment, however much is said while it's being sent" {
   })
 }
 
+// ## Replies
+
+const no_text = "* That wasn't sent, since it has no text.\n"
+const nothing_to_quote = "* That wasn't sent, since there's nothing to reply to.\n"
+const over_limit = "* That wasn't sent, since it's over 2,000 bytes.\n"
+
+fn with_ann_and_bo(scenario: fn()) {
+  with_study(study_of([hedge]), () => {
+    _ = pair("ann", "bo")
+    scenario()
+  })
+}
+
+// Ann or Bo types `line`, and both of them are shown `message`.
+fn relays(sender: Str, line: Str, message: Str) {
+  expect send(sender, line) == "you: {message}\n"
+  expect receive(if sender == "ann" { "bo" } else { "ann" }) == "partner: {message}\n"
+}
+
+fn says(sender: Str, message: Str) { relays(sender, message, message) }
+
+test "a reply quotes the partner's latest message, and isn't a change" {
+  with_ann_and_bo(() => {
+    says("ann", "is it blue?")
+    says("ann", "is it round?")
+    says("bo", "hm")
+    relays("bo", "/re yes", "[re: is it round?] yes")
+    relays("ann", "/re good", "[re: yes] good")
+    expect send("ann", "/end") == debrief_of([
+      "  you: is it blue?",
+      "  you: is it round?",
+      "  partner: hm",
+      "  partner: [re: is it round?] yes",
+      "  you: [re: yes] good",
+    ])
+    expect receive("bo") == debrief_of([
+      "  partner: is it blue?",
+      "  partner: is it round?",
+      "  you: hm",
+      "  you: [re: is it round?] yes",
+      "  partner: [re: yes] good",
+    ])
+    expect events_of(1) == "said said said said said ended"
+    expect table_of<ExportRow>("lena", "export 1")[3].a_saw == "partner: [re: is it round?] yes"
+  })
+}
+
+test "a long message is quoted by its first 40 characters" {
+  with_ann_and_bo(() => {
+    says("ann", "the tall one beside the window on the left side")
+    relays("bo", "/re got it", "[re: the tall one beside the window on the le...] got it")
+    forty = "\u{e9}".repeat(40)
+    says("ann", forty)
+    relays("bo", "/re ok", "[re: {forty}] ok")
+    says("ann", "{forty}\u{e9}")
+    relays("bo", "/re ok", "[re: {forty}...] ok")
+  })
+}
+
+test "a reply needs text and something to quote, and only /re makes one" {
+  with_ann_and_bo(() => {
+    says("ann", "hi")
+    expect send("ann", "/re hello?") == nothing_to_quote
+    expect send("ann", "/re") == no_text
+    for line in ["/re", "/re   ", " /re \u{3000}"] { expect send("bo", line) == no_text }
+    says("bo", "/red")
+    says("bo", "/Re yes")
+    relays("bo", "  /re /end", "[re: hi] /end")
+    expect events_of(1) == "said said said said"
+  })
+}
+
+test "a reply's text is unchanged, and has to be plain" {
+  with_ann_and_bo(() => {
+    says("ann", " hi ")
+    relays("bo", "\u{a0}/re  /re ça ] ", "[re:  hi ]  /re ça ] ")
+    not_text = "* That wasn't sent, since it isn't plain text in UTF-8.\n"
+    for line in ["/re a\rb", "/re\tyes", "/re \tyes"] { expect send("bo", line) == not_text }
+    expect write_bytes("bo", concat(["/re ", [0xe7], "a\n"]), 1s).bytes() == not_text
+    relays("ann", "/re ok", "[re:  /re ça ] ] ok")
+  })
+}
+
+test "the limit on a message includes its quotation" {
+  with_ann_and_bo(() => {
+    says("ann", "hi")
+    relays("bo", "/re {"x".repeat(1_991)}", "[re: hi] {"x".repeat(1_991)}")
+    expect send("bo", "/re {"x".repeat(each(1_992, 1_997, 5_000))}") == over_limit
+    expect receive("ann") == ""
+  })
+}
+
+test "only a reply's own words are searched for phrases" {
+  with_ann_and_bo(() => {
+    says("ann", "sort of blue")
+    relays("bo", "/re which blue?", "[re: sort of blue] which blue?")
+    wait(3s)
+    expect receive("ann") == "" and receive("bo") == "" and counts() == ["hedge,0"]
+    relays("ann", "/re sort of teal", "[re: which blue?] sort of teal")
+    wait(500ms)
+    expect receive("ann") == "partner: sort of?\n"
+    expect trials() == [
+      timed(
+        "1,4,TIME,1,hedge,sort of,open,you: [re: which blue?] sort of teal,partner: sort of?,,0,,0,,"
+      ),
+    ]
+  })
+}
+
+test "a line that's typed to look like a reply is all its author's own" {
+  with_ann_and_bo(() => {
+    says("ann", "[re: x] y")
+    relays("bo", "/re z", "[re: [re: x] y] z")
+    says("ann", "[re: sort of] hm")
+    wait(500ms)
+    expect receive("ann") == "partner: sort of?\n"
+  })
+}
+
+test "a reply is still a reply after a restart" {
+  with_study(study_of([hedge]), () => {
+    (ann, bo) = pair("ann", "bo")
+    says("ann", "left or right?")
+    relays("bo", "/re left", "[re: left or right?] left")
+    kill()
+    _ = start_again()
+    for name in ["ann", "bo"] { close(name) }
+    expect rejoin("ann", ann) == "you: left or right?\npartner: [re: left or right?] left\n"
+    expect rejoin("bo", bo) == "partner: left or right?\nyou: [re: left or right?] left\n"
+    relays("ann", "/re thanks", "[re: left] thanks")
+  })
+}
+
+test "before pairing, /re is treated as a message is" {
+  with_server(() => {
+    line = each("/re", "/re yes")
+    _ = send("ann", invite())
+    expect send("ann", line) == "* Type /agree to take part, or disconnect if you'd rather not.\n"
+    _ = send("ann", "/agree")
+    expect send("ann", line) == "* That wasn't sent, since you have no partner yet.\n"
+  })
+}
+
 // ## The running relay against the model
 
 // A message is sent every two seconds at most. Under these timings, nothing falls due within 200 ms
@@ -1710,7 +1855,7 @@ fn start_on_old_data() -> List<Text> {
   old_codes.map(((name, code)) => rejoin(name, code))
 }
 
-test "conversations from before there were replies carry on" {
+test "conversations from before there were replies carry on, and can be quoted" {
   with_study(study_of([hedge]), () => {
     expect start_on_old_data() == [
       "you: left or right?\n",
@@ -1720,6 +1865,9 @@ test "conversations from before there were replies carry on" {
     ]
     wait(3s)
     expect receive("cy") == "partner: oh ok\npartner: [re: x] y\n"
+    relays("bo", "/re left", "[re: left or right?] left")
+    expect send("cy", "/re z") == "you: [re: [re: x] y] z\n"
+    expect receive("di") == "partner: [re: [re: x] y] z\n"
   })
 }
 

@@ -9,10 +9,13 @@ import ./debrief
 import ./message { max_message_size, Message }
 import ./post { Post }
 import ./presence { Present }
-import ./state { database, draw_lot, Seat, State, Visit, VolunteerId }
+import ./state { database, draw_lot, Seat, Sending, State, Visit, VolunteerId }
 import ./transcript
 
-type Input = agree | end | message(Message)
+// A reply's text is none if it's missing or blank.
+type Input = agree | end | message(Message) | reply(Message?)
+
+const too_long = "That wasn't sent, since it's over {max_message_size.with_commas()} bytes."
 
 pub fn serve(edit connection: listener.Connection, id: VolunteerId) {
   // Until the debrief, the record is read only for the screen of this volunteer's own seat.
@@ -65,7 +68,7 @@ fn ask_for_consent(edit connection: listener.Connection, visit: Visit) -> Bool {
     match read_input(edit connection, state => has_decided(state, visit)) else continue {
       :agree => _ = save(edit connection, (state, tx) => state.agree(visit, tx.now))
       :end => return false
-      :message(_) => {}
+      :message(_) | :reply(_) => {}
     }
   }
 
@@ -93,7 +96,7 @@ fn wait_for_partner(edit connection: listener.Connection, visit: Visit) -> Seat?
         tx.allow_when_full()
         state.leave(visit.id, tx.now)
       })
-      :agree | :message(_) =>
+      :agree | :message(_) | :reply(_) =>
         notify(edit connection, "That wasn't sent, since you have no partner yet.")
     }
   }
@@ -111,12 +114,17 @@ fn is_waiting(state: State, visit: Visit) -> Bool {
 fn chat(edit connection: listener.Connection, seat: Seat) {
   // A volunteer speaks only from their own seat, and ends only their own conversation.
   claim before State.say(_, speaker, _, _, _, _) { speaker == seat }
+  claim before State.reply(_, speaker, _, _, _, _) { speaker == seat }
   claim before State.end(_, ended, _) { ended == seat.conversation }
 
   id = seat.conversation
   (_, was_over) = database.state().progress(id)
   if not was_over {
-    notify(edit connection, "You have a partner. Type a line to send it, or /end to finish.")
+    notify(
+      edit connection,
+      "You have a partner. Type a line to send it, /re and a line to quote their latest message, "
+        + "or /end to finish.",
+    )
   }
 
   var shown = 0
@@ -137,12 +145,26 @@ fn chat(edit connection: listener.Connection, seat: Seat) {
         present = presence.in_conversation(id)
         was_sent =
           save(edit connection, (state, tx) => state.say(seat, Post(text), present, tx.now, lot))
-        if was_sent == false {
-          notify(edit connection, "That wasn't sent, since the conversation had ended.")
-        }
+        if was_sent == false { report(edit connection, :after_end) }
+      }
+      :reply(none) => notify(edit connection, "That wasn't sent, since it has no text.")
+      :reply(some(text)) => {
+        lot = draw_lot()
+        present = presence.in_conversation(id)
+        saved = save(edit connection, (state, tx) => state.reply(seat, text, present, tx.now, lot))
+        if saved is some(sending) { report(edit connection, sending) }
       }
     }
   }
+}
+
+fn report(edit connection: listener.Connection, sending: Sending) {
+  notify(edit connection, match sending {
+    :sent => return
+    :nothing_to_quote => "That wasn't sent, since there's nothing to reply to."
+    :too_long => too_long
+    :after_end => "That wasn't sent, since the conversation had ended."
+  })
 }
 
 fn show_debrief(edit connection: listener.Connection, seat: Seat) {
@@ -179,10 +201,7 @@ fn read_input(
     () => news.is_due(),
   ) catch :too_long {
     connection.skip_line()
-    notify(
-      edit connection,
-      "That wasn't sent, since it's over {max_message_size.with_commas()} bytes.",
-    )
+    notify(edit connection, too_long)
     return none
   }
 
@@ -191,16 +210,23 @@ fn read_input(
     "" => none
     "/agree" => :agree
     "/end" => :end
+    "/re" => :reply(none)
     else => {
-      if line.utf8() is some(text) and Message.of(text) is some(message) {
-        return :message(message)
-      }
-
+      if line.utf8() is some(text) and message_or_reply(text) is some(input) { return input }
       notify(edit connection, "That wasn't sent, since it isn't plain text in UTF-8.")
       none
     }
   }
 }
+
+// Returns none if the text can't be a message.
+fn message_or_reply(line: Str) -> Input? {
+  (_, rest) = split_indent(line)
+  text = rest.strip_prefix("/re ") else return :message(try Message.of(line))
+  :reply(try Message.of(text))
+}
+
+fn split_indent(line: Str) -> (Str, Str) { unicode.split_prefix_where(line, c => c.is_space()) }
 
 // Makes a change. If that fails, it tells the volunteer and returns none.
 fn save<T: Copy + Owned>(
