@@ -1662,6 +1662,22 @@ test "the limit on a message includes its quotation" {
   })
 }
 
+test "spaces before /re don't count toward the limit, though they do in any other line" {
+  with_ann_and_bo(() => {
+    says("ann", "hi")
+    indent = each(" ", "\u{3000}").repeat(each(10, 2_000, 2_001, 9_000))
+    longest = "x".repeat(1_991)
+    relays("bo", "{indent}/re {longest}", "[re: hi] {longest}")
+    for rest in ["/re {longest}x", "/re {longest}{longest}", longest, "/red {longest}"] {
+      expect send("bo", "{indent}{rest}") == over_limit
+    }
+
+    expect send("bo", "{indent}{" ".repeat(2_000)}\n/re next") == "{over_limit}you: [re: hi] next\n"
+    expect send("bo", "{indent}{" ".repeat(2_000)}/end") == over_limit
+    expect events_of(1) == "said said said"
+  })
+}
+
 test "only a reply's own words are searched for phrases" {
   with_ann_and_bo(() => {
     says("ann", "sort of blue")

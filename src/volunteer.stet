@@ -200,9 +200,10 @@ fn read_input(
     news.key,
     () => news.is_due(),
   ) catch :too_long {
-    connection.skip_line()
-    notify(edit connection, too_long)
-    return none
+    read_indented_reply(edit connection) else {
+      notify(edit connection, too_long)
+      return none
+    }
   }
 
   line = try received
@@ -217,6 +218,21 @@ fn read_input(
       none
     }
   }
+}
+
+// Consumes a line that's too long for a message. The spaces before /re don't count, so if it's a
+// reply that's short enough without them, this returns it.
+fn read_indented_reply(edit connection: listener.Connection) -> List<u8>? {
+  loop {
+    indent = split_indent(connection.buffered()[..max_message_size].utf8_lossy()).0.size
+    if indent == 0 { break }
+    connection.skip(indent)
+    line = connection.read_line(max_message_size) catch :too_long { continue }
+    return if split_indent(line.utf8_lossy()).1.starts_with("/re ") { line } else { none }
+  }
+
+  connection.skip_line()
+  none
 }
 
 // Returns none if the text can't be a message.
