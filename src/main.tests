@@ -1776,7 +1776,7 @@ fn model_study(timing: Timing, has_control: Bool) -> Text {
 // Volunteers 0 and 1 have conversation 1, and 2 and 3 have conversation 2.
 const names = ["ann", "bo", "cy", "di"]
 
-data Turn { who: Int where 0 <= it <= 3, word: Word, beats: Int where 1 <= it <= 3 }
+data Turn { who: Int where 0 <= it <= 3, word: Word, is_reply: Bool, beats: Int where 1 <= it <= 3 }
 type TimingChoice = Int where 0 <= it <= 3
 type Turns = List<Turn> where it.size <= 16
 
@@ -1795,8 +1795,15 @@ fn compare_with_model(timing: Timing, has_control: Bool, turns: [Turn]) -> Int {
     for number, turn in turns {
       text = "{turn.word.name} {number}"
       sleep_until(began, now)
-      screens[turn.who].add(send(names[turn.who], text))
-      models[turn.who / 2].say(turn.who % 2, text, now)
+      if not turn.is_reply {
+        screens[turn.who].add(send(names[turn.who], text))
+        models[turn.who / 2].say(turn.who % 2, text, now)
+      } else if models[turn.who / 2].reply(turn.who % 2, text, now) {
+        screens[turn.who].add(send(names[turn.who], "/re {text}"))
+      } else {
+        expect send(names[turn.who], "/re {text}") == nothing_to_quote
+      }
+
       for ms in now..now + turn.beats * beat by 100 {
         for edit model in models { model.tick(ms, edit lead) }
       }
@@ -1844,6 +1851,7 @@ test "they agree over a long session with many trials" {
   turns = List.filled_by(100, _ => Turn {
     who: rng.below(4),
     word: Word.all[rng.below(3)],
+    is_reply: rng.below(3) == 0,
     beats: 1 + rng.below(3),
   })
 

@@ -31,11 +31,13 @@ pub type Model {
   has_control: Bool,
   pub readonly lines: List<ShownLine> = [],
   pub readonly trials: List<ModelTrial> = [],
-  latest: (Int, Text, Int)? = none,  // who spoke last, what they said, and when
+  latest: (Int, Text, Text, Int)? = none,  // who spoke last, their message, its own words, and when
   connected: Set<Int> = Set(),
   asked: Int? = none,
   answered_at: Int? = none,
   held: List<(Text, Int)> = [],
+  held_words: Text? = none,       // the own words of the latest held message
+  heard: Map<Int, Text> = Map(),  // the own words of the latest message that each was passed
   last_trial_at: Int = -100_000,
   messages_since: Int = 100,
 }
@@ -50,18 +52,40 @@ pub fn Model.screen(self, who: Int) -> List<Text> {
 
 fn Model.show(edit self, who: Int, text: Str, at: Int) { @lines.push(ShownLine { who, text, at }) }
 
-pub fn Model.say(edit self, who: Int, text: Str, now: Int) {
+pub fn Model.say(edit self, who: Int, text: Str, now: Int) { @send(who, text, text, now) }
+
+// Returns false if there's nothing to reply to.
+pub fn Model.reply(edit self, who: Int, words: Str, now: Int) -> Bool {
+  @connected.add(who)
+  original: Text = if @asked == who {
+    @trials[@trials.size - 1].question.trim_prefix("partner: ")
+  } else {
+    @heard.get(who) else return false
+  }
+
+  var quote = ""
+  for i, c in original.char_list() {
+    if i < 40 { quote.push_char(c) } else if i == 40 { quote.add("...") }
+  }
+
+  @send(who, "[re: {quote}] {words}", words, now)
+  true
+}
+
+fn Model.send(edit self, who: Int, text: Str, words: Str, now: Int) {
   @connected.add(who)
   @show(who, "you: {text}", now)
   @add_to_trial(who, "you: {text}", now)
   if @asked is none {
     @show(1 - who, "partner: {text}", now)
-    @latest = (who, text, now)
+    @heard[1 - who] = words
+    @latest = (who, text, words, now)
     @messages_since += 1
   } else if @asked == who {
     @answered_at = now
   } else {
     @held.push((text, now))
+    @held_words = words
   }
 }
 
@@ -80,9 +104,15 @@ fn Model.add_to_trial(edit self, who: Int, line: Str, now: Int) {
 
 pub fn Model.hang_up(edit self, who: Int) { @connected.swap_remove(who) }
 
-// The relay has started again, so nobody is connected, and an exchange's waits begin again.
+// The relay has started again, so nobody is connected, and an exchange's waits begin again. A trial
+// that fell due in the meantime is passed over.
 pub fn Model.restart(edit self, now: Int) {
   @connected.clear()
+  if @latest is some((_, _, _, at))
+      and now > max(at + @timing.min_lull, @last_trial_at + @timing.min_gap) {
+    @latest = none
+  }
+
   if @answered_at is not none { @answered_at = now }
   for edit message in @held { message.1 = now }
 }
@@ -99,14 +129,14 @@ pub fn Model.tick(edit self, now: Int, edit lead: Int) {
     return
   }
 
-  (who, text, at) = copy @latest else return
+  (who, text, words, at) = copy @latest else return
   if now - at < @timing.min_lull or now - @last_trial_at < @timing.min_gap { return }
   if @messages_since < 2 { return }
   @latest = none
   if not @connected.has(who) { return }
-  (question, change) = if text.contains("maybe") {
+  (question, change) = if words.contains("maybe") {
     ("maybe?", 1)
-  } else if text.contains("thing") {
+  } else if words.contains("thing") {
     ("thing?", -1)
   } else {
     return
@@ -127,6 +157,7 @@ pub fn Model.tick(edit self, now: Int, edit lead: Int) {
 pub fn Model.release(edit self, now: Int) {
   who = @asked else return
   for (text, _) in replace(edit @held, []) { @show(who, "partner: {text}", now) }
+  if @held_words.take() is some(words) { @heard[who] = words }
   @trials[@trials.size - 1].outcome = if @answered_at is none { "unanswered" } else { "answered" }
   @asked = none
   @answered_at = none

@@ -257,6 +257,7 @@ data Step {
   conversation: Int where 0 <= it <= 1,
   side: Side,
   word: Word,
+  is_reply: Bool,
   pause: Pause,
   outage: Pause?,
   hangs_up: Bool,
@@ -311,16 +312,18 @@ fn compare_with_model(steps: [Step], has_control: Bool) -> Int {
       step.side,
       present[step.conversation].of(step.side) else Moment.from_seconds(now),
     )
-    tail = ["", ", well", ` "so"`][number % 3]
+    tail = ["", ", well", ` "so"`, " [re: é] {"é".repeat(22 + number % 3)}"][number % 4]
     text = Message.of("{step.word.name} {number}{tail}") else panic("that's a message")
-    expect state.say(
-      Seat { conversation: ids[step.conversation], side: step.side },
-      Post(text),
-      present[step.conversation],
-      Moment.from_seconds(now),
-      0,
-    )
-    models[step.conversation].say(Int(step.side), text, now * 1_000)
+    seat = Seat { conversation: ids[step.conversation], side: step.side }
+    if step.is_reply {
+      was_sent = models[step.conversation].reply(Int(step.side), text, now * 1_000)
+      expect state.reply(seat, text, present[step.conversation], Moment.from_seconds(now), 0)
+        == if was_sent { :sent } else { :nothing_to_quote }
+    } else {
+      expect state.say(seat, Post(text), present[step.conversation], Moment.from_seconds(now), 0)
+      models[step.conversation].say(Int(step.side), text, now * 1_000)
+    }
+
     if step.hangs_up {
       present[step.conversation].set(step.side, none)
       models[step.conversation].hang_up(Int(step.side))
@@ -362,12 +365,29 @@ test "the screens, the debriefs and the trials agree with the model" (steps: Lis
   for has_control in [false, true] { _ = compare_with_model(steps, has_control) }
 }
 
+test "they agree when a volunteer returns from an outage with a reply that's refused" {
+  said = Step {
+    conversation: 0,
+    side: :a,
+    word: :thing,
+    is_reply: false,
+    pause: 0,
+    outage: none,
+    hangs_up: false,
+  }
+
+  outage: Pause = each(1, 2)
+  trials = compare_with_model([said, Step { ..said, is_reply: true, pause: 1, outage }], false)
+  expect trials == if outage == 1 { 1 } else { 0 }
+}
+
 test "they agree over a long session with many trials" {
   var rng = random.new(each(1, 2, 3))
   steps = List.filled_by(600, _ => Step {
     conversation: rng.below(2),
     side: Side.all[rng.below(2)],
     word: Word.all[rng.below(3)],
+    is_reply: rng.below(3) == 0,
     pause: rng.below(4),
     outage: if rng.below(20) == 0 { rng.below(6) } else { none },
     hangs_up: rng.below(10) == 0,
