@@ -409,18 +409,19 @@ fn note(edit log: List<Text>, connection: Str, line: Str) {
 // Runs a server in which Ann gives this answer, and returns all that the other volunteers are sent
 // from then on, before any conversation ends.
 fn sent_to_others(answer: Str) -> List<Text> {
+  shown = answer.replace("/re ", "[re: sort of?] ")
   var log = List<Text>()
   with_server(() => {
     (ann, bo) = pair("ann", "bo")
     _ = pair("cy", "di")
     prompt_question()
-    expect send("ann", answer) == "you: {answer}\n"
-    for line in ["", "got it\n", "/agree\n", "a\tb\n", "{"a".repeat(2_001)}\n"] {
+    expect send("ann", answer) == "you: {shown}\n"
+    for line in ["", "got it\n", "/re yes\n", "/agree\n", "a\tb\n", "{"a".repeat(2_001)}\n"] {
       note(edit log, "bo", line)
     }
 
     note(edit log, "bo-again", "{bo}\n")
-    expect send("ann", answer).ends_with("you: {answer}\n")
+    expect send("ann", answer).ends_with("you: {shown}\n")
 
     // If a phrase in the answer had counted, Cy's question or Bo's would come differently.
     note(edit log, "cy", "a thing\n")
@@ -429,13 +430,13 @@ fn sent_to_others(answer: Str) -> List<Text> {
     }
 
     wait(1m)
-    note(edit log, "bo", "well\nsort of\n")
+    note(edit log, "bo", "/re well\nsort of\n")
     for _ in 0..12 { note(edit log, "bo", "") }
 
     power_loss()
     start([])
     note(edit log, "bo-later", "{bo}\n")
-    expect rejoin("ann-again", ann).count("you: {answer}\n") == 2
+    expect rejoin("ann-again", ann).count("you: {shown}\n") == 2
   })
 
   log
@@ -446,7 +447,15 @@ test "the others are sent the same bytes at each step, whatever a hidden answer 
   expect usual.has("cy false partner: what thing?\n")
   expect usual.has("bo false partner: sort of?\n")
 
-  answer = each("sort of a thing", "?", "got it", "/end it", "* partner: ça", "a".repeat(2_000))
+  answer = each(
+    "sort of a thing",
+    "?",
+    "got it",
+    "/end it",
+    "/re teal",
+    "* partner: ça",
+    "a".repeat(2_000),
+  )
   expect sent_to_others(answer) == usual
 }
 
@@ -1716,6 +1725,75 @@ test "a reply is still a reply after a restart" {
     expect rejoin("ann", ann) == "you: left or right?\npartner: [re: left or right?] left\n"
     expect rejoin("bo", bo) == "partner: left or right?\nyou: [re: left or right?] left\n"
     relays("ann", "/re thanks", "[re: left] thanks")
+  })
+}
+
+test "a reply that races with an exchange's end quotes the question exactly if it's hidden" {
+  with_study(study_of([hedge]), () => {
+    (ann, bo) = pair("ann", "bo")
+    says("bo", "which?")
+    say_and_pause("ann", "sort of")
+    answered = Clock.now()
+    _ = send("ann", "teal")
+    sleep_until(answered, each(980, 1_000, 1_010, 1_020, 1_040))
+    simulate(only: [], () => {
+      _ = tasks.all(() => send("ann", "/re dark"), () => send("bo", "/re got it"))
+      wait(4s)
+    })
+
+    (ann_saw, bo_saw) = (rejoin("ann-again", ann), rejoin("bo-again", bo))
+    expect not bo_saw.contains("sort of?") and not bo_saw.contains("oh ok")
+    expect not bo_saw.contains("teal") and ann_saw.count("] got it\n") == 1
+    was_answer = ann_saw.contains("you: [re: sort of?] dark\n")
+    expect bo_saw.count("] dark\n") == if was_answer { 0 } else { 1 }
+  })
+}
+
+test "replies that cross are shown alike to both, and each quotes the line above it" {
+  with_study(study_of([hedge]), () => {
+    (ann, bo) = pair("ann", "bo")
+    says("ann", "a")
+    says("bo", "b")
+    simulate(only: [], () => {
+      _ = tasks.all(() => send("ann", "/re c"), () => send("bo", "/re d"))
+    })
+
+    (ann_saw, bo_saw) = (rejoin("ann-again", ann), rejoin("bo-again", bo))
+    if ann_saw.ends_with("d\n") {
+      expect ann_saw.ends_with("you: [re: b] c\npartner: [re: c] d\n")
+      expect bo_saw.ends_with("partner: [re: b] c\nyou: [re: c] d\n")
+    } else {
+      expect ann_saw.ends_with("partner: [re: a] d\nyou: [re: d] c\n")
+      expect bo_saw.ends_with("you: [re: a] d\npartner: [re: d] c\n")
+    }
+  })
+}
+
+test "replies in an exchange are in the debrief and in trials as they were on the screen" {
+  with_study(study_of([hedge]), () => {
+    (ann, bo) = pair("ann", "bo")
+    say_and_pause("ann", "sort of blue")
+    expect send("bo", "/re got it").ends_with("you: [re: sort of blue] got it\n")
+    expect send("ann", "/re teal") == "partner: sort of?\nyou: [re: sort of?] teal\n"
+    power_loss()
+    _ = start_again()
+    wait(2s)
+    expect rejoin("ann-again", ann)
+      .ends_with("partner: oh ok\npartner: [re: sort of blue] got it\n")
+    expect send("ann-again", "/re good") == "you: [re: got it] good\n"
+    expect rejoin("bo-again", bo)
+      == "partner: sort of blue\nyou: [re: sort of blue] got it\npartner: [re: got it] good\n"
+
+    expect trials() == [
+      timed(
+        "1,2,TIME,1,hedge,sort of,answered,you: sort of blue,partner: sort of?,<4>,1,"
+          + "you: [re: sort of?] teal,1,<7>,you: [re: got it] good"
+      ),
+    ]
+    lines = send("ann-again", "/end")
+    expect lines.contains("\n! written by your partner, and held back: [re: sort of blue] got it\n")
+    expect lines.contains("\n! written by you, and hidden from your partner: [re: sort of?] teal\n")
+    expect lines.contains(" s late: [re: sort of blue] got it\n  you: [re: got it] good\n")
   })
 }
 
