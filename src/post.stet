@@ -18,18 +18,45 @@ pub Post is store.Row {
 pub Post is Equal
 
 pub Post is Shown {
-  fn text(self) -> Text { "[re: {@quote else return @text}] {@text}" }
+  fn text(self) -> Text {
+    // **Own words.** They're shown whole and unchanged, after any quotation.
+    claim result.bytes
+      == if @quote is some(quote) {
+        "[re: ".bytes + quote.bytes + "] ".bytes + @text.bytes
+      } else {
+        @text.bytes
+      }
+
+    "[re: {@quote else return @text}] {@text}"
+  }
 }
 
 pub fn Post.new(text: Message) -> Post { Post { text } }
 
+// Whether `quote` is all of a short message, or the first 40 characters of a longer one and dots.
+pub spec fn is_excerpt(quote: Str, original: Str) -> Bool {
+  if original.char_count() <= 40 { return quote == original }
+  quote.ends_with("...")
+    and original.bytes.starts_with(quote.bytes[..quote.size - 3])
+    and quote.bytes[..quote.size - 3].char_count() == 40
+}
+
+pub spec fn Post.is_reply(self, text: Message, original: Message) -> Bool {
+  @text == text and @quote is some(quote) and is_excerpt(quote, original)
+}
+
 // Returns none if the whole message, with its quotation, would be too long.
 pub fn Post.reply(text: Message, original: Message) -> Post? {
+  claim if result is some(post) { post.is_reply(text, original) }
+  claim (result is not none) == ("[re: ] ".size + excerpt(original).size + text.size <= 2_000)
+
   post = Post { text, quote: excerpt(original) }
   if "{post}".size <= max_message_size { post } else { none }
 }
 
 fn excerpt(original: Str) -> Text {
+  claim is_excerpt(result, original)
+
   start = original.first_chars(max_quoted_chars)
   if start.size == original.size { start } else { "{start}..." }
 }

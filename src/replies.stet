@@ -4,6 +4,38 @@ part of state
 
 pub type Sending = sent | nothing_to_quote | too_long | after_end
 
+// ## Terms for the claims
+
+// The own words of the partner's real message, if this entry passed one to `seat`.
+spec fn State.heard_at(self, seat: Seat, number: Int) -> Message? {
+  (try delivered(entry_at(@entries, seat.conversation, number).event, seat.side)).text
+}
+
+// That, or a question that was put to `seat` while they're still being asked.
+spec fn State.quotable_at(self, seat: Seat, number: Int) -> Message? {
+  event = entry_at(@entries, seat.conversation, number).event
+  if @is_asked(seat) and event is :question(side, text, _) and side == seat.side { return text }
+  @heard_at(seat, number)
+}
+
+spec fn State.has_quotable_after(self, seat: Seat, after: Int) -> Bool {
+  any number in after + 1..@entries.count_in(:under(seat.conversation)) + 1 {
+    @quotable_at(seat, number) is not none
+  }
+}
+
+spec fn State.is_latest_quotable(self, seat: Seat, text: Message) -> Bool {
+  any number in 1..@entries.count_in(:under(seat.conversation)) + 1 {
+    @quotable_at(seat, number) == text and not @has_quotable_after(seat, number)
+  }
+}
+
+spec fn State.has_heard(self, seat: Seat, text: Message) -> Bool {
+  any number: Int { @heard_at(seat, number) == text }
+}
+
+// ## Replying
+
 // Says `text` with a quotation before it. `lot` is a random number.
 pub fn State.reply(
   edit self,
@@ -13,14 +45,48 @@ pub fn State.reply(
   now: Moment,
   lot: Size,
 ) -> Sending {
+  claim if (old self).is_valid() { @is_valid() }
+  claim @only_adds_to(old self)
+
+  // A reply is refused only for the reason that's given, and is saved as a message is.
+  claim (result is :nothing_to_quote) == not (old self).has_quotable_after(seat, 0)
+  claim if result is :too_long {
+    Post.reply(text, (old self).latest_quotable(seat) else text) is none
+  }
+
+  claim if result is :after_end { (old self).is_over(seat.conversation) }
+  claim if result is :nothing_to_quote | :too_long { identical(self, old self) }
+  claim if result is :sent and (old self).is_valid() {
+    any original: Message {
+      (old self).is_latest_quotable(seat, original) and any post: Post {
+        post.is_reply(text, original) and @has_new_line(old self, seat, post)
+      }
+    }
+  }
+
+  // **Secrecy.** Unless it's hidden as an answer, it quotes what the partner really sent, and the
+  // volunteer has really been passed.
+  claim if result is :sent and (old self).is_valid() and not (old self).is_asked(seat) {
+    any original: Message {
+      (old self).has_heard(seat, original) and any post: Post {
+        post.is_reply(text, original) and @has_new_line(old self, seat, post)
+      }
+    }
+  }
+
   original = @latest_quotable(seat) else return :nothing_to_quote
   post = Post.reply(text, original) else return :too_long
   if @say(seat, post, presence, now, lot) { :sent } else { :after_end }
 }
 
 fn State.latest_quotable(self, seat: Seat) -> Message? {
+  claim (result is not none) == @has_quotable_after(seat, 0)
+  claim if result is some(text) { @is_latest_quotable(seat, text) }
+
   is_asked = @conversation(seat.conversation).is_asking(seat.side)
   for number in reverse 1..@entry_count(seat.conversation) + 1 {
+    invariant not @has_quotable_after(seat, number - 1)
+
     if quotable(@entry(seat.conversation, number).event, seat.side, is_asked) is some(text) {
       return text
     }

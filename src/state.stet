@@ -7,7 +7,7 @@ import server/saved_state
 import server/store
 import ./balance { Choice, Tally }
 import ./conversation { Conversation, Presence }
-import ./events { Entry, Event, Line, Side }
+import ./events { delivered, Entry, Event, Line, Side }
 import ./history { is_sound, is_step, stamped }
 import ./message { Message }
 import ./post { Post }

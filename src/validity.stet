@@ -58,6 +58,12 @@ spec fn State.is_over(self, id: ConversationId) -> Bool {
   @conversations.row(id) is some(chat) and chat.phase is :over
 }
 
+spec fn State.is_asked(self, seat: Seat) -> Bool {
+  @conversations.row(seat.conversation) is some(chat)
+    and chat.phase is :asking(exchange)
+    and exchange.asked == seat.side
+}
+
 spec fn State.is_due(self, id: ConversationId, now: Moment) -> Bool {
   @conversations.row(id) is some(chat) and chat.is_due(now)
 }
@@ -73,12 +79,14 @@ spec fn State.outlasts_outage(self, before: State, id: ConversationId, up_for: D
     or (exchange.last_answer_at is not none and up_for >= chat.pace.answer_pause)
 }
 
-// Whether an entry that `before` didn't have shows `post` to this seat as their own.
+// Whether an entry that `before` didn't have shows `post` to this seat as their own, and is an
+// answer if they were being asked.
 spec fn State.has_new_line(self, before: State, seat: Seat, post: Post) -> Bool {
   any number: Int {
     before.entries.row((seat.conversation, number)) is none
       and @entries.row((seat.conversation, number)) is some(entry)
       and entry.event.seen_by(seat.side) == some(:you(post))
+      and (entry.event is :answer(_, _) or not before.is_asked(seat))
   }
 }
 

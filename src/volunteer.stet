@@ -237,6 +237,12 @@ fn read_indented_reply(edit connection: listener.Connection) -> List<u8>? {
 
 // Returns none if the text can't be a message.
 fn message_or_reply(line: Str) -> Input? {
+  // A volunteer's own words are their whole line, or all of it after /re and a space.
+  claim if result is some(:message(text)) { text == line }
+  claim if result is some(:reply(some(text))) {
+    split_indent(line).1.bytes == "/re ".bytes + text.bytes
+  }
+
   (_, rest) = split_indent(line)
   text = rest.strip_prefix("/re ") else return :message(try Message.of(line))
   :reply(try Message.of(text))
