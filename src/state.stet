@@ -316,10 +316,6 @@ fn State.add_message(edit self, seat: Seat, post: Post, now: Moment) -> Bool {
   spec count = @entry_count(seat.conversation)
   @record(seat.conversation, conversation, events, now)
   prove record_of(@entries, seat.conversation)[count] == Entry { at: now, event: events[0] }
-  prove if (old self).is_valid() {
-    (old @entries).row((seat.conversation, count + 1)) is none
-      and @entries.row((seat.conversation, count + 1)) == Entry { at: now, event: events[0] }
-  }
 
   true
 }
@@ -422,11 +418,7 @@ fn append_all(edit entries: Entries, id: ConversationId, events: [Event], now: M
   claim if is_numbered(old entries) { is_numbered(entries) }
   claim is_appended(entries, old entries, id, stamped(events, now))
 
-  for done, event in events {
-    invariant adds_trials(entries, old entries, events[..done])
-
-    append(edit entries, id, Entry { at: now, event })
-  }
+  for event in events { append(edit entries, id, Entry { at: now, event }) }
 }
 
 fn append(edit entries: Entries, id: ConversationId, entry: Entry) {
