@@ -113,9 +113,21 @@ fn fill_record(edit ann: Client, edit bo: Client) {
   for _ in 0..10_000 { bo.check_next("  partner: {longest}") }
 }
 
+// The record's last message is the longest reply, and quotes its first.
+fn reply_to_first(edit ann: Client, edit bo: Client) {
+  bo.say("hi")
+  ann.check_next("partner: hi")
+  for _ in 0..9_998 { ann.say("word ".repeat(400)) }
+  ann.send("{" ".repeat(1_000_000)}/re {"x".repeat(1_991)}")
+  ann.check_next("you: [re: hi] {"x".repeat(1_991)}")
+  bo.skip_to("partner: [re: hi] {"x".repeat(1_991)}")
+  bo.skip_to("* The conversation is over")
+}
+
 fn try_many_and_largest(port: net.Port, token: Str) {
   _ = tasks.map_index(50, _ => with_pair(port, token, have_exchange))
   largest = with_pair(port, token, fill_record)
+  _ = with_pair(port, token, reply_to_first)
 
   var lena = researcher(port, token)
   lena.send("balance\nexport {largest}")
