@@ -50,10 +50,8 @@ pub fn State.reply(
 
   // A reply is refused only for the reason that's given, and is saved as a message is.
   claim (result is :nothing_to_quote) == not (old self).has_quotable_after(seat, 0)
-  claim if result is :too_long {
-    Post.reply(text, (old self).latest_quotable(seat) else text) is none
-  }
-
+  claim (result is :too_long)
+    == ((old self).latest_quotable(seat) is some(original) and Post.reply(text, original) is none)
   claim if result is :after_end { (old self).is_over(seat.conversation) }
   claim if result is :nothing_to_quote | :too_long { identical(self, old self) }
   claim if result is :sent and (old self).is_valid() {
