@@ -15,11 +15,11 @@ A chat relay for studying how people explain themselves. It pairs volunteers who
     export TOKEN=$(openssl rand -hex 16)
     RESEARCHERS=lena:$TOKEN tmp/main --listen 127.0.0.1:7000 --study study.json &
 
-Everyone connects with a line client, such as `nc 127.0.0.1 7000`. Lines are UTF-8 and aren't encrypted, so put TLS or an SSH tunnel in front of anything but a trusted network. Everything is saved in the folder that DATA names, or else in data/, and conversations carry on after a restart.
+Everyone connects with a line client, such as `nc 127.0.0.1 7000`. Lines are UTF-8 and aren't encrypted, so put TLS or an SSH tunnel in front of anything but a trusted network. Everything is saved in the folder that DATA names, or else in data/, and conversations carry on after a restart. A folder from before `/re` was added still opens, but copy it first if you may want to go back, since the older relay refuses it afterward.
 
 **Don't reset the machine's clock during a conversation,** since the relay follows it. After a step back, an open exchange can last that much longer, hiding real messages, and a delay can be reported as negative. After a step forward, an exchange can end early, and trials can be closer together than the study allows.
 
-**A volunteer** types their code, reads the consent text and types `/agree`. Once they're paired, each line is a message, which comes back after `you: ` when it has been saved. `/end` ends the conversation for both and shows the debrief. The same code reconnects, or shows the debrief again. Lines that begin with `*` are from the relay.
+**A volunteer** types their code, reads the consent text and types `/agree`. Once they're paired, each line is a message, which comes back after `you: ` when it has been saved. `/re` and a line quotes their partner's latest message, as described under Replies. `/end` ends the conversation for both and shows the debrief. The same code reconnects, or shows the debrief again. Lines that begin with `*` are from the relay.
 
 `/end` while waiting for a partner records that they've left, and closes all of their connections. If they sign in again they get the consent text, and only `/agree` makes them `waiting`, though `agreed_at` keeps its first time. If they were paired just before their `/end`, it ends that conversation. At the consent prompt, `/end` only disconnects.
 
@@ -40,6 +40,18 @@ To save an export, or the table of trials, from bash:
 
     { printf 'researcher %s\nexport 1\n' $TOKEN >&0; read; read; read _ n; head -n "$n"; } <>/dev/tcp/127.0.0.1/7000 >conversation-1.csv
     { printf 'researcher %s\ntrials\n' $TOKEN >&0; read; read; read _ n; head -n "$n"; } <>/dev/tcp/127.0.0.1/7000 >trials.csv
+
+## Replies
+If Ann's latest message to Bo is "is it round?" and he types `/re yes`, both of them see `[re: is it round?] yes`.
+
+- The quotation is the whole message if it has at most 40 characters (code points), and otherwise the first 40 and `...`. If that message was itself a reply, only its own text is quoted.
+- The text is everything after `/re` and one space, unchanged. Spaces before `/re` are ignored. `/red`, `/Re yes` and a line that's typed as `[re: x] y` are ordinary messages.
+- A reply is refused with a notice if its text is missing or blank, if there's nothing to quote, or if it's over 2,000 bytes with its quotation.
+- Only the text is searched for the study's phrases.
+
+In every other way a reply is one message like any other, which can be held or be an answer. The debrief, the export and `trials` give it as it was on the screen, and a quotation isn't a change.
+
+**An inserted line is never quoted to the partner.** While a volunteer is being asked, `/re` quotes the question, and the reply is hidden as part of their answer. Once the exchange has ended, it passes over the question and the acknowledgement, and quotes the latest message that the partner really sent. If there's none, there's nothing to reply to. A volunteer could notice either of those.
 
 ## The study
 [study.json](study.json) is a sample. Once anyone has been invited, a different study needs a new data folder.
@@ -121,11 +133,19 @@ These hold of a data folder that only the relay has written to, and aren't check
 - A message that's accepted is saved in an entry that shows it to its sender, and the rules refuse one only after the end. It's recorded as an answer exactly if its sender is being asked.
 - An inserted line or an answer is never in the other volunteer's view, and an inserted line looks like any other from the partner.
 - A control is in neither volunteer's view, and opens no exchange. A trial is a control exactly if its condition is one.
-- There's a trial only if the words of one of its condition's phrases come together in the message. When the rules are consulted at a moment that allows a trial, there is one exactly if they're told that its volunteer has been connected since it fell due. For one with no connection, nothing is recorded or counted. Keeping track of who is connected, splitting text into words, choosing among conditions that fit, and wording the question are only tested.
+- There's a trial only if the words of one of its condition's phrases come together in the message's own text, so never for a phrase that was only quoted. When the rules are consulted at a moment that allows a trial, there is one exactly if they're told that its volunteer has been connected since it fell due. For one with no connection, nothing is recorded or counted. Keeping track of who is connected, splitting text into words, choosing among conditions that fit, and wording the question are only tested.
 - When the rules are consulted, an exchange ends exactly if its answer has paused, a held message has waited its time, or 100 are held. Neither wait counts any time from before the start that the rules are given. Ending the conversation ends it too. That they're given the relay's real start, and that no exchange ends during a slow shutdown, is only tested.
 - An acknowledgement is sent once, in the study's words, as an exchange ends, and only to a volunteer who has answered.
 - A message leaves nothing that's already due undone, and the timer is set no later than the next trial or the end of an exchange. That it then runs on time is only tested.
 - The debrief picks out as changes exactly the events that only one volunteer saw.
+
+**Proved of replies** (src/post.stet and src/replies.stet):
+- A reply's text is saved unchanged, and is shown whole after its quotation.
+- The quotation is the whole or the first 40 characters of the latest message that the volunteer has been passed, without any quotation of its own. While they're being asked, a question to them counts as such a message.
+- Unless a reply is recorded as an answer, what it quotes is a real message that the partner sent and that has been passed on. So it's never an inserted line, an answer or a message that's still held.
+- There's nothing to reply to exactly if there's no such message, and a reply is too long exactly if it's over 2,000 bytes in all. Neither refusal changes anything.
+
+Recognizing `/re` in a line, the notices, and reading older data are only tested.
 
 **Proved of the table of trials** (src/trials.stet), for a conversation up to a given entry:
 - Each of its trials is found once and in order, and nothing else is.
@@ -142,6 +162,6 @@ These are separate proofs. That they add up to the same bytes on the partner's c
 
 **Where the proofs stop.** Times are the machine's clock when a change is saved, and not when a line reaches a screen. The proofs take the store library's word for what it saves, and say nothing of a change that panics.
 
-**Only tested:** signing in, reading lines, closing every connection of a volunteer who has left, sending every entry to a connection once and in order, the timers, recovery after a crash, and the wording of the debrief and the export. The tests compare whole conversations with a separate model, both on the rules alone and on the running relay with its own timers. They also compare the trials with the model's, rebuild both screens from each debrief, simulate crashes, bad disks and races, and run the built program on the largest conversation and the longest answer. When memory is full, it's tested that messages are refused, that held ones are still released, that a waiting volunteer can leave, and that a conversation with nothing held can still be ended.
+**Only tested:** signing in, reading lines, closing every connection of a volunteer who has left, sending every entry to a connection once and in order, the timers, recovery after a crash, and the wording of the debrief and the export. The tests compare whole conversations with a separate model, both on the rules alone and on the running relay with its own timers. They also compare the trials with the model's, rebuild both screens from each debrief, simulate crashes, bad disks and races, and run the built program on the largest conversation, the longest answer and the longest reply. When memory is full, it's tested that messages are refused, that held ones are still released, that a waiting volunteer can leave, and that a conversation with nothing held can still be ended.
 
 **Neither:** new trials, the table of trials and restarts when memory is full. NOTES.md says when `/end` can be refused.
