@@ -116,52 +116,61 @@ A trial goes only to a volunteer who has a connection open. If they have none wh
 That has two limits. A dead connection counts as open until the relay notices. And `a_saw` and `b_saw` include lines that were waiting for a volunteer who never came back.
 
 ## How far you can rely on it
+Here an *answer* is a line that was captured during an exchange. One that comes too late is an ordinary message, and reaches the partner. A *record* is a conversation's saved entries, which are the rows of its export.
+
 **Proved of the saved data,** whichever command, message or timer changes it (src/history.stet, src/validity.stet and `State.rules`):
 - Both sides of a conversation are volunteers who have agreed and haven't left, and no two volunteers share a side. A volunteer's code, `agreed_at` and side never change once they're set.
 - An entry in a record is never edited or removed.
 - Any two trials in a record, of either kind, are at least the study's time and number of messages apart.
 - Each trial comes in a lull, straight after a message from the volunteer that it goes to.
-- A message is hidden or held only in an unbroken run of such messages after a question, and so never after a control. The hidden ones are the asked volunteer's, and the held ones are their partner's.
-- What a record has passed to a volunteer, followed by what's still held, is exactly what their partner wrote outside of answers, in order. Nothing is held after the end.
-- The tally equals the trials in the records, and no condition there is more than `max_lead` ahead of another.
+- Messages are hidden or held only in the exchange that follows a question, and so never because of a control. The hidden ones are the asked volunteer's, and the held ones are their partner's.
+- Apart from answers, every saved message is either passed to the partner, once, unchanged and in order, or is still held. Nothing is held after the end.
+- Each condition's count equals its trials in the records, and no condition is more than `max_lead` ahead of another.
 
 These hold of a data folder that only the relay has written to, and aren't checked at startup. Each save is also checked as it runs, for consent, and for an edit to an entry or to a volunteer's code, `agreed_at` or side.
 
 **Proved of each step** (src/conversation.stet, src/events.stet, src/balance.stet, src/state.stet and src/volunteer.stet):
 - A volunteer's connection speaks only as that volunteer, and ends only their own conversation.
 - Leaving withdraws a volunteer's consent, or ends their conversation if they've just been paired. Pairing needs both volunteers' consent, so one who has left isn't paired until they agree again.
-- A message that's accepted is saved in an entry that shows it to its sender, and the rules refuse one only after the end. It's recorded as an answer exactly if its sender is being asked.
+- A valid message is recorded, and is in its sender's view, unless the conversation is over or saving fails. It's recorded as an answer exactly if its sender is being asked.
 - An inserted line or an answer is never in the other volunteer's view, and an inserted line looks like any other from the partner.
 - A control is in neither volunteer's view, and opens no exchange. A trial is a control exactly if its condition is one.
-- There's a trial only if the words of one of its condition's phrases come together in the message's own text, so never for a phrase that was only quoted. When the rules are consulted at a moment that allows a trial, there is one exactly if they're told that its volunteer has been connected since it fell due. For one with no connection, nothing is recorded or counted. Keeping track of who is connected, splitting text into words, choosing among conditions that fit, and wording the question are only tested.
-- When the rules are consulted, an exchange ends exactly if its answer has paused, a held message has waited its time, or 100 are held. Neither wait counts any time from before the start that the rules are given. Ending the conversation ends it too. That they're given the relay's real start, and that no exchange ends during a slow shutdown, is only tested.
-- An acknowledgement is sent once, in the study's words, as an exchange ends, and only to a volunteer who has answered.
-- A message leaves nothing that's already due undone, and the timer is set no later than the next trial or the end of an exchange. That it then runs on time is only tested.
+- There's a trial only if the words of one of its condition's phrases come together in the message's own text, so never for a phrase that was only quoted.
+- When the relay checks a conversation, and the phrase, the pace and the balance all allow a trial, there is one exactly if its volunteer has been connected since it fell due. For one with no connection, nothing is recorded or counted.
+- When the relay checks an exchange, it ends exactly if its answer has paused, a held message has waited its time, or 100 are held. Neither wait counts any time from before the relay last started. Ending the conversation ends the exchange too.
+- If the study has an acknowledgement, it's sent once, as an answered exchange ends, and at no other time. There's none if the end of the conversation cuts the exchange short.
+- After each message, the relay does whatever is already due. The time that it works out for its next check is never later than the next trial or the end of an exchange.
 - The debrief picks out as changes exactly the events that only one volunteer saw.
 
+Setting the timer and running the checks on time are only tested. So are knowing who is connected and when the relay started, keeping an exchange open during a slow shutdown, splitting text into words, and choosing among conditions that fit.
+
 **Proved of replies** (src/post.stet and src/replies.stet):
-- A reply's text is saved unchanged, and is shown whole after its quotation.
+- A reply's text is saved unchanged, and the message is its quotation followed by all of that text.
 - The quotation is the whole or the first 40 characters of the latest message that the volunteer has been passed, without any quotation of its own. While they're being asked, a question to them counts as such a message.
 - Unless a reply is recorded as an answer, what it quotes is a real message that the partner sent and that has been passed on. So it's never an inserted line, an answer or a message that's still held.
-- There's nothing to reply to exactly if there's no such message, and a reply is too long exactly if it's over 2,000 bytes in all. Neither refusal changes anything.
-
-Recognizing `/re` in a line, the notices, and reading older data are only tested.
+- There's nothing to reply to exactly if there's no message that it may quote, and a reply is too long exactly if it's over 2,000 bytes in all. Neither refusal changes anything.
 
 **Proved of the table of trials** (src/trials.stet), for a conversation up to a given entry:
 - Each of its trials is found once and in order, and nothing else is.
-- A trial's trigger is the entry just before it. Its answer's entries, its count of held messages and its next message are exactly those between it and the following trial, and its outcome and latency follow from them and from whether an exchange was open.
+- A trial's trigger is the entry just before it. Its answer, its count of held messages and its `next` come from all of the entries up to the following trial, and from no others.
+- Its outcome and latency follow from those entries, and from whether an exchange was open.
 
-Covering every conversation at one moment, looking up the volunteer's number and the answer's text, and writing the rows are only tested.
+Covering every conversation at one moment, noting whether an exchange is open, and looking up the volunteer's number and the answer's text are only tested.
 
 **Proved of secrecy** (src/secrecy.stet and src/volunteer.stet):
-- What an answer says makes no difference to the conversation's state, and rewording one in the record changes nothing on anyone's screen but its author's.
+- What an answer says makes no difference to the conversation's state. Rewording one in the record changes nobody's screen but its author's, until the debrief.
 - A connection is sent the screen and the debrief of its own volunteer's side, and the debrief only once the conversation is over.
 - Consent is saved only for the connection's own volunteer, after a line that was read as `/agree`, and withdrawn only after one that was read as `/end`. No other command or timer changes anyone's consent.
 
-These are separate proofs. That they add up to the same bytes on the partner's connection, notices included, is tested by running the whole relay with different answers. Neither hides that there was an answer: its timing and its number of lines can affect when the partner is next asked a question, and when a very long conversation ends. So can a control.
+These are separate proofs. That they add up to the same bytes on the partner's connection, notices included, is tested by running the whole relay with different answers. An answer's timing and its number of lines can still affect when the partner is next asked a question, and when a very long conversation ends. So can a control.
 
-**Where the proofs stop.** Times are the machine's clock when a change is saved, and not when a line reaches a screen. The proofs take the store library's word for what it saves, and say nothing of a change that panics.
+**Where the proofs stop.** Times are the machine's clock when a change is saved, and not when a line is sent or reaches a screen. So if the relay is frozen, as on a paused machine, an exchange's waits run on, and an answer that was sent in time can be late. The proofs take the store library's word for what it saves, and say nothing of a change that panics.
 
-**Only tested:** signing in, reading lines, closing every connection of a volunteer who has left, sending every entry to a connection once and in order, the timers, recovery after a crash, and the wording of the debrief and the export. The tests compare whole conversations with a separate model, both on the rules alone and on the running relay with its own timers. They also compare the trials with the model's, rebuild both screens from each debrief, simulate crashes, bad disks and races, and run the built program on the largest conversation, the longest answer and the longest reply. When memory is full, it's tested that messages are refused, that held ones are still released, that a waiting volunteer can leave, and that a conversation with nothing held can still be ended.
+**Only tested,** besides what's named above:
+- What comes in: the study file, older data, signing in, and turning a typed line into a message, a reply or a command.
+- What goes out: sending every entry to a connection once and in order, and the text of every screen line, question, notice, debrief and table.
+- Recovery after a crash, and closing every connection of a volunteer who has left.
 
-**Neither:** new trials, the table of trials and restarts when memory is full. NOTES.md says when `/end` can be refused.
+The tests compare whole conversations with a separate model, both on the rules alone and on the running relay with its own timers. They also compare the trials with the model's, rebuild both screens from each debrief, simulate crashes, bad disks and races, and run the built program on the largest conversation, the longest answer and the longest reply. When memory is full, it's tested that messages are refused, that held ones are still released, that a waiting volunteer can leave, and that a conversation with nothing held can still be ended.
+
+**Neither proved nor tested:** new trials, the table of trials and restarts when memory is full. NOTES.md says when `/end` can be refused.
