@@ -4,8 +4,8 @@ import random
 import tasks
 import time
 import server/scenarios {
-  checkpoint, close, kill, move_clock, send_sigterm, power_loss, set_disk_fault, start, wait,
-  write_bytes, write_file,
+  checkpoint, close, kill, main_host, move_clock, send_sigterm, power_loss, set_disk_fault, start,
+  wait, write_bytes, write_file,
 }
 import ./debrief
 import ./model { Model, Timing, Word }
@@ -936,6 +936,74 @@ test "however the relay stops, and however often, an exchange gets whole waits o
     for row in ending {
       expect whole_wait - 60ms <= row.at() - started <= whole_wait + 20ms
     }
+  })
+}
+
+// ## Freezes
+
+// Freezes the relay, and returns at once with the time at which it will resume.
+fn freeze(time: Duration) -> Moment {
+  main_host().pause(time)
+  Clock.now() + time
+}
+
+// Sends lines without waiting for anything to come back.
+fn type_ahead(connection: Str, lines: Str) {
+  expect write_bytes(connection, "{lines}\n", 0s).bytes() == ""
+}
+
+test "an answer that's sent during a freeze, or just after it, is hidden" {
+  with_study(study_of([hedge]), () => {
+    _ = open_exchange()
+    expect send("bo", "got it") == "partner: sort of blue\nyou: got it\n"
+    resumes = freeze(5s)
+    sleep_until(resumes, each(-4_000, 300))
+    type_ahead("ann", "I mean\nmore like teal")
+    sleep_until(resumes, 2_000)
+    expect receive("ann") == "you: I mean\nyou: more like teal\npartner: oh ok\npartner: got it\n"
+    expect receive("bo") == ""
+    expect trials() == [
+      timed(
+        "1,2,TIME,1,hedge,sort of,answered,you: sort of blue,partner: sort of?,<4>,2,"
+          + "\"you: I mean\tyou: more like teal\",1,,"
+      ),
+    ]
+    expect table_of<ExportRow>("lena", "export 1")[6].held_ms is some(ms) and ms >= 6_000
+  })
+}
+
+test "with no answer after a freeze, a held message waits its whole time again" {
+  with_study(study_of([hedge]), () => {
+    _ = open_exchange()
+    _ = send("bo", "got it")
+    resumes = freeze(5s)
+    sleep_until(resumes, 2_000)
+    expect receive("ann") == ""
+    sleep_until(resumes, 3_800)
+    expect receive("ann") == "partner: got it\n"
+  })
+}
+
+test "being idle isn't a freeze" {
+  with_study(study_of([hedge]), () => {
+    _ = open_exchange()
+    wait(each(0s, 10s))
+    _ = send("bo", "got it")
+    wait(3s)
+    expect receive("ann") == "partner: got it\n"
+    expect table_of<ExportRow>("lena", "export 1")[3].held_ms is some(ms) and 3_000 <= ms <= 3_020
+  })
+}
+
+test "a freeze between two lines of an answer doesn't end it" {
+  with_study(study_of([hedge]), () => {
+    _ = open_exchange()
+    expect send("ann", "I mean") == "you: I mean\n"
+    sleep_until(freeze(2_500ms), 300)
+    expect send("ann", "more like teal") == "you: more like teal\n"
+    wait(2s)
+    expect receive("ann") == "partner: oh ok\n"
+    expect receive("bo") == "partner: sort of blue\n"
   })
 }
 
