@@ -8,6 +8,7 @@ import server/scenarios {
   wait, write_bytes, write_file,
 }
 import ./debrief
+import ./events { Side }
 import ./model { Model, Timing, Word }
 
 with scenarios
@@ -878,7 +879,7 @@ test "an exchange ends on time if the clock was set back since the relay started
   })
 }
 
-type Stop = killed | power_cut | shut_down | shut_down_slowly
+type Stop = killed | power_cut | shut_down | shut_down_slowly | frozen
 
 // `up_ms` is how long the relay runs before this outage. That's too short for either wait.
 data Outage { up_ms: Int where 0 <= it <= 500, stop: Stop, down_ms: Int where 0 <= it <= 10_000 }
@@ -897,6 +898,11 @@ fn go_through(outage: Outage, stalling_code: Str) -> Moment {
       wait(100ms)
       send_sigterm()
       close("stalled")
+    }
+    :frozen => {
+      resumes = freeze(2s + Duration.from_ms(outage.down_ms))
+      sleep_until(resumes, 0)
+      return resumes
     }
   }
 
@@ -1004,6 +1010,80 @@ test "a freeze between two lines of an answer doesn't end it" {
     wait(2s)
     expect receive("ann") == "partner: oh ok\n"
     expect receive("bo") == "partner: sort of blue\n"
+  })
+}
+
+// A freeze begins `after_ms` into a hold of 3 s, and lasts `ms`. Just before it, Cy's message
+// starts a save that takes `save_ms`, and any line from `sender` has to wait for that.
+data Freeze {
+  after_ms: Int where 200 <= it <= 2_950,
+  ms: Int where 2_000 <= it <= 6_000,
+  save_ms: Int where 0 <= it <= 200,
+  sender: Side?,
+}
+
+test "whatever the relay is doing when it freezes, an exchange gets whole waits afterward" (
+  case: Freeze,
+) {
+  with_study(study_of([hedge]), () => {
+    _ = pair("cy", "di")
+    _ = pair("ann", "bo")
+    say_and_pause("ann", "sort of blue")
+    held = Clock.now()
+    _ = send("bo", "got it")
+    set_disk_fault(:slow(Duration.from_ms(case.save_ms)))
+    sleep_until(held, case.after_ms - 40)
+    type_ahead("cy", "hello")
+    sleep_until(held, case.after_ms - 20)
+    if case.sender is some(side) {
+      type_ahead(if side is :a { "ann" } else { "bo" }, "teal")
+    }
+
+    sleep_until(held, case.after_ms)
+    resumes = freeze(Duration.from_ms(case.ms))
+    sleep_until(resumes, 5_000)
+
+    whole_wait = if case.sender is some(:a) { 1s } else { 3s }
+    released = table_of<ExportRow>("lena", "export 2").first_where(row => row.event == "released")
+      else panic("the exchange never ended")
+    expect whole_wait - 1ms <= released.at() - resumes
+    expect released.at() - resumes <= whole_wait + Duration.from_ms(case.save_ms) + 30ms
+  })
+}
+
+// The steady clock stands still while a machine sleeps, so all that the relay sees is a later date.
+test "an exchange gets whole waits after the machine has been asleep" {
+  with_study(study_of([hedge]), () => {
+    wait(5s)
+    _ = open_exchange()
+    _ = send("bo", "got it")
+    wait(Duration.from_ms(each(0, 300, 600, 2_500)))
+    move_clock(each(2s, 5s, 1h))
+    woke = Clock.now()
+    sleep_until(woke, 2_800)
+    expect receive("ann") == ""
+    sleep_until(woke, 3_600)
+    expect receive("ann") == "partner: got it\n"
+  })
+}
+
+// Cy keeps the disk busy, so every change waits seconds for its turn.
+test "a slow disk isn't a freeze" {
+  with_study(study_of([hedge]).replace("3000", "10000"), () => {
+    _ = pair("cy", "di")
+    _ = pair("ann", "bo")
+    say_and_pause("ann", "sort of blue")
+    held = Clock.now()
+    _ = send("bo", "got it")
+    set_disk_fault(:slow(2_200ms))
+    type_ahead("cy", "hello\n".repeat(20))
+    sleep_until(held, each(5_000, 9_000, 10_500))
+    type_ahead("bo", "still there?")
+    sleep_until(held, 20_000)
+    expect table_of<ExportRow>("lena", "export 2")
+          .first_where(row => row.event == "released")?.held_ms
+        is some(ms)
+      and 10_000 <= ms <= 15_500
   })
 }
 
