@@ -14,7 +14,7 @@ A *trial* is a question or a control.
 6. No condition, control or not, gets further ahead of another than the study allows.
 7. At the end, we can both see exactly what was changed, and the researcher's record shows what each of us really saw.
 8. My exchange lasts until my answer has paused, a held message has waited its time, 100 are held, or the conversation ends. I get an acknowledgement only as it ends, and only if I answered.
-9. Time that the relay spends down never ends my exchange.
+9. Time that the relay spends down, or frozen for 2 s or more, never ends my exchange.
 10. I get no trial, and none is counted for me, while I have no connection.
 11. Once I've left, I'm not paired unless I agree again.
 12. A control is never shown to either of us, and never holds or hides a message.
@@ -35,14 +35,14 @@ A *trial* is a question or a control.
 - Nobody is told when their partner disconnects. Messages wait for the partner's return, and either volunteer can still type `/end`.
 - `/agree` does nothing on a connection that was open when its volunteer left. They have to sign in again.
 - A conversation ends by itself at the first message that leaves its record with 10,000 entries or more, and an exchange once 100 messages are held. A control counts as one of those entries.
-- A trial falls due once the lull and the gap have both passed. If the relay is late with it, the volunteer has to have been connected ever since, so one that fell due during an outage is passed over.
+- A trial falls due once the lull and the gap have both passed. If the relay is late with it, the volunteer has to have been connected ever since, so one that fell due while the relay was down is passed over.
 - A message that was held never gets a trial, and doesn't count toward `min_gap_messages`.
 - If a message fits several conditions, the one with the fewest trials in the study is used, then the fewest in that conversation, and then one at random. Its first listed phrase that fits is the one that's quoted.
 - Punctuation, symbols and emoji break a phrase, but an apostrophe or a hyphen between letters is part of its word, however it's typed (´ and \` count as apostrophes). Characters that can't be seen are ignored, except that a zero-width space is a space. In Chinese, Japanese, Thai, Lao, Khmer and Burmese, a phrase matches anywhere.
 - Case is matched without knowing the language. So İ and I both match i, and a Turkish phrase with ı should also be listed as it's written with a capital I.
 - A condition's questions take turns within a conversation, starting from the first. So short conversations use the first most, and only the conditions are balanced.
 - A question counts toward the balance once it's inserted, even if it's never answered.
-- While the relay is down or can't save, a held message may wait longer than `max_hold_ms`.
+- While the relay is down, frozen or can't save, a held message may wait longer than `max_hold_ms`.
 - With `answer_pause_ms` at 0, an answer is one line. With `max_hold_ms` at 0, the partner's first message ends the exchange.
 - If the relay is late in ending an exchange, a message from the partner ends it and is passed straight on. One from the asked volunteer is still part of their answer.
 - The second column of `balance` is still headed `questions`, though it counts controls too.

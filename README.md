@@ -17,7 +17,7 @@ A chat relay for studying how people explain themselves. It pairs volunteers who
 
 Everyone connects with a line client, such as `nc 127.0.0.1 7000`. Lines are UTF-8 and aren't encrypted, so put TLS or an SSH tunnel in front of anything but a trusted network. Everything is saved in the folder that DATA names, or else in data/, and conversations carry on after a restart. A folder from before `/re` was added still opens, but copy it first if you may want to go back, since the older relay refuses it afterward.
 
-**Don't reset the machine's clock during a conversation,** since the relay follows it. After a step back, an open exchange can last that much longer, hiding real messages, and a delay can be reported as negative. After a step forward, an exchange can end early, and trials can be closer together than the study allows.
+**Don't reset the machine's clock during a conversation,** since the relay follows it. After a step back, an open exchange can last that much longer, hiding real messages, and a delay can be reported as negative. After a step forward, trials can be closer together than the study allows. A small one can end an exchange early, and a larger one counts as a freeze.
 
 **A volunteer** types their code, reads the consent text and types `/agree`. Once they're paired, each line is a message, which comes back after `you: ` when it has been saved. `/re` and a line quotes their partner's latest message, as described under Replies. `/end` ends the conversation for both and shows the debrief. The same code reconnects, or shows the debrief again. Lines that begin with `*` are from the relay.
 
@@ -70,7 +70,7 @@ In every other way a reply is one message like any other, which can be held or b
 
 **An answer is recognized by time alone:** it's whatever the asked volunteer sends until the exchange ends. That has two costs. A late answer reaches the partner, who never asked the question. And a line that was already being typed when the question came is hidden, though it isn't an answer. Set `answer_pause_ms` longer than a line takes to type, or an answer's second line will be late.
 
-After a restart, both of an exchange's waits count from no earlier than the start, so that the asked volunteer can come back and answer. `held_ms` and the debrief's delay still count from when the message was sent.
+After a restart, both of an exchange's waits count from no earlier than the start, so that the asked volunteer can come back and answer. After a freeze, as when the relay is suspended or its machine sleeps, they count from no earlier than its end. A freeze of 1.5 s or more always counts, and one of about a second may. Being idle isn't a freeze. `held_ms` and the debrief's delay still count from when the message was sent.
 
 **Time in which the relay can't save doesn't count as an outage,** so the waits don't begin again after it. While the disk is failing, an answer is refused with a notice. If that outlasts one of the waits, the exchange ends once the disk works, and an answer that's sent again then reaches the partner.
 
@@ -137,12 +137,12 @@ These hold of a data folder that only the relay has written to, and aren't check
 - A control is in neither volunteer's view, and opens no exchange. A trial is a control exactly if its condition is one.
 - There's a trial only if the words of one of its condition's phrases come together in the message's own text, so never for a phrase that was only quoted.
 - When the relay checks a conversation, and the phrase, the pace and the balance all allow a trial, there is one exactly if its volunteer has been connected since it fell due. For one with no connection, nothing is recorded or counted.
-- When the relay checks an exchange, it ends exactly if its answer has paused, a held message has waited its time, or 100 are held. Neither wait counts any time from before the relay last started. Ending the conversation ends the exchange too.
+- When the relay checks an exchange, it ends exactly if its answer has paused, a held message has waited its time, or 100 are held. Neither wait counts any time from before the relay last started or noticed a freeze. A check that has waited 1.5 s or more for its turn goes by the time at which it began to wait, since it can't tell whether the relay froze meanwhile. Ending the conversation ends the exchange too.
 - If the study has an acknowledgement, it's sent once, as an answered exchange ends, and at no other time. There's none if the end of the conversation cuts the exchange short.
 - After each message, the relay does whatever is already due. The time that it works out for its next check is never later than the next trial or the end of an exchange.
 - The debrief picks out as changes exactly the events that only one volunteer saw.
 
-Setting the timer and running the checks on time are only tested. So are knowing who is connected and when the relay started, keeping an exchange open during a slow shutdown, splitting text into words, and choosing among conditions that fit.
+Setting the timer and running the checks on time are only tested. So are knowing who is connected and when the relay started, noticing a freeze, keeping an exchange open during a slow shutdown, splitting text into words, and choosing among conditions that fit.
 
 **Proved of replies** (src/post.stet and src/replies.stet):
 - A reply's text is saved unchanged, and the message is its quotation followed by all of that text.
@@ -164,13 +164,13 @@ Covering every conversation at one moment, noting whether an exchange is open, a
 
 These are separate proofs. That they add up to the same bytes on the partner's connection, notices included, is tested by running the whole relay with different answers. An answer's timing and its number of lines can still affect when the partner is next asked a question, and when a very long conversation ends. So can a control.
 
-**Where the proofs stop.** Times are the machine's clock when a change is saved, and not when a line is sent or reaches a screen. So if the relay is frozen, as on a paused machine, an exchange's waits run on, and an answer that was sent in time can be late. The proofs take the store library's word for what it saves, and say nothing of a change that panics.
+**Where the proofs stop.** Times are the machine's clock when a change is saved, and not when a line is sent or reaches a screen. So an answer is late if it's sent after its exchange's end is saved, even if a freeze or a slow network has kept that from the screen. The proofs take the store library's word for what it saves, and say nothing of a change that panics.
 
 **Only tested,** besides what's named above:
 - What comes in: the study file, older data, signing in, and turning a typed line into a message, a reply or a command.
 - What goes out: sending every entry to a connection once and in order, and the text of every screen line, question, notice, debrief and table.
 - Recovery after a crash, and closing every connection of a volunteer who has left.
 
-The tests compare whole conversations with a separate model, both on the rules alone and on the running relay with its own timers. They also compare the trials with the model's, rebuild both screens from each debrief, simulate crashes, bad disks and races, and run the built program on the largest conversation, the longest answer and the longest reply. When memory is full, it's tested that messages are refused, that held ones are still released, that a waiting volunteer can leave, and that a conversation with nothing held can still be ended.
+The tests compare whole conversations with a separate model, both on the rules alone and on the running relay with its own timers. They also compare the trials with the model's, rebuild both screens from each debrief, simulate crashes, freezes, bad disks and races, and run the built program on the largest conversation, the longest answer, the longest reply and a freeze. When memory is full, it's tested that messages are refused, that held ones are still released, that a waiting volunteer can leave, and that a conversation with nothing held can still be ended.
 
 **Neither proved nor tested:** new trials, the table of trials and restarts when memory is full. NOTES.md says when `/end` can be refused.

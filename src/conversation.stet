@@ -9,6 +9,9 @@ import ./study { Pace, Study }
 // An exchange ends early once this many messages are held, since each step saves all of them.
 const max_held = 100
 
+// If the relay hasn't been seen running for this long, it may have been frozen.
+pub const freeze_limit = 1_500ms
+
 // The latest message, which a trial may be about if a lull follows. `text` has no quotation.
 pub data Cue { side: Side, text: Message, at: Moment }
 
@@ -22,11 +25,20 @@ pub data Exchange {
   asked: Side,
   last_answer_at: Moment? = none,
   held: List<Held> = [],
-  resumed_at: Moment? = none,  // a start of the relay, which neither wait counts from before
+  resumed_at: Moment? = none,  // an outage's end, which neither wait counts from before
 }
 
-// Since when the relay has been up, and each side connected, without a break. This isn't saved.
-pub data Presence { relay: Moment, a: Moment?, b: Moment? }
+// Since when the relay had been running, and each side connected, without a break, as of a moment
+// before the change that's given this. It isn't saved.
+pub data Presence { as_of: Moment, relay: Moment, a: Moment?, b: Moment? }
+
+// The time up to which an exchange's waits count. A change can't ask whether the relay froze while
+// it waited for its turn, so a long wait is left for the next check to count.
+pub fn Presence.running_until(self, now: Moment) -> Moment {
+  claim if now - @as_of < 1_500ms { result == now }
+
+  if now - @as_of < freeze_limit { now } else { @as_of }
+}
 
 pub fn Presence.of(self, side: Side) -> Moment? {
   if side is :a { @a } else { @b }
@@ -236,8 +248,11 @@ pub fn Conversation.due(self) -> Moment? {
   }
 }
 
-pub fn Conversation.is_due(self, now: Moment) -> Bool {
-  if @phase is :asking(exchange) { return exchange.should_end(@pace, now) }
+pub fn Conversation.is_due(self, presence: Presence, now: Moment) -> Bool {
+  if @phase is :asking(exchange) {
+    return exchange.should_end(@pace, presence.running_until(now))
+  }
+
   @due() is some(due) and due <= now
 }
 
@@ -336,9 +351,9 @@ pub fn Conversation.advance(
   }
 
   // **Exchanges.** One ends as soon as it's finished, and no sooner, since the rest of its answer
-  // would then go to the partner. Time from before the relay started doesn't count.
+  // would then go to the partner. Time from before the latest outage ended doesn't count.
   claim if old @phase is :asking(exchange) {
-    if is_finished(exchange, @pace, presence.relay, now) {
+    if is_finished(exchange, @pace, presence.relay, presence.running_until(now)) {
       @phase is :talking(none)
     } else {
       @phase == :asking(Exchange { ..exchange, resumed_at: presence.relay }) and result == []
@@ -358,7 +373,8 @@ pub fn Conversation.advance(
     }
   }
 
-  claim if old @phase is :asking(exchange) and is_finished(exchange, @pace, presence.relay, now) {
+  claim if old @phase is :asking(exchange)
+      and is_finished(exchange, @pace, presence.relay, presence.running_until(now)) {
     if exchange.last_answer_at is not none and study.acknowledgement is not none {
       has_acknowledgement(result)
     }
@@ -372,10 +388,10 @@ pub fn Conversation.advance(
   claim (@phase is :over) == (old @phase is :over)
 
   // One call does all that's due.
-  claim not @is_due(now)
+  claim not @is_due(presence, now)
 
   if edit @phase is :asking(exchange) { exchange.resumed_at = presence.relay }
-  if not @is_due(now) { return [] }
+  if not @is_due(presence, now) { return [] }
 
   match replace(edit @phase, :talking(none)) {
     :talking(some(cue)) if @was_away(cue, presence) => []

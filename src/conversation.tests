@@ -19,7 +19,7 @@ const question_to_a = Event.question(:a, "sort of?", Choice { condition: 0, phra
 
 fn at(seconds: Int) -> Moment { Moment.from_seconds(seconds) }
 
-const all_along = Presence { relay: at(0), a: at(0), b: at(0) }
+const all_along = Presence { as_of: at(1_000_000), relay: at(0), a: at(0), b: at(0) }
 
 fn Conversation.advance_to(edit self, seconds: Int) -> List<Event> {
   var tally = Tally(1, 1)

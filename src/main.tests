@@ -753,12 +753,17 @@ test "the end of an exchange that can't be saved is tried again" {
 
 test "the timers follow the machine's clock" {
   with_server(() => {
-    wait(20s)  // No step of the clock ends a wait until the relay has been up for that long.
     _ = pair("ann", "bo")
-    prompt_question()
-    _ = send("bo", "got it")
-    move_clock(1h)
+    _ = send("ann", "sort of")
+    move_clock(5s)
     wait(1s)
+    expect receive("ann") == "partner: sort of?\n"
+
+    // A longer step than this would be taken for a freeze.
+    wait(1s)
+    _ = send("bo", "got it")
+    move_clock(800ms)
+    wait(19_200ms)
     expect receive("ann") == "partner: got it\n"
   })
 }
@@ -1027,8 +1032,7 @@ test "whatever the relay is doing when it freezes, an exchange gets whole waits 
 ) {
   with_study(study_of([hedge]), () => {
     _ = pair("cy", "di")
-    _ = pair("ann", "bo")
-    say_and_pause("ann", "sort of blue")
+    _ = open_exchange()
     held = Clock.now()
     _ = send("bo", "got it")
     set_disk_fault(:slow(Duration.from_ms(case.save_ms)))
@@ -1071,8 +1075,7 @@ test "an exchange gets whole waits after the machine has been asleep" {
 test "a slow disk isn't a freeze" {
   with_study(study_of([hedge]).replace("3000", "10000"), () => {
     _ = pair("cy", "di")
-    _ = pair("ann", "bo")
-    say_and_pause("ann", "sort of blue")
+    _ = open_exchange()
     held = Clock.now()
     _ = send("bo", "got it")
     set_disk_fault(:slow(2_200ms))

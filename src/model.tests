@@ -104,11 +104,17 @@ fn Model.add_to_trial(edit self, who: Int, line: Str, now: Int) {
 
 pub fn Model.hang_up(edit self, who: Int) { @connected.swap_remove(who) }
 
-// The relay has started again, so nobody is connected, and an exchange's waits begin again. A trial
-// that fell due in the meantime is passed over.
+// The relay has started again, so nobody is connected.
 pub fn Model.restart(edit self, now: Int) {
   @connected.clear()
-  if @latest is some((_, _, _, at))
+  @resume(now)
+}
+
+// An outage or a freeze is over, so an exchange's waits begin again. A trial that fell due in the
+// meantime is passed over if its volunteer had no connection.
+pub fn Model.resume(edit self, now: Int) {
+  if @latest is some((who, _, _, at))
+      and not @connected.has(who)
       and now > max(at + @timing.min_lull, @last_trial_at + @timing.min_gap) {
     @latest = none
   }

@@ -1,20 +1,33 @@
-// What only the running relay knows: how long it has been up, and who is connected. This is kept
-// out of the store, which refuses even an unsaved change while its disk is failing.
-import ./conversation { Presence }
+// What only the running relay knows: how long it has been running, and who is connected. This is
+// kept out of the store, which refuses even an unsaved change while its disk is failing.
+import tasks
+import ./conversation { freeze_limit, Presence }
 import ./state { ConversationId, database, Seat, VolunteerId }
 
-pub shared port Present = Register { sign_in, sign_out, relay_started, volunteer_since }
+const pulse_period = 500ms
+
+pub shared port Present = Register { sign_in, sign_out, pulse, volunteer_since }
 
 // A volunteer has had at least one connection open ever since `began`.
 data Stay { began: MonotonicTime, connections: Set<Int> = Set() }
 
+// A time at which the relay was running, by both clocks. A machine that's asleep moves only its
+// date.
+data Pulse { date: Moment, steady: MonotonicTime }
+
+fn Pulse.now() -> Pulse { Pulse { date: Clock.now(), steady: Clock.monotonic() } }
+
 pub type Register {
-  started: MonotonicTime,
+  running_since: MonotonicTime,  // the relay's start, or the end of its latest freeze
+  last_pulse: Pulse,
   stays: Map<VolunteerId, Stay> = Map(),
   sign_ins: Int = 0,
 }
 
-pub fn Register.new() -> Register { Register { started: Clock.monotonic() } }
+pub fn Register.new() -> Register {
+  now = Pulse.now()
+  Register { running_since: now.steady, last_pulse: now }
+}
 
 // A volunteer counts as connected until this is dropped, however their connection ends.
 pub unique type SignedIn { id: VolunteerId, number: Int } cleanup Present.sign_out(id, number)
@@ -31,7 +44,23 @@ fn Register.sign_out(edit self, id: VolunteerId, number: Int) {
   if stay.connections.is_empty() { @stays.swap_remove(id) }
 }
 
-fn Register.relay_started(self) -> MonotonicTime { @started }
+// Notes that the relay is running, and returns its presence with neither side connected. Whichever
+// task gets here first after a freeze is the one that notices it.
+pub fn Register.pulse(edit self) -> Presence {
+  now = Pulse.now()
+  last = replace(edit @last_pulse, now)
+  if max(now.date - last.date, now.steady - last.steady) >= freeze_limit {
+    @running_since = now.steady
+  }
+
+  Presence { as_of: now.date, relay: by_the_clock(@running_since), a: none, b: none }
+}
+
+// Keeps an idle relay from seeming frozen. This waits for nothing else, so a bad disk can't stop
+// it.
+pub fn keep_pulse() {
+  while tasks.sleep(pulse_period) is :woke { _ = Present.pulse() }
+}
 
 // Returns none if they have no connection.
 fn Register.volunteer_since(self, id: VolunteerId) -> Moment? {
@@ -40,7 +69,7 @@ fn Register.volunteer_since(self, id: VolunteerId) -> Moment? {
 
 // Times are kept by the steady clock, so that they stay in the past if the machine's is set back.
 // This rounds down to a whole millisecond, as a change's time does.
-pub fn by_the_clock(time: MonotonicTime) -> Moment {
+fn by_the_clock(time: MonotonicTime) -> Moment {
   elapsed = Clock.monotonic() - time
   Moment.from_ms((Clock.now() - elapsed).ms())
 }
@@ -50,7 +79,7 @@ pub fn is_connected(id: VolunteerId) -> Bool { Present.volunteer_since(id) is no
 pub fn in_conversation(conversation: ConversationId) -> Presence {
   state = database.state()
   Presence {
-    relay: by_the_clock(Present.relay_started()),
+    ..Present.pulse(),
     a: Present.volunteer_since(state.volunteer_in(Seat { conversation, side: :a })),
     b: Present.volunteer_since(state.volunteer_in(Seat { conversation, side: :b })),
   }

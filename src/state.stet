@@ -288,7 +288,7 @@ pub fn State.say(
   claim if result and (old self).is_valid() { @has_new_line(old self, seat, post) }
 
   // Nothing that's already due is left for the timer.
-  claim not @is_due(seat.conversation, now)
+  claim not @is_due(seat.conversation, presence, now)
 
   claim before State.advance(_, _, present, time, _) { present == presence and time == now }
 
@@ -332,12 +332,17 @@ pub fn State.end(edit self, id: ConversationId, now: Moment) {
 // Begins a trial or ends an exchange, if one of those is due. `lot` is a random number.
 //
 // An exchange that an outage has interrupted falls due at its old time, and gets its new one here.
-// So a start needn't save anything.
+// So neither a start nor a freeze needs to save anything.
 pub fn State.advance(edit self, id: ConversationId, presence: Presence, now: Moment, lot: Size) {
   claim if (old self).is_valid() { @is_valid() }
   claim @only_adds_to(old self)
-  claim not @is_due(id, now) and @is_over(id) == (old self).is_over(id)
+  claim not @is_due(id, presence, now) and @is_over(id) == (old self).is_over(id)
   claim @outlasts_outage(old self, id, now - presence.relay)
+
+  // A freeze of 2 s that `presence` is too old to know of doesn't end an exchange either.
+  claim if now - presence.as_of >= 2s {
+    @outlasts_outage(old self, id, presence.as_of - presence.relay)
+  }
 
   // Nothing is asked, recorded or counted for a volunteer who has no connection.
   claim if (old @conversations).row(id) is some(chat)
@@ -347,7 +352,7 @@ pub fn State.advance(edit self, id: ConversationId, presence: Presence, now: Mom
   }
 
   var conversation = @conversation(id)
-  if not conversation.is_due(now) { return }
+  if not conversation.is_due(presence, now) { return }
   study = @study()
   events = conversation.advance(study, edit @tally, presence, now, lot)
 
@@ -367,16 +372,28 @@ pub fn State.exchange_ends(self) -> store.Times<ConversationId> {
   @conversations.times(it => it.exchange_ends)
 }
 
-pub fn State.trials_due_by(self, now: Moment) -> List<ConversationId> {
-  @conversations.all_by(it => it.trial_due).through(now).keys()
+pub type Timer = trial | exchange_end
+
+pub fn State.due_by(self, timer: Timer, now: Moment) -> List<ConversationId> {
+  @waiting_for(timer).through(now).keys()
 }
 
-pub fn State.next_trial_due(self, except: Set<ConversationId>) -> Moment? {
-  for row in @conversations.all_by(it => it.trial_due) {
+pub fn State.next_due(self, timer: Timer, except: Set<ConversationId>) -> Moment? {
+  for row in @waiting_for(timer) {
     if not except.has(row.key()) { return row.value().due() }
   }
 
   none
+}
+
+type Waiting = store.Iter<ConversationId, Conversation, store.InMemory, store.ByIndex<Moment>>
+
+// The conversations that a timer has yet to check, soonest first.
+fn State.waiting_for(self, timer: Timer) -> Waiting {
+  match timer {
+    :trial => @conversations.all_by(it => it.trial_due)
+    :exchange_end => @conversations.all_by(it => it.exchange_ends.index)
+  }
 }
 
 // ## The record

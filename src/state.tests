@@ -47,7 +47,14 @@ fn State.whole_record(self, id: ConversationId) -> List<Entry> {
   @entries_between(id, 0, @entry_count(id)).map(((_, entry)) => entry)
 }
 
-const all_along = Presence { relay: Moment.epoch(), a: Moment.epoch(), b: Moment.epoch() }
+const far_future = Moment.from_seconds(1 << 32)
+
+const all_along = Presence {
+  as_of: far_future,
+  relay: Moment.epoch(),
+  a: Moment.epoch(),
+  b: Moment.epoch(),
+}
 
 fn State.say_at(edit self, seat: Seat, text: Message, now: Moment) -> Bool {
   @say(seat, Post(text), all_along, now, 0)
@@ -251,8 +258,8 @@ fn screens_from_debrief(text: Str) -> (List<Text>, List<Text>) {
 
 type Pause = Int where 0 <= it <= 5
 
-// `outage` is how long the relay is down just before the message, if it is. The sender connects
-// if they have to, and if `hangs_up` they disconnect straight afterward.
+// `outage` is how long the relay is down or frozen just before the message, if it is. The sender
+// connects if they have to, and if `hangs_up` they disconnect straight afterward.
 data Step {
   conversation: Int where 0 <= it <= 1,
   side: Side,
@@ -260,6 +267,7 @@ data Step {
   is_reply: Bool,
   pause: Pause,
   outage: Pause?,
+  is_freeze: Bool,
   hangs_up: Bool,
 }
 
@@ -298,14 +306,21 @@ fn compare_with_model(steps: [Step], has_control: Bool) -> Int {
   var models = [Model(timing, 1, has_control), Model(timing, 1, has_control)]
   var lead = 0
   var now = 0
-  var present = [Presence { relay: Moment.epoch(), a: none, b: none }; 2]
+  var present = [Presence { as_of: far_future, relay: Moment.epoch(), a: none, b: none }; 2]
   var marked = List<(Mark, List<List<Text>>)>()
   ids = [ConversationId(1), ConversationId(2)]
   for number, step in steps {
     if step.outage is some(seconds) {
       now += seconds
-      present = [Presence { relay: Moment.from_seconds(now), a: none, b: none }; 2]
-      for edit model in models { model.restart(now * 1_000) }
+      for i in 0..2 {
+        present[i].relay = Moment.from_seconds(now)
+        if step.is_freeze {
+          models[i].resume(now * 1_000)
+        } else {
+          for side in Side.all { present[i].set(side, none) }
+          models[i].restart(now * 1_000)
+        }
+      }
     }
 
     present[step.conversation].set(
@@ -373,6 +388,7 @@ test "they agree when a volunteer returns from an outage with a reply that's ref
     is_reply: false,
     pause: 0,
     outage: none,
+    is_freeze: false,
     hangs_up: false,
   }
 
@@ -390,6 +406,7 @@ test "they agree over a long session with many trials" {
     is_reply: rng.below(3) == 0,
     pause: rng.below(4),
     outage: if rng.below(20) == 0 { rng.below(6) } else { none },
+    is_freeze: rng.below(2) == 0,
     hangs_up: rng.below(10) == 0,
   })
 

@@ -3,44 +3,35 @@ import tasks
 import server/jobs
 import server/listener
 import server/rules
-import ./conversation { Presence }
 import ./presence { Present }
-import ./state { ConversationId, database, draw_lot }
+import ./state { ConversationId, database, draw_lot, Timer }
 
-// The longest that it takes to try a trial again, or to notice that the clock has been reset.
+// The longest that it takes to try a change again, or to notice that the clock has been reset.
 const longest_sleep = 1s
 
-const trials_at_once = 100
+const changes_at_once = 100
 
-// Both of these stop once a shutdown begins. One can take seconds, in which nobody can answer.
-pub fn run() { _ = tasks.all(end_exchanges, begin_trials) }
-
-// Unlike a change of our own, the library's step can release large messages when memory is full.
-fn end_exchanges() {
-  started = Present.relay_started()
-  jobs.when_due(
-    database,
-    state => state.exchange_ends(),
-    (state, tx, id) => {
-      // Who is connected makes no difference to an exchange.
-      present = Presence { relay: presence.by_the_clock(started), a: none, b: none }
-      state.advance(id, present, tx.now, draw_lot())
-    },
-  )
+pub fn run() {
+  _ = tasks.all(presence.keep_pulse, () => keep_time(:exchange_end), () => keep_time(:trial))
 }
 
-// `jobs.when_due` won't do here, since its step can't ask who is connected.
-fn begin_trials() {
+// This stops once a shutdown begins. One can take seconds, in which nobody can answer.
+fn keep_time(timer: Timer) {
   while not listener.is_stopping() and not tasks.is_canceled() {
-    due = database.state().trials_due_by(Clock.now())
-    failed =
-      tasks.map(due, max_tasks: trials_at_once, id => if begin_trial(id) { none } else { id })
-    sleep_until_due(except: Set.of(failed.filter_map(id => id)))
+    due = database.state().due_by(timer, Clock.now())
+    failed = tasks
+      .map(due, max_tasks: changes_at_once, id => if advance(id) { none } else { id })
+      .filter_map(id => id)
+    if timer is :exchange_end and not failed.is_empty() {
+      end_exchanges_as_job()
+    } else {
+      sleep_until_due(timer, except: Set.of(failed))
+    }
   }
 }
 
-// Begins a trial that's due, or passes its message over. Returns false if the change failed.
-fn begin_trial(id: ConversationId) -> Bool {
+// Does whatever is due in a conversation. Returns false if the change failed.
+fn advance(id: ConversationId) -> Bool {
   tasks.isolated(() => {
     present = presence.in_conversation(id)
     database.change(rules.no_caller(), (state, tx) => {
@@ -55,11 +46,25 @@ fn begin_trial(id: ConversationId) -> Bool {
   true
 }
 
+// Unlike a change of our own, the library's step can release large messages when memory is full.
+// But it can't ask whether the relay has been frozen, so it only runs while our answer is fresh.
+fn end_exchanges_as_job() {
+  present = Present.pulse()  // Who is connected makes no difference to an exchange.
+  tasks.limit_waits(
+    longest_sleep,
+    () => jobs.when_due(
+      database,
+      state => state.exchange_ends(),
+      (state, tx, id) => state.advance(id, present, tx.now, draw_lot()),
+    ),
+  )
+}
+
 // This may return early. The conversations in `except` are overdue, and mustn't hold up the others.
-fn sleep_until_due(except: Set<ConversationId>) {
-  next = database.state().next_trial_due(except)
+fn sleep_until_due(timer: Timer, except: Set<ConversationId>) {
+  next = database.state().next_due(timer, except)
   sleep = min(next.map(at => at - Clock.now()) else forever, longest_sleep)
-  news = database.watch(state => state.next_trial_due(except) != next) catch _ {
+  news = database.watch(state => state.next_due(timer, except) != next) catch _ {
     _ = tasks.sleep(sleep)
     return
   }

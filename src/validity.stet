@@ -64,12 +64,12 @@ spec fn State.is_asked(self, seat: Seat) -> Bool {
     and exchange.asked == seat.side
 }
 
-spec fn State.is_due(self, id: ConversationId, now: Moment) -> Bool {
-  @conversations.row(id) is some(chat) and chat.is_due(now)
+spec fn State.is_due(self, id: ConversationId, presence: Presence, now: Moment) -> Bool {
+  @conversations.row(id) is some(chat) and chat.is_due(presence, now)
 }
 
-// **Outages.** However long the relay was down, an exchange that isn't full stays open until the
-// relay has been up for the whole of one of its waits.
+// **Outages.** However long the relay was down or frozen, an exchange that isn't full stays open
+// until the relay has been up for the whole of one of its waits.
 spec fn State.outlasts_outage(self, before: State, id: ConversationId, up_for: Duration) -> Bool {
   chat = before.conversations.row(id) else return true
   :asking(exchange) = chat.phase else return true

@@ -1,6 +1,6 @@
 // Tries the built relay on real sockets and a real clock: many conversations at once, the largest
-// one and the longest answer that it allows, and a relay that's short of memory. It starts in an
-// empty folder, with the program's path in PROGRAM and a free port in PORT.
+// one and the longest answer that it allows, and a relay that's frozen or short of memory. It
+// starts in an empty folder, with the program's path in PROGRAM and a free port in PORT.
 import codec
 import error
 import exec
@@ -228,11 +228,27 @@ fn try_short_of_memory(port: net.Port, token: Str) {
   if not second.1.receive().starts_with("* The conversation is over") { panic("/end was refused") }
 }
 
-// Starts a relay on a new data folder, calls `use` with its port and token, and stops it.
+// The freeze is longer than an answer's pause.
+fn try_freeze(port: net.Port, token: Str, relay: exec.Child) {
+  _ = with_pair(port, token, (ann, bo) => {
+    hold_messages(edit ann, edit bo)
+    ann.say("I mean")
+    if Exec.signal(relay, :stop, false) is not :done { panic("the relay wasn't frozen") }
+    _ = tasks.sleep(2_500ms)
+    if Exec.signal(relay, :cont, false) is not :done { panic("the relay wasn't resumed") }
+    _ = tasks.sleep(300ms)
+    ann.say("more like teal")
+    ann.check_next("partner: ok")
+    ann.send("/end")
+    if not bo.receive().starts_with("* The conversation is over") { panic("the answer leaked") }
+  })
+}
+
+// Starts a relay on a new data folder, calls `use` with its port, token and process, and stops it.
 fn with_relay(
   folder: Str,
   memory: Str,
-  use: fn(net.Port, Str) fails listener.EndReason | error.Error,
+  use: fn(net.Port, Str, exec.Child) fails listener.EndReason | error.Error,
 ) {
   program = Env.get("PROGRAM") else panic("PROGRAM isn't set")
   port = settings.port("PORT") else panic("PORT isn't set")
@@ -250,13 +266,14 @@ fn with_relay(
 
   if Exec.stream(server, :output)?.next() is none { panic("the server didn't start") }
 
-  use(port, token)
+  use(port, token, server)
   if exec.stop(server, :term, 10s) is not :exited(0) { panic("the server didn't stop cleanly") }
 }
 
 fn main() {
   io.save("study.json", study)
-  with_relay("roomy", "1G", try_many_and_largest)
-  with_relay("wordy", "64M", try_longest_answer)
-  with_relay("cramped", "64M", try_short_of_memory)
+  with_relay("roomy", "1G", (port, token, _) => try_many_and_largest(port, token))
+  with_relay("frozen", "64M", try_freeze)
+  with_relay("wordy", "64M", (port, token, _) => try_longest_answer(port, token))
+  with_relay("cramped", "64M", (port, token, _) => try_short_of_memory(port, token))
 }
