@@ -1384,6 +1384,32 @@ test "a volunteer who is told that they've left has left, whatever their other c
   })
 }
 
+// ## Many connections
+
+const elsewhere = "* You have signed in elsewhere, so this connection is closing.\n"
+
+test "a fifth sign-in closes the oldest connection, and the trial that's coming still comes" {
+  with_study(study_of([hedge]), () => {
+    (ann, _) = pair("ann", "bo")
+    for name in ["ann-2", "ann-3", "ann-4"] { _ = rejoin(name, ann) }
+    _ = send("bo", "hi")
+    for name in ["ann", "ann-2", "ann-3", "ann-4"] { expect receive(name) == "partner: hi\n" }
+
+    expect send("ann-4", "sort of blue") == "you: sort of blue\n"
+    expect rejoin("ann-5", ann) == "partner: hi\nyou: sort of blue\n"
+    expect last_words("ann", "") == "you: sort of blue\n{elsewhere}"
+    wait(500ms)
+    for name in ["ann-2", "ann-3"] {
+      expect receive(name) == "you: sort of blue\npartner: sort of?\n"
+    }
+
+    for name in ["ann-4", "ann-5"] { expect receive(name) == "partner: sort of?\n" }
+    row = table_of<VolunteerRow>("lena", "volunteers")[0]
+    expect row.status == "talking" and row.connected == "yes"
+    expect receive("bo") == "partner: sort of blue\n"
+  })
+}
+
 // ## Controls
 
 const hedge = `{"name": "hedge", "phrases": ["sort of"], "questions": ["{phrase}?"]}`

@@ -1,6 +1,6 @@
 // Tries the built relay on real sockets and a real clock: many conversations at once, the largest
-// one and the longest answer that it allows, and a relay that's frozen or short of memory. It
-// starts in an empty folder, with the program's path in PROGRAM and a free port in PORT.
+// one and the longest answer that it allows, and a relay that's frozen, crowded or short of memory.
+// It starts in an empty folder, with the program's path in PROGRAM and a free port in PORT.
 import codec
 import error
 import exec
@@ -28,7 +28,7 @@ fn Client.new(port: net.Port) -> Client {
   socket = net.connect("127.0.0.1", port)
   connection = listener.wrap_outgoing(socket.id(), 60s)
   var client = Client { socket, connection }
-  client.skip_to("* Welcome")
+  client.check_next("* Welcome. Please type your code.")
   client
 }
 
@@ -58,14 +58,30 @@ fn researcher(port: net.Port, token: Str) -> Client {
   client
 }
 
-fn enroll(port: net.Port, edit lena: Client) -> (Text, Client) {
+// Returns a new volunteer's number and code.
+fn invite(edit lena: Client) -> (Text, Text) {
   lena.send("invite")
   reply = lena.receive()
   ["OK", id, code] = reply.words().list() else panic("nobody was invited")
+  (id, code)
+}
+
+fn sign_in(port: net.Port, code: Str) -> Client {
   var client = Client(port)
-  client.send("{code}\n/agree")
+  client.send(code)
+  client
+}
+
+fn agree(port: net.Port, code: Str) -> Client {
+  var client = sign_in(port, code)
+  client.send("/agree")
   client.skip_to("* Thank you for agreeing")
-  (id, client)
+  client
+}
+
+fn enroll(port: net.Port, edit lena: Client) -> (Text, Client) {
+  (id, code) = invite(edit lena)
+  (id, agree(port, code))
 }
 
 // Returns a new conversation's number, and its volunteers.
@@ -244,6 +260,41 @@ fn try_freeze(port: net.Port, token: Str, relay: exec.Child) {
   })
 }
 
+// Signs in 300 times, 10 ms apart, and neither reads nor closes anything.
+fn keep_reconnecting(port: net.Port, code: Str) -> List<Client> {
+  var clients = List<Client>()
+  for _ in 0..300 {
+    clients.push(sign_in(port, code))
+    _ = tasks.sleep(10ms)
+  }
+
+  clients
+}
+
+// The relay has room for 128 connections.
+fn try_many_sign_ins(port: net.Port, token: Str) {
+  var lena = researcher(port, token)
+  (ann_code, bo_code, cy_code) = (invite(edit lena).1, invite(edit lena).1, invite(edit lena).1)
+  var ann = agree(port, ann_code)
+  _others = [agree(port, bo_code), agree(port, cy_code)]
+  lena.send("pair 1 2")
+  ann.skip_to("* You have a partner")
+  ann.say("hi")
+
+  var cy = keep_reconnecting(port, cy_code)
+  for edit client in cy[..296] {
+    client.skip_to("* Thank you for agreeing")
+    client.check_next("* You have signed in elsewhere, so this connection is closing.")
+    var rest = List<u8>()
+    if Net.read(client.socket, edit rest, 1) is not :closed { panic("a connection was left open") }
+  }
+
+  var ann_again = sign_in(port, ann_code), lena_again = researcher(port, token)
+  ann_again.skip_to("you: hi")
+  lena_again.send("volunteers")
+  lena_again.skip_to("3,waiting,")
+}
+
 // Starts a relay on a new data folder, calls `use` with its port, token and process, and stops it.
 fn with_relay(
   folder: Str,
@@ -274,6 +325,7 @@ fn main() {
   io.save("study.json", study)
   with_relay("roomy", "1G", (port, token, _) => try_many_and_largest(port, token))
   with_relay("frozen", "64M", try_freeze)
+  with_relay("crowded", "64M", (port, token, _) => try_many_sign_ins(port, token))
   with_relay("wordy", "64M", (port, token, _) => try_longest_answer(port, token))
   with_relay("cramped", "64M", (port, token, _) => try_short_of_memory(port, token))
 }
