@@ -1410,6 +1410,119 @@ test "a fifth sign-in closes the oldest connection, and the trial that's coming 
   })
 }
 
+// Brings Ann to this stage on the connection "ann", and returns her code.
+fn reach(stage: Stage) -> Text {
+  if stage is :invited | :waiting {
+    code = invite()
+    _ = send("ann", if stage is :waiting { "{code}\n/agree" } else { code })
+    return code
+  }
+
+  (ann, _) = pair("ann", "bo")
+  if stage is :asked { prompt_question() }
+  if stage is :held_back {
+    _ = send("bo", "sort of")
+    wait(5s)
+    _ = send("ann", "got it")
+  }
+
+  ann
+}
+
+// `hang_up` closes that one of the open connections, counting from the oldest, if there are others.
+type Call = sign_in | hang_up(Position)
+type Position = Int where 0 <= it <= 3
+type Calls = List<Call> where it.size <= 8
+
+test "at any stage, a volunteer keeps their newest four connections, and nothing else changes" (
+  stage: Stage,
+  calls: Calls,
+) {
+  with_server(() => {
+    ann = reach(stage)
+    tables = ["volunteers", "export 1", "trials"].map(command => send("lena", command))
+    greeting = send("ann-first", ann)
+    var open: List<Text> = ["ann", "ann-first"]
+    for i, call in List.filled(2, Call.sign_in) + calls + [:sign_in] {
+      match call {
+        :sign_in => {
+          expect send("ann-{i}", ann) == greeting
+          open.push("ann-{i}")
+          if open.size > 4 { expect last_words(open.remove(0), "") == elsewhere }
+        }
+        :hang_up(index) => if open.size > max(index, 1) { close(open.remove(index)) }
+      }
+
+      for reply in tasks.map(open, name => write_bytes(name, "", 50ms)) {
+        expect reply.bytes() == "" and not reply.is_closed()
+      }
+    }
+
+    expect ["volunteers", "export 1", "trials"].map(command => send("lena", command)) == tables
+  })
+}
+
+test "when a volunteer signs in many times at once, four connections are kept" {
+  with_server(() => {
+    ann = reach(each(Stage.invited, :waiting, :asked))
+    callers = List.filled_by(7, i => "ann-{i}")
+    greetings = simulate(only: [], () => tasks.map(callers, name => send(name, ann)))
+    expect last_words("ann", "") == elsewhere
+    var kept = 0
+    for i, name in callers {
+      rest = write_bytes(name, "", 1s)
+      expect rest.is_closed() == (greetings[i] + rest.bytes().utf8_lossy()).ends_with(elsewhere)
+      if not rest.is_closed() { kept += 1 }
+    }
+
+    expect kept == 4
+  })
+}
+
+// The conversation is too long to be sent to a connection that isn't reading.
+test "the oldest connection is closed even if it isn't reading its conversation or its debrief" {
+  with_server(() => {
+    (ann, _) = pair("ann", "bo")
+    close("ann")
+    for _ in 0..100 { _ = send("bo", "a".repeat(2_000)) }
+    _ = send("bo", "bye")
+    if each(false, true) { _ = send("lena", "end 1") }
+    for i in 0..6 {
+      _ = write_bytes("ann-{i}", "{ann}\n", 0s)
+      wait(50ms)
+    }
+
+    wait(1s)
+    for i in 0..6 {
+      reply = write_bytes("ann-{i}", "", 1s)
+      expect reply.bytes().contains("partner: bye\n") == (i >= 2)
+      if i < 2 { expect reply.is_closed() }
+    }
+  })
+}
+
+test "a line that's being saved as its connection is replaced is sent once, and none after it" {
+  with_server(() => {
+    (ann, _) = pair("ann", "bo")
+    for i in 0..3 { _ = rejoin("ann-{i}", ann) }
+    set_disk_fault(:slow(300ms))
+    type_ahead("ann", "hello\n/end")
+    wait(100ms)
+    _ = write_bytes("ann-3", "{ann}\n", 0s)
+    wait(2s)
+    expect last_words("ann", "").ends_with(elsewhere)
+    expect receive("bo") == "partner: hello\n"
+    expect receive("ann-3").ends_with("{paired}you: hello\n")
+  })
+}
+
+test "a researcher may have any number of connections" {
+  with_server(() => {
+    for i in 0..6 { sign_in_researcher("lena-{i}") }
+    expect send("lena", "invite").starts_with("OK 1 ")
+  })
+}
+
 // ## Controls
 
 const hedge = `{"name": "hedge", "phrases": ["sort of"], "questions": ["{phrase}?"]}`

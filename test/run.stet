@@ -295,6 +295,23 @@ fn try_many_sign_ins(port: net.Port, token: Str) {
   lena_again.skip_to("3,waiting,")
 }
 
+// Each of Ann's connections is left with more of her conversation than it has room for.
+fn try_many_stalled(port: net.Port, token: Str) {
+  var lena = researcher(port, token)
+  (_, code) = invite(edit lena)
+  var ann = agree(port, code)
+  _bo = enroll(port, edit lena)
+  lena.send("pair 1 2")
+  ann.skip_to("* You have a partner")
+  for _ in 0..200 { ann.say("word ".repeat(400)) }
+
+  for command in ["balance", "end 1"] {
+    lena.send(command)
+    _stalled = keep_reconnecting(port, code)
+    _lena_again = researcher(port, token)
+  }
+}
+
 // Starts a relay on a new data folder, calls `use` with its port, token and process, and stops it.
 fn with_relay(
   folder: Str,
@@ -326,6 +343,7 @@ fn main() {
   with_relay("roomy", "1G", (port, token, _) => try_many_and_largest(port, token))
   with_relay("frozen", "64M", try_freeze)
   with_relay("crowded", "64M", (port, token, _) => try_many_sign_ins(port, token))
+  with_relay("stalled", "64M", (port, token, _) => try_many_stalled(port, token))
   with_relay("wordy", "64M", (port, token, _) => try_longest_answer(port, token))
   with_relay("cramped", "64M", (port, token, _) => try_short_of_memory(port, token))
 }
