@@ -21,6 +21,7 @@ A *trial* is a question or a control.
 13. Every trial is in `trials` exactly once, with what was really said in it and nothing from another exchange.
 14. Quoting never changes my own words.
 15. A phrase that I only quoted never brings me a trial.
+16. However often I sign in, I keep at most four connections, and my newest is one of them.
 
 ## Other rules that a user would notice
 - A question and its acknowledgement are one insertion, so the spacing counts from the question.
@@ -33,6 +34,7 @@ A *trial* is a question or a control.
 - Any white space may come before `/re`, as before `/end`, and it doesn't count toward the 2,000 bytes. Only a plain space separates `/re` from its text.
 - A `/re` line that's itself over 2,000 bytes is refused as too long, even if it's blank or there's nothing to quote. Text that isn't plain gets its usual notice, even if there's nothing to quote.
 - Nobody is told when their partner disconnects. Messages wait for the partner's return, and either volunteer can still type `/end`.
+- A line that the relay has already read from a connection still counts if that connection is then replaced, though it comes back only on the others.
 - `/agree` does nothing on a connection that was open when its volunteer left. They have to sign in again.
 - A conversation ends by itself at the first message that leaves its record with 10,000 entries or more, and an exchange once 100 messages are held. A control counts as one of those entries.
 - A trial falls due once the lull and the gap have both passed. If the relay is late with it, the volunteer has to have been connected ever since, so one that fell due while the relay was down is passed over.

@@ -21,6 +21,8 @@ Everyone connects with a line client, such as `nc 127.0.0.1 7000`. Lines are UTF
 
 **A volunteer** types their code, reads the consent text and types `/agree`. Once they're paired, each line is a message, which comes back after `you: ` when it has been saved. `/re` and a line quotes their partner's latest message, as described under Replies. `/end` ends the conversation for both and shows the debrief. The same code reconnects, or shows the debrief again. Lines that begin with `*` are from the relay.
 
+A volunteer has at most four connections. A fifth sign-in works as usual, and their oldest is told that they've signed in elsewhere, and is closed at once. One that's too far behind to take the notice is closed without it. That isn't leaving or being away. Researchers have no such limit.
+
 `/end` while waiting for a partner records that they've left, and closes all of their connections. If they sign in again they get the consent text, and only `/agree` makes them `waiting`, though `agreed_at` keeps its first time. If they were paired just before their `/end`, it ends that conversation. At the consent prompt, `/end` only disconnects.
 
 **A researcher** types `researcher TOKEN`, and then commands. A reply is `OK …` or `ERR reason`, and a table is `OK n` and then n lines of CSV.
@@ -144,6 +146,8 @@ These hold of a data folder that only the relay has written to, and aren't check
 
 Setting the timer and running the checks on time are only tested. So are knowing who is connected and when the relay started, noticing a freeze, keeping an exchange open during a slow shutdown, splitting text into words, and choosing among conditions that fit.
 
+**Proved of signing in** (src/presence.stet): the relay's list of a volunteer's connections never has more than four. Adding one keeps it and the three before it, and doesn't change how long they've been connected. Closing the one that drops off the list is only tested.
+
 **Proved of replies** (src/post.stet and src/replies.stet):
 - A reply's text is saved unchanged, and the message is its quotation followed by all of that text.
 - The quotation is the whole or the first 40 characters of the latest message that the volunteer has been passed, without any quotation of its own. While they're being asked, a question to them counts as such a message.
@@ -171,6 +175,6 @@ These are separate proofs. That they add up to the same bytes on the partner's c
 - What goes out: sending every entry to a connection once and in order, and the text of every screen line, question, notice, debrief and table.
 - Recovery after a crash, and closing every connection of a volunteer who has left.
 
-The tests compare whole conversations with a separate model, both on the rules alone and on the running relay with its own timers. They also compare the trials with the model's, rebuild both screens from each debrief, simulate crashes, freezes, bad disks and races, and run the built program on the largest conversation, the longest answer, the longest reply and a freeze. When memory is full, it's tested that messages are refused, that held ones are still released, that a waiting volunteer can leave, and that a conversation with nothing held can still be ended.
+The tests compare whole conversations with a separate model, both on the rules alone and on the running relay with its own timers. They also compare the trials with the model's, rebuild both screens from each debrief, simulate crashes, freezes, bad disks and races, and run the built program on the largest conversation, the longest answer, the longest reply, a freeze and 300 sign-ins with one code. When memory is full, it's tested that messages are refused, that held ones are still released, that a waiting volunteer can leave, and that a conversation with nothing held can still be ended.
 
 **Neither proved nor tested:** new trials, the table of trials and restarts when memory is full. NOTES.md says when `/end` can be refused.

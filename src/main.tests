@@ -5,7 +5,7 @@ import tasks
 import time
 import server/scenarios {
   checkpoint, close, kill, main_host, move_clock, send_sigterm, power_loss, set_disk_fault, start,
-  wait, write_bytes, write_file,
+  wait, write_bytes, write_bytes_until, write_file,
 }
 import ./debrief
 import ./events { Side }
@@ -1465,17 +1465,18 @@ test "at any stage, a volunteer keeps their newest four connections, and nothing
 test "when a volunteer signs in many times at once, four connections are kept" {
   with_server(() => {
     ann = reach(each(Stage.invited, :waiting, :asked))
-    callers = List.filled_by(7, i => "ann-{i}")
-    greetings = simulate(only: [], () => tasks.map(callers, name => send(name, ann)))
+    replies = simulate(
+      only: [],
+      () => tasks.map_index(
+        7,
+        i => write_bytes_until("ann-{i}", "{ann}\n", 2s, reply => reply.is_closed()),
+      ),
+    )
     expect last_words("ann", "") == elsewhere
-    var kept = 0
-    for i, name in callers {
-      rest = write_bytes(name, "", 1s)
-      expect rest.is_closed() == (greetings[i] + rest.bytes().utf8_lossy()).ends_with(elsewhere)
-      if not rest.is_closed() { kept += 1 }
+    expect replies.count(reply => not reply.is_closed()) == 4
+    for reply in replies {
+      expect reply.is_closed() == reply.bytes().ends_with(elsewhere)
     }
-
-    expect kept == 4
   })
 }
 
@@ -1501,18 +1502,20 @@ test "the oldest connection is closed even if it isn't reading its conversation 
   })
 }
 
-test "a line that's being saved as its connection is replaced is sent once, and none after it" {
+test "a line that's waiting to be saved as its connection is replaced is still sent, once" {
   with_server(() => {
     (ann, _) = pair("ann", "bo")
     for i in 0..3 { _ = rejoin("ann-{i}", ann) }
     set_disk_fault(:slow(300ms))
-    type_ahead("ann", "hello\n/end")
-    wait(100ms)
+    type_ahead("bo", "hi")
+    wait(50ms)
+    type_ahead("ann", "hello")
+    wait(50ms)
     _ = write_bytes("ann-3", "{ann}\n", 0s)
+    expect last_words("ann", "") == elsewhere
     wait(2s)
-    expect last_words("ann", "").ends_with(elsewhere)
-    expect receive("bo") == "partner: hello\n"
-    expect receive("ann-3").ends_with("{paired}you: hello\n")
+    expect receive("bo") == "you: hi\npartner: hello\n"
+    expect receive("ann-3").ends_with("{paired}partner: hi\nyou: hello\n")
   })
 }
 

@@ -5,11 +5,25 @@ import ./conversation { freeze_limit, Presence }
 import ./state { ConversationId, database, Seat, VolunteerId }
 
 const pulse_period = 500ms
+const max_connections = 4  // for each volunteer
+const signed_in_again = tasks.Notify.new()
 
-pub shared port Present = Register { sign_in, sign_out, pulse, volunteer_since }
+pub shared port Present = Register { sign_in, sign_out, is_kept, pulse, volunteer_since }
 
-// A volunteer has had at least one connection open ever since `began`.
-data Stay { began: MonotonicTime, connections: Set<Int> = Set() }
+// A volunteer has had at least one connection open ever since `began`. The oldest comes first.
+type Stay { began: MonotonicTime, connections: List<Int> = [] }
+  claim @connections.size <= 4
+
+fn Stay.add(edit self, number: Int) {
+  // The newest is always kept, and only the oldest of five goes. That's no break in the stay.
+  claim @connections == (old @connections).last_items(3) + [number]
+  claim @began == old @began
+
+  if @connections.size == max_connections { _ = @connections.remove(0) }
+  @connections.push(number)
+}
+
+fn Stay.remove(edit self, number: Int) { @connections.retain(open => open != number) }
 
 // A time at which the relay was running, by both clocks. A machine that's asleep moves only its
 // date.
@@ -29,19 +43,29 @@ pub fn Register.new() -> Register {
   Register { running_since: now.steady, last_pulse: now }
 }
 
-// A volunteer counts as connected until this is dropped, however their connection ends.
+// A connection counts until this is dropped, however it ends, or until a newer one replaces it.
 pub unique type SignedIn { id: VolunteerId, number: Int } cleanup Present.sign_out(id, number)
 
 pub fn Register.sign_in(edit self, id: VolunteerId) -> SignedIn {
   @sign_ins += 1
-  @stays.get_or_insert(id, Stay { began: Clock.monotonic() }).connections.add(@sign_ins)
+  @stays.get_or_insert(id, Stay { began: Clock.monotonic() }).add(@sign_ins)
+  signed_in_again.derive(Int(id)).wake_all()
   SignedIn { id, number: @sign_ins }
 }
 
 fn Register.sign_out(edit self, id: VolunteerId, number: Int) {
   edit stay = @stays.get(id) else return
-  stay.connections.swap_remove(number)
+  stay.remove(number)
   if stay.connections.is_empty() { @stays.swap_remove(id) }
+}
+
+fn Register.is_kept(self, id: VolunteerId, number: Int) -> Bool {
+  @stays.get(id) is some(stay) and stay.connections.has(number)
+}
+
+// Returns false if the task is canceled first.
+pub fn SignedIn.wait_until_replaced(self) -> Bool {
+  signed_in_again.derive(Int(@id)).wait_until(forever, () => not Present.is_kept(@id, @number))
 }
 
 // Notes that the relay is running, and returns its presence with neither side connected. Whichever

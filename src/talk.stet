@@ -1,10 +1,12 @@
 // The start and the end of a connection. Its first line says who is calling.
 import net
+import tasks
 import server/auth_throttle
 import server/config
 import server/listener
+import ./presence { Present }
 import ./researcher
-import ./state { database }
+import ./state { database, VolunteerId }
 import ./volunteer
 
 const max_sign_in_size = 512
@@ -29,10 +31,31 @@ pub fn handle_connection(edit connection: listener.Connection, researchers: conf
       :try_later => connection.send("ERR try later\n")
     }
   } else if database.state().volunteer_with_code(line.trim()) is some(id) {
-    volunteer.serve(edit connection, id)
+    serve_volunteer(edit connection, id)
   } else {
     connection.send("* That code isn't known.\n")
   }
+}
+
+fn serve_volunteer(edit connection: listener.Connection, id: VolunteerId) {
+  signed_in = Present.sign_in(id)
+  socket = copy connection.socket
+  tasks.cancel_when(
+    () => volunteer.serve(edit connection, id),
+    () => {
+      if signed_in.wait_until_replaced() { close_replaced(socket) }
+
+      // The session ends at its next read or write. Canceling it could drop a line that it has
+      // read.
+      _ = tasks.sleep(forever)
+    },
+  )
+}
+
+// This never waits, or clients that are dead or aren't reading could still fill the relay.
+fn close_replaced(socket: net.Conn) {
+  _ = Net.write_some(socket, "* You have signed in elsewhere, so this connection is closing.\n")
+  Net.close(socket)
 }
 
 // The listener calls this whenever a connection ends, unless handle_connection returned normally.

@@ -8,7 +8,7 @@ import server/saved_state { Tx }
 import ./debrief
 import ./message { max_message_size, Message }
 import ./post { Post }
-import ./presence { Present }
+import ./presence
 import ./state { database, draw_lot, Seat, Sending, State, Visit, VolunteerId }
 import ./transcript
 
@@ -44,7 +44,6 @@ pub fn serve(edit connection: listener.Connection, id: VolunteerId) {
   claim before ask_for_consent(_, asked) { asked.id == id }
   claim before wait_for_partner(_, waiting) { waiting.id == id }
 
-  _signed_in = Present.sign_in(id)
   visit = database.state().visit(id)
   connection.idle_timeout = forever  // A volunteer may only listen. TCP keepalive drops a dead one.
   notify(edit connection, "You are volunteer {id}.")
