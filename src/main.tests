@@ -1384,6 +1384,34 @@ test "a volunteer who is told that they've left has left, whatever their other c
   })
 }
 
+// ## Before pairing
+
+const prompt = "* Type /agree to take part, or disconnect if you'd rather not.\n"
+
+test "other people's trials don't repeat the consent prompt" {
+  is_control = each(false, true)
+  with_study(study_of([if is_control { quiet } else { hedge }]), () => {
+    _ = pair("ann", "bo")
+    cy = invite()
+    expect send("cy", cy) == "{welcome}* You are volunteer 3.\n{consent}"
+    say_and_pause("ann", "sort of blue")
+    say_and_pause("ann", "teal")
+    _ = send("ann", "/end")
+    expect events_of(1)
+      == if is_control {
+        "said control said ended"
+      } else {
+        "said question answer acknowledgement ended"
+      }
+
+    expect receive("cy") == ""
+
+    expect send("cy", "yes") == prompt
+    expect send("cy-too", "{cy}\n/agree").ends_with("{consent}{thanks}")
+    expect receive("cy") == thanks
+  })
+}
+
 // ## Many connections
 
 const elsewhere = "* You have signed in elsewhere, so this connection is closing.\n"
@@ -2094,7 +2122,7 @@ test "before pairing, /re is treated as a message is" {
   with_server(() => {
     line = each("/re", "/re yes")
     _ = send("ann", invite())
-    expect send("ann", line) == "* Type /agree to take part, or disconnect if you'd rather not.\n"
+    expect send("ann", line) == prompt
     _ = send("ann", "/agree")
     expect send("ann", line) == "* That wasn't sent, since you have no partner yet.\n"
   })
