@@ -1412,6 +1412,51 @@ test "other people's trials don't repeat the consent prompt" {
   })
 }
 
+// What Ann, Bo, the researcher or a newcomer may do.
+type Doing = ann_hedges | bo_is_vague | ann_talks | bo_replies | pause | join | leave | finish
+type Doings = List<Doing> where it.size <= 10
+
+test "until a volunteer is paired, they're sent nothing for what other people do" (doings: Doings) {
+  with_control(() => {
+    _ = pair("ann", "bo")
+    _ = send("reading", invite())
+    _ = enroll("waiting")
+    (_, code) = enroll("gone")
+    _ = last_words("gone", "/end\n")
+    _ = send("returned", code)
+    _ = write_bytes("typing", "{invite()}\n/agr", 1s)
+
+    for i, doing in doings {
+      match doing {
+        :ann_hedges => _ = send("ann", "sort of blue")
+        :bo_is_vague => _ = send("bo", "maybe")
+        :ann_talks => _ = send("ann", "teal")
+        :bo_replies => _ = send("bo", "/re got it")
+        :pause => wait(1_500ms)
+        :join => _ = pair("a{i}", "b{i}")
+        :leave => _ = send("c{i}", "{invite()}\n/agree\n/end")
+        :finish => _ = send("lena", "end 1")
+      }
+    }
+
+    wait(4s)
+    for name in ["reading", "waiting", "returned", "typing"] { expect receive(name) == "" }
+    expect send("typing", "ee") == thanks
+  })
+}
+
+test "each line at the consent prompt gets the prompt once, on its own connection" {
+  with_server(() => {
+    code = invite()
+    for name in ["cy", "cy-too"] { _ = send(name, code) }
+    line = each("yes", "", "a\tb", "a".repeat(2_001), "/agree")
+    if line == "/agree" { set_disk_fault(:full) }
+    reply = send("cy", line)
+    expect reply.ends_with(prompt) and reply.count(prompt) == 1
+    expect receive("cy-too") == ""
+  })
+}
+
 // ## Many connections
 
 const elsewhere = "* You have signed in elsewhere, so this connection is closing.\n"
