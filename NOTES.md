@@ -22,6 +22,7 @@ A *trial* is a question or a control.
 14. Quoting never changes my own words.
 15. A phrase that I only quoted never brings me a trial.
 16. However often I sign in, I keep at most four connections, and my newest is one of them.
+17. Until I'm paired, nothing in other people's conversations sends me a line.
 
 ## Other rules that a user would notice
 - A question and its acknowledgement are one insertion, so the spacing counts from the question.

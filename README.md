@@ -173,6 +173,7 @@ These are separate proofs. That they add up to the same bytes on the partner's c
 **Only tested,** besides what's named above:
 - What comes in: the study file, older data, signing in, and turning a typed line into a message, a reply or a command.
 - What goes out: sending every entry to a connection once and in order, and the text of every screen line, question, notice, debrief and table.
+- That other people's conversations send nothing to a volunteer who isn't paired.
 - Recovery after a crash, and closing every connection of a volunteer who has left.
 
 The tests compare whole conversations with a separate model, both on the rules alone and on the running relay with its own timers. They also compare the trials with the model's, rebuild both screens from each debrief, simulate crashes, freezes, bad disks and races, and run the built program on the largest conversation, the longest answer, the longest reply, a freeze and 300 sign-ins with one code. When memory is full, it's tested that messages are refused, that held ones are still released, that a waiting volunteer can leave, and that a conversation with nothing held can still be ended.

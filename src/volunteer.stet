@@ -192,13 +192,7 @@ fn read_input(
   edit connection: listener.Connection,
   has_news: pure fn(State) -> Bool uses nothing,
 ) -> Input? {
-  news = database.watch(state => has_news(state)) catch _ { fail listener.EndReason.aborted }
-  connection.mark_idle()
-  received = connection.read_line_or(
-    max_message_size,
-    news.key,
-    () => news.is_due(),
-  ) catch :too_long {
+  received = read_line_or_news(edit connection, has_news) catch :too_long {
     read_indented_reply(edit connection) else {
       notify(edit connection, too_long)
       return none
@@ -216,6 +210,20 @@ fn read_input(
       notify(edit connection, "That wasn't sent, since it isn't plain text in UTF-8.")
       none
     }
+  }
+}
+
+// Returns none only if `has_news` has come true. A watch also falls due for other changes, such as
+// every trial in the study, and callers mustn't take those for a line.
+fn read_line_or_news(
+  edit connection: listener.Connection,
+  has_news: pure fn(State) -> Bool uses nothing,
+) -> List<u8>? {
+  loop {
+    news = database.watch(state => has_news(state)) catch _ { fail listener.EndReason.aborted }
+    connection.mark_idle()
+    line = connection.read_line_or(max_message_size, news.key, () => news.is_due())
+    if line is not none or has_news(database.state()) { return line }
   }
 }
 
