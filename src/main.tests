@@ -1738,11 +1738,13 @@ test "twenty conversations that use a shared phrase at once are split evenly" {
   })
 }
 
-// Stops the relay, and returns whether it starts with these conditions. If not, it exits with 2.
-fn starts_with_conditions(conditions: [Str]) -> Bool {
+fn starts_with_conditions(conditions: [Str]) -> Bool { starts_with_study(study_of(conditions)) }
+
+// Stops the relay, and returns whether it starts with this study. If not, it exits with 2.
+fn starts_with_study(study: Str) -> Bool {
   send_sigterm()
   since = checkpoint()
-  write_file("other.json", study_of(conditions))
+  write_file("other.json", study)
   restart_with("other.json")
   expect since.exit_codes() is [] | [2]
   since.exit_codes().is_empty()
@@ -1771,6 +1773,19 @@ test "once someone is invited, a condition can't be made a control" {
     as_control = hedge.replace(`"questions": ["{phrase}?"]`, `"control": true`)
     expect not starts_with_conditions([as_control, quiet])
     expect since.was_logged("belongs to a different study")
+  })
+}
+
+// ## The acknowledgement
+
+fn acknowledging(text: Str) -> Text { study_of([hedge]).replace("oh ok", text) }
+
+test "a study with a brace in its acknowledgement is refused, and the error names it" {
+  with_study(study_of([hedge]), () => {
+    if each(false, true) { _ = invite() }
+    since = checkpoint()
+    expect not starts_with_study(acknowledging(each(`ah, {phrase}, ok`, `ok {name}`, `ok }`)))
+    expect since.was_logged("acknowledgement")
   })
 }
 
@@ -2336,6 +2351,23 @@ test "conversations from before there were replies carry on, and can be quoted" 
     relays("bo", "/re left", "[re: left or right?] left")
     expect send("cy", "/re z") == "you: [re: [re: x] y] z\n"
     expect receive("di") == "partner: [re: [re: x] y] z\n"
+  })
+}
+
+// A relay that allowed this acknowledgement paired Ann and Bo under it, and was killed.
+const placeholder_files = embed "../test/with_placeholder/"
+
+test "a folder that was begun with braces in its acknowledgement carries on as it was" {
+  with_server(() => {
+    kill()
+    for (name, bytes) in placeholder_files { write_file("old/{name}", bytes) }
+    write_file("study.json", acknowledging(`ah, {phrase}, ok`))
+    start(["DATA=old"])
+    expect rejoin("ann", "b2d2d48e3226d1f1ddda559f2d6fbdb7") == ""
+    say_and_pause("ann", "sort of blue")
+    expect send("ann", "teal") == "partner: sort of?\nyou: teal\n"
+    wait(1s)
+    expect receive("ann") == "partner: ah, \{phrase}, ok\n"
   })
 }
 
