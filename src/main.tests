@@ -1789,6 +1789,33 @@ test "a study with a brace in its acknowledgement is refused, and the error name
   })
 }
 
+const pieces = ["ok", ", é ", "phrase", `{phrase}`, `{Phrase}`, `{`, `}`]
+type Piece = Int where 0 <= it <= 6
+type Wording = List<Piece> where 1 <= it.size <= 3
+
+test "a new study is refused exactly if a line that it inserts would show a brace" (
+  question: Wording,
+  acknowledgement: Wording,
+) {
+  (asks, acknowledges) =
+    (question.map(i => pieces[i]).join(""), acknowledgement.map(i => pieces[i]).join(""))
+  inserted = "partner: {asks.replace(`{phrase}`, "sort of")}\nyou: teal\npartner: {acknowledges}\n"
+  with_server(() => {
+    has_started =
+      starts_with_study(study_of([hedge.replace(`{phrase}?`, asks)]).replace("oh ok", acknowledges))
+    expect has_started == not (inserted.has('{') or inserted.has('}'))
+    if not has_started { return }
+
+    close("lena")
+    sign_in_researcher("lena")
+    _ = pair("ann", "bo")
+    say_and_pause("ann", "sort of blue")
+    reply = send("ann", "teal")
+    wait(1s)
+    expect reply + receive("ann") == inserted
+  })
+}
+
 // ## The table of trials
 
 const trials_header = "conversation,entry,time,volunteer,condition,phrase,outcome,trigger,question,"
