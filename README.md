@@ -63,7 +63,7 @@ In every other way a reply is one message like any other, which can be held or b
 | `consent` | The lines that a volunteer reads before agreeing |
 | `conditions` | Each has a `name`, `phrases` and `questions`. Phrases match whole words in any case. Questions take turns, and `{phrase}` in one is the phrase as the study spells it. One with `"control": true` has no questions |
 | `max_lead` | How many more trials one condition may have had than another, over the whole study (1 by default). So a condition whose phrases are rare holds the others back |
-| `acknowledgement` | An optional line that's sent in the partner's name after an answer |
+| `acknowledgement` | An optional line that's sent in the partner's name after an answer. It can't have `{` or `}`, unless someone has already been invited under this study |
 | `pace.min_lull_ms`, `max_lull_ms` | A trial is about the conversation's latest message, and comes when the silence after it is in this range, which has to be at least 100 ms wide |
 | `pace.min_gap_ms` | The least time between two trials in a conversation, whoever they go to |
 | `pace.min_gap_messages` | The fewest messages from a control, or the end of an exchange, to the next trial, counting the one with the phrase |

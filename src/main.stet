@@ -50,8 +50,14 @@ fn main() {
   // allow(mass-assignment): the researcher writes this file, and is meant to set every field
   study = settings.json_file<Study>(options.study.path())
   with saved_state.Store = database.open() {
-    if database.state().volunteers.size() == 0 and not study.pace.leaves_time_to_ask() {
+    has_begun = database.state().volunteers.size() > 0
+    if not has_begun and not study.pace.leaves_time_to_ask() {
       fail settings.invalid("--study", "needs max_lull_ms to be at least 100 more than min_lull_ms")
+    }
+
+    is_resumed = has_begun and database.state().study() == study
+    if not is_resumed and study.has_brace_in_acknowledgement() {
+      fail settings.invalid("--study", "can't have \{ or } in its acknowledgement")
     }
 
     if not database.change(rules.no_caller(), (state, _) => state.adopt_study(study)) {

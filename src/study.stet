@@ -58,10 +58,16 @@ pub data Study {
 
 pub Study is Json
 
+// Nothing is filled in there. This isn't a `where`, since a study that's saved still has to load.
+pub fn Study.has_brace_in_acknowledgement(self) -> Bool {
+  @acknowledgement is some(text) and has_brace(text)
+}
+
+fn has_brace(text: Str) -> Bool { text.has('{') or text.has('}') }
+
 // A misspelled placeholder would give the insertion away, so any other brace is refused.
 fn fill(question: Str, phrase: Str) -> Message? {
-  rest = question.replace("\{phrase}", "")
-  if rest.has('{') or rest.has('}') { return none }
+  if has_brace(question.replace("\{phrase}", "")) { return none }
   Message.of(question.replace("\{phrase}", phrase))
 }
 
