@@ -1816,6 +1816,34 @@ test "a new study is refused exactly if a line that it inserts would show a brac
   })
 }
 
+// ## The sample study
+
+const sample_file: [u8] = embed "../study.json"
+
+fn with_sample(scenario: fn()) { with_study(sample_file.utf8_lossy(), scenario) }
+
+test "the sample study doesn't ask about \"I guess\"" {
+  with_sample(() => {
+    _ = pair("ann", "bo")
+    _ = send("ann", "I guess it's blue")
+    wait(4s)
+    expect events_of(1) == "said"
+  })
+}
+
+test "the sample study hides an answer whose second line takes 7 s to type" {
+  with_sample(() => {
+    _ = pair("ann", "bo")
+    _ = send("ann", "sort of blue")
+    wait(3s)
+    expect send("ann", "I mean") == "partner: sort of?\nyou: I mean\n"
+    wait(7s)
+    _ = send("ann", "more like teal")
+    expect receive("bo") == "partner: sort of blue\n"
+    expect trials()[0].contains(",2,\"you: I mean\tyou: more like teal\",")
+  })
+}
+
 // ## The table of trials
 
 const trials_header = "conversation,entry,time,volunteer,condition,phrase,outcome,trigger,question,"
