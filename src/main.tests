@@ -1,5 +1,6 @@
 // These tests run the real main on a simulated network, disk and clock.
 import csv
+import json
 import random
 import tasks
 import time
@@ -1842,6 +1843,49 @@ test "the sample study hides an answer whose second line takes 7 s to type" {
     expect receive("bo") == "partner: sort of blue\n"
     expect trials()[0].contains(",2,\"you: I mean\tyou: more like teal\",")
   })
+}
+
+const readme: [u8] = embed "../README.md"
+
+// The sample, and the example in README.md.
+fn published_studies() -> List<Text> {
+  text = readme.utf8_lossy()
+  rest = text.cut_text("\n    \{\n").1 else panic("README.md has no example")
+  [sample_file.utf8_lossy(), "\{{rest.cut_text("\n    }\n").0}}"]
+}
+
+type TypingTime = Int where 0 <= it <= 9_800
+type TypingTimes = List<TypingTime> where 1 <= it.size <= 4
+
+test "a published study hides every line of an answer that takes under 10 s to type" (
+  times: TypingTimes,
+) {
+  for study in published_studies() {
+    // With no control, the first phrase is sure to be asked about.
+    with_study(study.replace(`"control": true`, `"questions": ["{phrase}?"]`), () => {
+      _ = pair("ann", "bo")
+      _ = send("ann", "sort of blue")
+      wait(3s)
+      expect send("ann", "I mean") == "partner: sort of?\nyou: I mean\n"
+      for ms in times {
+        wait(Duration.from_ms(ms))
+        expect send("ann", "teal") == "you: teal\n"
+      }
+
+      expect receive("bo") == "partner: sort of blue\n"
+    })
+  }
+}
+
+// Sent back in the partner's name, these words would be about the wrong person.
+const personal_words = ["i", "i'm", "i'd", "me", "my", "you", "you're", "your"]
+
+test "no phrase of a published study speaks of either volunteer" {
+  for study in published_studies() {
+    for phrase in json.decode_strict<Study>(study).conditions.flat_map(it => it.phrases) {
+      for word in phrase.lower_ascii().words() { expect not personal_words.has(word) }
+    }
+  }
 }
 
 // ## The table of trials
