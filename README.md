@@ -56,7 +56,7 @@ In every other way a reply is one message like any other, which can be held or b
 **An inserted line is never quoted to the partner.** While a volunteer is being asked, `/re` quotes the question, and the reply is hidden as part of their answer. Once the exchange has ended, it passes over the question and the acknowledgement, and quotes the latest message that the partner really sent. If there's none, there's nothing to reply to. A volunteer could notice either of those.
 
 ## The study
-[study.json](study.json) is a sample. Once anyone has been invited, a different study needs a new data folder.
+[study.json](study.json) is a sample. Once anyone has been invited, a different study needs a new data folder. So keep a copy of the study with its folder, even if it's the sample, which can change.
 
 | Field | Meaning |
 |-|-|
@@ -87,7 +87,7 @@ In this study, "sort of" is questioned about half of the time, and otherwise onl
       ],
       "acknowledgement": "oh ok",
       "pace": {
-        "min_lull_ms": 3000, "max_lull_ms": 10000, "answer_pause_ms": 5000,
+        "min_lull_ms": 3000, "max_lull_ms": 10000, "answer_pause_ms": 10000,
         "max_hold_ms": 45000, "min_gap_ms": 60000, "min_gap_messages": 4
       }
     }

@@ -8,7 +8,7 @@
   "conditions": [
     {
       "name": "hedge",
-      "phrases": ["sort of", "kind of", "more or less", "I guess"],
+      "phrases": ["sort of", "kind of", "more or less"],
       "questions": ["{phrase}?", "what do you mean, {phrase}?"]
     },
     {
@@ -22,7 +22,7 @@
   "pace": {
     "min_lull_ms": 3000,
     "max_lull_ms": 10000,
-    "answer_pause_ms": 5000,
+    "answer_pause_ms": 10000,
     "max_hold_ms": 45000,
     "min_gap_ms": 60000,
     "min_gap_messages": 4
