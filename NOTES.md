@@ -1,7 +1,7 @@
 # Notes
 
 ## Open questions about the spec
-**What should `/re` quote just after an exchange?** The latest `partner:` line on my screen can then be the inserted question or its acknowledgement, and quoting that would show it to my partner, against rule 2. So the relay quotes the latest message that my partner really sent, or says that there's nothing to reply to. An attentive volunteer could notice that a line was passed over. The alternative is a different quotation on each screen, which would be a change for the debrief to show.
+None.
 
 ## Rules that must always hold
 A *trial* is a question or a control.
