@@ -60,14 +60,13 @@ pub Study is Json
 
 // Nothing is filled in there. This isn't a `where`, since a study that's saved still has to load.
 pub fn Study.has_brace_in_acknowledgement(self) -> Bool {
-  @acknowledgement is some(text) and has_brace(text)
+  @acknowledgement is some(text) and (text.has('{') or text.has('}'))
 }
-
-fn has_brace(text: Str) -> Bool { text.has('{') or text.has('}') }
 
 // A misspelled placeholder would give the insertion away, so any other brace is refused.
 fn fill(question: Str, phrase: Str) -> Message? {
-  if has_brace(question.replace("\{phrase}", "")) { return none }
+  rest = question.replace("\{phrase}", "")
+  if rest.has('{') or rest.has('}') { return none }
   Message.of(question.replace("\{phrase}", phrase))
 }
 
