@@ -47,7 +47,7 @@ A *trial* is a question or a control.
 - A question counts toward the balance once it's inserted, even if it's never answered.
 - While the relay is down, frozen or can't save, a held message may wait longer than `max_hold_ms`.
 - With `answer_pause_ms` at 0, an answer is one line. With `max_hold_ms` at 0, the partner's first message ends the exchange.
-- If the relay is late in ending an exchange, a message from the partner ends it and is passed straight on. One from the asked volunteer is still part of their answer.
+- If the relay is late in ending an exchange, a message from the partner ends it and is passed straight on, though a very slow disk can have it held for one more save. One from the asked volunteer is still part of their answer.
 - The second column of `balance` is still headed `questions`, though it counts controls too.
 - In `trials`, one message can be both a trial's `next` and the following trial's `trigger`. An `answer` of several lines is always in quotes.
 - The text in the export and in `trials` is exact. Open them as comma-separated, since another separator could make a spreadsheet take part of a message for a formula.

@@ -17,7 +17,7 @@ A chat relay for studying how people explain themselves. It pairs volunteers who
 
 Everyone connects with a line client, such as `nc 127.0.0.1 7000`. Lines are UTF-8 and aren't encrypted, so put TLS or an SSH tunnel in front of anything but a trusted network. Everything is saved in the folder that DATA names, or else in data/, and conversations carry on after a restart. A folder from before `/re` was added still opens, but copy it first if you may want to go back, since the older relay refuses it afterward.
 
-**Don't reset the machine's clock during a conversation,** since the relay follows it. After a step back, an open exchange can last that much longer, hiding real messages, and a delay can be reported as negative. After a step forward, trials can be closer together than the study allows. A small one can end an exchange early, and a larger one counts as a freeze.
+**Don't reset the machine's clock during a conversation,** since the relay follows it. After a step back, an open exchange can last that much longer, hiding real messages, and a delay can be reported as negative. After a step forward, trials can be closer together than the study allows. A step of under 1.5 s can end an exchange early, and a larger one counts as a freeze.
 
 **A volunteer** types their code, reads the consent text and types `/agree`. Once they're paired, each line is a message, which comes back after `you: ` when it has been saved. `/re` and a line quotes their partner's latest message, as described under Replies. `/end` ends the conversation for both and shows the debrief. The same code reconnects, or shows the debrief again. Lines that begin with `*` are from the relay.
 
@@ -146,7 +146,7 @@ These hold of a data folder that only the relay has written to, and aren't check
 
 Setting the timer and running the checks on time are only tested. So are knowing who is connected and when the relay started, noticing a freeze, keeping an exchange open during a slow shutdown, splitting text into words, and choosing among conditions that fit.
 
-**Proved of signing in** (src/presence.stet): the relay's list of a volunteer's connections never has more than four. Adding one keeps it and the three before it, and doesn't change how long they've been connected. Closing the one that drops off the list is only tested.
+**Proved of signing in** (src/presence.stet): the relay's list of a volunteer's connections never has more than four. Adding one keeps it and the three before it, and doesn't change how long they've been connected. Adding each sign-in to that list, and closing the connection that drops off it, are only tested.
 
 **Proved of replies** (src/post.stet and src/replies.stet):
 - A reply's text is saved unchanged, and the message is its quotation followed by all of that text.

@@ -35,7 +35,7 @@ pub data Presence { as_of: Moment, relay: Moment, a: Moment?, b: Moment? }
 // The time up to which an exchange's waits count. A change can't ask whether the relay froze while
 // it waited for its turn, so a long wait is left for the next check to count.
 pub fn Presence.running_until(self, now: Moment) -> Moment {
-  claim if now - @as_of < 1_500ms { result == now }
+  claim result == if now - @as_of < 1_500ms { now } else { @as_of }
 
   if now - @as_of < freeze_limit { now } else { @as_of }
 }
