@@ -102,7 +102,10 @@ fn Model.add_to_trial(edit self, who: Int, line: Str, now: Int) {
   }
 }
 
-pub fn Model.hang_up(edit self, who: Int) { @connected.swap_remove(who) }
+pub fn Model.hang_up(edit self, who: Int, now: Int) {
+  @connected.swap_remove(who)
+  @pass_over_if_away(now)
+}
 
 // The relay has started again, so nobody is connected.
 pub fn Model.restart(edit self, now: Int) {
@@ -110,17 +113,20 @@ pub fn Model.restart(edit self, now: Int) {
   @resume(now)
 }
 
-// An outage or a freeze is over, so an exchange's waits begin again. A trial that fell due in the
-// meantime is passed over if its volunteer had no connection.
+// An outage or a freeze is over, so an exchange's waits begin again.
 pub fn Model.resume(edit self, now: Int) {
+  @pass_over_if_away(now)
+  if @answered_at is not none { @answered_at = now }
+  for edit message in @held { message.1 = now }
+}
+
+// A trial that's late needs its volunteer to have been connected ever since it fell due.
+fn Model.pass_over_if_away(edit self, now: Int) {
   if @latest is some((who, _, _, at))
       and not @connected.has(who)
       and now > max(at + @timing.min_lull, @last_trial_at + @timing.min_gap) {
     @latest = none
   }
-
-  if @answered_at is not none { @answered_at = now }
-  for edit message in @held { message.1 = now }
 }
 
 // `lead` is how many more trials "maybe" has had than "thing", over all conversations.

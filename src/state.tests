@@ -341,7 +341,7 @@ fn compare_with_model(steps: [Step], has_control: Bool) -> Int {
 
     if step.hangs_up {
       present[step.conversation].set(step.side, none)
-      models[step.conversation].hang_up(Int(step.side))
+      models[step.conversation].hang_up(Int(step.side), now * 1_000)
     }
 
     for _ in 0..step.pause {
@@ -380,21 +380,29 @@ test "the screens, the debriefs and the trials agree with the model" (steps: Lis
   for has_control in [false, true] { _ = compare_with_model(steps, has_control) }
 }
 
-test "they agree when a volunteer returns from an outage with a reply that's refused" {
-  said = Step {
-    conversation: 0,
-    side: :a,
-    word: :thing,
-    is_reply: false,
-    pause: 0,
-    outage: none,
-    is_freeze: false,
-    hangs_up: false,
-  }
+const said = Step {
+  conversation: 0,
+  side: :a,
+  word: :thing,
+  is_reply: false,
+  pause: 0,
+  outage: none,
+  is_freeze: false,
+  hangs_up: false,
+}
 
+test "they agree when a volunteer returns from an outage with a reply that's refused" {
   outage: Pause = each(1, 2)
   trials = compare_with_model([said, Step { ..said, is_reply: true, pause: 1, outage }], false)
   expect trials == if outage == 1 { 1 } else { 0 }
+}
+
+test "they agree when a volunteer reconnects after a freeze, before a trial that's late" {
+  hangs_up = each(false, true)
+  refused = Step { ..said, is_reply: true }
+  thawed = Step { ..refused, outage: 2, is_freeze: true, hangs_up }
+  trials = compare_with_model([said, thawed, Step { ..refused, pause: 1 }, refused], false)
+  expect trials == if hangs_up { 0 } else { 1 }
 }
 
 test "they agree over a long session with many trials" {
