@@ -33,7 +33,7 @@ A volunteer has at most four connections. A fifth sign-in works as usual, and th
 | `volunteers` | A table of who is invited, waiting, left, talking or finished. Its last column, `connected`, is `yes` or `no`, so look there before you pair |
 | `pair 1 2` | The number of a new conversation, in which volunteer 1 is side a and 2 is side b. It's `ERR volunteer left` if either has left, but one who has merely disconnected can be paired |
 | `end 1` | Ends conversation 1 |
-| `balance` | A table of how many trials each condition has had |
+| `balance` | A table of how many trials each condition has had. Its column `questions` counts controls too |
 | `export 1` | A table of conversation 1's events, with the line that each side saw in `a_saw` and `b_saw` |
 | `trials` | A table with a row for each trial in the study, by conversation and then by entry |
 | `trials 1` | The same, for conversation 1 alone |
