@@ -11,6 +11,10 @@ import server/scenarios {
 import ./debrief
 import ./events { Side }
 import ./model { Model, Timing, Word }
+import ./scenes/helpers/studies {
+  ConditionFile, StudyFile, brisk, brisk_with_control, brisk_with_gap, hedge, quiet, slow,
+}
+import ./study { Condition }
 
 with scenarios
 
@@ -20,34 +24,20 @@ const welcome = "* Welcome. Please type your code.\n"
 const paired = "* You have a partner. Type a line to send it, /re and a line to quote their latest "
   + "message, or /end to finish.\n"
 
-const study_file = """
-  \{
-    "consent": ["Messages may be altered."],
-    "conditions": [
-      \{"name": "hedge", "phrases": ["sort of"], "questions": ["\{phrase}?"]},
-      \{"name": "vague", "phrases": ["thing"], "questions": ["what \{phrase}?"]}
-    ],
-    "acknowledgement": "ok",
-    "pace": \{
-      "min_lull_ms": 5000, "max_lull_ms": 15000, "answer_pause_ms": 5000,
-      "max_hold_ms": 20000, "min_gap_ms": 60000, "min_gap_messages": 2
-    }
-  }
-  """
-
 const consent = """
   * Messages may be altered.
   * Type /agree to take part, or disconnect if you'd rather not.
 
   """
 
-fn with_server(scenario: fn()) { with_study(study_file, scenario) }
+// Starts the relay on an empty folder, and signs the researcher in on the connection "lena".
+fn with_study(study: StudyFile, scenario: fn()) { with_study_text(study.json(), scenario) }
 
-fn with_study(study: Str, scenario: fn()) {
+fn with_study_text(study: Str, scenario: fn()) {
   scenarios.run(
     main,
     settings: ["--listen", "127.0.0.1:8090", "--study", "study.json", "RESEARCHERS=lena:{token}"],
-    files: [("study.json", study), ("other.json", study_file.replace("may be", "are never"))],
+    files: [("study.json", study)],
     () => {
       sign_in_researcher("lena")
       scenario()
@@ -65,6 +55,12 @@ fn receive(connection: Str) -> Text { write_bytes(connection, "", 100ms).bytes()
 
 fn sign_in_researcher(connection: Str) {
   expect send(connection, "researcher {token}") == "{welcome}OK\n"
+}
+
+// Signs "lena" in again, once a stop has ended her connection.
+fn reconnect_researcher() {
+  close("lena")
+  sign_in_researcher("lena")
 }
 
 // Returns the new volunteer's code.
@@ -100,7 +96,7 @@ fn rejoin(connection: Str, code: Str) -> Text {
 // ## Signing in
 
 test "an invitation's code signs a volunteer in, even after a power failure" {
-  with_server(() => {
+  with_study(slow, () => {
     codes = [invite(), invite()]
     power_loss()
     start([])
@@ -109,7 +105,7 @@ test "an invitation's code signs a volunteer in, even after a power failure" {
 }
 
 test "a stranger is turned away, and their later lines aren't run" {
-  with_server(() => {
+  with_study(slow, () => {
     (line, refusal) = each(
       ("researcher guess", "ERR wrong token"),
       ("invite", "* That code isn't known."),
@@ -123,7 +119,7 @@ test "a stranger is turned away, and their later lines aren't run" {
 }
 
 test "a researcher can carry on after a bad command or a full disk" {
-  with_server(() => {
+  with_study(slow, () => {
     expect send("lena", "invite everyone") == "ERR unknown command\n"
     set_disk_fault(:full)
     expect send("lena", "invite") == "ERR not saved\n"
@@ -135,7 +131,7 @@ test "a researcher can carry on after a bad command or a full disk" {
 // ## Consent
 
 test "only /agree gives consent, and it's remembered" {
-  with_server(() => {
+  with_study(slow, () => {
     code = invite()
     _ = send("ann", code)
     expect send("ann", each("yes", "", "/agree not")).starts_with("* Type /agree")
@@ -145,24 +141,20 @@ test "only /agree gives consent, and it's remembered" {
 }
 
 test "/end disconnects a volunteer who hasn't agreed, and their later lines aren't read" {
-  with_server(() => {
+  with_study(slow, () => {
     _ = send("ann", invite())
     expect write_bytes("ann", "/end\n/agree\n", 1s).is_closed()
     expect send("lena", "volunteers").ends_with("1,invited,,,,no\n")
   })
 }
 
-fn restart_with(study: Str) { start(["--listen", "127.0.0.1:8090", "--study", study]) }
-
 test "the study can be replaced only until someone is invited" {
-  with_server(() => {
-    restart_with("other.json")
-    sign_in_researcher("lena-again")
-    expect send("lena-again", "invite").starts_with("OK 1 ")
+  with_study(slow, () => {
+    expect restarts_with(StudyFile { ..slow, consent: ["Messages are never altered."] })
+    expect send("lena", "invite").starts_with("OK 1 ")
 
     since = checkpoint()
-    restart_with("study.json")
-    expect since.exit_codes() == [0, 2]
+    expect not restarts_with(slow)
     expect since.was_logged("belongs to a different study")
   })
 }
@@ -170,7 +162,7 @@ test "the study can be replaced only until someone is invited" {
 // ## Pairing
 
 test "only two volunteers who have agreed and have no partner can be paired" {
-  with_server(() => {
+  with_study(slow, () => {
     _ = pair("ann", "bo")
     _ = enroll("cy")
     _ = invite()
@@ -185,7 +177,7 @@ test "only two volunteers who have agreed and have no partner can be paired" {
 }
 
 test "when two researchers pair the same volunteer at once, only one succeeds" {
-  with_server(() => {
+  with_study(slow, () => {
     for name in ["ann", "bo", "cy"] { _ = enroll(name) }
     sign_in_researcher("max")
     (first, second) = simulate(
@@ -199,7 +191,7 @@ test "when two researchers pair the same volunteer at once, only one succeeds" {
 // ## Talking
 
 test "a message goes to its sender's partner, and to nobody else" {
-  with_server(() => {
+  with_study(slow, () => {
     _ = pair("ann", "bo")
     _ = pair("cy", "di")
     expect send("ann", "hello") == "you: hello\n"
@@ -211,7 +203,7 @@ test "a message goes to its sender's partner, and to nobody else" {
 }
 
 test "a line that can't be relayed is refused, and the chat goes on" {
-  with_server(() => {
+  with_study(slow, () => {
     _ = pair("ann", "bo")
     expect send("ann", "a".repeat(2_001)) == "* That wasn't sent, since it's over 2,000 bytes.\n"
     not_text = "* That wasn't sent, since it isn't plain text in UTF-8.\n"
@@ -224,7 +216,7 @@ test "a line that can't be relayed is refused, and the chat goes on" {
 }
 
 test "a volunteer who connects again sees the conversation so far" {
-  with_server(() => {
+  with_study(slow, () => {
     (_, bo) = pair("ann", "bo")
     _ = send("bo", "hello")
     close("bo")
@@ -234,7 +226,7 @@ test "a volunteer who connects again sees the conversation so far" {
 }
 
 test "a conversation that takes several batches is shown whole on a new connection" {
-  with_server(() => {
+  with_study(slow, () => {
     (_, bo) = pair("ann", "bo")
     lines = List.filled_by(each(32, 33, 65), i => "line {i}\n")
     _ = send("ann", lines.join(""))
@@ -243,7 +235,7 @@ test "a conversation that takes several batches is shown whole on a new connecti
 }
 
 test "a volunteer or the researcher can end a conversation for both" {
-  with_server(() => {
+  with_study(slow, () => {
     _ = pair("ann", "bo")
     expect send("lena", "end 2") == "ERR no such conversation\n"
     _ = if each(true, false) { send("ann", "/end") } else { send("lena", "end 1") }
@@ -255,7 +247,7 @@ test "a volunteer or the researcher can end a conversation for both" {
 type Stage = invited | waiting | talking | asked | held_back
 
 test "/end lets a volunteer go at any stage" {
-  with_server(() => {
+  with_study(slow, () => {
     stage = each(Stage.all)
     match stage {
       :invited => _ = send("ann", invite())
@@ -269,7 +261,7 @@ test "/end lets a volunteer go at any stage" {
 }
 
 test "a message that can't be saved isn't relayed, and its sender is told" {
-  with_server(() => {
+  with_study(slow, () => {
     _ = pair("ann", "bo")
     set_disk_fault(:full)
     expect send("ann", "hello") == "* Sorry, that didn't go through.\n"
@@ -278,7 +270,7 @@ test "a message that can't be saved isn't relayed, and its sender is told" {
 }
 
 test "a shutdown tells the volunteers, and doesn't wait for them" {
-  with_server(() => {
+  with_study(slow, () => {
     _ = pair("ann", "bo")
     since = checkpoint()
     send_sigterm()
@@ -298,7 +290,7 @@ fn prompt_question() {
 }
 
 test "a question comes as soon as the lull is long enough" {
-  with_server(() => {
+  with_study(slow, () => {
     _ = pair("ann", "bo")
     _ = send("ann", "it's sort of blue")
     wait(4_600ms)
@@ -309,7 +301,7 @@ test "a question comes as soon as the lull is long enough" {
 }
 
 test "the partner sees nothing of an exchange, and their messages follow it" {
-  with_server(() => {
+  with_study(slow, () => {
     _ = pair("ann", "bo")
     prompt_question()
     expect send("bo", "got it") == "you: got it\n"
@@ -322,7 +314,7 @@ test "the partner sees nothing of an exchange, and their messages follow it" {
 }
 
 test "an exchange carries on after a power failure" {
-  with_server(() => {
+  with_study(slow, () => {
     (ann, bo) = pair("ann", "bo")
     prompt_question()
     _ = send("bo", "got it")
@@ -337,7 +329,7 @@ test "an exchange carries on after a power failure" {
 }
 
 test "a phrase from before a long outage isn't asked about" {
-  with_server(() => {
+  with_study(slow, () => {
     (ann, _) = pair("ann", "bo")
     _ = send("ann", "sort of")
     power_loss()
@@ -349,7 +341,7 @@ test "a phrase from before a long outage isn't asked about" {
 }
 
 test "when two conversations want a condition's last place at once, only one gets it" {
-  with_server(() => {
+  with_study(slow, () => {
     _ = pair("ann", "bo")
     _ = pair("cy", "di")
     simulate(only: [], () => {
@@ -363,7 +355,7 @@ test "when two conversations want a condition's last place at once, only one get
 
 // This is tried with the timer asking, and with the message's own change asking.
 test "a tie between conditions goes either way" {
-  with_study(each(study_file, without_wait("min_lull_ms", 5_000)), () => {
+  with_study(each(slow, StudyFile { ..slow, min_lull_ms: 0 }), () => {
     var questions = Set<Text>()
     for i in 0..40 {
       _ = pair("a{i}", "b{i}")
@@ -381,7 +373,7 @@ test "a tie between conditions goes either way" {
 }
 
 test "a message that races with the question is hidden exactly if its sender saw the question first" {
-  with_server(() => {
+  with_study(slow, () => {
     (ann, bo) = pair("ann", "bo")
     _ = send("ann", "sort of")
     wait(Duration.from_ms(each(4_880, 4_900, 4_920)))
@@ -413,7 +405,7 @@ fn note(edit log: List<Text>, connection: Str, line: Str) {
 fn sent_to_others(answer: Str) -> List<Text> {
   shown = answer.replace("/re ", "[re: sort of?] ")
   var log = List<Text>()
-  with_server(() => {
+  with_study(slow, () => {
     (ann, bo) = pair("ann", "bo")
     _ = pair("cy", "di")
     prompt_question()
@@ -477,7 +469,7 @@ fn have_exchange() {
 }
 
 test "at the end, both volunteers see every change, even one who had left" {
-  with_server(() => {
+  with_study(slow, () => {
     (_, bo) = pair("ann", "bo")
     have_exchange()
     close("bo")
@@ -502,7 +494,7 @@ test "at the end, both volunteers see every change, even one who had left" {
 }
 
 test "signing in after the end doesn't invite a message" {
-  with_server(() => {
+  with_study(slow, () => {
     (ann, _) = pair("ann", "bo")
     _ = send("ann", "hello")
     greeting = "{welcome}* You are volunteer 1.\n"
@@ -513,7 +505,7 @@ test "signing in after the end doesn't invite a message" {
 }
 
 test "signing in says that there's a partner exactly if a message would then be sent" {
-  with_server(() => {
+  with_study(slow, () => {
     (ann, bo) = pair("ann", "bo")
     if each(false, true) { prompt_question() }
     (ender, line) = each(("ann", "/end"), ("bo", "/end"), ("lena", "end 1"), ("lena", "balance"))
@@ -557,7 +549,7 @@ fn table_of<T: csv.Csv + Owned>(connection: Str, command: Str) -> List<T> {
 }
 
 test "the export aligns what each volunteer saw" {
-  with_server(() => {
+  with_study(slow, () => {
     _ = pair("ann", "bo")
     have_exchange()
     _ = send("lena", "end 1")
@@ -579,7 +571,7 @@ test "the export aligns what each volunteer saw" {
 }
 
 test "an export has its own conversation's entries, numbered, with each question's condition" {
-  with_server(() => {
+  with_study(slow, () => {
     _ = pair("ann", "bo")
     _ = pair("cy", "di")
     prompt_question()
@@ -593,7 +585,7 @@ test "an export has its own conversation's entries, numbered, with each question
 }
 
 test "the researcher can see where each volunteer has got to" {
-  with_server(() => {
+  with_study(slow, () => {
     _ = pair("ann", "bo")
     _ = pair("cy", "di")
     _ = send("ann", "/end")
@@ -606,7 +598,7 @@ test "the researcher can see where each volunteer has got to" {
 }
 
 test "a volunteer can't use the researcher's commands" {
-  with_server(() => {
+  with_study(slow, () => {
     _ = pair("ann", "bo")
     command = each("export 1", "trials")
     expect send("bo", command) == "you: {command}\n"
@@ -617,13 +609,8 @@ test "a volunteer can't use the researcher's commands" {
 
 fn ExportRow.at(self) -> Moment { time.parse(@time) else panic("the export has a bad time") }
 
-// The study, with one of its times set to 0.
-fn without_wait(field: Str, ms: Int) -> Text {
-  study_file.replace("\"{field}\": {ms}", "\"{field}\": 0")
-}
-
 test "with no answer pause, an exchange ends with its answer" {
-  with_study(without_wait("answer_pause_ms", 5_000), () => {
+  with_study(StudyFile { ..slow, answer_pause_ms: 0 }, () => {
     _ = pair("ann", "bo")
     prompt_question()
     expect send("ann", "teal") == "you: teal\npartner: ok\n"
@@ -635,7 +622,7 @@ test "with no answer pause, an exchange ends with its answer" {
 }
 
 test "with no time to hold a message, it's released at once" {
-  with_study(without_wait("max_hold_ms", 20_000), () => {
+  with_study(StudyFile { ..slow, max_hold_ms: 0 }, () => {
     _ = pair("ann", "bo")
     prompt_question()
     _ = send("bo", "got it")
@@ -645,7 +632,7 @@ test "with no time to hold a message, it's released at once" {
 }
 
 test "with no lull, a question comes with its phrase" {
-  with_study(without_wait("min_lull_ms", 5_000), () => {
+  with_study(StudyFile { ..slow, min_lull_ms: 0 }, () => {
     _ = pair("ann", "bo")
     expect send("ann", "sort of") == "you: sort of\npartner: sort of?\n"
     rows = table_of<ExportRow>("lena", "export 1")
@@ -654,7 +641,7 @@ test "with no lull, a question comes with its phrase" {
 }
 
 test "an exchange ends at its hundredth held message, even if a timer has run since its first" {
-  with_server(() => {
+  with_study(slow, () => {
     _ = pair("ann", "bo")
     _ = pair("cy", "di")
     prompt_question()
@@ -670,7 +657,7 @@ test "an exchange ends at its hundredth held message, even if a timer has run si
 }
 
 test "each timer runs within 20 ms of its time" {
-  with_server(() => {
+  with_study(slow, () => {
     _ = pair("ann", "bo")
     prompt_question()
     _ = send("ann", "teal")
@@ -691,7 +678,7 @@ test "each timer runs within 20 ms of its time" {
 }
 
 test "a question is on time even if it falls due before one that's already being waited for" {
-  with_study(study_file.replace(`"min_lull_ms": 5000`, `"min_lull_ms": 150`), () => {
+  with_study(StudyFile { ..slow, min_lull_ms: 150 }, () => {
     _ = pair("ann", "bo")
     _ = pair("cy", "di")
     _ = send("cy", "a thing")
@@ -708,7 +695,7 @@ test "a question is on time even if it falls due before one that's already being
 }
 
 test "a timer is on time even if it's set while a later one is being waited for" {
-  with_study(study_file.replace(`"answer_pause_ms": 5000`, `"answer_pause_ms": 150`), () => {
+  with_study(StudyFile { ..slow, answer_pause_ms: 150 }, () => {
     _ = pair("ann", "bo")
     _ = pair("cy", "di")
     prompt_question()
@@ -722,7 +709,7 @@ test "a timer is on time even if it's set while a later one is being waited for"
 }
 
 test "a question that can't be saved is tried again, about once a second" {
-  with_server(() => {
+  with_study(slow, () => {
     _ = pair("ann", "bo")
     _ = send("ann", "sort of")
     since = checkpoint()
@@ -738,7 +725,7 @@ test "a question that can't be saved is tried again, about once a second" {
 }
 
 test "the end of an exchange that can't be saved is tried again" {
-  with_server(() => {
+  with_study(slow, () => {
     _ = pair("ann", "bo")
     prompt_question()
     _ = send("bo", "got it")
@@ -753,7 +740,7 @@ test "the end of an exchange that can't be saved is tried again" {
 }
 
 test "the timers follow the machine's clock" {
-  with_server(() => {
+  with_study(slow, () => {
     _ = pair("ann", "bo")
     _ = send("ann", "sort of")
     move_clock(5s)
@@ -769,18 +756,10 @@ test "the timers follow the machine's clock" {
   })
 }
 
-// Restarts a relay that has no volunteers yet, with a study that has this range for its lulls.
-fn restart_with_lull(min_ms: Int, max_ms: Int) {
-  lull = "\"min_lull_ms\": {min_ms}, \"max_lull_ms\": {max_ms}"
-  write_file("other.json", study_file.replace(`"min_lull_ms": 5000, "max_lull_ms": 15000`, lull))
-  restart_with("other.json")
-}
-
 test "a study is refused if the timer would miss its lulls" {
-  with_server(() => {
+  with_study(slow, () => {
     since = checkpoint()
-    restart_with_lull(3_000, 3_001)
-    expect since.exit_codes() == [0, 2]
+    expect not restarts_with(StudyFile { ..slow, min_lull_ms: 3_000, max_lull_ms: 3_001 })
     expect since.was_logged("max_lull_ms")
   })
 }
@@ -792,16 +771,16 @@ test "a study asks its questions if it's accepted, and is accepted with 100 ms t
   min_ms: Lull,
   range_ms: LullRange,
 ) {
-  with_server(() => {
-    since = checkpoint()
-    restart_with_lull(min_ms, min_ms + range_ms)
-    if since.exit_codes() == [0, 2] {
+  with_study(slow, () => {
+    if not restarts_with(StudyFile {
+      ..slow,
+      min_lull_ms: min_ms,
+      max_lull_ms: min_ms + range_ms,
+    }) {
       expect range_ms < 100
       return
     }
 
-    close("lena")
-    sign_in_researcher("lena")
     _ = pair("ann", "bo")
     reply = send("ann", "sort of")
     wait(11s)
@@ -811,24 +790,11 @@ test "a study asks its questions if it's accepted, and is accepted with 100 ms t
 
 // ## Outages
 
-const brisk_study = """
-  \{
-    "consent": ["Messages may be altered."],
-    "conditions": [\{"name": "hedge", "phrases": ["sort of"], "questions": ["\{phrase}?"]}],
-    "acknowledgement": "oh ok",
-    "pace": \{
-      "min_lull_ms": 500, "max_lull_ms": 2000, "answer_pause_ms": 1000,
-      "max_hold_ms": 3000, "min_gap_ms": 60000, "min_gap_messages": 1
-    }
-  }
-  """
-
 // Starts the relay after it has stopped, and signs the researcher in again. Returns when that was.
 fn start_again() -> Moment {
   start([])
   started = Clock.now()
-  close("lena")
-  sign_in_researcher("lena")
+  reconnect_researcher()
   started
 }
 
@@ -855,7 +821,7 @@ fn interrupt_exchange() -> Moment {
 }
 
 test "an answer is still hidden after an outage that's longer than a message may be held" {
-  with_study(brisk_study, () => {
+  with_study(brisk_with_gap, () => {
     _ = interrupt_exchange()
     expect send("ann-again", "more like teal") == "you: more like teal\n"
     wait(1s)
@@ -866,7 +832,7 @@ test "an answer is still hidden after an outage that's longer than a message may
 }
 
 test "with no answer after an outage, a held message waits its whole time again" {
-  with_study(brisk_study, () => {
+  with_study(brisk_with_gap, () => {
     started = interrupt_exchange()
     sleep_until(started, 2_000)
     expect receive("ann-again") == ""
@@ -876,7 +842,7 @@ test "with no answer after an outage, a held message waits its whole time again"
 }
 
 test "an exchange ends on time if the clock was set back since the relay started" {
-  with_study(brisk_study, () => {
+  with_study(brisk_with_gap, () => {
     move_clock(-1h)
     _ = open_exchange()
     _ = send("ann", "teal")
@@ -922,7 +888,7 @@ test "however the relay stops, and however often, an exchange gets whole waits o
   progress: Progress,
   outages: Outages,
 ) {
-  with_study(brisk_study, () => {
+  with_study(brisk_with_gap, () => {
     _ = open_exchange()
     (cy, _) = pair("cy", "di")
     _ = send("cy", "{"a".repeat(2_000)}\n".repeat(100))
@@ -965,7 +931,7 @@ fn type_ahead(connection: Str, lines: Str) {
 }
 
 test "an answer that's sent during a freeze, or just after it, is hidden" {
-  with_study(study_of([hedge]), () => {
+  with_study(brisk, () => {
     _ = open_exchange()
     expect send("bo", "got it") == "partner: sort of blue\nyou: got it\n"
     resumes = freeze(5s)
@@ -985,7 +951,7 @@ test "an answer that's sent during a freeze, or just after it, is hidden" {
 }
 
 test "with no answer after a freeze, a held message waits its whole time again" {
-  with_study(study_of([hedge]), () => {
+  with_study(brisk, () => {
     _ = open_exchange()
     _ = send("bo", "got it")
     resumes = freeze(5s)
@@ -997,7 +963,7 @@ test "with no answer after a freeze, a held message waits its whole time again" 
 }
 
 test "being idle isn't a freeze" {
-  with_study(study_of([hedge]), () => {
+  with_study(brisk, () => {
     _ = open_exchange()
     wait(each(0s, 10s))
     _ = send("bo", "got it")
@@ -1008,7 +974,7 @@ test "being idle isn't a freeze" {
 }
 
 test "a freeze between two lines of an answer doesn't end it" {
-  with_study(study_of([hedge]), () => {
+  with_study(brisk, () => {
     _ = open_exchange()
     expect send("ann", "I mean") == "you: I mean\n"
     sleep_until(freeze(2_500ms), 300)
@@ -1031,7 +997,7 @@ data Freeze {
 test "whatever the relay is doing when it freezes, an exchange gets whole waits afterward" (
   case: Freeze,
 ) {
-  with_study(study_of([hedge]), () => {
+  with_study(brisk, () => {
     _ = pair("cy", "di")
     _ = open_exchange()
     held = Clock.now()
@@ -1058,7 +1024,7 @@ test "whatever the relay is doing when it freezes, an exchange gets whole waits 
 
 // The steady clock stands still while a machine sleeps, so all that the relay sees is a later date.
 test "an exchange gets whole waits after the machine has been asleep" {
-  with_study(study_of([hedge]), () => {
+  with_study(brisk, () => {
     wait(5s)
     _ = open_exchange()
     _ = send("bo", "got it")
@@ -1074,7 +1040,7 @@ test "an exchange gets whole waits after the machine has been asleep" {
 
 // Cy keeps the disk busy, so every change waits seconds for its turn.
 test "a slow disk isn't a freeze" {
-  with_study(study_of([hedge]).replace("3000", "10000"), () => {
+  with_study(StudyFile { ..brisk, max_hold_ms: 10_000 }, () => {
     _ = pair("cy", "di")
     _ = open_exchange()
     held = Clock.now()
@@ -1100,7 +1066,7 @@ fn who_is_connected() -> List<Text> {
 fn hedge_count() -> Text { send("lena", "balance").lines()[2] }
 
 test "a volunteer who has gone isn't asked, even if they return within the lull" {
-  with_study(brisk_study, () => {
+  with_study(brisk_with_gap, () => {
     (ann, _) = pair("ann", "bo")
     sent = Clock.now()
     expect send("ann", "sort of red") == "you: sort of red\n"
@@ -1121,7 +1087,7 @@ test "a volunteer who has gone isn't asked, even if they return within the lull"
 }
 
 test "one connection is enough to be asked, even if the partner has none" {
-  with_study(brisk_study, () => {
+  with_study(brisk_with_gap, () => {
     (ann, _) = pair("ann", "bo")
     _ = rejoin("ann-too", ann)
     _ = send("ann", "sort of red")
@@ -1134,7 +1100,7 @@ test "one connection is enough to be asked, even if the partner has none" {
 }
 
 test "the researcher can see who is connected, at any stage and after a restart" {
-  with_server(() => {
+  with_study(slow, () => {
     _ = pair("ann", "bo")
     _ = enroll("cy")
     _ = send("di", invite())
@@ -1163,7 +1129,7 @@ test "a question is asked and counted exactly if its volunteer is connected when
   is_speaker_a: Bool,
   switches: Switches,
 ) {
-  with_server(() => {
+  with_study(slow, () => {
     (speaker, listener) = if is_speaker_a {
       pair("speaker", "listener")
     } else {
@@ -1202,7 +1168,7 @@ test "a question is asked and counted exactly if its volunteer is connected when
 
 // The relay can't act when the question falls due here, and only gets to it 3 s later.
 test "a late question still needs its volunteer to be there, and to have been there on time" {
-  with_server(() => {
+  with_study(slow, () => {
     (ann, _) = pair("ann", "bo")
     _ = send("ann", "sort of")
     set_disk_fault(each(:full, :error))
@@ -1245,7 +1211,7 @@ fn ann_leaves() -> (Text, Text) {
 }
 
 test "a waiting volunteer who types /end has left, and can't be paired even after a restart" {
-  with_study(brisk_study, () => {
+  with_study(brisk_with_gap, () => {
     (_, agreed_at) = ann_leaves()
     if each(false, true) {
       power_loss()
@@ -1260,7 +1226,7 @@ test "a waiting volunteer who types /end has left, and can't be paired even afte
 }
 
 test "a volunteer who has left is waiting again only once they agree again" {
-  with_study(brisk_study, () => {
+  with_study(brisk_with_gap, () => {
     (ann, agreed_at) = ann_leaves()
     expect send("ann-again", ann) == "{welcome}* You are volunteer 1.\n{consent}"
     expect row_of(1) == "1,left,{agreed_at},,,yes"
@@ -1282,7 +1248,7 @@ type Moves = List<Move> where it.size <= 12
 test "whatever a volunteer does, they're paired only if they've agreed since they last left" (
   moves: Moves,
 ) {
-  with_server(() => {
+  with_study(slow, () => {
     ann = invite()
     _ = enroll("bo")
     var status = "invited", open = Set<Text>()
@@ -1336,7 +1302,7 @@ test "whatever a volunteer does, they're paired only if they've agreed since the
 test "/end that races with a pairing either stops it or ends its conversation" {
   var replies = Set<Text>()
   for delay in [-50, -5, 0, 5, 50] {
-    with_server(() => {
+    with_study(slow, () => {
       for name in ["ann", "bo"] { _ = enroll(name) }
       set_disk_fault(:slow(20ms))
       began = Clock.now()
@@ -1366,7 +1332,7 @@ test "/end that races with a pairing either stops it or ends its conversation" {
 }
 
 test "a volunteer who is told that they've left has left, whatever their other connection sends" {
-  with_server(() => {
+  with_study(slow, () => {
     ann = invite()
     for name in ["ann", "ann-too"] { _ = send(name, ann) }
     set_disk_fault(:slow(20ms))
@@ -1391,7 +1357,7 @@ const prompt = "* Type /agree to take part, or disconnect if you'd rather not.\n
 
 test "other people's trials don't repeat the consent prompt" {
   is_control = each(false, true)
-  with_study(study_of([if is_control { quiet } else { hedge }]), () => {
+  with_study(StudyFile { ..brisk, conditions: [if is_control { quiet } else { hedge }] }, () => {
     _ = pair("ann", "bo")
     cy = invite()
     expect send("cy", cy) == "{welcome}* You are volunteer 3.\n{consent}"
@@ -1418,7 +1384,7 @@ type Doing = ann_hedges | bo_is_vague | ann_talks | bo_replies | pause | join | 
 type Doings = List<Doing> where it.size <= 10
 
 test "until a volunteer is paired, they're sent nothing for what other people do" (doings: Doings) {
-  with_control(() => {
+  with_study(brisk_with_control, () => {
     _ = pair("ann", "bo")
     _ = send("reading", invite())
     _ = enroll("waiting")
@@ -1447,7 +1413,7 @@ test "until a volunteer is paired, they're sent nothing for what other people do
 }
 
 test "each line at the consent prompt gets the prompt once, on its own connection" {
-  with_server(() => {
+  with_study(slow, () => {
     code = invite()
     for name in ["cy", "cy-too"] { _ = send(name, code) }
     line = each("yes", "", "a\tb", "a".repeat(2_001), "/agree")
@@ -1463,7 +1429,7 @@ test "each line at the consent prompt gets the prompt once, on its own connectio
 const elsewhere = "* You have signed in elsewhere, so this connection is closing.\n"
 
 test "a fifth sign-in closes the oldest connection, and the trial that's coming still comes" {
-  with_study(study_of([hedge]), () => {
+  with_study(brisk, () => {
     (ann, _) = pair("ann", "bo")
     for name in ["ann-2", "ann-3", "ann-4"] { _ = rejoin(name, ann) }
     _ = send("bo", "hi")
@@ -1512,7 +1478,7 @@ test "at any stage, a volunteer keeps their newest four connections, and nothing
   stage: Stage,
   calls: Calls,
 ) {
-  with_server(() => {
+  with_study(slow, () => {
     ann = reach(stage)
     tables = ["volunteers", "export 1", "trials"].map(command => send("lena", command))
     greeting = send("ann-first", ann)
@@ -1537,7 +1503,7 @@ test "at any stage, a volunteer keeps their newest four connections, and nothing
 }
 
 test "when a volunteer signs in many times at once, four connections are kept" {
-  with_server(() => {
+  with_study(slow, () => {
     ann = reach(each(Stage.invited, :waiting, :asked))
     replies = simulate(
       only: [],
@@ -1556,7 +1522,7 @@ test "when a volunteer signs in many times at once, four connections are kept" {
 
 // The conversation is too long to be sent to a connection that isn't reading.
 test "the oldest connection is closed even if it isn't reading its conversation or its debrief" {
-  with_server(() => {
+  with_study(slow, () => {
     (ann, _) = pair("ann", "bo")
     close("ann")
     for _ in 0..100 { _ = send("bo", "a".repeat(2_000)) }
@@ -1577,7 +1543,7 @@ test "the oldest connection is closed even if it isn't reading its conversation 
 }
 
 test "a line that's waiting to be saved as its connection is replaced is still sent, once" {
-  with_server(() => {
+  with_study(slow, () => {
     (ann, _) = pair("ann", "bo")
     for i in 0..3 { _ = rejoin("ann-{i}", ann) }
     set_disk_fault(:slow(300ms))
@@ -1594,33 +1560,13 @@ test "a line that's waiting to be saved as its connection is replaced is still s
 }
 
 test "a researcher may have any number of connections" {
-  with_server(() => {
+  with_study(slow, () => {
     for i in 0..6 { sign_in_researcher("lena-{i}") }
     expect send("lena", "invite").starts_with("OK 1 ")
   })
 }
 
 // ## Controls
-
-const hedge = `{"name": "hedge", "phrases": ["sort of"], "questions": ["{phrase}?"]}`
-const quiet = `{"name": "quiet", "phrases": ["sort of", "maybe"], "control": true}`
-
-fn study_of(conditions: [Str], min_gap_ms: Int = 0, min_gap_messages: Int = 1) -> Text {
-  """
-    \{
-      "consent": ["Messages may be altered."],
-      "conditions": [{conditions.join(", ")}],
-      "max_lead": 1,
-      "acknowledgement": "oh ok",
-      "pace": \{
-        "min_lull_ms": 500, "max_lull_ms": 2000, "answer_pause_ms": 1000,
-        "max_hold_ms": 3000, "min_gap_ms": {min_gap_ms}, "min_gap_messages": {min_gap_messages}
-      }
-    }
-    """
-}
-
-fn with_control(scenario: fn()) { with_study(study_of([hedge, quiet]), scenario) }
 
 // Sends a message, and lets a second pass.
 fn say_and_pause(connection: Str, text: Str) {
@@ -1636,7 +1582,7 @@ fn events_of(conversation: Int) -> Text {
 }
 
 test "a control is recorded and counted, but is on no screen and in no debrief" {
-  with_control(() => {
+  with_study(brisk_with_control, () => {
     _ = pair("ann", "bo")
     say_and_pause("ann", "maybe blue")
     expect send("bo", "which blue?") == "partner: maybe blue\nyou: which blue?\n"
@@ -1656,7 +1602,7 @@ test "a control is recorded and counted, but is on no screen and in no debrief" 
 }
 
 test "a control doesn't disturb a line that's being typed" {
-  with_control(() => {
+  with_study(brisk_with_control, () => {
     _ = pair("ann", "bo")
     _ = send("ann", "maybe blue")
     expect write_bytes("ann", "or may", 1s).bytes() == ""
@@ -1677,14 +1623,14 @@ fn ask_after_control() {
 }
 
 test "the gap in messages starts again from a control" {
-  with_study(study_of([hedge, quiet], min_gap_messages: 2), () => {
+  with_study(StudyFile { ..brisk_with_control, min_gap_messages: 2 }, () => {
     ask_after_control()
     expect events_of(1) == "said control said said question"
   })
 }
 
 test "the gap in time starts again from a control, even across a restart" {
-  with_study(study_of([hedge, quiet], min_gap_ms: 60_000, min_gap_messages: 2), () => {
+  with_study(StudyFile { ..brisk_with_control, min_gap_ms: 60_000, min_gap_messages: 2 }, () => {
     (ann, bo) = pair("ann", "bo")
     say_and_pause("ann", "maybe blue")
     if each(false, true) {
@@ -1703,7 +1649,7 @@ test "the gap in time starts again from a control, even across a restart" {
 }
 
 test "a control needs a lull, and a volunteer who is connected" {
-  with_control(() => {
+  with_study(brisk_with_control, () => {
     _ = pair("ann", "bo")
     sent = Clock.now()
     _ = send("ann", "maybe blue")
@@ -1717,7 +1663,7 @@ test "a control needs a lull, and a volunteer who is connected" {
 }
 
 test "a message gets one trial, even if no gap is needed" {
-  with_study(study_of([hedge, quiet], min_gap_messages: 0), () => {
+  with_study(StudyFile { ..brisk_with_control, min_gap_messages: 0 }, () => {
     _ = pair("ann", "bo")
     _ = send("ann", "sort of blue")
     wait(3s)
@@ -1726,7 +1672,7 @@ test "a message gets one trial, even if no gap is needed" {
 }
 
 test "twenty conversations that use a shared phrase at once are split evenly" {
-  with_control(() => {
+  with_study(brisk_with_control, () => {
     speakers = List.filled_by(20, i => "a{i}")
     for i, name in speakers { _ = pair(name, "b{i}") }
     _ = tasks.map(speakers, name => send(name, "sort of blue"))
@@ -1739,53 +1685,50 @@ test "twenty conversations that use a shared phrase at once are split evenly" {
   })
 }
 
-fn starts_with_conditions(conditions: [Str]) -> Bool { starts_with_study(study_of(conditions)) }
-
 // Stops the relay, and returns whether it starts with this study. If not, it exits with 2.
-fn starts_with_study(study: Str) -> Bool {
-  send_sigterm()
+fn restarts_with(study: StudyFile) -> Bool {
   since = checkpoint()
-  write_file("other.json", study)
-  restart_with("other.json")
-  expect since.exit_codes() is [] | [2]
-  since.exit_codes().is_empty()
+  write_file("study.json", study.json())
+  start([])
+  expect since.exit_codes() is [0] | [0, 2]
+  if since.exit_codes() == [0, 2] { return false }
+  reconnect_researcher()
+  true
 }
 
-fn with_field(condition: Str, field: Str) -> Text { "{condition.trim_suffix("}")}, {field}}" }
-
 test "a control needs phrases and no questions, and any other condition needs questions" {
-  with_control(() => {
-    case = each(0..5)
-    expect (case >= 3) == starts_with_conditions(match case {
-      0 => [hedge, with_field(quiet, `"questions": ["why?"]`)]
-      1 => [hedge, quiet.replace(`"sort of", "maybe"`, "")]
-      2 => [hedge.replace(`, "questions": ["{phrase}?"]`, ""), quiet]
-      3 => [hedge, with_field(quiet, `"questions": []`)]
-      else => [quiet]
-    })
+  (conditions, is_accepted): (List<ConditionFile>, Bool) = each(
+    ([hedge, ConditionFile { ..quiet, questions: ["why?"] }], false),
+    ([hedge, ConditionFile { ..quiet, phrases: [] }], false),
+    ([ConditionFile { ..hedge, questions: none }, quiet], false),
+    ([hedge, ConditionFile { ..quiet, questions: [] }], true),
+    ([quiet], true),
+  )
+  with_study(brisk_with_control, () => {
+    expect restarts_with(StudyFile { ..brisk, conditions }) == is_accepted
   })
 }
 
 test "once someone is invited, a condition can't be made a control" {
-  with_control(() => {
+  with_study(brisk_with_control, () => {
     _ = invite()
-    expect starts_with_conditions([with_field(hedge, `"control": false`), quiet])
+    spelled_out = ConditionFile { ..hedge, control: false }
+    expect restarts_with(StudyFile { ..brisk, conditions: [spelled_out, quiet] })
     since = checkpoint()
-    as_control = hedge.replace(`"questions": ["{phrase}?"]`, `"control": true`)
-    expect not starts_with_conditions([as_control, quiet])
+    as_control = ConditionFile { ..hedge, questions: none, control: true }
+    expect not restarts_with(StudyFile { ..brisk, conditions: [as_control, quiet] })
     expect since.was_logged("belongs to a different study")
   })
 }
 
 // ## The acknowledgement
 
-fn acknowledging(text: Str) -> Text { study_of([hedge]).replace("oh ok", text) }
-
 test "a study with a brace in its acknowledgement is refused, and the error names it" {
-  with_study(study_of([hedge]), () => {
+  with_study(brisk, () => {
     if each(false, true) { _ = invite() }
     since = checkpoint()
-    expect not starts_with_study(acknowledging(each(`ah, {phrase}, ok`, `ok {name}`, `ok }`)))
+    acknowledgement: Text = each(`ah, {phrase}, ok`, `ok {name}`, `ok }`)
+    expect not restarts_with(StudyFile { ..brisk, acknowledgement })
     expect since.was_logged("acknowledgement")
   })
 }
@@ -1801,14 +1744,13 @@ test "a new study is refused exactly if a line that it inserts would show a brac
   (asks, acknowledges) =
     (question.map(i => pieces[i]).join(""), acknowledgement.map(i => pieces[i]).join(""))
   inserted = "partner: {asks.replace(`{phrase}`, "sort of")}\nyou: teal\npartner: {acknowledges}\n"
-  with_server(() => {
+  with_study(slow, () => {
+    condition = ConditionFile { ..hedge, questions: [asks] }
     has_started =
-      starts_with_study(study_of([hedge.replace(`{phrase}?`, asks)]).replace("oh ok", acknowledges))
+      restarts_with(StudyFile { ..brisk, conditions: [condition], acknowledgement: acknowledges })
     expect has_started == not (inserted.has('{') or inserted.has('}'))
     if not has_started { return }
 
-    close("lena")
-    sign_in_researcher("lena")
     _ = pair("ann", "bo")
     say_and_pause("ann", "sort of blue")
     reply = send("ann", "teal")
@@ -1821,7 +1763,7 @@ test "a new study is refused exactly if a line that it inserts would show a brac
 
 const sample_file: [u8] = embed "../study.json"
 
-fn with_sample(scenario: fn()) { with_study(sample_file.utf8_lossy(), scenario) }
+fn with_sample(scenario: fn()) { with_study_text(sample_file.utf8_lossy(), scenario) }
 
 test "the sample study doesn't ask about \"I guess\"" {
   with_sample(() => {
@@ -1848,10 +1790,11 @@ test "the sample study hides an answer whose second line takes 7 s to type" {
 const readme: [u8] = embed "../README.md"
 
 // The sample, and the example in README.md.
-fn published_studies() -> List<Text> {
+fn published_studies() -> List<Study> {
   text = readme.utf8_lossy()
   rest = text.cut_text("\n    \{\n").1 else panic("README.md has no example")
-  [sample_file.utf8_lossy(), "\{{rest.cut_text("\n    }\n").0}}"]
+  files = [sample_file.utf8_lossy(), "\{{rest.cut_text("\n    }\n").0}}"]
+  files.map(file => json.decode_strict<Study>(file))
 }
 
 type TypingTime = Int where 0 <= it <= 9_800
@@ -1862,7 +1805,11 @@ test "a published study hides every line of an answer that takes under 10 s to t
 ) {
   for study in published_studies() {
     // With no control, the first phrase is sure to be asked about.
-    with_study(study.replace(`"control": true`, `"questions": ["{phrase}?"]`), () => {
+    conditions = study.conditions.map(it => {
+      if it.control { Condition { ..it, questions: [`{phrase}?`], control: false } } else { it }
+    })
+
+    with_study_text(json.encode(Study { ..study, conditions }), () => {
       _ = pair("ann", "bo")
       _ = send("ann", "sort of blue")
       wait(3s)
@@ -1882,7 +1829,7 @@ const personal_words = ["i", "i'm", "i'd", "me", "my", "you", "you're", "your"]
 
 test "no phrase of a published study speaks of either volunteer" {
   for study in published_studies() {
-    for phrase in json.decode_strict<Study>(study).conditions.flat_map(it => it.phrases) {
+    for phrase in study.conditions.flat_map(it => it.phrases) {
       for word in phrase.lower_ascii().words() { expect not personal_words.has(word) }
     }
   }
@@ -1916,7 +1863,7 @@ fn timed(row: Str) -> Text {
 }
 
 test "a control's row has what its volunteer said next" {
-  with_control(() => {
+  with_study(brisk_with_control, () => {
     expect trials() == []
     _ = pair("ann", "bo")
     say_and_pause("ann", "maybe blue")
@@ -1929,7 +1876,7 @@ test "a control's row has what its volunteer said next" {
 }
 
 test "a question's row follows its exchange, and is the same after a restart" {
-  with_control(() => {
+  with_study(brisk_with_control, () => {
     _ = pair("ann", "bo")
     for text in ["maybe blue", "maybe green"] { say_and_pause("ann", text) }
     say_and_pause("bo", "sort of red")
@@ -1959,7 +1906,7 @@ test "a question's row follows its exchange, and is the same after a restart" {
 }
 
 test "what's said after the next trial isn't a trial's next message" {
-  with_study(study_of([hedge, quiet], min_gap_messages: 2), () => {
+  with_study(StudyFile { ..brisk_with_control, min_gap_messages: 2 }, () => {
     ask_after_control()
     _ = send("ann", "held back")
     wait(4s)
@@ -1969,7 +1916,7 @@ test "what's said after the next trial isn't a trial's next message" {
 }
 
 test "a question is unanswered if its exchange ends with no line captured" {
-  with_study(study_of([hedge]), () => {
+  with_study(brisk, () => {
     _ = open_exchange()
     _ = send("bo", "got it")
     wait(3s)
@@ -1987,7 +1934,7 @@ test "a question is unanswered if its exchange ends with no line captured" {
 }
 
 test "trials are listed by conversation, and one conversation's can be asked for" {
-  with_control(() => {
+  with_study(brisk_with_control, () => {
     _ = pair("ann", "bo")
     _ = pair("cy", "di")
     say_and_pause("di", "Maybe")
@@ -2007,7 +1954,7 @@ test "trials are listed by conversation, and one conversation's can be asked for
 }
 
 test "an answered question is no longer open, even if its end leaves no entry" {
-  with_study(study_of([hedge]).replace(`"acknowledgement": "oh ok",`, ""), () => {
+  with_study(StudyFile { ..brisk, acknowledgement: none }, () => {
     _ = open_exchange()
     _ = send("ann", `"teal", really`)
     for outcome in ["open", "answered"] {
@@ -2025,7 +1972,7 @@ test "an answered question is no longer open, even if its end leaves no entry" {
 }
 
 test "a trial's durations include an outage" {
-  with_study(brisk_study, () => {
+  with_study(brisk_with_gap, () => {
     _ = interrupt_exchange()
     _ = send("ann-again", "teal")
     wait(1s)
@@ -2040,7 +1987,7 @@ test "a trial's durations include an outage" {
 }
 
 test "the table shows one moment, however much is said while it's being sent" {
-  with_study(study_of([hedge]), () => {
+  with_study(brisk, () => {
     _ = open_exchange()
     for _ in 0..200 { _ = send("ann", "a".repeat(2_000)) }
     _ = pair("cy", "di")
@@ -2066,7 +2013,7 @@ const nothing_to_quote = "* That wasn't sent, since there's nothing to reply to.
 const over_limit = "* That wasn't sent, since it's over 2,000 bytes.\n"
 
 fn with_ann_and_bo(scenario: fn()) {
-  with_study(study_of([hedge]), () => {
+  with_study(brisk, () => {
     _ = pair("ann", "bo")
     scenario()
   })
@@ -2195,7 +2142,7 @@ test "a line that's typed to look like a reply is all its author's own" {
 }
 
 test "a reply is still a reply after a restart" {
-  with_study(study_of([hedge]), () => {
+  with_study(brisk, () => {
     (ann, bo) = pair("ann", "bo")
     says("ann", "left or right?")
     relays("bo", "/re left", "[re: left or right?] left")
@@ -2209,7 +2156,7 @@ test "a reply is still a reply after a restart" {
 }
 
 test "a reply that races with an exchange's end quotes the question exactly if it's hidden" {
-  with_study(study_of([hedge]), () => {
+  with_study(brisk, () => {
     (ann, bo) = pair("ann", "bo")
     says("bo", "which?")
     say_and_pause("ann", "sort of")
@@ -2230,7 +2177,7 @@ test "a reply that races with an exchange's end quotes the question exactly if i
 }
 
 test "replies that cross are shown alike to both, and each quotes the line above it" {
-  with_study(study_of([hedge]), () => {
+  with_study(brisk, () => {
     (ann, bo) = pair("ann", "bo")
     says("ann", "a")
     says("bo", "b")
@@ -2250,7 +2197,7 @@ test "replies that cross are shown alike to both, and each quotes the line above
 }
 
 test "replies in an exchange are in the debrief and in trials as they were on the screen" {
-  with_study(study_of([hedge]), () => {
+  with_study(brisk, () => {
     (ann, bo) = pair("ann", "bo")
     say_and_pause("ann", "sort of blue")
     expect send("bo", "/re got it").ends_with("you: [re: sort of blue] got it\n")
@@ -2278,7 +2225,7 @@ test "replies in an exchange are in the debrief and in trials as they were on th
 }
 
 test "before pairing, /re is treated as a message is" {
-  with_server(() => {
+  with_study(slow, () => {
     line = each("/re", "/re yes")
     _ = send("ann", invite())
     expect send("ann", line) == prompt
@@ -2311,24 +2258,23 @@ const timings = [
 // Balance is left out, since either conversation may win a race for a condition's last place.
 const no_lead_limit = 1_000
 
-fn model_study(timing: Timing, has_control: Bool) -> Text {
-  kind = if has_control { `"control": true` } else { `"questions": ["thing?"]` }
-  """
-    \{
-      "consent": ["Messages may be altered."],
-      "conditions": [
-        \{"name": "hedge", "phrases": ["maybe"], "questions": ["maybe?"]},
-        \{"name": "vague", "phrases": ["thing"], {kind}}
-      ],
-      "max_lead": {no_lead_limit},
-      "acknowledgement": "ok",
-      "pace": \{
-        "min_lull_ms": {timing.min_lull}, "max_lull_ms": {timing.max_lull},
-        "answer_pause_ms": {timing.answer_pause}, "max_hold_ms": {timing.max_hold},
-        "min_gap_ms": {timing.min_gap}, "min_gap_messages": 2
-      }
-    }
-    """
+// The study that the model has built in.
+fn model_study(timing: Timing, has_control: Bool) -> StudyFile {
+  thing = ConditionFile { name: "vague", phrases: ["thing"], questions: ["thing?"] }
+  StudyFile {
+    conditions: [
+      ConditionFile { name: "hedge", phrases: ["maybe"], questions: ["maybe?"] },
+      if has_control { ConditionFile { ..thing, questions: none, control: true } } else { thing },
+    ],
+    max_lead: no_lead_limit,
+    acknowledgement: "ok",
+    min_lull_ms: timing.min_lull,
+    max_lull_ms: timing.max_lull,
+    answer_pause_ms: timing.answer_pause,
+    max_hold_ms: timing.max_hold,
+    min_gap_ms: timing.min_gap,
+    min_gap_messages: 2,
+  }
 }
 
 // Volunteers 0 and 1 have conversation 1, and 2 and 3 have conversation 2.
@@ -2438,7 +2384,7 @@ fn start_on_old_data() -> List<Text> {
 }
 
 test "conversations from before there were replies carry on, and can be quoted" {
-  with_study(study_of([hedge]), () => {
+  with_study(brisk, () => {
     expect start_on_old_data() == [
       "you: left or right?\n",
       "partner: left or right?\n",
@@ -2457,10 +2403,10 @@ test "conversations from before there were replies carry on, and can be quoted" 
 const placeholder_files = embed "../test/with_placeholder/"
 
 test "a folder that was begun with braces in its acknowledgement carries on as it was" {
-  with_server(() => {
+  with_study(slow, () => {
     kill()
     for (name, bytes) in placeholder_files { write_file("old/{name}", bytes) }
-    write_file("study.json", acknowledging(`ah, {phrase}, ok`))
+    write_file("study.json", StudyFile { ..brisk, acknowledgement: `ah, {phrase}, ok` }.json())
     start(["DATA=old"])
     expect rejoin("ann", "b2d2d48e3226d1f1ddda559f2d6fbdb7") == ""
     say_and_pause("ann", "sort of blue")
@@ -2474,7 +2420,7 @@ test "a folder that was begun with braces in its acknowledgement carries on as i
 
 // This runs many times, with a crash, a power loss or a bad disk at each write in turn.
 test "whatever fails in an exchange, it stays hidden and a confirmed message arrives once" {
-  with_server(() => {
+  with_study(slow, () => {
     (ann, bo) = pair("ann", "bo")
     _ = send("ann", "sort of")
     (crossing_reply, answer_reply) = simulate(() => {
@@ -2504,7 +2450,7 @@ test "whatever fails in an exchange, it stays hidden and a confirmed message arr
 }
 
 test "whatever fails around a control, it's counted at most once and changes no screen" {
-  with_control(() => {
+  with_study(brisk_with_control, () => {
     (ann, bo) = pair("ann", "bo")
     _ = send("ann", "maybe blue")
     simulate(() => wait(1s))
@@ -2512,8 +2458,7 @@ test "whatever fails around a control, it's counted at most once and changes no 
     wait(2m)
     expect rejoin("ann-again", ann) == "you: maybe blue\n"
     expect rejoin("bo-again", bo) == "partner: maybe blue\n"
-    close("lena")
-    sign_in_researcher("lena")
+    reconnect_researcher()
     count = trials().size
     expect events_of(1) == ["said", "said control"][count]
     expect counts() == ["hedge,0", "quiet,{count}"]
