@@ -24,11 +24,7 @@ const welcome = "* Welcome. Please type your code.\n"
 const paired = "* You have a partner. Type a line to send it, /re and a line to quote their latest "
   + "message, or /end to finish.\n"
 
-const consent = """
-  * Messages may be altered.
-  * Type /agree to take part, or disconnect if you'd rather not.
-
-  """
+const consent = "* Messages may be altered.\n{prompt}"
 
 // Starts the relay on an empty folder, and signs the researcher in on the connection "lena".
 fn with_study(study: StudyFile, scenario: fn()) { with_study_text(study.json(), scenario) }
@@ -63,28 +59,27 @@ fn reconnect_researcher() {
   sign_in_researcher("lena")
 }
 
-// Returns the new volunteer's code.
-fn invite() -> Text {
+data Invitation { number: Text, code: Text }
+
+fn invite() -> Invitation {
   reply = send("lena", "invite")
-  ["OK", _, code] = reply.words().list() else panic("nobody was invited")
-  code
+  ["OK", number, code] = reply.words().list() else panic("nobody was invited")
+  Invitation { number, code }
 }
 
-// Signs a new volunteer in on the named connection and agrees. Returns their number and code.
-fn enroll(connection: Str) -> (Text, Text) {
-  reply = send("lena", "invite")
-  ["OK", id, code] = reply.words().list() else panic("nobody was invited")
-  _ = send(connection, "{code}\n/agree")
-  (id, code)
+// Invites a volunteer, who signs in on the named connection and agrees.
+fn enroll(connection: Str) -> Invitation {
+  invitation = invite()
+  _ = send(connection, "{invitation.code}\n/agree")
+  invitation
 }
 
 // Starts a conversation on two new connections, and returns the volunteers' codes.
 fn pair(a: Str, b: Str) -> (Text, Text) {
-  (a_id, a_code) = enroll(a)
-  (b_id, b_code) = enroll(b)
-  expect send("lena", "pair {a_id} {b_id}").starts_with("OK ")
+  (first, second) = (enroll(a), enroll(b))
+  expect send("lena", "pair {first.number} {second.number}").starts_with("OK ")
   expect receive(a) == paired and receive(b) == paired
-  (a_code, b_code)
+  (first.code, second.code)
 }
 
 // Signs in on a new connection, and returns what's shown of the conversation.
@@ -97,7 +92,7 @@ fn rejoin(connection: Str, code: Str) -> Text {
 
 test "an invitation's code signs a volunteer in, even after a power failure" {
   with_study(slow, () => {
-    codes = [invite(), invite()]
+    codes = [invite().code, invite().code]
     power_loss()
     start([])
     expect send("bo", codes[1]) == "{welcome}* You are volunteer 2.\n{consent}"
@@ -132,7 +127,7 @@ test "a researcher can carry on after a bad command or a full disk" {
 
 test "only /agree gives consent, and it's remembered" {
   with_study(slow, () => {
-    code = invite()
+    code = invite().code
     _ = send("ann", code)
     expect send("ann", each("yes", "", "/agree not")).starts_with("* Type /agree")
     expect send("ann", "/agree").starts_with("* Thank you for agreeing.")
@@ -142,7 +137,7 @@ test "only /agree gives consent, and it's remembered" {
 
 test "/end disconnects a volunteer who hasn't agreed, and their later lines aren't read" {
   with_study(slow, () => {
-    _ = send("ann", invite())
+    _ = send("ann", invite().code)
     expect write_bytes("ann", "/end\n/agree\n", 1s).is_closed()
     expect send("lena", "volunteers").ends_with("1,invited,,,,no\n")
   })
@@ -171,7 +166,7 @@ test "only two volunteers who have agreed and have no partner can be paired" {
     expect send("lena", "pair 3 1") == "ERR already paired\n"
     expect send("lena", "pair 3 3") == "ERR same volunteer\n"
     expect send("lena", "pair 3 -9") == "ERR no such volunteer\n"
-    expect send("cy", "hello?") == "* That wasn't sent, since you have no partner yet.\n"
+    expect send("cy", "hello?") == no_partner
     expect write_bytes("cy", "/end\n", 1s).is_closed()
   })
 }
@@ -205,8 +200,7 @@ test "a message goes to its sender's partner, and to nobody else" {
 test "a line that can't be relayed is refused, and the chat goes on" {
   with_study(slow, () => {
     _ = pair("ann", "bo")
-    expect send("ann", "a".repeat(2_001)) == "* That wasn't sent, since it's over 2,000 bytes.\n"
-    not_text = "* That wasn't sent, since it isn't plain text in UTF-8.\n"
+    expect send("ann", "a".repeat(2_001)) == over_limit
     expect send("ann", "hi\r* The conversation is over.") == not_text
     expect write_bytes("ann", [0xe7, 'a', '\n'], 1s).bytes() == not_text
     expect send("ann", "  ") == ""
@@ -249,14 +243,8 @@ type Stage = invited | waiting | talking | asked | held_back
 test "/end lets a volunteer go at any stage" {
   with_study(slow, () => {
     stage = each(Stage.all)
-    match stage {
-      :invited => _ = send("ann", invite())
-      :waiting => _ = enroll("ann")
-      :talking | :asked | :held_back => _ = pair("ann", "bo")
-    }
-
-    if stage is :asked | :held_back { prompt_question() }
-    expect write_bytes(if stage is :held_back { "bo" } else { "ann" }, "/end\n", 1s).is_closed()
+    _ = reach(stage)
+    _ = last_words(if stage is :asked { each("ann", "bo") } else { "ann" }, "/end\n")
   })
 }
 
@@ -281,11 +269,10 @@ test "a shutdown tells the volunteers, and doesn't wait for them" {
 
 // ## Inserted questions
 
-// Ann uses a phrase, and is asked about it.
-fn prompt_question() {
-  _ = send("ann", "it's sort of blue")
-  expect receive("bo") == "partner: it's sort of blue\n"
-  wait(5s)
+// Ann uses a phrase in her conversation with Bo, and is asked about it after this study's lull.
+fn ask_ann(study: StudyFile) {
+  says("ann", "sort of blue")
+  wait(Duration.from_ms(study.min_lull_ms))
   expect receive("ann") == "partner: sort of?\n"
 }
 
@@ -303,7 +290,7 @@ test "a question comes as soon as the lull is long enough" {
 test "the partner sees nothing of an exchange, and their messages follow it" {
   with_study(slow, () => {
     _ = pair("ann", "bo")
-    prompt_question()
+    ask_ann(slow)
     expect send("bo", "got it") == "you: got it\n"
     expect send("ann", "teal, really") == "you: teal, really\n"
     wait(5s)
@@ -316,15 +303,15 @@ test "the partner sees nothing of an exchange, and their messages follow it" {
 test "an exchange carries on after a power failure" {
   with_study(slow, () => {
     (ann, bo) = pair("ann", "bo")
-    prompt_question()
+    ask_ann(slow)
     _ = send("bo", "got it")
     power_loss()
     start([])
-    expect rejoin("ann-again", ann) == "you: it's sort of blue\npartner: sort of?\n"
+    expect rejoin("ann-again", ann) == "you: sort of blue\npartner: sort of?\n"
     _ = send("ann-again", "teal")
     wait(5s)
     expect receive("ann-again") == "partner: ok\npartner: got it\n"
-    expect rejoin("bo-again", bo) == "partner: it's sort of blue\nyou: got it\n"
+    expect rejoin("bo-again", bo) == "partner: sort of blue\nyou: got it\n"
   })
 }
 
@@ -363,7 +350,7 @@ test "a tie between conditions goes either way" {
       wait(6s)
 
       // After an even number of questions, the two conditions are level.
-      question = table_of<ExportRow>("lena", "export {i + 1}")[1]
+      question = export_of(i + 1)[1]
       if i % 2 == 0 { questions.add(question.condition) }
       _ = send("lena", "end {i + 1}")
     }
@@ -408,7 +395,7 @@ fn sent_to_others(answer: Str) -> List<Text> {
   with_study(slow, () => {
     (ann, bo) = pair("ann", "bo")
     _ = pair("cy", "di")
-    prompt_question()
+    ask_ann(slow)
     expect send("ann", answer) == "you: {shown}\n"
     for line in ["", "got it\n", "/re yes\n", "/agree\n", "a\tb\n", "{"a".repeat(2_001)}\n"] {
       note(edit log, "bo", line)
@@ -461,7 +448,7 @@ fn debrief_of(lines: [Str]) -> Text {
 
 // Ann answers a question while Bo's message is held.
 fn have_exchange() {
-  prompt_question()
+  ask_ann(slow)
   _ = send("bo", "got it")
   _ = send("ann", `"teal", really`)
   wait(5s)
@@ -474,7 +461,7 @@ test "at the end, both volunteers see every change, even one who had left" {
     have_exchange()
     close("bo")
     expect send("ann", "/end") == debrief_of([
-      "  you: it's sort of blue",
+      "  you: sort of blue",
       "! sent to you, as if from your partner: sort of?",
       "! written by your partner, and held back: got it",
       `! written by you, and hidden from your partner: "teal", really`,
@@ -482,8 +469,8 @@ test "at the end, both volunteers see every change, even one who had left" {
       "! passed on to you, 5.1 s late: got it",
     ])
     expect send("bo", bo)
-      == "{welcome}* You are volunteer 2.\npartner: it's sort of blue\nyou: got it\n" + debrief_of([
-        "  partner: it's sort of blue",
+      == "{welcome}* You are volunteer 2.\npartner: sort of blue\nyou: got it\n" + debrief_of([
+        "  partner: sort of blue",
         "! sent to your partner, as if from you: sort of?",
         "! written by you, and held back: got it",
         `! written by your partner, and hidden from you: "teal", really`,
@@ -507,7 +494,7 @@ test "signing in after the end doesn't invite a message" {
 test "signing in says that there's a partner exactly if a message would then be sent" {
   with_study(slow, () => {
     (ann, bo) = pair("ann", "bo")
-    if each(false, true) { prompt_question() }
+    if each(false, true) { ask_ann(slow) }
     (ender, line) = each(("ann", "/end"), ("bo", "/end"), ("lena", "end 1"), ("lena", "balance"))
     _ = send(ender, line)
     if each(false, true) { start([]) }
@@ -548,14 +535,18 @@ fn table_of<T: csv.Csv + Owned>(connection: Str, command: Str) -> List<T> {
   csv.decode<T>(lines, ',')
 }
 
+fn export_of(conversation: Int) -> List<ExportRow> { table_of("lena", "export {conversation}") }
+
+fn volunteers() -> List<VolunteerRow> { table_of("lena", "volunteers") }
+
 test "the export aligns what each volunteer saw" {
   with_study(slow, () => {
     _ = pair("ann", "bo")
     have_exchange()
     _ = send("lena", "end 1")
-    rows = table_of<ExportRow>("lena", "export 1")
+    rows = export_of(1)
     expect rows.map(row => "{row.event} | {row.a_saw} | {row.b_saw}") == [
-      "said | you: it's sort of blue | partner: it's sort of blue",
+      "said | you: sort of blue | partner: sort of blue",
       "question | partner: sort of? | ",
       "held |  | you: got it",
       `answer | you: "teal", really | `,
@@ -574,10 +565,10 @@ test "an export has its own conversation's entries, numbered, with each question
   with_study(slow, () => {
     _ = pair("ann", "bo")
     _ = pair("cy", "di")
-    prompt_question()
+    ask_ann(slow)
     _ = send("di", "hello\nthat THING")
     wait(6s)
-    rows = table_of<ExportRow>("lena", "export 2")
+    rows = export_of(2)
     expect rows.map(
       row => "{row.conversation}.{row.entry} {row.condition}/{row.phrase} {row.b_saw}"
     ) == ["2.1 / you: hello", "2.2 / you: that THING", "2.3 vague/thing partner: what thing?"]
@@ -591,7 +582,7 @@ test "the researcher can see where each volunteer has got to" {
     _ = send("ann", "/end")
     _ = enroll("ed")
     _ = invite()
-    rows = table_of<VolunteerRow>("lena", "volunteers")
+    rows = volunteers()
     expect rows.map(row => "{row.status} {row.conversation else 0}{row.side}")
       == ["finished 1a", "finished 1b", "talking 2a", "talking 2b", "waiting 0", "invited 0"]
   })
@@ -612,10 +603,10 @@ fn ExportRow.at(self) -> Moment { time.parse(@time) else panic("the export has a
 test "with no answer pause, an exchange ends with its answer" {
   with_study(StudyFile { ..slow, answer_pause_ms: 0 }, () => {
     _ = pair("ann", "bo")
-    prompt_question()
+    ask_ann(slow)
     expect send("ann", "teal") == "you: teal\npartner: ok\n"
     _ = send("bo", "got it")
-    rows = table_of<ExportRow>("lena", "export 1")
+    rows = export_of(1)
     expect rows.map(row => row.event) == ["said", "question", "answer", "acknowledgement", "said"]
     expect rows[3].at() == rows[2].at()
   })
@@ -624,10 +615,10 @@ test "with no answer pause, an exchange ends with its answer" {
 test "with no time to hold a message, it's released at once" {
   with_study(StudyFile { ..slow, max_hold_ms: 0 }, () => {
     _ = pair("ann", "bo")
-    prompt_question()
+    ask_ann(slow)
     _ = send("bo", "got it")
     expect receive("ann") == "partner: got it\n"
-    expect table_of<ExportRow>("lena", "export 1")[3].held_ms == 0
+    expect export_of(1)[3].held_ms == 0
   })
 }
 
@@ -635,7 +626,7 @@ test "with no lull, a question comes with its phrase" {
   with_study(StudyFile { ..slow, min_lull_ms: 0 }, () => {
     _ = pair("ann", "bo")
     expect send("ann", "sort of") == "you: sort of\npartner: sort of?\n"
-    rows = table_of<ExportRow>("lena", "export 1")
+    rows = export_of(1)
     expect rows[1].at() == rows[0].at()
   })
 }
@@ -644,13 +635,13 @@ test "an exchange ends at its hundredth held message, even if a timer has run si
   with_study(slow, () => {
     _ = pair("ann", "bo")
     _ = pair("cy", "di")
-    prompt_question()
+    ask_ann(slow)
     _ = send("bo", "first")
     _ = send("cy", "hello")
     wait(5s)
     _ = send("bo", "more\n".repeat(110))
     wait(2s)
-    rows = table_of<ExportRow>("lena", "export 1")
+    rows = export_of(1)
     expect rows[2..].map(row => row.event[..])
       == List.filled(100, "held") + List.filled(100, "released") + List.filled(11, "said")
   })
@@ -659,18 +650,17 @@ test "an exchange ends at its hundredth held message, even if a timer has run si
 test "each timer runs within 20 ms of its time" {
   with_study(slow, () => {
     _ = pair("ann", "bo")
-    prompt_question()
+    ask_ann(slow)
     _ = send("ann", "teal")
     wait(50s)
     _ = send("bo", "well\nthe thing")
     wait(15s)
     _ = send("ann", "hello?")
     wait(21s)
-    rows = table_of<ExportRow>("lena", "export 1")
-    expect rows.map(row => row.event).join(" ")
-      == "said question answer acknowledgement said said question held released"
+    expect events_of(1) == "said question answer acknowledgement said said question held released"
 
     // These are the lull, the answer's pause, the gap and the hold.
+    rows = export_of(1)
     for (from, to, time) in [(0, 1, 5s), (2, 3, 5s), (1, 6, 60s), (7, 8, 20s)] {
       expect time <= rows[to].at() - rows[from].at() <= time + 20ms
     }
@@ -689,7 +679,7 @@ test "a question is on time even if it falls due before one that's already being
     wait(Duration.from_ms(each(0, 300, 600)))
     _ = send("ann", "sort of")
     wait(2s)
-    rows = table_of<ExportRow>("lena", "export 1")
+    rows = export_of(1)
     expect 150ms <= rows[1].at() - rows[0].at() <= 170ms
   })
 }
@@ -698,12 +688,12 @@ test "a timer is on time even if it's set while a later one is being waited for"
   with_study(StudyFile { ..slow, answer_pause_ms: 150 }, () => {
     _ = pair("ann", "bo")
     _ = pair("cy", "di")
-    prompt_question()
+    ask_ann(slow)
     _ = send("cy", "hello")
     wait(Duration.from_ms(each(0, 300, 600)))
     _ = send("ann", "teal")
     wait(2s)
-    rows = table_of<ExportRow>("lena", "export 1")
+    rows = export_of(1)
     expect 150ms <= rows[3].at() - rows[2].at() <= 170ms
   })
 }
@@ -727,7 +717,7 @@ test "a question that can't be saved is tried again, about once a second" {
 test "the end of an exchange that can't be saved is tried again" {
   with_study(slow, () => {
     _ = pair("ann", "bo")
-    prompt_question()
+    ask_ann(slow)
     _ = send("bo", "got it")
     set_disk_fault(each(:full, :error))
     wait(30s)
@@ -798,19 +788,11 @@ fn start_again() -> Moment {
   started
 }
 
-// Under the brisk study, Ann is asked a question. Returns both volunteers' codes.
-fn open_exchange() -> (Text, Text) {
-  codes = pair("ann", "bo")
-  expect send("ann", "sort of blue") == "you: sort of blue\n"
-  wait(500ms)
-  expect receive("ann") == "partner: sort of?\n"
-  codes
-}
-
 // Bo's message is held, and then the relay is down for 5 s. Both come back, on new connections.
 // Returns when the relay started.
 fn interrupt_exchange() -> Moment {
-  (ann, bo) = open_exchange()
+  (ann, bo) = pair("ann", "bo")
+  ask_ann(brisk)
   _ = send("bo", "got it")
   kill()
   wait(5s)
@@ -827,7 +809,7 @@ test "an answer is still hidden after an outage that's longer than a message may
     wait(1s)
     expect receive("ann-again") == "partner: oh ok\npartner: got it\n"
     expect receive("bo-again") == ""
-    expect table_of<ExportRow>("lena", "export 1")[5].held_ms is some(ms) and ms > 6_000
+    expect export_of(1)[5].held_ms is some(ms) and ms > 6_000
   })
 }
 
@@ -844,7 +826,8 @@ test "with no answer after an outage, a held message waits its whole time again"
 test "an exchange ends on time if the clock was set back since the relay started" {
   with_study(brisk_with_gap, () => {
     move_clock(-1h)
-    _ = open_exchange()
+    _ = pair("ann", "bo")
+    ask_ann(brisk)
     _ = send("ann", "teal")
     wait(1s)
     expect receive("ann") == "partner: oh ok\n"
@@ -889,7 +872,8 @@ test "however the relay stops, and however often, an exchange gets whole waits o
   outages: Outages,
 ) {
   with_study(brisk_with_gap, () => {
-    _ = open_exchange()
+    _ = pair("ann", "bo")
+    ask_ann(brisk)
     (cy, _) = pair("cy", "di")
     _ = send("cy", "{"a".repeat(2_000)}\n".repeat(100))
     if progress is :crossed | :answered_and_crossed { _ = send("bo", "got it") }
@@ -899,7 +883,7 @@ test "however the relay stops, and however often, an exchange gets whole waits o
     for outage in outages { started = go_through(outage, cy) }
     wait(5s)
 
-    rows = table_of<ExportRow>("lena", "export 1")
+    rows = export_of(1)
     ending = rows.filter(row => row.event is "acknowledgement" | "released")
     (count, whole_wait) = match progress {
       :unanswered => (0, forever)
@@ -932,8 +916,9 @@ fn type_ahead(connection: Str, lines: Str) {
 
 test "an answer that's sent during a freeze, or just after it, is hidden" {
   with_study(brisk, () => {
-    _ = open_exchange()
-    expect send("bo", "got it") == "partner: sort of blue\nyou: got it\n"
+    _ = pair("ann", "bo")
+    ask_ann(brisk)
+    expect send("bo", "got it") == "you: got it\n"
     resumes = freeze(5s)
     sleep_until(resumes, each(-4_000, 300))
     type_ahead("ann", "I mean\nmore like teal")
@@ -946,13 +931,14 @@ test "an answer that's sent during a freeze, or just after it, is hidden" {
           + "\"you: I mean\tyou: more like teal\",1,,"
       ),
     ]
-    expect table_of<ExportRow>("lena", "export 1")[6].held_ms is some(ms) and ms >= 6_000
+    expect export_of(1)[6].held_ms is some(ms) and ms >= 6_000
   })
 }
 
 test "with no answer after a freeze, a held message waits its whole time again" {
   with_study(brisk, () => {
-    _ = open_exchange()
+    _ = pair("ann", "bo")
+    ask_ann(brisk)
     _ = send("bo", "got it")
     resumes = freeze(5s)
     sleep_until(resumes, 2_000)
@@ -964,24 +950,26 @@ test "with no answer after a freeze, a held message waits its whole time again" 
 
 test "being idle isn't a freeze" {
   with_study(brisk, () => {
-    _ = open_exchange()
+    _ = pair("ann", "bo")
+    ask_ann(brisk)
     wait(each(0s, 10s))
     _ = send("bo", "got it")
     wait(3s)
     expect receive("ann") == "partner: got it\n"
-    expect table_of<ExportRow>("lena", "export 1")[3].held_ms is some(ms) and 3_000 <= ms <= 3_020
+    expect export_of(1)[3].held_ms is some(ms) and 3_000 <= ms <= 3_020
   })
 }
 
 test "a freeze between two lines of an answer doesn't end it" {
   with_study(brisk, () => {
-    _ = open_exchange()
+    _ = pair("ann", "bo")
+    ask_ann(brisk)
     expect send("ann", "I mean") == "you: I mean\n"
     sleep_until(freeze(2_500ms), 300)
     expect send("ann", "more like teal") == "you: more like teal\n"
     wait(2s)
     expect receive("ann") == "partner: oh ok\n"
-    expect receive("bo") == "partner: sort of blue\n"
+    expect receive("bo") == ""
   })
 }
 
@@ -999,7 +987,8 @@ test "whatever the relay is doing when it freezes, an exchange gets whole waits 
 ) {
   with_study(brisk, () => {
     _ = pair("cy", "di")
-    _ = open_exchange()
+    _ = pair("ann", "bo")
+    ask_ann(brisk)
     held = Clock.now()
     _ = send("bo", "got it")
     set_disk_fault(:slow(Duration.from_ms(case.save_ms)))
@@ -1015,7 +1004,7 @@ test "whatever the relay is doing when it freezes, an exchange gets whole waits 
     sleep_until(resumes, 5_000)
 
     whole_wait = if case.sender is some(:a) { 1s } else { 3s }
-    released = table_of<ExportRow>("lena", "export 2").first_where(row => row.event == "released")
+    released = export_of(2).first_where(row => row.event == "released")
       else panic("the exchange never ended")
     expect whole_wait - 1ms <= released.at() - resumes
     expect released.at() - resumes <= whole_wait + Duration.from_ms(case.save_ms) + 30ms
@@ -1026,7 +1015,8 @@ test "whatever the relay is doing when it freezes, an exchange gets whole waits 
 test "an exchange gets whole waits after the machine has been asleep" {
   with_study(brisk, () => {
     wait(5s)
-    _ = open_exchange()
+    _ = pair("ann", "bo")
+    ask_ann(brisk)
     _ = send("bo", "got it")
     wait(Duration.from_ms(each(0, 300, 600, 2_500)))
     move_clock(each(2s, 5s, 1h))
@@ -1042,7 +1032,8 @@ test "an exchange gets whole waits after the machine has been asleep" {
 test "a slow disk isn't a freeze" {
   with_study(StudyFile { ..brisk, max_hold_ms: 10_000 }, () => {
     _ = pair("cy", "di")
-    _ = open_exchange()
+    _ = pair("ann", "bo")
+    ask_ann(brisk)
     held = Clock.now()
     _ = send("bo", "got it")
     set_disk_fault(:slow(2_200ms))
@@ -1050,20 +1041,14 @@ test "a slow disk isn't a freeze" {
     sleep_until(held, each(5_000, 9_000, 10_500))
     type_ahead("bo", "still there?")
     sleep_until(held, 20_000)
-    expect table_of<ExportRow>("lena", "export 2")
-          .first_where(row => row.event == "released")?.held_ms
-        is some(ms)
+    expect export_of(2).first_where(row => row.event == "released")?.held_ms is some(ms)
       and 10_000 <= ms <= 15_500
   })
 }
 
 // ## Volunteers who aren't connected
 
-fn who_is_connected() -> List<Text> {
-  table_of<VolunteerRow>("lena", "volunteers").map(row => row.connected)
-}
-
-fn hedge_count() -> Text { send("lena", "balance").lines()[2] }
+fn who_is_connected() -> List<Text> { volunteers().map(row => row.connected) }
 
 test "a volunteer who has gone isn't asked, even if they return within the lull" {
   with_study(brisk_with_gap, () => {
@@ -1074,15 +1059,15 @@ test "a volunteer who has gone isn't asked, even if they return within the lull"
     sleep_until(sent, 1_200)
     expect rejoin("ann", ann) == "you: sort of red\n"
     sleep_until(sent, 3_000)
-    expect table_of<ExportRow>("lena", "export 1").map(row => row.event) == ["said"]
-    expect hedge_count() == "hedge,0"
+    expect events_of(1) == "said"
+    expect balance() == ["hedge,0"]
 
     _ = send("bo", "hello?")
     expect receive("ann") == "partner: hello?\n"
     expect send("ann", "sort of pink") == "you: sort of pink\n"
     wait(400ms)
     expect receive("ann") == "partner: sort of?\n"
-    expect hedge_count() == "hedge,1"
+    expect balance() == ["hedge,1"]
   })
 }
 
@@ -1103,7 +1088,7 @@ test "the researcher can see who is connected, at any stage and after a restart"
   with_study(slow, () => {
     _ = pair("ann", "bo")
     _ = enroll("cy")
-    _ = send("di", invite())
+    _ = send("di", invite().code)
     _ = invite()
     expect who_is_connected() == ["yes", "yes", "yes", "yes", "no"]
     expect send("lena", "volunteers").lines()[1]
@@ -1160,9 +1145,8 @@ test "a question is asked and counted exactly if its volunteer is connected when
     if not is_up { _ = start_again() }
     _ = rejoin("speaker-later", speaker)
     wait(6s)
-    expect table_of<ExportRow>("lena", "export 1").map(row => row.event[..])
-      == if was_there { ["said", "question"] } else { ["said"] }
-    expect hedge_count() == if was_there { "hedge,1" } else { "hedge,0" }
+    expect events_of(1) == if was_there { "said question" } else { "said" }
+    expect balance() == [if was_there { "hedge,1" } else { "hedge,0" }, "vague,0"]
   })
 }
 
@@ -1179,7 +1163,7 @@ test "a late question still needs its volunteer to be there, and to have been th
     wait(1s)
     set_disk_fault(:ok)
     wait(10s)
-    expect hedge_count() == if leaves { "hedge,0" } else { "hedge,1" }
+    expect balance() == [if leaves { "hedge,0" } else { "hedge,1" }, "vague,0"]
   })
 }
 
@@ -1200,7 +1184,7 @@ fn last_words(connection: Str, text: Str) -> Text {
 // Ann and Bo are waiting, and Ann leaves, with two connections open. Returns her code, and when she
 // agreed.
 fn ann_leaves() -> (Text, Text) {
-  (_, ann) = enroll("ann")
+  ann = enroll("ann").code
   _ = enroll("bo")
   _ = send("ann-too", ann)
   waiting = row_of(1)
@@ -1249,7 +1233,7 @@ test "whatever a volunteer does, they're paired only if they've agreed since the
   moves: Moves,
 ) {
   with_study(slow, () => {
-    ann = invite()
+    ann = invite().code
     _ = enroll("bo")
     var status = "invited", open = Set<Text>()
     for move in moves {
@@ -1286,7 +1270,7 @@ test "whatever a volunteer does, they're paired only if they've agreed since the
       }
 
       wait(100ms)
-      row = table_of<VolunteerRow>("lena", "volunteers")[0]
+      row = volunteers()[0]
       expect row.status == status and (row.connected == "no") == open.is_empty()
     }
 
@@ -1317,7 +1301,7 @@ test "/end that races with a pairing either stops it or ends its conversation" {
         },
       )
 
-      statuses = table_of<VolunteerRow>("lena", "volunteers").map(row => row.status)
+      statuses = volunteers().map(row => row.status)
       if reply == "OK 1\n" {
         expect statuses == ["finished", "finished"] and ann_saw.ends_with("{debrief.closing}\n")
       } else {
@@ -1333,7 +1317,7 @@ test "/end that races with a pairing either stops it or ends its conversation" {
 
 test "a volunteer who is told that they've left has left, whatever their other connection sends" {
   with_study(slow, () => {
-    ann = invite()
+    ann = invite().code
     for name in ["ann", "ann-too"] { _ = send(name, ann) }
     set_disk_fault(:slow(20ms))
     began = Clock.now()
@@ -1359,7 +1343,7 @@ test "other people's trials don't repeat the consent prompt" {
   is_control = each(false, true)
   with_study(StudyFile { ..brisk, conditions: [if is_control { quiet } else { hedge }] }, () => {
     _ = pair("ann", "bo")
-    cy = invite()
+    cy = invite().code
     expect send("cy", cy) == "{welcome}* You are volunteer 3.\n{consent}"
     say_and_pause("ann", "sort of blue")
     say_and_pause("ann", "teal")
@@ -1386,12 +1370,12 @@ type Doings = List<Doing> where it.size <= 10
 test "until a volunteer is paired, they're sent nothing for what other people do" (doings: Doings) {
   with_study(brisk_with_control, () => {
     _ = pair("ann", "bo")
-    _ = send("reading", invite())
+    _ = send("reading", invite().code)
     _ = enroll("waiting")
-    (_, code) = enroll("gone")
+    code = enroll("gone").code
     _ = last_words("gone", "/end\n")
     _ = send("returned", code)
-    _ = write_bytes("typing", "{invite()}\n/agr", 1s)
+    _ = write_bytes("typing", "{invite().code}\n/agr", 1s)
 
     for i, doing in doings {
       match doing {
@@ -1401,7 +1385,7 @@ test "until a volunteer is paired, they're sent nothing for what other people do
         :bo_replies => _ = send("bo", "/re got it")
         :pause => wait(1_500ms)
         :join => _ = pair("a{i}", "b{i}")
-        :leave => _ = send("c{i}", "{invite()}\n/agree\n/end")
+        :leave => _ = send("c{i}", "{invite().code}\n/agree\n/end")
         :finish => _ = send("lena", "end 1")
       }
     }
@@ -1414,7 +1398,7 @@ test "until a volunteer is paired, they're sent nothing for what other people do
 
 test "each line at the consent prompt gets the prompt once, on its own connection" {
   with_study(slow, () => {
-    code = invite()
+    code = invite().code
     for name in ["cy", "cy-too"] { _ = send(name, code) }
     line = each("yes", "", "a\tb", "a".repeat(2_001), "/agree")
     if line == "/agree" { set_disk_fault(:full) }
@@ -1444,22 +1428,23 @@ test "a fifth sign-in closes the oldest connection, and the trial that's coming 
     }
 
     for name in ["ann-4", "ann-5"] { expect receive(name) == "partner: sort of?\n" }
-    row = table_of<VolunteerRow>("lena", "volunteers")[0]
+    row = volunteers()[0]
     expect row.status == "talking" and row.connected == "yes"
     expect receive("bo") == "partner: sort of blue\n"
   })
 }
 
-// Brings Ann to this stage on the connection "ann", and returns her code.
+// Brings Ann to this stage on the connection "ann", under the slow study, and returns her code.
 fn reach(stage: Stage) -> Text {
-  if stage is :invited | :waiting {
-    code = invite()
-    _ = send("ann", if stage is :waiting { "{code}\n/agree" } else { code })
+  if stage is :waiting { return enroll("ann").code }
+  if stage is :invited {
+    code = invite().code
+    _ = send("ann", code)
     return code
   }
 
   (ann, _) = pair("ann", "bo")
-  if stage is :asked { prompt_question() }
+  if stage is :asked { ask_ann(slow) }
   if stage is :held_back {
     _ = send("bo", "sort of")
     wait(5s)
@@ -1575,11 +1560,10 @@ fn say_and_pause(connection: Str, text: Str) {
   sleep_until(sent, 1_000)
 }
 
-fn counts() -> List<Text> { send("lena", "balance").lines()[2..].map(line => Text(line)) }
+// Each condition's row, such as "hedge,1".
+fn balance() -> List<Text> { send("lena", "balance").lines()[2..].map(line => Text(line)) }
 
-fn events_of(conversation: Int) -> Text {
-  table_of<ExportRow>("lena", "export {conversation}").map(row => row.event).join(" ")
-}
+fn events_of(conversation: Int) -> Text { export_of(conversation).map(row => row.event).join(" ") }
 
 test "a control is recorded and counted, but is on no screen and in no debrief" {
   with_study(brisk_with_control, () => {
@@ -1594,10 +1578,10 @@ test "a control is recorded and counted, but is on no screen and in no debrief" 
       == "partner: =teal, I think\n"
         + debrief_of(["  partner: maybe blue", "  you: which blue?", "  partner: =teal, I think"])
 
-    rows = table_of<ExportRow>("lena", "export 1")
+    rows = export_of(1)
     expect send("lena", "export 1").lines()[3] == "1,2,{rows[1].time},control,quiet,maybe,,,"
     expect 500ms <= rows[1].at() - rows[0].at() <= 520ms
-    expect counts() == ["hedge,0", "quiet,1"]
+    expect balance() == ["hedge,0", "quiet,1"]
   })
 }
 
@@ -1658,7 +1642,7 @@ test "a control needs a lull, and a volunteer who is connected" {
     expect send("ann", "maybe red").ends_with("you: maybe red\n")
     close("ann")
     wait(3s)
-    expect counts() == ["hedge,0", "quiet,0"] and trials() == []
+    expect balance() == ["hedge,0", "quiet,0"] and trials() == []
   })
 }
 
@@ -1679,7 +1663,7 @@ test "twenty conversations that use a shared phrase at once are split evenly" {
     wait(1s)
     screens = tasks.map(speakers, name => receive(name))
     expect screens.sorted() == List.filled(10, Text("")) + List.filled(10, "partner: sort of?\n")
-    expect counts() == ["hedge,10", "quiet,10"]
+    expect balance() == ["hedge,10", "quiet,10"]
     expect table_of<TrialRow>("lena", "trials").map(row => "{row.conversation} {row.outcome}")
       == List.filled_by(20, i => "{i + 1} {if screens[i] == "" { "control" } else { "open" }}")
   })
@@ -1851,7 +1835,7 @@ fn trials(command: Str = "trials") -> List<Text> {
 // Fills in a row from the export. TIME is its entry's time, and <n> is the ms from that to entry n.
 fn timed(row: Str) -> Text {
   [conversation, number, ..] = row.split(',').list() else panic("the row is too short")
-  entries = table_of<ExportRow>("lena", "export {conversation}")
+  entries = export_of(conversation.to_int() else panic("the row has no conversation"))
   trial =
     entries.first_where(entry => "{entry.entry}" == number) else panic("there's no such entry")
   var filled = row.replace("TIME", trial.time)
@@ -1917,7 +1901,8 @@ test "what's said after the next trial isn't a trial's next message" {
 
 test "a question is unanswered if its exchange ends with no line captured" {
   with_study(brisk, () => {
-    _ = open_exchange()
+    _ = pair("ann", "bo")
+    ask_ann(brisk)
     _ = send("bo", "got it")
     wait(3s)
     expect send("ann", "I meant teal") == "partner: got it\nyou: I meant teal\n"
@@ -1955,7 +1940,8 @@ test "trials are listed by conversation, and one conversation's can be asked for
 
 test "an answered question is no longer open, even if its end leaves no entry" {
   with_study(StudyFile { ..brisk, acknowledgement: none }, () => {
-    _ = open_exchange()
+    _ = pair("ann", "bo")
+    ask_ann(brisk)
     _ = send("ann", `"teal", really`)
     for outcome in ["open", "answered"] {
       expect trials() == [
@@ -1988,7 +1974,8 @@ test "a trial's durations include an outage" {
 
 test "the table shows one moment, however much is said while it's being sent" {
   with_study(brisk, () => {
-    _ = open_exchange()
+    _ = pair("ann", "bo")
+    ask_ann(brisk)
     for _ in 0..200 { _ = send("ann", "a".repeat(2_000)) }
     _ = pair("cy", "di")
     say_and_pause("cy", "sort of red")
@@ -2008,16 +1995,11 @@ test "the table shows one moment, however much is said while it's being sent" {
 
 // ## Replies
 
+const not_text = "* That wasn't sent, since it isn't plain text in UTF-8.\n"
+const no_partner = "* That wasn't sent, since you have no partner yet.\n"
 const no_text = "* That wasn't sent, since it has no text.\n"
 const nothing_to_quote = "* That wasn't sent, since there's nothing to reply to.\n"
 const over_limit = "* That wasn't sent, since it's over 2,000 bytes.\n"
-
-fn with_ann_and_bo(scenario: fn()) {
-  with_study(brisk, () => {
-    _ = pair("ann", "bo")
-    scenario()
-  })
-}
 
 // Ann or Bo types `line`, and both of them are shown `message`.
 fn relays(sender: Str, line: Str, message: Str) {
@@ -2028,7 +2010,8 @@ fn relays(sender: Str, line: Str, message: Str) {
 fn says(sender: Str, message: Str) { relays(sender, message, message) }
 
 test "a reply quotes the partner's latest message, and isn't a change" {
-  with_ann_and_bo(() => {
+  with_study(brisk, () => {
+    _ = pair("ann", "bo")
     says("ann", "is it blue?")
     says("ann", "is it round?")
     says("bo", "hm")
@@ -2049,12 +2032,13 @@ test "a reply quotes the partner's latest message, and isn't a change" {
       "  partner: [re: yes] good",
     ])
     expect events_of(1) == "said said said said said ended"
-    expect table_of<ExportRow>("lena", "export 1")[3].a_saw == "partner: [re: is it round?] yes"
+    expect export_of(1)[3].a_saw == "partner: [re: is it round?] yes"
   })
 }
 
 test "a long message is quoted by its first 40 characters" {
-  with_ann_and_bo(() => {
+  with_study(brisk, () => {
+    _ = pair("ann", "bo")
     says("ann", "the tall one beside the window on the left side")
     relays("bo", "/re got it", "[re: the tall one beside the window on the le...] got it")
     forty = "\u{e9}".repeat(40)
@@ -2066,7 +2050,8 @@ test "a long message is quoted by its first 40 characters" {
 }
 
 test "a reply needs text and something to quote, and only /re makes one" {
-  with_ann_and_bo(() => {
+  with_study(brisk, () => {
+    _ = pair("ann", "bo")
     says("ann", "hi")
     expect send("ann", "/re hello?") == nothing_to_quote
     expect send("ann", "/re") == no_text
@@ -2079,10 +2064,10 @@ test "a reply needs text and something to quote, and only /re makes one" {
 }
 
 test "a reply's text is unchanged, and has to be plain" {
-  with_ann_and_bo(() => {
+  with_study(brisk, () => {
+    _ = pair("ann", "bo")
     says("ann", " hi ")
     relays("bo", "\u{a0}/re  /re ça ] ", "[re:  hi ]  /re ça ] ")
-    not_text = "* That wasn't sent, since it isn't plain text in UTF-8.\n"
     for line in ["/re a\rb", "/re\tyes", "/re \tyes"] { expect send("bo", line) == not_text }
     expect write_bytes("bo", concat(["/re ", [0xe7], "a\n"]), 1s).bytes() == not_text
     relays("ann", "/re ok", "[re:  /re ça ] ] ok")
@@ -2090,7 +2075,8 @@ test "a reply's text is unchanged, and has to be plain" {
 }
 
 test "the limit on a message includes its quotation" {
-  with_ann_and_bo(() => {
+  with_study(brisk, () => {
+    _ = pair("ann", "bo")
     says("ann", "hi")
     relays("bo", "/re {"x".repeat(1_991)}", "[re: hi] {"x".repeat(1_991)}")
     expect send("bo", "/re {"x".repeat(each(1_992, 1_997, 5_000))}") == over_limit
@@ -2099,7 +2085,8 @@ test "the limit on a message includes its quotation" {
 }
 
 test "spaces before /re don't count toward the limit, though they do in any other line" {
-  with_ann_and_bo(() => {
+  with_study(brisk, () => {
+    _ = pair("ann", "bo")
     says("ann", "hi")
     indent = each(" ", "\u{3000}").repeat(each(10, 2_000, 2_001, 9_000))
     longest = "x".repeat(1_991)
@@ -2115,11 +2102,12 @@ test "spaces before /re don't count toward the limit, though they do in any othe
 }
 
 test "only a reply's own words are searched for phrases" {
-  with_ann_and_bo(() => {
+  with_study(brisk, () => {
+    _ = pair("ann", "bo")
     says("ann", "sort of blue")
     relays("bo", "/re which blue?", "[re: sort of blue] which blue?")
     wait(3s)
-    expect receive("ann") == "" and receive("bo") == "" and counts() == ["hedge,0"]
+    expect receive("ann") == "" and receive("bo") == "" and balance() == ["hedge,0"]
     relays("ann", "/re sort of teal", "[re: which blue?] sort of teal")
     wait(500ms)
     expect receive("ann") == "partner: sort of?\n"
@@ -2132,7 +2120,8 @@ test "only a reply's own words are searched for phrases" {
 }
 
 test "a line that's typed to look like a reply is all its author's own" {
-  with_ann_and_bo(() => {
+  with_study(brisk, () => {
+    _ = pair("ann", "bo")
     says("ann", "[re: x] y")
     relays("bo", "/re z", "[re: [re: x] y] z")
     says("ann", "[re: sort of] hm")
@@ -2227,10 +2216,10 @@ test "replies in an exchange are in the debrief and in trials as they were on th
 test "before pairing, /re is treated as a message is" {
   with_study(slow, () => {
     line = each("/re", "/re yes")
-    _ = send("ann", invite())
+    _ = send("ann", invite().code)
     expect send("ann", line) == prompt
     _ = send("ann", "/agree")
-    expect send("ann", line) == "* That wasn't sent, since you have no partner yet.\n"
+    expect send("ann", line) == no_partner
   })
 }
 
@@ -2321,7 +2310,7 @@ fn compare_with_model(timing: Timing, has_control: Bool, turns: [Turn]) -> Int {
     }
 
     for i, model in models {
-      rows = table_of<ExportRow>("lena", "export {i + 1}")
+      rows = export_of(i + 1)
       check_times(rows, model, began)
       trials += rows.count(row => row.event is "question" | "control")
     }
@@ -2375,17 +2364,18 @@ const old_codes = [
   ("di", "f7bd43d055bdaf82b8496b1f3f5e55e3"),
 ]
 
-// Starts the relay on that folder, and returns what each volunteer is shown as they sign in.
-fn start_on_old_data() -> List<Text> {
+// Starts the relay on a folder that has these files, with the study that it was begun under.
+fn start_on(files: [(Str, [u8])], study: StudyFile) {
   kill()
-  for (name, bytes) in old_files { write_file("old/{name}", bytes) }
+  for (name, bytes) in files { write_file("old/{name}", bytes) }
+  write_file("study.json", study.json())
   start(["DATA=old"])
-  old_codes.map(((name, code)) => rejoin(name, code))
 }
 
 test "conversations from before there were replies carry on, and can be quoted" {
   with_study(brisk, () => {
-    expect start_on_old_data() == [
+    start_on(old_files, brisk)
+    expect old_codes.map(((name, code)) => rejoin(name, code)) == [
       "you: left or right?\n",
       "partner: left or right?\n",
       "you: sort of blue\npartner: sort of?\nyou: teal\n",
@@ -2404,10 +2394,7 @@ const placeholder_files = embed "../test/with_placeholder/"
 
 test "a folder that was begun with braces in its acknowledgement carries on as it was" {
   with_study(slow, () => {
-    kill()
-    for (name, bytes) in placeholder_files { write_file("old/{name}", bytes) }
-    write_file("study.json", StudyFile { ..brisk, acknowledgement: `ah, {phrase}, ok` }.json())
-    start(["DATA=old"])
+    start_on(placeholder_files, StudyFile { ..brisk, acknowledgement: `ah, {phrase}, ok` })
     expect rejoin("ann", "b2d2d48e3226d1f1ddda559f2d6fbdb7") == ""
     say_and_pause("ann", "sort of blue")
     expect send("ann", "teal") == "partner: sort of?\nyou: teal\n"
@@ -2461,6 +2448,6 @@ test "whatever fails around a control, it's counted at most once and changes no 
     reconnect_researcher()
     count = trials().size
     expect events_of(1) == ["said", "said control"][count]
-    expect counts() == ["hedge,0", "quiet,{count}"]
+    expect balance() == ["hedge,0", "quiet,{count}"]
   })
 }
