@@ -1,92 +1,34 @@
 // These tests run the real main on a simulated network, disk and clock.
-import csv
 import json
 import random
 import tasks
-import time
 import server/scenarios {
-  checkpoint, close, kill, main_host, move_clock, send_sigterm, power_loss, set_disk_fault, start,
-  wait, write_bytes, write_bytes_until, write_file,
+  checkpoint, close, kill, move_clock, power_loss, send_sigterm, set_disk_fault, start, wait,
+  write_bytes, write_bytes_until, write_file,
 }
 import ./debrief
 import ./events { Side }
 import ./model { Model, Timing, Word }
-import ./scenes/helpers/studies {
-  ConditionFile, StudyFile, brisk, brisk_with_control, brisk_with_gap, hedge, quiet, slow,
-}
 import ./study { Condition }
+import ./scenes/helpers/notices {
+  consent, debrief_of, farewell, no_partner, no_text, not_text, nothing_to_quote, over_limit,
+  paired, prompt, thanks, welcome,
+}
+import ./scenes/helpers/people {
+  ask_ann, enroll, have_exchange, invite, pair, reach, rejoin, relays, say_and_pause, says, Stage,
+}
+import ./scenes/helpers/relay {
+  freeze, last_words, receive, reconnect_researcher, restarts_with, send, sign_in_researcher,
+  sleep_until, start_again, type_ahead, with_study, with_study_text,
+}
+import ./scenes/helpers/studies {
+  brisk, brisk_with_control, brisk_with_gap, ConditionFile, hedge, quiet, slow, StudyFile,
+}
+import ./scenes/helpers/tables {
+  balance, events_of, export_of, ExportRow, table_of, timed, TrialRow, trials, volunteers,
+}
 
 with scenarios
-
-const token = "a-token-of-sixteen-bytes-or-more"
-const welcome = "* Welcome. Please type your code.\n"
-
-const paired = "* You have a partner. Type a line to send it, /re and a line to quote their latest "
-  + "message, or /end to finish.\n"
-
-const consent = "* Messages may be altered.\n{prompt}"
-
-// Starts the relay on an empty folder, and signs the researcher in on the connection "lena".
-fn with_study(study: StudyFile, scenario: fn()) { with_study_text(study.json(), scenario) }
-
-fn with_study_text(study: Str, scenario: fn()) {
-  scenarios.run(
-    main,
-    settings: ["--listen", "127.0.0.1:8090", "--study", "study.json", "RESEARCHERS=lena:{token}"],
-    files: [("study.json", study)],
-    () => {
-      sign_in_researcher("lena")
-      scenario()
-    },
-  )
-}
-
-// Sends a line on the named connection, which stays open, and returns what comes back.
-fn send(connection: Str, line: Str) -> Text {
-  write_bytes(connection, "{line}\n", 1s).bytes().utf8_lossy()
-}
-
-// Returns what has arrived on a connection.
-fn receive(connection: Str) -> Text { write_bytes(connection, "", 100ms).bytes().utf8_lossy() }
-
-fn sign_in_researcher(connection: Str) {
-  expect send(connection, "researcher {token}") == "{welcome}OK\n"
-}
-
-// Signs "lena" in again, once a stop has ended her connection.
-fn reconnect_researcher() {
-  close("lena")
-  sign_in_researcher("lena")
-}
-
-data Invitation { number: Text, code: Text }
-
-fn invite() -> Invitation {
-  reply = send("lena", "invite")
-  ["OK", number, code] = reply.words().list() else panic("nobody was invited")
-  Invitation { number, code }
-}
-
-// Invites a volunteer, who signs in on the named connection and agrees.
-fn enroll(connection: Str) -> Invitation {
-  invitation = invite()
-  _ = send(connection, "{invitation.code}\n/agree")
-  invitation
-}
-
-// Starts a conversation on two new connections, and returns the volunteers' codes.
-fn pair(a: Str, b: Str) -> (Text, Text) {
-  (first, second) = (enroll(a), enroll(b))
-  expect send("lena", "pair {first.number} {second.number}").starts_with("OK ")
-  expect receive(a) == paired and receive(b) == paired
-  (first.code, second.code)
-}
-
-// Signs in on a new connection, and returns what's shown of the conversation.
-fn rejoin(connection: Str, code: Str) -> Text {
-  reply = send(connection, code)
-  reply.cut_text(paired).1 else panic("the volunteer has no partner")
-}
 
 // ## Signing in
 
@@ -238,8 +180,6 @@ test "a volunteer or the researcher can end a conversation for both" {
   })
 }
 
-type Stage = invited | waiting | talking | asked | held_back
-
 test "/end lets a volunteer go at any stage" {
   with_study(slow, () => {
     stage = each(Stage.all)
@@ -268,13 +208,6 @@ test "a shutdown tells the volunteers, and doesn't wait for them" {
 }
 
 // ## Inserted questions
-
-// Ann uses a phrase in her conversation with Bo, and is asked about it after this study's lull.
-fn ask_ann(study: StudyFile) {
-  says("ann", "sort of blue")
-  wait(Duration.from_ms(study.min_lull_ms))
-  expect receive("ann") == "partner: sort of?\n"
-}
 
 test "a question comes as soon as the lull is long enough" {
   with_study(slow, () => {
@@ -442,19 +375,6 @@ test "the others are sent the same bytes at each step, whatever a hidden answer 
 
 // ## The debrief
 
-fn debrief_of(lines: [Str]) -> Text {
-  "* {debrief.heading}\n{lines.join("\n")}\n* {debrief.closing}\n"
-}
-
-// Ann answers a question while Bo's message is held.
-fn have_exchange() {
-  ask_ann(slow)
-  _ = send("bo", "got it")
-  _ = send("ann", `"teal", really`)
-  wait(5s)
-  _ = receive("ann")
-}
-
 test "at the end, both volunteers see every change, even one who had left" {
   with_study(slow, () => {
     (_, bo) = pair("ann", "bo")
@@ -506,38 +426,6 @@ test "signing in says that there's a partner exactly if a message would then be 
 }
 
 // ## The researcher's tables
-
-data ExportRow {
-  conversation: Int,
-  entry: Int,
-  time: Text,
-  event: Text,
-  condition: Text,
-  phrase: Text,
-  held_ms: Int?,
-  a_saw: Text,
-  b_saw: Text,
-}
-
-ExportRow is csv.Csv
-
-data VolunteerRow { status: Text, conversation: Int?, side: Text, connected: Text }
-VolunteerRow is csv.Csv
-
-data TrialRow { conversation: Int, outcome: Text }
-TrialRow is csv.Csv
-
-fn table_of<T: csv.Csv + Owned>(connection: Str, command: Str) -> List<T> {
-  reply = send(connection, command)
-  (status, rest) = reply.cut('\n')
-  lines = rest else panic("there's no table")
-  expect status == "OK {lines.count("\n")}"
-  csv.decode<T>(lines, ',')
-}
-
-fn export_of(conversation: Int) -> List<ExportRow> { table_of("lena", "export {conversation}") }
-
-fn volunteers() -> List<VolunteerRow> { table_of("lena", "volunteers") }
 
 test "the export aligns what each volunteer saw" {
   with_study(slow, () => {
@@ -597,8 +485,6 @@ test "a volunteer can't use the researcher's commands" {
 }
 
 // ## Timers
-
-fn ExportRow.at(self) -> Moment { time.parse(@time) else panic("the export has a bad time") }
 
 test "with no answer pause, an exchange ends with its answer" {
   with_study(StudyFile { ..slow, answer_pause_ms: 0 }, () => {
@@ -780,14 +666,6 @@ test "a study asks its questions if it's accepted, and is accepted with 100 ms t
 
 // ## Outages
 
-// Starts the relay after it has stopped, and signs the researcher in again. Returns when that was.
-fn start_again() -> Moment {
-  start([])
-  started = Clock.now()
-  reconnect_researcher()
-  started
-}
-
 // Bo's message is held, and then the relay is down for 5 s. Both come back, on new connections.
 // Returns when the relay started.
 fn interrupt_exchange() -> Moment {
@@ -902,17 +780,6 @@ test "however the relay stops, and however often, an exchange gets whole waits o
 }
 
 // ## Freezes
-
-// Freezes the relay, and returns at once with the time at which it will resume.
-fn freeze(time: Duration) -> Moment {
-  main_host().pause(time)
-  Clock.now() + time
-}
-
-// Sends lines without waiting for anything to come back.
-fn type_ahead(connection: Str, lines: Str) {
-  expect write_bytes(connection, "{lines}\n", 0s).bytes() == ""
-}
 
 test "an answer that's sent during a freeze, or just after it, is hidden" {
   with_study(brisk, () => {
@@ -1169,17 +1036,7 @@ test "a late question still needs its volunteer to be there, and to have been th
 
 // ## Leaving
 
-const farewell = "* You have left. Your code will let you join again.\n"
-const thanks = "* Thank you for agreeing. Please wait for a partner.\n"
-
 fn row_of(volunteer: Int) -> Text { send("lena", "volunteers").lines()[volunteer + 1] }
-
-// Sends `text`, and returns what comes back before the relay closes the connection.
-fn last_words(connection: Str, text: Str) -> Text {
-  reply = write_bytes(connection, text, 1s)
-  expect reply.is_closed()
-  reply.bytes().utf8_lossy()
-}
 
 // Ann and Bo are waiting, and Ann leaves, with two connections open. Returns her code, and when she
 // agreed.
@@ -1337,8 +1194,6 @@ test "a volunteer who is told that they've left has left, whatever their other c
 
 // ## Before pairing
 
-const prompt = "* Type /agree to take part, or disconnect if you'd rather not.\n"
-
 test "other people's trials don't repeat the consent prompt" {
   is_control = each(false, true)
   with_study(StudyFile { ..brisk, conditions: [if is_control { quiet } else { hedge }] }, () => {
@@ -1432,26 +1287,6 @@ test "a fifth sign-in closes the oldest connection, and the trial that's coming 
     expect row.status == "talking" and row.connected == "yes"
     expect receive("bo") == "partner: sort of blue\n"
   })
-}
-
-// Brings Ann to this stage on the connection "ann", under the slow study, and returns her code.
-fn reach(stage: Stage) -> Text {
-  if stage is :waiting { return enroll("ann").code }
-  if stage is :invited {
-    code = invite().code
-    _ = send("ann", code)
-    return code
-  }
-
-  (ann, _) = pair("ann", "bo")
-  if stage is :asked { ask_ann(slow) }
-  if stage is :held_back {
-    _ = send("bo", "sort of")
-    wait(5s)
-    _ = send("ann", "got it")
-  }
-
-  ann
 }
 
 // `hang_up` closes that one of the open connections, counting from the oldest, if there are others.
@@ -1552,18 +1387,6 @@ test "a researcher may have any number of connections" {
 }
 
 // ## Controls
-
-// Sends a message, and lets a second pass.
-fn say_and_pause(connection: Str, text: Str) {
-  sent = Clock.now()
-  expect send(connection, text).ends_with("you: {text}\n")
-  sleep_until(sent, 1_000)
-}
-
-// Each condition's row, such as "hedge,1".
-fn balance() -> List<Text> { send("lena", "balance").lines()[2..].map(line => Text(line)) }
-
-fn events_of(conversation: Int) -> Text { export_of(conversation).map(row => row.event).join(" ") }
 
 test "a control is recorded and counted, but is on no screen and in no debrief" {
   with_study(brisk_with_control, () => {
@@ -1667,17 +1490,6 @@ test "twenty conversations that use a shared phrase at once are split evenly" {
     expect table_of<TrialRow>("lena", "trials").map(row => "{row.conversation} {row.outcome}")
       == List.filled_by(20, i => "{i + 1} {if screens[i] == "" { "control" } else { "open" }}")
   })
-}
-
-// Stops the relay, and returns whether it starts with this study. If not, it exits with 2.
-fn restarts_with(study: StudyFile) -> Bool {
-  since = checkpoint()
-  write_file("study.json", study.json())
-  start([])
-  expect since.exit_codes() is [0] | [0, 2]
-  if since.exit_codes() == [0, 2] { return false }
-  reconnect_researcher()
-  true
 }
 
 test "a control needs phrases and no questions, and any other condition needs questions" {
@@ -1820,31 +1632,6 @@ test "no phrase of a published study speaks of either volunteer" {
 }
 
 // ## The table of trials
-
-const trials_header = "conversation,entry,time,volunteer,condition,phrase,outcome,trigger,question,"
-  + "latency_ms,answer_lines,answer,held_lines,next_ms,next"
-
-// Returns the rows under the header.
-fn trials(command: Str = "trials") -> List<Text> {
-  reply = send("lena", command)
-  lines = reply.lines()
-  expect lines[0] == "OK {lines.size - 1}" and lines[1] == trials_header
-  lines[2..].map(line => Text(line))
-}
-
-// Fills in a row from the export. TIME is its entry's time, and <n> is the ms from that to entry n.
-fn timed(row: Str) -> Text {
-  [conversation, number, ..] = row.split(',').list() else panic("the row is too short")
-  entries = export_of(conversation.to_int() else panic("the row has no conversation"))
-  trial =
-    entries.first_where(entry => "{entry.entry}" == number) else panic("there's no such entry")
-  var filled = row.replace("TIME", trial.time)
-  for entry in entries {
-    filled = filled.replace("<{entry.entry}>", "{(entry.at() - trial.at()).ms()}")
-  }
-
-  filled
-}
 
 test "a control's row has what its volunteer said next" {
   with_study(brisk_with_control, () => {
@@ -1994,20 +1781,6 @@ test "the table shows one moment, however much is said while it's being sent" {
 }
 
 // ## Replies
-
-const not_text = "* That wasn't sent, since it isn't plain text in UTF-8.\n"
-const no_partner = "* That wasn't sent, since you have no partner yet.\n"
-const no_text = "* That wasn't sent, since it has no text.\n"
-const nothing_to_quote = "* That wasn't sent, since there's nothing to reply to.\n"
-const over_limit = "* That wasn't sent, since it's over 2,000 bytes.\n"
-
-// Ann or Bo types `line`, and both of them are shown `message`.
-fn relays(sender: Str, line: Str, message: Str) {
-  expect send(sender, line) == "you: {message}\n"
-  expect receive(if sender == "ann" { "bo" } else { "ann" }) == "partner: {message}\n"
-}
-
-fn says(sender: Str, message: Str) { relays(sender, message, message) }
 
 test "a reply quotes the partner's latest message, and isn't a change" {
   with_study(brisk, () => {
@@ -2272,10 +2045,6 @@ const names = ["ann", "bo", "cy", "di"]
 data Turn { who: Int where 0 <= it <= 3, word: Word, is_reply: Bool, beats: Int where 1 <= it <= 3 }
 type TimingChoice = Int where 0 <= it <= 3
 type Turns = List<Turn> where it.size <= 16
-
-fn sleep_until(start: Moment, ms: Int) {
-  _ = tasks.sleep(start + Duration.from_ms(ms) - Clock.now())
-}
 
 // Only the relay's own timers act here. Returns the number of trials.
 fn compare_with_model(timing: Timing, has_control: Bool, turns: [Turn]) -> Int {
