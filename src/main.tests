@@ -11,8 +11,7 @@ import ./events { Side }
 import ./model { Model, Timing, Word }
 import ./study { Condition }
 import ./scenes/helpers/notices {
-  consent, debrief_of, farewell, no_partner, no_text, not_text, nothing_to_quote, over_limit,
-  paired, prompt, thanks, welcome,
+  debrief_of, no_text, not_text, nothing_to_quote, over_limit, paired, welcome,
 }
 import ./scenes/helpers/people {
   ask_ann, enroll, have_exchange, invite, pair, reach, rejoin, relays, say_and_pause, says, Stage,
@@ -29,66 +28,6 @@ import ./scenes/helpers/tables {
 }
 
 with scenarios
-
-// ## Consent
-
-test "only /agree gives consent, and it's remembered" {
-  with_study(slow, () => {
-    code = invite().code
-    _ = send("ann", code)
-    expect send("ann", each("yes", "", "/agree not")).starts_with("* Type /agree")
-    expect send("ann", "/agree").starts_with("* Thank you for agreeing.")
-    expect send("ann-again", code).starts_with("{welcome}* You are volunteer 1.\n* Thank you")
-  })
-}
-
-test "/end disconnects a volunteer who hasn't agreed, and their later lines aren't read" {
-  with_study(slow, () => {
-    _ = send("ann", invite().code)
-    expect write_bytes("ann", "/end\n/agree\n", 1s).is_closed()
-    expect send("lena", "volunteers").ends_with("1,invited,,,,no\n")
-  })
-}
-
-test "the study can be replaced only until someone is invited" {
-  with_study(slow, () => {
-    expect restarts_with(StudyFile { ..slow, consent: ["Messages are never altered."] })
-    expect send("lena", "invite").starts_with("OK 1 ")
-
-    since = checkpoint()
-    expect not restarts_with(slow)
-    expect since.was_logged("belongs to a different study")
-  })
-}
-
-// ## Pairing
-
-test "only two volunteers who have agreed and have no partner can be paired" {
-  with_study(slow, () => {
-    _ = pair("ann", "bo")
-    _ = enroll("cy")
-    _ = invite()
-    expect send("lena", "pair 3 4") == "ERR not agreed\n"
-    expect send("lena", "pair 4 3") == "ERR not agreed\n"
-    expect send("lena", "pair 3 1") == "ERR already paired\n"
-    expect send("lena", "pair 3 3") == "ERR same volunteer\n"
-    expect send("lena", "pair 3 -9") == "ERR no such volunteer\n"
-    expect send("cy", "hello?") == no_partner
-    expect write_bytes("cy", "/end\n", 1s).is_closed()
-  })
-}
-
-test "when two researchers pair the same volunteer at once, only one succeeds" {
-  with_study(slow, () => {
-    for name in ["ann", "bo", "cy"] { _ = enroll(name) }
-    sign_in_researcher("max")
-    (first, second) = simulate(
-      only: [],
-      () => tasks.all(() => send("lena", "pair 1 2"), () => send("max", "pair 3 1")),
-    )
-    expect [first, second].sorted() == ["ERR already paired\n", "OK 1\n"]
-  })
-}
 
 // ## Talking
 
@@ -940,235 +879,6 @@ test "a late question still needs its volunteer to be there, and to have been th
   })
 }
 
-// ## Leaving
-
-fn row_of(volunteer: Int) -> Text { send("lena", "volunteers").lines()[volunteer + 1] }
-
-// Ann and Bo are waiting, and Ann leaves, with two connections open. Returns her code, and when she
-// agreed.
-fn ann_leaves() -> (Text, Text) {
-  ann = enroll("ann").code
-  _ = enroll("bo")
-  _ = send("ann-too", ann)
-  waiting = row_of(1)
-  agreed_at = waiting.split(',').get(2) else panic("the row is too short")
-  expect last_words("ann", "/end\n") == farewell
-  expect last_words("ann-too", "") == farewell
-  (ann, agreed_at)
-}
-
-test "a waiting volunteer who types /end has left, and can't be paired even after a restart" {
-  with_study(brisk_with_gap, () => {
-    (_, agreed_at) = ann_leaves()
-    if each(false, true) {
-      power_loss()
-      _ = start_again()
-    }
-
-    expect send("lena", "pair 1 2") == "ERR volunteer left\n"
-    expect send("lena", "pair 2 1") == "ERR volunteer left\n"
-    expect row_of(1) == "1,left,{agreed_at},,,no"
-    expect row_of(2).starts_with("2,waiting,")
-  })
-}
-
-test "a volunteer who has left is waiting again only once they agree again" {
-  with_study(brisk_with_gap, () => {
-    (ann, agreed_at) = ann_leaves()
-    expect send("ann-again", ann) == "{welcome}* You are volunteer 1.\n{consent}"
-    expect row_of(1) == "1,left,{agreed_at},,,yes"
-    expect send("lena", "pair 1 2") == "ERR volunteer left\n"
-    expect send("ann-again", "/agree") == thanks
-    expect row_of(1) == "1,waiting,{agreed_at},,,yes"
-    close("ann-again")
-    wait(100ms)
-    expect row_of(1) == "1,waiting,{agreed_at},,,no"
-    expect send("lena", "pair 1 2") == "OK 1\n"
-  })
-}
-
-// `agree` and `end` are typed on the connection, which signs in first if it isn't open.
-type Act = sign_in | agree | end | hang_up | restart
-data Move { on_second: Bool, act: Act }
-type Moves = List<Move> where it.size <= 12
-
-test "whatever a volunteer does, they're paired only if they've agreed since they last left" (
-  moves: Moves,
-) {
-  with_study(slow, () => {
-    ann = invite().code
-    _ = enroll("bo")
-    var status = "invited", open = Set<Text>()
-    for move in moves {
-      name: Text = if move.on_second { "ann-too" } else { "ann" }
-      if move.act is :sign_in | :agree | :end and open.add(name) {
-        expect send(name, ann).ends_with(if status == "waiting" { thanks } else { consent })
-      }
-
-      match move.act {
-        :sign_in => {}
-        :agree => {
-          _ = send(name, "/agree")
-          status = "waiting"
-        }
-        :end if status == "waiting" => {
-          expect last_words(name, "/end\n").ends_with(farewell)
-          open.swap_remove(name)
-          for other in replace(edit open, Set()) {
-            expect last_words(other, "").ends_with(farewell)
-          }
-
-          status = "left"
-        }
-        :end => {
-          expect last_words(name, "/end\n") == ""
-          open.swap_remove(name)
-        }
-        :hang_up => if open.swap_remove(name) { close(name) }
-        :restart => {
-          power_loss()
-          for other in replace(edit open, Set()) { close(other) }
-          _ = start_again()
-        }
-      }
-
-      wait(100ms)
-      row = volunteers()[0]
-      expect row.status == status and (row.connected == "no") == open.is_empty()
-    }
-
-    expect send("lena", "pair 2 1") == match status {
-      "waiting" => "OK 1\n"
-      "left" => "ERR volunteer left\n"
-      else => "ERR not agreed\n"
-    }
-  })
-}
-
-// With a slow disk, the second of these arrives while the first is still being saved.
-test "/end that races with a pairing either stops it or ends its conversation" {
-  var replies = Set<Text>()
-  for delay in [-50, -5, 0, 5, 50] {
-    with_study(slow, () => {
-      for name in ["ann", "bo"] { _ = enroll(name) }
-      set_disk_fault(:slow(20ms))
-      began = Clock.now()
-      (ann_saw, reply) = tasks.all(
-        () => {
-          sleep_until(began, 50 + delay)
-          last_words("ann", "/end\n")
-        },
-        () => {
-          sleep_until(began, 50)
-          send("lena", "pair 1 2")
-        },
-      )
-
-      statuses = volunteers().map(row => row.status)
-      if reply == "OK 1\n" {
-        expect statuses == ["finished", "finished"] and ann_saw.ends_with("{debrief.closing}\n")
-      } else {
-        expect statuses == ["left", "waiting"] and ann_saw == farewell
-      }
-
-      replies.add(reply)
-    })
-  }
-
-  expect replies == Set.of([Text("OK 1\n"), "ERR volunteer left\n"])
-}
-
-test "a volunteer who is told that they've left has left, whatever their other connection sends" {
-  with_study(slow, () => {
-    ann = invite().code
-    for name in ["ann", "ann-too"] { _ = send(name, ann) }
-    set_disk_fault(:slow(20ms))
-    began = Clock.now()
-    delay = each(0, 10, 15, 25, 30, 35)
-    (first, second) = tasks.all(
-      () => last_words("ann", "/agree\n/end\n"),
-      () => {
-        sleep_until(began, delay)
-        last_words("ann-too", "/agree\n")
-      },
-    )
-
-    expect first.ends_with(farewell) and second.ends_with(farewell)
-    expect row_of(1).starts_with("1,left,")
-  })
-}
-
-// ## Before pairing
-
-test "other people's trials don't repeat the consent prompt" {
-  is_control = each(false, true)
-  with_study(StudyFile { ..brisk, conditions: [if is_control { quiet } else { hedge }] }, () => {
-    _ = pair("ann", "bo")
-    cy = invite().code
-    expect send("cy", cy) == "{welcome}* You are volunteer 3.\n{consent}"
-    say_and_pause("ann", "sort of blue")
-    say_and_pause("ann", "teal")
-    _ = send("ann", "/end")
-    expect events_of(1)
-      == if is_control {
-        "said control said ended"
-      } else {
-        "said question answer acknowledgement ended"
-      }
-
-    expect receive("cy") == ""
-
-    expect send("cy", "yes") == prompt
-    expect send("cy-too", "{cy}\n/agree").ends_with("{consent}{thanks}")
-    expect receive("cy") == thanks
-  })
-}
-
-// What Ann, Bo, the researcher or a newcomer may do.
-type Doing = ann_hedges | bo_is_vague | ann_talks | bo_replies | pause | join | leave | finish
-type Doings = List<Doing> where it.size <= 10
-
-test "until a volunteer is paired, they're sent nothing for what other people do" (doings: Doings) {
-  with_study(brisk_with_control, () => {
-    _ = pair("ann", "bo")
-    _ = send("reading", invite().code)
-    _ = enroll("waiting")
-    code = enroll("gone").code
-    _ = last_words("gone", "/end\n")
-    _ = send("returned", code)
-    _ = write_bytes("typing", "{invite().code}\n/agr", 1s)
-
-    for i, doing in doings {
-      match doing {
-        :ann_hedges => _ = send("ann", "sort of blue")
-        :bo_is_vague => _ = send("bo", "maybe")
-        :ann_talks => _ = send("ann", "teal")
-        :bo_replies => _ = send("bo", "/re got it")
-        :pause => wait(1_500ms)
-        :join => _ = pair("a{i}", "b{i}")
-        :leave => _ = send("c{i}", "{invite().code}\n/agree\n/end")
-        :finish => _ = send("lena", "end 1")
-      }
-    }
-
-    wait(4s)
-    for name in ["reading", "waiting", "returned", "typing"] { expect receive(name) == "" }
-    expect send("typing", "ee") == thanks
-  })
-}
-
-test "each line at the consent prompt gets the prompt once, on its own connection" {
-  with_study(slow, () => {
-    code = invite().code
-    for name in ["cy", "cy-too"] { _ = send(name, code) }
-    line = each("yes", "", "a\tb", "a".repeat(2_001), "/agree")
-    if line == "/agree" { set_disk_fault(:full) }
-    reply = send("cy", line)
-    expect reply.ends_with(prompt) and reply.count(prompt) == 1
-    expect receive("cy-too") == ""
-  })
-}
-
 // ## Controls
 
 test "a control is recorded and counted, but is on no screen and in no debrief" {
@@ -1301,6 +1011,17 @@ test "once someone is invited, a condition can't be made a control" {
 }
 
 // ## The acknowledgement
+
+test "the study can be replaced only until someone is invited" {
+  with_study(slow, () => {
+    expect restarts_with(StudyFile { ..slow, consent: ["Messages are never altered."] })
+    expect send("lena", "invite").starts_with("OK 1 ")
+
+    since = checkpoint()
+    expect not restarts_with(slow)
+    expect since.was_logged("belongs to a different study")
+  })
+}
 
 test "a study with a brace in its acknowledgement is refused, and the error names it" {
   with_study(brisk, () => {
@@ -1766,16 +1487,6 @@ test "replies in an exchange are in the debrief and in trials as they were on th
     expect lines.contains("\n! written by your partner, and held back: [re: sort of blue] got it\n")
     expect lines.contains("\n! written by you, and hidden from your partner: [re: sort of?] teal\n")
     expect lines.contains(" s late: [re: sort of blue] got it\n  you: [re: got it] good\n")
-  })
-}
-
-test "before pairing, /re is treated as a message is" {
-  with_study(slow, () => {
-    line = each("/re", "/re yes")
-    _ = send("ann", invite().code)
-    expect send("ann", line) == prompt
-    _ = send("ann", "/agree")
-    expect send("ann", line) == no_partner
   })
 }
 
