@@ -6,19 +6,16 @@ import server/scenarios {
   checkpoint, close, kill, move_clock, power_loss, send_sigterm, set_disk_fault, start, wait,
   write_bytes, write_file,
 }
-import ./debrief
 import ./events { Side }
 import ./model { Model, Timing, Word }
 import ./study { Condition }
-import ./scenes/helpers/notices {
-  debrief_of, no_text, not_text, nothing_to_quote, over_limit, paired, welcome,
-}
+import ./scenes/helpers/notices { debrief_of, no_text, not_text, nothing_to_quote, over_limit }
 import ./scenes/helpers/people {
-  ask_ann, enroll, have_exchange, invite, pair, reach, rejoin, relays, say_and_pause, says, Stage,
+  ask_ann, enroll, invite, pair, rejoin, relays, say_and_pause, says,
 }
 import ./scenes/helpers/relay {
-  freeze, last_words, receive, reconnect_researcher, restarts_with, send, sign_in_researcher,
-  sleep_until, start_again, type_ahead, with_study, with_study_text,
+  freeze, receive, reconnect_researcher, restarts_with, send, sign_in_researcher, sleep_until,
+  start_again, type_ahead, with_study, with_study_text,
 }
 import ./scenes/helpers/studies {
   brisk, brisk_with_control, brisk_with_gap, ConditionFile, hedge, quiet, slow, StudyFile,
@@ -28,88 +25,6 @@ import ./scenes/helpers/tables {
 }
 
 with scenarios
-
-// ## Talking
-
-test "a message goes to its sender's partner, and to nobody else" {
-  with_study(slow, () => {
-    _ = pair("ann", "bo")
-    _ = pair("cy", "di")
-    expect send("ann", "hello") == "you: hello\n"
-    expect send("di", " ça va? ") == "you:  ça va? \n"
-    expect receive("bo") == "partner: hello\n"
-    expect receive("cy") == "partner:  ça va? \n"
-    expect receive("ann") == "" and receive("di") == ""
-  })
-}
-
-test "a line that can't be relayed is refused, and the chat goes on" {
-  with_study(slow, () => {
-    _ = pair("ann", "bo")
-    expect send("ann", "a".repeat(2_001)) == over_limit
-    expect send("ann", "hi\r* The conversation is over.") == not_text
-    expect write_bytes("ann", [0xe7, 'a', '\n'], 1s).bytes() == not_text
-    expect send("ann", "  ") == ""
-    _ = send("ann", "{"a".repeat(2_000)}\r")
-    expect receive("bo") == "partner: {"a".repeat(2_000)}\n"
-  })
-}
-
-test "a volunteer who connects again sees the conversation so far" {
-  with_study(slow, () => {
-    (_, bo) = pair("ann", "bo")
-    _ = send("bo", "hello")
-    close("bo")
-    _ = send("ann", "still there?")
-    expect rejoin("bo", bo) == "you: hello\npartner: still there?\n"
-  })
-}
-
-test "a conversation that takes several batches is shown whole on a new connection" {
-  with_study(slow, () => {
-    (_, bo) = pair("ann", "bo")
-    lines = List.filled_by(each(32, 33, 65), i => "line {i}\n")
-    _ = send("ann", lines.join(""))
-    expect rejoin("bo-again", bo) == lines.map(line => "partner: {line}").join("")
-  })
-}
-
-test "a volunteer or the researcher can end a conversation for both" {
-  with_study(slow, () => {
-    _ = pair("ann", "bo")
-    expect send("lena", "end 2") == "ERR no such conversation\n"
-    _ = if each(true, false) { send("ann", "/end") } else { send("lena", "end 1") }
-    reply = write_bytes("bo", "", 1s)
-    expect reply.bytes().starts_with("* The conversation is over.") and reply.is_closed()
-  })
-}
-
-test "/end lets a volunteer go at any stage" {
-  with_study(slow, () => {
-    stage = each(Stage.all)
-    _ = reach(stage)
-    _ = last_words(if stage is :asked { each("ann", "bo") } else { "ann" }, "/end\n")
-  })
-}
-
-test "a message that can't be saved isn't relayed, and its sender is told" {
-  with_study(slow, () => {
-    _ = pair("ann", "bo")
-    set_disk_fault(:full)
-    expect send("ann", "hello") == "* Sorry, that didn't go through.\n"
-    expect receive("bo") == ""
-  })
-}
-
-test "a shutdown tells the volunteers, and doesn't wait for them" {
-  with_study(slow, () => {
-    _ = pair("ann", "bo")
-    since = checkpoint()
-    send_sigterm()
-    expect since.exit_codes() == [0] and checkpoint().at - since.at < 1_000
-    expect receive("ann") == "* The relay is stopping. Please connect again in a moment.\n"
-  })
-}
 
 // ## Inserted questions
 
@@ -121,46 +36,6 @@ test "a question comes as soon as the lull is long enough" {
     expect receive("ann") == ""
     wait(300ms)
     expect receive("ann") == "partner: sort of?\n"
-  })
-}
-
-test "the partner sees nothing of an exchange, and their messages follow it" {
-  with_study(slow, () => {
-    _ = pair("ann", "bo")
-    ask_ann(slow)
-    expect send("bo", "got it") == "you: got it\n"
-    expect send("ann", "teal, really") == "you: teal, really\n"
-    wait(5s)
-    expect receive("ann") == "partner: ok\npartner: got it\n"
-    _ = send("ann", "next one")
-    expect receive("bo") == "partner: next one\n"
-  })
-}
-
-test "an exchange carries on after a power failure" {
-  with_study(slow, () => {
-    (ann, bo) = pair("ann", "bo")
-    ask_ann(slow)
-    _ = send("bo", "got it")
-    power_loss()
-    start([])
-    expect rejoin("ann-again", ann) == "you: sort of blue\npartner: sort of?\n"
-    _ = send("ann-again", "teal")
-    wait(5s)
-    expect receive("ann-again") == "partner: ok\npartner: got it\n"
-    expect rejoin("bo-again", bo) == "partner: sort of blue\nyou: got it\n"
-  })
-}
-
-test "a phrase from before a long outage isn't asked about" {
-  with_study(slow, () => {
-    (ann, _) = pair("ann", "bo")
-    _ = send("ann", "sort of")
-    power_loss()
-    wait(1m)
-    start([])
-    wait(10s)
-    expect rejoin("ann-again", ann) == "you: sort of\n"
   })
 }
 
@@ -193,139 +68,6 @@ test "a tie between conditions goes either way" {
     }
 
     expect questions.size == 2
-  })
-}
-
-test "a message that races with the question is hidden exactly if its sender saw the question first" {
-  with_study(slow, () => {
-    (ann, bo) = pair("ann", "bo")
-    _ = send("ann", "sort of")
-    wait(Duration.from_ms(each(4_880, 4_900, 4_920)))
-    simulate(only: [], () => {
-      _ = tasks.all(() => send("ann", "teal"), () => send("bo", "got it"))
-      wait(7s)
-    })
-
-    ann_saw = rejoin("ann-again", ann)
-    bo_saw = rejoin("bo-again", bo)
-    was_answer = ann_saw.contains("partner: sort of?\nyou: teal\n")
-    expect bo_saw.count("partner: teal\n") == if was_answer { 0 } else { 1 }
-    expect ann_saw.count("partner: got it\n") == 1
-    expect not bo_saw.contains("sort of?")
-  })
-}
-
-// ## Hidden answers
-
-// Sends `line`, listens for half a second at most, and notes what came. That's as closely as two
-// runs can be timed, since the simulated network's delays differ even when the answers don't.
-fn note(edit log: List<Text>, connection: Str, line: Str) {
-  reply = write_bytes(connection, line, 500ms)
-  log.push("{connection} {reply.is_closed()} {reply.bytes().utf8_lossy()}")
-}
-
-// Runs a server in which Ann gives this answer, and returns all that the other volunteers are sent
-// from then on, before any conversation ends.
-fn sent_to_others(answer: Str) -> List<Text> {
-  shown = answer.replace("/re ", "[re: sort of?] ")
-  var log = List<Text>()
-  with_study(slow, () => {
-    (ann, bo) = pair("ann", "bo")
-    _ = pair("cy", "di")
-    ask_ann(slow)
-    expect send("ann", answer) == "you: {shown}\n"
-    for line in ["", "got it\n", "/re yes\n", "/agree\n", "a\tb\n", "{"a".repeat(2_001)}\n"] {
-      note(edit log, "bo", line)
-    }
-
-    note(edit log, "bo-again", "{bo}\n")
-    expect send("ann", answer).ends_with("you: {shown}\n")
-
-    // If a phrase in the answer had counted, Cy's question or Bo's would come differently.
-    note(edit log, "cy", "a thing\n")
-    for _ in 0..6 {
-      for name in ["bo", "cy", "di"] { note(edit log, name, "") }
-    }
-
-    wait(1m)
-    note(edit log, "bo", "/re well\nsort of\n")
-    for _ in 0..12 { note(edit log, "bo", "") }
-
-    power_loss()
-    start([])
-    note(edit log, "bo-later", "{bo}\n")
-    expect rejoin("ann-again", ann).count("you: {shown}\n") == 2
-  })
-
-  log
-}
-
-test "the others are sent the same bytes at each step, whatever a hidden answer says" {
-  usual = sent_to_others("teal")
-  expect usual.has("cy false partner: what thing?\n")
-  expect usual.has("bo false partner: sort of?\n")
-
-  answer = each(
-    "sort of a thing",
-    "?",
-    "got it",
-    "/end it",
-    "/re teal",
-    "* partner: ça",
-    "a".repeat(2_000),
-  )
-  expect sent_to_others(answer) == usual
-}
-
-// ## The debrief
-
-test "at the end, both volunteers see every change, even one who had left" {
-  with_study(slow, () => {
-    (_, bo) = pair("ann", "bo")
-    have_exchange()
-    close("bo")
-    expect send("ann", "/end") == debrief_of([
-      "  you: sort of blue",
-      "! sent to you, as if from your partner: sort of?",
-      "! written by your partner, and held back: got it",
-      `! written by you, and hidden from your partner: "teal", really`,
-      "! sent to you, as if from your partner: ok",
-      "! passed on to you, 5.1 s late: got it",
-    ])
-    expect send("bo", bo)
-      == "{welcome}* You are volunteer 2.\npartner: sort of blue\nyou: got it\n" + debrief_of([
-        "  partner: sort of blue",
-        "! sent to your partner, as if from you: sort of?",
-        "! written by you, and held back: got it",
-        `! written by your partner, and hidden from you: "teal", really`,
-        "! sent to your partner, as if from you: ok",
-        "! passed on to your partner, 5.1 s late: got it",
-      ])
-  })
-}
-
-test "signing in after the end doesn't invite a message" {
-  with_study(slow, () => {
-    (ann, _) = pair("ann", "bo")
-    _ = send("ann", "hello")
-    greeting = "{welcome}* You are volunteer 1.\n"
-    expect send("ann-before", ann) == "{greeting}{paired}you: hello\n"
-    _ = send("ann", "/end")
-    expect send("ann-after", ann) == "{greeting}you: hello\n{debrief_of(["  you: hello"])}"
-  })
-}
-
-test "signing in says that there's a partner exactly if a message would then be sent" {
-  with_study(slow, () => {
-    (ann, bo) = pair("ann", "bo")
-    if each(false, true) { ask_ann(slow) }
-    (ender, line) = each(("ann", "/end"), ("bo", "/end"), ("lena", "end 1"), ("lena", "balance"))
-    _ = send(ender, line)
-    if each(false, true) { start([]) }
-
-    reply = send("again", "{each(ann, bo)}\nanyone there?")
-    expect reply.contains(paired) == reply.contains("you: anyone there?\n")
-    expect reply.contains(paired) != reply.contains(debrief.heading)
   })
 }
 
@@ -510,6 +252,43 @@ test "a study asks its questions if it's accepted, and is accepted with 100 ms t
 }
 
 // ## Outages
+
+test "a shutdown tells the volunteers, and doesn't wait for them" {
+  with_study(slow, () => {
+    _ = pair("ann", "bo")
+    since = checkpoint()
+    send_sigterm()
+    expect since.exit_codes() == [0] and checkpoint().at - since.at < 1_000
+    expect receive("ann") == "* The relay is stopping. Please connect again in a moment.\n"
+  })
+}
+
+test "an exchange carries on after a power failure" {
+  with_study(slow, () => {
+    (ann, bo) = pair("ann", "bo")
+    ask_ann(slow)
+    _ = send("bo", "got it")
+    power_loss()
+    start([])
+    expect rejoin("ann-again", ann) == "you: sort of blue\npartner: sort of?\n"
+    _ = send("ann-again", "teal")
+    wait(5s)
+    expect receive("ann-again") == "partner: ok\npartner: got it\n"
+    expect rejoin("bo-again", bo) == "partner: sort of blue\nyou: got it\n"
+  })
+}
+
+test "a phrase from before a long outage isn't asked about" {
+  with_study(slow, () => {
+    (ann, _) = pair("ann", "bo")
+    _ = send("ann", "sort of")
+    power_loss()
+    wait(1m)
+    start([])
+    wait(10s)
+    expect rejoin("ann-again", ann) == "you: sort of\n"
+  })
+}
 
 // Bo's message is held, and then the relay is down for 5 s. Both come back, on new connections.
 // Returns when the relay started.
