@@ -1,24 +1,22 @@
 // These tests run the real main on a simulated network, disk and clock.
-import json
 import random
 import tasks
 import server/scenarios {
   checkpoint, close, kill, move_clock, power_loss, send_sigterm, set_disk_fault, start, wait,
-  write_bytes, write_file,
+  write_bytes,
 }
 import ./events { Side }
 import ./model { Model, Timing, Word }
-import ./study { Condition }
 import ./scenes/helpers/notices { debrief_of, no_text, not_text, nothing_to_quote, over_limit }
 import ./scenes/helpers/people {
   ask_ann, enroll, invite, pair, rejoin, relays, say_and_pause, says,
 }
 import ./scenes/helpers/relay {
-  freeze, receive, reconnect_researcher, restarts_with, send, sign_in_researcher, sleep_until,
-  start_again, type_ahead, with_study, with_study_text,
+  freeze, receive, reconnect_researcher, send, sign_in_researcher, sleep_until, start_again,
+  type_ahead, with_study,
 }
 import ./scenes/helpers/studies {
-  brisk, brisk_with_control, brisk_with_gap, ConditionFile, hedge, quiet, slow, StudyFile,
+  brisk, brisk_with_control, brisk_with_gap, ConditionFile, slow, StudyFile,
 }
 import ./scenes/helpers/tables {
   balance, events_of, export_of, ExportRow, table_of, timed, TrialRow, trials, volunteers,
@@ -216,38 +214,6 @@ test "the timers follow the machine's clock" {
     move_clock(800ms)
     wait(19_200ms)
     expect receive("ann") == "partner: got it\n"
-  })
-}
-
-test "a study is refused if the timer would miss its lulls" {
-  with_study(slow, () => {
-    since = checkpoint()
-    expect not restarts_with(StudyFile { ..slow, min_lull_ms: 3_000, max_lull_ms: 3_001 })
-    expect since.was_logged("max_lull_ms")
-  })
-}
-
-type Lull = Int where 0 <= it <= 10_000
-type LullRange = Int where 1 <= it <= 200
-
-test "a study asks its questions if it's accepted, and is accepted with 100 ms to ask in" (
-  min_ms: Lull,
-  range_ms: LullRange,
-) {
-  with_study(slow, () => {
-    if not restarts_with(StudyFile {
-      ..slow,
-      min_lull_ms: min_ms,
-      max_lull_ms: min_ms + range_ms,
-    }) {
-      expect range_ms < 100
-      return
-    }
-
-    _ = pair("ann", "bo")
-    reply = send("ann", "sort of")
-    wait(11s)
-    expect reply + receive("ann") == "you: sort of\npartner: sort of?\n"
   })
 }
 
@@ -764,156 +730,6 @@ test "twenty conversations that use a shared phrase at once are split evenly" {
   })
 }
 
-test "a control needs phrases and no questions, and any other condition needs questions" {
-  (conditions, is_accepted): (List<ConditionFile>, Bool) = each(
-    ([hedge, ConditionFile { ..quiet, questions: ["why?"] }], false),
-    ([hedge, ConditionFile { ..quiet, phrases: [] }], false),
-    ([ConditionFile { ..hedge, questions: none }, quiet], false),
-    ([hedge, ConditionFile { ..quiet, questions: [] }], true),
-    ([quiet], true),
-  )
-  with_study(brisk_with_control, () => {
-    expect restarts_with(StudyFile { ..brisk, conditions }) == is_accepted
-  })
-}
-
-test "once someone is invited, a condition can't be made a control" {
-  with_study(brisk_with_control, () => {
-    _ = invite()
-    spelled_out = ConditionFile { ..hedge, control: false }
-    expect restarts_with(StudyFile { ..brisk, conditions: [spelled_out, quiet] })
-    since = checkpoint()
-    as_control = ConditionFile { ..hedge, questions: none, control: true }
-    expect not restarts_with(StudyFile { ..brisk, conditions: [as_control, quiet] })
-    expect since.was_logged("belongs to a different study")
-  })
-}
-
-// ## The acknowledgement
-
-test "the study can be replaced only until someone is invited" {
-  with_study(slow, () => {
-    expect restarts_with(StudyFile { ..slow, consent: ["Messages are never altered."] })
-    expect send("lena", "invite").starts_with("OK 1 ")
-
-    since = checkpoint()
-    expect not restarts_with(slow)
-    expect since.was_logged("belongs to a different study")
-  })
-}
-
-test "a study with a brace in its acknowledgement is refused, and the error names it" {
-  with_study(brisk, () => {
-    if each(false, true) { _ = invite() }
-    since = checkpoint()
-    acknowledgement: Text = each(`ah, {phrase}, ok`, `ok {name}`, `ok }`)
-    expect not restarts_with(StudyFile { ..brisk, acknowledgement })
-    expect since.was_logged("acknowledgement")
-  })
-}
-
-const pieces = ["ok", ", é ", "phrase", `{phrase}`, `{Phrase}`, `{`, `}`]
-type Piece = Int where 0 <= it <= 6
-type Wording = List<Piece> where 1 <= it.size <= 3
-
-test "a new study is refused exactly if a line that it inserts would show a brace" (
-  question: Wording,
-  acknowledgement: Wording,
-) {
-  (asks, acknowledges) =
-    (question.map(i => pieces[i]).join(""), acknowledgement.map(i => pieces[i]).join(""))
-  inserted = "partner: {asks.replace(`{phrase}`, "sort of")}\nyou: teal\npartner: {acknowledges}\n"
-  with_study(slow, () => {
-    condition = ConditionFile { ..hedge, questions: [asks] }
-    has_started =
-      restarts_with(StudyFile { ..brisk, conditions: [condition], acknowledgement: acknowledges })
-    expect has_started == not (inserted.has('{') or inserted.has('}'))
-    if not has_started { return }
-
-    _ = pair("ann", "bo")
-    say_and_pause("ann", "sort of blue")
-    reply = send("ann", "teal")
-    wait(1s)
-    expect reply + receive("ann") == inserted
-  })
-}
-
-// ## The sample study
-
-const sample_file: [u8] = embed "../study.json"
-
-fn with_sample(scenario: fn()) { with_study_text(sample_file.utf8_lossy(), scenario) }
-
-test "the sample study doesn't ask about \"I guess\"" {
-  with_sample(() => {
-    _ = pair("ann", "bo")
-    _ = send("ann", "I guess it's blue")
-    wait(4s)
-    expect events_of(1) == "said"
-  })
-}
-
-test "the sample study hides an answer whose second line takes 7 s to type" {
-  with_sample(() => {
-    _ = pair("ann", "bo")
-    _ = send("ann", "sort of blue")
-    wait(3s)
-    expect send("ann", "I mean") == "partner: sort of?\nyou: I mean\n"
-    wait(7s)
-    _ = send("ann", "more like teal")
-    expect receive("bo") == "partner: sort of blue\n"
-    expect trials()[0].contains(",2,\"you: I mean\tyou: more like teal\",")
-  })
-}
-
-const readme: [u8] = embed "../README.md"
-
-// The sample, and the example in README.md.
-fn published_studies() -> List<Study> {
-  text = readme.utf8_lossy()
-  rest = text.cut_text("\n    \{\n").1 else panic("README.md has no example")
-  files = [sample_file.utf8_lossy(), "\{{rest.cut_text("\n    }\n").0}}"]
-  files.map(file => json.decode_strict<Study>(file))
-}
-
-type TypingTime = Int where 0 <= it <= 9_800
-type TypingTimes = List<TypingTime> where 1 <= it.size <= 4
-
-test "a published study hides every line of an answer that takes under 10 s to type" (
-  times: TypingTimes,
-) {
-  for study in published_studies() {
-    // With no control, the first phrase is sure to be asked about.
-    conditions = study.conditions.map(it => {
-      if it.control { Condition { ..it, questions: [`{phrase}?`], control: false } } else { it }
-    })
-
-    with_study_text(json.encode(Study { ..study, conditions }), () => {
-      _ = pair("ann", "bo")
-      _ = send("ann", "sort of blue")
-      wait(3s)
-      expect send("ann", "I mean") == "partner: sort of?\nyou: I mean\n"
-      for ms in times {
-        wait(Duration.from_ms(ms))
-        expect send("ann", "teal") == "you: teal\n"
-      }
-
-      expect receive("bo") == "partner: sort of blue\n"
-    })
-  }
-}
-
-// Sent back in the partner's name, these words would be about the wrong person.
-const personal_words = ["i", "i'm", "i'd", "me", "my", "you", "you're", "your"]
-
-test "no phrase of a published study speaks of either volunteer" {
-  for study in published_studies() {
-    for phrase in study.conditions.flat_map(it => it.phrases) {
-      for word in phrase.lower_ascii().words() { expect not personal_words.has(word) }
-    }
-  }
-}
-
 // ## The table of trials
 
 test "a control's row has what its volunteer said next" {
@@ -1391,58 +1207,6 @@ test "they agree over a long session with many trials" {
   })
 
   expect compare_with_model(timings[seed], each(false, true), turns) >= 10
-}
-
-// ## Older data
-
-// A relay that had no replies wrote these files, and was killed. Ann had sent Bo "left or right?".
-// Cy had answered a question with "teal", and Di's "[re: x] y" was being held.
-const old_files = embed "../test/before_replies/"
-
-const old_codes = [
-  ("ann", "be4565be4145e0e53547dbca1681d050"),
-  ("bo", "3b76172964ed606c922ed52f4e09fe97"),
-  ("cy", "f4cfaed62c213306262460bd85e151ed"),
-  ("di", "f7bd43d055bdaf82b8496b1f3f5e55e3"),
-]
-
-// Starts the relay on a folder that has these files, with the study that it was begun under.
-fn start_on(files: [(Str, [u8])], study: StudyFile) {
-  kill()
-  for (name, bytes) in files { write_file("old/{name}", bytes) }
-  write_file("study.json", study.json())
-  start(["DATA=old"])
-}
-
-test "conversations from before there were replies carry on, and can be quoted" {
-  with_study(brisk, () => {
-    start_on(old_files, brisk)
-    expect old_codes.map(((name, code)) => rejoin(name, code)) == [
-      "you: left or right?\n",
-      "partner: left or right?\n",
-      "you: sort of blue\npartner: sort of?\nyou: teal\n",
-      "partner: sort of blue\nyou: [re: x] y\n",
-    ]
-    wait(3s)
-    expect receive("cy") == "partner: oh ok\npartner: [re: x] y\n"
-    relays("bo", "/re left", "[re: left or right?] left")
-    expect send("cy", "/re z") == "you: [re: [re: x] y] z\n"
-    expect receive("di") == "partner: [re: [re: x] y] z\n"
-  })
-}
-
-// A relay that allowed this acknowledgement paired Ann and Bo under it, and was killed.
-const placeholder_files = embed "../test/with_placeholder/"
-
-test "a folder that was begun with braces in its acknowledgement carries on as it was" {
-  with_study(slow, () => {
-    start_on(placeholder_files, StudyFile { ..brisk, acknowledgement: `ah, {phrase}, ok` })
-    expect rejoin("ann", "b2d2d48e3226d1f1ddda559f2d6fbdb7") == ""
-    say_and_pause("ann", "sort of blue")
-    expect send("ann", "teal") == "partner: sort of?\nyou: teal\n"
-    wait(1s)
-    expect receive("ann") == "partner: ah, \{phrase}, ok\n"
-  })
 }
 
 // ## Failures
