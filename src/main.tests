@@ -9,7 +9,7 @@ import ./events { Side }
 import ./model { Model, Timing, Word }
 import ./scenes/helpers/notices { debrief_of, no_text, not_text, nothing_to_quote, over_limit }
 import ./scenes/helpers/people {
-  ask_ann, enroll, invite, pair, rejoin, relays, say_and_pause, says,
+  ask_after_control, ask_ann, enroll, invite, pair, rejoin, relays, say_and_pause, says,
 }
 import ./scenes/helpers/relay {
   freeze, receive, reconnect_researcher, send, sign_in_researcher, sleep_until, start_again,
@@ -23,199 +23,6 @@ import ./scenes/helpers/tables {
 }
 
 with scenarios
-
-// ## Inserted questions
-
-test "a question comes as soon as the lull is long enough" {
-  with_study(slow, () => {
-    _ = pair("ann", "bo")
-    _ = send("ann", "it's sort of blue")
-    wait(4_600ms)
-    expect receive("ann") == ""
-    wait(300ms)
-    expect receive("ann") == "partner: sort of?\n"
-  })
-}
-
-test "when two conversations want a condition's last place at once, only one gets it" {
-  with_study(slow, () => {
-    _ = pair("ann", "bo")
-    _ = pair("cy", "di")
-    simulate(only: [], () => {
-      _ = tasks.map(["ann", "cy"], name => send(name, "sort of"))
-      wait(7s)
-    })
-
-    expect [receive("ann"), receive("cy")].sorted() == ["", "partner: sort of?\n"]
-  })
-}
-
-// This is tried with the timer asking, and with the message's own change asking.
-test "a tie between conditions goes either way" {
-  with_study(each(slow, StudyFile { ..slow, min_lull_ms: 0 }), () => {
-    var questions = Set<Text>()
-    for i in 0..40 {
-      _ = pair("a{i}", "b{i}")
-      _ = send("a{i}", "sort of a thing")
-      wait(6s)
-
-      // After an even number of questions, the two conditions are level.
-      question = export_of(i + 1)[1]
-      if i % 2 == 0 { questions.add(question.condition) }
-      _ = send("lena", "end {i + 1}")
-    }
-
-    expect questions.size == 2
-  })
-}
-
-// ## Timers
-
-test "with no answer pause, an exchange ends with its answer" {
-  with_study(StudyFile { ..slow, answer_pause_ms: 0 }, () => {
-    _ = pair("ann", "bo")
-    ask_ann(slow)
-    expect send("ann", "teal") == "you: teal\npartner: ok\n"
-    _ = send("bo", "got it")
-    rows = export_of(1)
-    expect rows.map(row => row.event) == ["said", "question", "answer", "acknowledgement", "said"]
-    expect rows[3].at() == rows[2].at()
-  })
-}
-
-test "with no time to hold a message, it's released at once" {
-  with_study(StudyFile { ..slow, max_hold_ms: 0 }, () => {
-    _ = pair("ann", "bo")
-    ask_ann(slow)
-    _ = send("bo", "got it")
-    expect receive("ann") == "partner: got it\n"
-    expect export_of(1)[3].held_ms == 0
-  })
-}
-
-test "with no lull, a question comes with its phrase" {
-  with_study(StudyFile { ..slow, min_lull_ms: 0 }, () => {
-    _ = pair("ann", "bo")
-    expect send("ann", "sort of") == "you: sort of\npartner: sort of?\n"
-    rows = export_of(1)
-    expect rows[1].at() == rows[0].at()
-  })
-}
-
-test "an exchange ends at its hundredth held message, even if a timer has run since its first" {
-  with_study(slow, () => {
-    _ = pair("ann", "bo")
-    _ = pair("cy", "di")
-    ask_ann(slow)
-    _ = send("bo", "first")
-    _ = send("cy", "hello")
-    wait(5s)
-    _ = send("bo", "more\n".repeat(110))
-    wait(2s)
-    rows = export_of(1)
-    expect rows[2..].map(row => row.event[..])
-      == List.filled(100, "held") + List.filled(100, "released") + List.filled(11, "said")
-  })
-}
-
-test "each timer runs within 20 ms of its time" {
-  with_study(slow, () => {
-    _ = pair("ann", "bo")
-    ask_ann(slow)
-    _ = send("ann", "teal")
-    wait(50s)
-    _ = send("bo", "well\nthe thing")
-    wait(15s)
-    _ = send("ann", "hello?")
-    wait(21s)
-    expect events_of(1) == "said question answer acknowledgement said said question held released"
-
-    // These are the lull, the answer's pause, the gap and the hold.
-    rows = export_of(1)
-    for (from, to, time) in [(0, 1, 5s), (2, 3, 5s), (1, 6, 60s), (7, 8, 20s)] {
-      expect time <= rows[to].at() - rows[from].at() <= time + 20ms
-    }
-  })
-}
-
-test "a question is on time even if it falls due before one that's already being waited for" {
-  with_study(StudyFile { ..slow, min_lull_ms: 150 }, () => {
-    _ = pair("ann", "bo")
-    _ = pair("cy", "di")
-    _ = send("cy", "a thing")
-    wait(200ms)
-    _ = send("cy", "that one")
-    wait(6s)
-    _ = send("di", "well\nanother thing")  // This has to wait for the gap.
-    wait(Duration.from_ms(each(0, 300, 600)))
-    _ = send("ann", "sort of")
-    wait(2s)
-    rows = export_of(1)
-    expect 150ms <= rows[1].at() - rows[0].at() <= 170ms
-  })
-}
-
-test "a timer is on time even if it's set while a later one is being waited for" {
-  with_study(StudyFile { ..slow, answer_pause_ms: 150 }, () => {
-    _ = pair("ann", "bo")
-    _ = pair("cy", "di")
-    ask_ann(slow)
-    _ = send("cy", "hello")
-    wait(Duration.from_ms(each(0, 300, 600)))
-    _ = send("ann", "teal")
-    wait(2s)
-    rows = export_of(1)
-    expect 150ms <= rows[3].at() - rows[2].at() <= 170ms
-  })
-}
-
-test "a question that can't be saved is tried again, about once a second" {
-  with_study(slow, () => {
-    _ = pair("ann", "bo")
-    _ = send("ann", "sort of")
-    since = checkpoint()
-    set_disk_fault(each(:full, :error))
-    wait(12s)
-    expect receive("ann") == ""
-    expect 5 <= since.log_lines().count(line => line.contains("can't advance")) <= 15
-
-    set_disk_fault(:ok)
-    wait(3s)
-    expect receive("ann") == "partner: sort of?\n"
-  })
-}
-
-test "the end of an exchange that can't be saved is tried again" {
-  with_study(slow, () => {
-    _ = pair("ann", "bo")
-    ask_ann(slow)
-    _ = send("bo", "got it")
-    set_disk_fault(each(:full, :error))
-    wait(30s)
-    expect receive("ann") == ""
-
-    set_disk_fault(:ok)
-    wait(10s)
-    expect receive("ann") == "partner: got it\n"
-  })
-}
-
-test "the timers follow the machine's clock" {
-  with_study(slow, () => {
-    _ = pair("ann", "bo")
-    _ = send("ann", "sort of")
-    move_clock(5s)
-    wait(1s)
-    expect receive("ann") == "partner: sort of?\n"
-
-    // A longer step than this would be taken for a freeze.
-    wait(1s)
-    _ = send("bo", "got it")
-    move_clock(800ms)
-    wait(19_200ms)
-    expect receive("ann") == "partner: got it\n"
-  })
-}
 
 // ## Outages
 
@@ -621,112 +428,6 @@ test "a late question still needs its volunteer to be there, and to have been th
     set_disk_fault(:ok)
     wait(10s)
     expect balance() == [if leaves { "hedge,0" } else { "hedge,1" }, "vague,0"]
-  })
-}
-
-// ## Controls
-
-test "a control is recorded and counted, but is on no screen and in no debrief" {
-  with_study(brisk_with_control, () => {
-    _ = pair("ann", "bo")
-    say_and_pause("ann", "maybe blue")
-    expect send("bo", "which blue?") == "partner: maybe blue\nyou: which blue?\n"
-    expect receive("ann") == "partner: which blue?\n"
-    expect send("ann", "=teal, I think") == "you: =teal, I think\n"
-    expect send("ann", "/end")
-      == debrief_of(["  you: maybe blue", "  partner: which blue?", "  you: =teal, I think"])
-    expect receive("bo")
-      == "partner: =teal, I think\n"
-        + debrief_of(["  partner: maybe blue", "  you: which blue?", "  partner: =teal, I think"])
-
-    rows = export_of(1)
-    expect send("lena", "export 1").lines()[3] == "1,2,{rows[1].time},control,quiet,maybe,,,"
-    expect 500ms <= rows[1].at() - rows[0].at() <= 520ms
-    expect balance() == ["hedge,0", "quiet,1"]
-  })
-}
-
-test "a control doesn't disturb a line that's being typed" {
-  with_study(brisk_with_control, () => {
-    _ = pair("ann", "bo")
-    _ = send("ann", "maybe blue")
-    expect write_bytes("ann", "or may", 1s).bytes() == ""
-    expect events_of(1) == "said control"
-    expect send("ann", "be not") == "you: or maybe not\n"
-    expect receive("bo") == "partner: maybe blue\npartner: or maybe not\n"
-  })
-}
-
-// Under a gap of two messages, Ann gets a control, and Bo is asked about his second message.
-fn ask_after_control() {
-  _ = pair("ann", "bo")
-  say_and_pause("ann", "maybe blue")
-  say_and_pause("bo", "sort of red")
-  expect receive("bo") == ""
-  say_and_pause("bo", "sort of pink")
-  expect receive("bo") == "partner: sort of?\n"
-}
-
-test "the gap in messages starts again from a control" {
-  with_study(StudyFile { ..brisk_with_control, min_gap_messages: 2 }, () => {
-    ask_after_control()
-    expect events_of(1) == "said control said said question"
-  })
-}
-
-test "the gap in time starts again from a control, even across a restart" {
-  with_study(StudyFile { ..brisk_with_control, min_gap_ms: 60_000, min_gap_messages: 2 }, () => {
-    (ann, bo) = pair("ann", "bo")
-    say_and_pause("ann", "maybe blue")
-    if each(false, true) {
-      kill()
-      _ = start_again()
-      for (name, code) in [("ann", ann), ("bo", bo)] {
-        close(name)
-        _ = rejoin(name, code)
-      }
-    }
-
-    for text in ["sort of red", "sort of pink"] { say_and_pause("bo", text) }
-    wait(1m)
-    expect events_of(1) == "said control said said"
-  })
-}
-
-test "a control needs a lull, and a volunteer who is connected" {
-  with_study(brisk_with_control, () => {
-    _ = pair("ann", "bo")
-    sent = Clock.now()
-    _ = send("ann", "maybe blue")
-    sleep_until(sent, 200)
-    _ = send("bo", "ok")
-    expect send("ann", "maybe red").ends_with("you: maybe red\n")
-    close("ann")
-    wait(3s)
-    expect balance() == ["hedge,0", "quiet,0"] and trials() == []
-  })
-}
-
-test "a message gets one trial, even if no gap is needed" {
-  with_study(StudyFile { ..brisk_with_control, min_gap_messages: 0 }, () => {
-    _ = pair("ann", "bo")
-    _ = send("ann", "sort of blue")
-    wait(3s)
-    expect events_of(1) is "said control" | "said question"
-  })
-}
-
-test "twenty conversations that use a shared phrase at once are split evenly" {
-  with_study(brisk_with_control, () => {
-    speakers = List.filled_by(20, i => "a{i}")
-    for i, name in speakers { _ = pair(name, "b{i}") }
-    _ = tasks.map(speakers, name => send(name, "sort of blue"))
-    wait(1s)
-    screens = tasks.map(speakers, name => receive(name))
-    expect screens.sorted() == List.filled(10, Text("")) + List.filled(10, "partner: sort of?\n")
-    expect balance() == ["hedge,10", "quiet,10"]
-    expect table_of<TrialRow>("lena", "trials").map(row => "{row.conversation} {row.outcome}")
-      == List.filled_by(20, i => "{i + 1} {if screens[i] == "" { "control" } else { "open" }}")
   })
 }
 

@@ -68,6 +68,16 @@ pub fn have_exchange() {
   _ = receive("ann")
 }
 
+// Under a gap of two messages, Ann gets a control, and Bo is asked about his second message.
+pub fn ask_after_control() {
+  _ = pair("ann", "bo")
+  say_and_pause("ann", "maybe blue")
+  say_and_pause("bo", "sort of red")
+  expect receive("bo") == ""
+  say_and_pause("bo", "sort of pink")
+  expect receive("bo") == "partner: sort of?\n"
+}
+
 pub type Stage = invited | waiting | talking | asked | held_back
 
 // Brings Ann to this stage on the connection "ann", under the slow study, and returns her code.
