@@ -4,7 +4,8 @@ import ../debrief
 import ./helpers/notices { debrief_of, paired, welcome }
 import ./helpers/people { ask_ann, have_exchange, pair, reach, Stage }
 import ./helpers/relay { last_words, send, with_study }
-import ./helpers/studies { slow }
+import ./helpers/studies { brisk_with_long_lull, slow }
+import ./helpers/tables { events_of, table_of, TrialRow }
 
 with scenarios
 
@@ -15,6 +16,26 @@ test "a volunteer or the researcher can end a conversation for both" {
     _ = if each(true, false) { send("ann", "/end") } else { send("lena", "end 1") }
     reply = write_bytes("bo", "", 1s)
     expect reply.bytes().starts_with("* The conversation is over.") and reply.is_closed()
+  })
+}
+
+test "ending an answered exchange releases what's held, unacknowledged, and ends it just once" {
+  with_study(brisk_with_long_lull, () => {
+    _ = pair("ann", "bo")
+    ask_ann(brisk_with_long_lull)
+    _ = send("bo", "got it")
+    expect send("ann", "teal") == "you: teal\n"
+    expect send("lena", "end 1\nend 1") == "OK\nOK\n"
+    expect last_words("ann", "")
+      == "partner: got it\n" + debrief_of([
+        "  you: sort of blue",
+        "! sent to you, as if from your partner: sort of?",
+        "! written by your partner, and held back: got it",
+        "! written by you, and hidden from your partner: teal",
+        "! passed on to you, 0.2 s late: got it",
+      ])
+    expect events_of(1) == "said question held answer released ended"
+    expect table_of<TrialRow>("lena", "trials").map(row => row.outcome) == ["answered"]
   })
 }
 

@@ -6,8 +6,8 @@ import server/scenarios {
 import ../events { Side }
 import ./helpers/people { ask_ann, pair, rejoin }
 import ./helpers/relay { freeze, receive, send, sleep_until, start_again, type_ahead, with_study }
-import ./helpers/studies { brisk, brisk_with_gap, slow, StudyFile }
-import ./helpers/tables { export_of, timed, trials }
+import ./helpers/studies { brisk, brisk_with_gap, brisk_with_long_lull, slow, StudyFile }
+import ./helpers/tables { balance, events_of, export_of, timed, trials }
 
 with scenarios
 
@@ -236,6 +236,21 @@ test "a freeze between two lines of an answer doesn't end it" {
     wait(2s)
     expect receive("ann") == "partner: oh ok\n"
     expect receive("bo") == ""
+  })
+}
+
+test "a question that falls due in a freeze is asked afterward, unless its lull is over" {
+  (length, is_asked) = each((2s, true), (5s, false))
+  with_study(brisk_with_long_lull, () => {
+    _ = pair("ann", "bo")
+
+    // This returns 100 ms after the message has come back.
+    expect send("ann", "sort of blue") == "you: sort of blue\n"
+    sleep_until(freeze(length), 100)
+    expect receive("ann") == if is_asked { "partner: sort of?\n" } else { "" }
+    wait(5s)
+    expect events_of(1) == if is_asked { "said question" } else { "said" }
+    expect balance() == [if is_asked { "hedge,1" } else { "hedge,0" }]
   })
 }
 

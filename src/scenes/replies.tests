@@ -101,6 +101,18 @@ test "spaces before /re don't count toward the limit, though they do in any othe
   })
 }
 
+test "a /re with no text is too long after 2,000 spaces, unless a plain space follows it" {
+  with_study(brisk, () => {
+    _ = pair("ann", "bo")
+    for rest in ["/re", "/re\t", "/re\u{3000} "] {
+      expect send("ann", " {rest}") == no_text
+      expect send("ann", "{" ".repeat(2_000)}{rest}") == over_limit
+    }
+
+    expect send("ann", "{" ".repeat(2_000)}/re \t") == no_text
+  })
+}
+
 test "only a reply's own words are searched for phrases" {
   with_study(brisk, () => {
     _ = pair("ann", "bo")

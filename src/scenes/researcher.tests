@@ -1,9 +1,10 @@
 // The researcher's commands, the export and the table of volunteers. The table of trials has its
 // own scenes, in trials.tests.
 import server/scenarios { set_disk_fault, wait }
+import ./helpers/notices { line_too_long }
 import ./helpers/people { ask_ann, enroll, have_exchange, invite, pair }
-import ./helpers/relay { send, with_study }
-import ./helpers/studies { slow }
+import ./helpers/relay { last_words, send, with_study }
+import ./helpers/studies { brisk_with_long_lull, slow }
 import ./helpers/tables { export_of, volunteers }
 
 with scenarios
@@ -15,6 +16,16 @@ test "a researcher can carry on after a bad command or a full disk" {
     expect send("lena", "invite") == "ERR not saved\n"
     set_disk_fault(:ok)
     expect send("lena", "invite").starts_with("OK 1 ")
+  })
+}
+
+test "a line that's no command is refused, and one of over 256 bytes closes the connection" {
+  with_study(brisk_with_long_lull, () => {
+    for line in ["x".repeat(256), "pair 1", ""] {
+      expect send("lena", line) == "ERR unknown command\n"
+    }
+
+    expect last_words("lena", "{"x".repeat(257)}\n") == line_too_long
   })
 }
 

@@ -3,10 +3,10 @@ import tasks
 import server/scenarios {
   close, power_loss, set_disk_fault, start, wait, write_bytes, write_bytes_until,
 }
-import ./helpers/notices { consent, paired, welcome }
+import ./helpers/notices { consent, line_too_long, paired, welcome }
 import ./helpers/people { invite, pair, reach, rejoin, Stage }
 import ./helpers/relay { last_words, receive, send, sign_in_researcher, type_ahead, with_study }
-import ./helpers/studies { brisk, slow }
+import ./helpers/studies { brisk, brisk_with_long_lull, slow }
 import ./helpers/tables { volunteers }
 
 with scenarios
@@ -31,6 +31,14 @@ test "a stranger is turned away, and their later lines aren't run" {
     expect reply.bytes() == "{welcome}{refusal}\n"
     expect reply.is_closed()
     expect send("lena", "invite").starts_with("OK 1 ")
+  })
+}
+
+test "a code may have spaces around it, and a first line may have 512 bytes" {
+  with_study(brisk_with_long_lull, () => {
+    expect send("ann", "  {invite().code} \r") == "{welcome}* You are volunteer 1.\n{consent}"
+    expect last_words("long", "{"x".repeat(512)}\n") == "{welcome}* That code isn't known.\n"
+    expect last_words("longer", "{"x".repeat(513)}\n") == "{welcome}{line_too_long}"
   })
 }
 

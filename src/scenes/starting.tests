@@ -2,7 +2,9 @@
 import server/scenarios { checkpoint, wait }
 import ./helpers/people { invite, pair, say_and_pause }
 import ./helpers/relay { receive, restarts_with, send, with_study }
-import ./helpers/studies { brisk, brisk_with_control, ConditionFile, hedge, quiet, slow, StudyFile }
+import ./helpers/studies {
+  brisk, brisk_with_control, brisk_with_long_lull, ConditionFile, hedge, quiet, slow, StudyFile,
+}
 
 with scenarios
 
@@ -41,6 +43,23 @@ test "once someone is invited, a condition can't be made a control" {
     as_control = ConditionFile { ..hedge, questions: none, control: true }
     expect not restarts_with(StudyFile { ..brisk, conditions: [as_control, quiet] })
     expect since.was_logged("belongs to a different study")
+  })
+}
+
+test "which error a study gets depends on whether anyone has been invited" {
+  errors = ["max_lull_ms", "acknowledgement", "the data folder belongs to a different study"]
+  (is_invited, acknowledgement, wanted): (Bool, Text, Str) =
+    each((false, "ok }", errors[0]), (true, "ok }", errors[1]), (true, "oh ok", errors[2]))
+  with_study(brisk_with_long_lull, () => {
+    if is_invited { _ = invite() }
+    since = checkpoint()
+    expect not restarts_with(StudyFile {
+      ..brisk_with_long_lull,
+      max_lull_ms: 501,
+      acknowledgement,
+    })
+
+    expect errors.filter(error => since.was_logged(error)) == [wanted]
   })
 }
 

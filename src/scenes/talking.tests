@@ -1,9 +1,10 @@
 // Ordinary messages, and lines that aren't sent.
-import server/scenarios { close, set_disk_fault, write_bytes }
-import ./helpers/notices { not_text, over_limit }
-import ./helpers/people { pair, rejoin }
+import server/scenarios { close, set_disk_fault, wait, write_bytes }
+import ./helpers/notices { no_partner, no_text, not_text, over_limit }
+import ./helpers/people { ask_ann, enroll, pair, rejoin }
 import ./helpers/relay { receive, send, with_study }
-import ./helpers/studies { slow }
+import ./helpers/studies { brisk_with_long_lull, slow }
+import ./helpers/tables { timed, trials }
 
 with scenarios
 
@@ -28,6 +29,24 @@ test "a line that can't be relayed is refused, and the chat goes on" {
     expect send("ann", "  ") == ""
     _ = send("ann", "{"a".repeat(2_000)}\r")
     expect receive("bo") == "partner: {"a".repeat(2_000)}\n"
+  })
+}
+
+test "a blank line, /agree and a bare /re are neither messages nor answers" {
+  with_study(brisk_with_long_lull, () => {
+    _ = pair("ann", "bo")
+    _ = enroll("cy")
+    expect send("cy", "") == ""
+    expect send("cy", "/agree") == no_partner
+
+    ask_ann(brisk_with_long_lull)
+    expect send("ann", "/agree") == "* You have already agreed.\n"
+    expect send("ann", "/re") == no_text
+    expect send("ann", "") == ""
+    wait(2s)
+    expect receive("ann") == "" and receive("bo") == ""
+    expect trials()
+      == [timed("1,2,TIME,1,hedge,sort of,open,you: sort of blue,partner: sort of?,,0,,0,,")]
   })
 }
 

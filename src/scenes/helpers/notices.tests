@@ -1,7 +1,8 @@
-// What the relay says to a volunteer, for scenes in more than one file.
+// What the relay says, for scenes in more than one file.
 import ../../debrief
 
 pub const welcome = "* Welcome. Please type your code.\n"
+pub const line_too_long = "* That line was too long.\n"
 pub const prompt = "* Type /agree to take part, or disconnect if you'd rather not.\n"
 pub const consent = "* Messages may be altered.\n{prompt}"
 pub const thanks = "* Thank you for agreeing. Please wait for a partner.\n"

@@ -66,5 +66,6 @@ pub const brisk = StudyFile {
   min_gap_messages: 1,
 }
 
+pub const brisk_with_long_lull = StudyFile { ..brisk, max_lull_ms: 4_000 }
 pub const brisk_with_gap = StudyFile { ..brisk, min_gap_ms: 60_000 }
 pub const brisk_with_control = StudyFile { ..brisk, conditions: [hedge, quiet] }
