@@ -146,7 +146,7 @@ These hold of a data folder that only the relay has written to, and aren't check
 
 Setting the timer and running the checks on time are only tested. So are knowing who is connected and when the relay started, noticing a freeze, keeping an exchange open during a slow shutdown, splitting text into words, and choosing among conditions that fit.
 
-**Proved of signing in** (src/presence.stet): the relay's list of a volunteer's connections never has more than four. Adding one keeps it and the three before it, and doesn't change how long they've been connected. Adding each sign-in to that list, and closing the connection that drops off it, are only tested.
+**Proved of signing in** (src/connections.stet): the relay's list of a volunteer's connections never has more than four. Adding one keeps it and the three before it, and doesn't change how long they've been connected. Adding each sign-in to that list, and closing the connection that drops off it, are only tested.
 
 **Proved of replies** (src/post.stet and src/replies.stet):
 - A reply's text is saved unchanged, and the message is its quotation followed by all of that text.

@@ -3,14 +3,13 @@ import server/store
 import ./balance { could_use, is_eligible, Tally }
 import ./events { delivered, Event, Side }
 import ./message { Message }
+import ./outages { Uptime }
 import ./post { Post }
+import ./situation { Situation }
 import ./study { Pace, Study }
 
 // An exchange ends early once this many messages are held, since each step saves all of them.
 const max_held = 100
-
-// If the relay hasn't been seen running for this long, it may have been frozen.
-pub const freeze_limit = 1_500ms
 
 // The latest message, which a trial may be about if a lull follows. `text` has no quotation.
 pub data Cue { side: Side, text: Message, at: Moment }
@@ -25,23 +24,7 @@ pub data Exchange {
   asked: Side,
   last_answer_at: Moment? = none,
   held: List<Held> = [],
-  resumed_at: Moment? = none,  // an outage's end, which neither wait counts from before
-}
-
-// Since when the relay had been running, and each side connected, without a break, as of a moment
-// before the change that's given this. It isn't saved.
-pub data Presence { as_of: Moment, relay: Moment, a: Moment?, b: Moment? }
-
-// The time up to which an exchange's waits count. A change can't ask whether the relay froze while
-// it waited for its turn, so a long wait is left for the next check to count.
-pub fn Presence.running_until(self, now: Moment) -> Moment {
-  claim result == if now - @as_of < 1_500ms { now } else { @as_of }
-
-  if now - @as_of < freeze_limit { now } else { @as_of }
-}
-
-pub fn Presence.of(self, side: Side) -> Moment? {
-  if side is :a { @a } else { @b }
+  resumed_at: Moment? = none,  // Neither wait counts from before this (outages.stet).
 }
 
 pub type Phase = talking(Cue?) | asking(Exchange) | over
@@ -128,10 +111,10 @@ pub spec fn is_good_time(chat: Conversation, cue: Cue, now: Moment) -> Bool {
 }
 
 // Whether the cue's author is connected, and already was when the lull and the gap had both passed.
-spec fn was_there(chat: Conversation, cue: Cue, presence: Presence) -> Bool {
+spec fn was_there(chat: Conversation, cue: Cue, situation: Situation) -> Bool {
   arrived = match cue.side {
-    :a => presence.a
-    :b => presence.b
+    :a => situation.a_connected_since
+    :b => situation.b_connected_since
   }
 
   arrived is some(at)
@@ -248,10 +231,8 @@ pub fn Conversation.due(self) -> Moment? {
   }
 }
 
-pub fn Conversation.is_due(self, presence: Presence, now: Moment) -> Bool {
-  if @phase is :asking(exchange) {
-    return exchange.should_end(@pace, presence.running_until(now))
-  }
+pub fn Conversation.is_due(self, uptime: Uptime, now: Moment) -> Bool {
+  if @phase is :asking(exchange) { return exchange.should_end(@pace, uptime.known_until(now)) }
 
   @due() is some(due) and due <= now
 }
@@ -287,14 +268,13 @@ fn Exchange.should_end(self, pace: Pace, now: Moment) -> Bool {
 
 fn Exchange.wait_start(self, sent_at: Moment) -> Moment { max(sent_at, @resumed_at else sent_at) }
 
-// Begins a trial or ends an exchange, if one of those is due. `lot` is a random number.
+// Begins a trial or ends an exchange, if one of those is due.
 pub fn Conversation.advance(
   edit self,
   study: Study,
   edit tally: Tally,
-  presence: Presence,
+  situation: Situation,
   now: Moment,
-  lot: Size,
 ) -> List<Event> {
   require tally.counts.size == study.conditions.size
 
@@ -307,7 +287,7 @@ pub fn Conversation.advance(
         and side == cue.side
         and is_eligible(choice, study.conditions, old tally, cue.text)
         and is_good_time(old self, cue, now)
-        and was_there(old self, cue, presence)
+        and was_there(old self, cue, situation)
         and @last_trial_at == now
         and @messages_since_trial == 0
         and tally.is_one_more(old tally, choice.condition)
@@ -339,7 +319,7 @@ pub fn Conversation.advance(
   // When there may be a trial, there is one.
   claim if old @phase is :talking(some(cue))
       and is_good_time(old self, cue, now)
-      and was_there(old self, cue, presence) {
+      and was_there(old self, cue, situation) {
     every i in 0..study.conditions.size {
       if could_use(study.conditions, old tally, i, cue.text) { has_trial(result) }
     }
@@ -352,11 +332,12 @@ pub fn Conversation.advance(
 
   // **Exchanges.** One ends as soon as it's finished, and no sooner, since the rest of its answer
   // would then go to the partner. Time from before the latest outage ended doesn't count.
+  spec uptime = situation.uptime
   claim if old @phase is :asking(exchange) {
-    if is_finished(exchange, @pace, presence.relay, presence.running_until(now)) {
+    if is_finished(exchange, @pace, uptime.resumed_at, uptime.known_until(now)) {
       @phase is :talking(none)
     } else {
-      @phase == :asking(Exchange { ..exchange, resumed_at: presence.relay }) and result == []
+      @phase == :asking(Exchange { ..exchange, resumed_at: uptime.resumed_at }) and result == []
     }
   }
 
@@ -374,7 +355,7 @@ pub fn Conversation.advance(
   }
 
   claim if old @phase is :asking(exchange)
-      and is_finished(exchange, @pace, presence.relay, presence.running_until(now)) {
+      and is_finished(exchange, @pace, uptime.resumed_at, uptime.known_until(now)) {
     if exchange.last_answer_at is not none and study.acknowledgement is not none {
       has_acknowledgement(result)
     }
@@ -388,14 +369,14 @@ pub fn Conversation.advance(
   claim (@phase is :over) == (old @phase is :over)
 
   // One call does all that's due.
-  claim not @is_due(presence, now)
+  claim not @is_due(uptime, now)
 
-  if edit @phase is :asking(exchange) { exchange.resumed_at = presence.relay }
-  if not @is_due(presence, now) { return [] }
+  if edit @phase is :asking(exchange) { exchange.resumed_at = situation.uptime.resumed_at }
+  if not @is_due(situation.uptime, now) { return [] }
 
   match replace(edit @phase, :talking(none)) {
-    :talking(some(cue)) if @was_away(cue, presence) => []
-    :talking(some(cue)) => @begin_trial(cue, study, edit tally, now, lot)
+    :talking(some(cue)) if @was_away(cue, situation) => []
+    :talking(some(cue)) => @begin_trial(cue, study, edit tally, now, situation.lot)
     :asking(exchange) => exchange.acknowledgement(study) + exchange.releases()
     :talking(none) | :over => panic("nothing is due then")
   }
@@ -403,8 +384,8 @@ pub fn Conversation.advance(
 
 // Whether the cue's author has been without a connection since a trial about it fell due. The
 // timer can be late, as after an outage, so it isn't enough that they have one now.
-fn Conversation.was_away(self, cue: Cue, presence: Presence) -> Bool {
-  arrived = presence.of(cue.side) else return true
+fn Conversation.was_away(self, cue: Cue, situation: Situation) -> Bool {
+  arrived = situation.connected_since(cue.side) else return true
   if arrived - cue.at <= @pace.min_lull { return false }
   last = @last_trial_at else return true
   arrived - last > @pace.min_gap

@@ -19,11 +19,16 @@ const question_to_a = Event.question(:a, "sort of?", Choice { condition: 0, phra
 
 fn at(seconds: Int) -> Moment { Moment.from_seconds(seconds) }
 
-const all_along = Presence { as_of: at(1_000_000), relay: at(0), a: at(0), b: at(0) }
+const all_along = Situation {
+  uptime: Uptime { resumed_at: at(0), pulse_at: at(1_000_000) },
+  a_connected_since: at(0),
+  b_connected_since: at(0),
+  lot: 0,
+}
 
 fn Conversation.advance_to(edit self, seconds: Int) -> List<Event> {
   var tally = Tally(1, 1)
-  @advance(design, edit tally, all_along, at(seconds), 0)
+  @advance(design, edit tally, all_along, at(seconds))
 }
 
 // Volunteer a was asked a question at 2 s.
@@ -113,7 +118,8 @@ test "a question that waits for the gap needs its volunteer only from the end of
   _ = chat.advance_to(6)
   for _ in 0..2 { _ = chat.say(:a, Post("sort of"), at(18)) }
   arrived = each(21, 22, 23)
-  expect chat.advance(design, edit tally, Presence { ..all_along, a: at(arrived) }, at(23), 0)
+  returned = Situation { ..all_along, a_connected_since: at(arrived) }
+  expect chat.advance(design, edit tally, returned, at(23))
     == if arrived <= 22 { [question_to_a] } else { [] }
   expect chat.due() is none
 }
@@ -140,12 +146,12 @@ fn questions_about(texts: [Message]) -> List<Message> {
   for i, text in texts {
     var tally = Tally(2, 1)
     for line in ["well", text] { _ = chat.say(:a, Post(line), at(60 * i)) }
-    for event in chat.advance(study, edit tally, all_along, at(60 * i + 2), 0) {
+    for event in chat.advance(study, edit tally, all_along, at(60 * i + 2)) {
       if event is :question(_, question, _) { questions.push(question) }
     }
 
     _ = chat.say(:a, Post("teal"), at(60 * i + 3))
-    _ = chat.advance(study, edit tally, all_along, at(60 * i + 6), 0)
+    _ = chat.advance(study, edit tally, all_along, at(60 * i + 6))
   }
 
   questions

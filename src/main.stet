@@ -11,7 +11,8 @@ import server/config
 import server/listener
 import server/rules
 import server/saved_state
-import ./presence { Present, Register }
+import ./connections { Connections, Register }
+import ./outages { Monitor, Outages }
 import ./state { database }
 import ./study { Study }
 import ./talk
@@ -65,7 +66,7 @@ fn main() {
     }
 
     database.upkeep().run(() => {
-      with Present = Register() { serve(options.listen, researchers) }
+      with Outages = Monitor(), Connections = Register() { serve(options.listen, researchers) }
     })
   }
 }

@@ -36,14 +36,13 @@ spec fn State.has_heard(self, seat: Seat, text: Message) -> Bool {
 
 // ## Replying
 
-// Says `text` with a quotation before it. `lot` is a random number.
+// Says `text` with a quotation before it.
 pub fn State.reply(
   edit self,
   seat: Seat,
   text: Message,
-  presence: Presence,
+  situation: Situation,
   now: Moment,
-  lot: Size,
 ) -> Sending {
   claim if (old self).is_valid() { @is_valid() }
   claim @only_adds_to(old self)
@@ -74,7 +73,7 @@ pub fn State.reply(
 
   original = @latest_quotable(seat) else return :nothing_to_quote
   post = Post.reply(text, original) else return :too_long
-  if @say(seat, post, presence, now, lot) { :sent } else { :after_end }
+  if @say(seat, post, situation, now) { :sent } else { :after_end }
 }
 
 fn State.latest_quotable(self, seat: Seat) -> Message? {

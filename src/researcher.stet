@@ -5,7 +5,7 @@ import error
 import tasks
 import server/listener
 import server/rules
-import ./presence
+import ./connections
 import ./reports
 import ./state { ConversationId, database, Mark, Refusal, VolunteerId }
 import ./transcript
@@ -83,7 +83,7 @@ fn run(edit connection: listener.Connection, command: Command) {
       connection.send("OK\n")
     }
     :volunteers =>
-      send_table(edit connection, reports.volunteers(database.state(), presence.is_connected))
+      send_table(edit connection, reports.volunteers(database.state(), connections.is_connected))
     :balance => send_table(edit connection, reports.balance(database.state()))
     :export(id) => send_export(edit connection, id)
     :all_trials => send_trials(edit connection, database.state().marks())

@@ -6,11 +6,13 @@ import sha256
 import server/saved_state
 import server/store
 import ./balance { Choice, Tally }
-import ./conversation { Conversation, Presence }
+import ./conversation { Conversation }
 import ./events { delivered, Entry, Event, Line, Side }
 import ./history { is_sound, is_step, stamped }
 import ./message { Message }
+import ./outages { Uptime }
 import ./post { Post }
+import ./situation { Situation }
 import ./study { Study }
 
 const study_key = 0
@@ -270,15 +272,8 @@ pub fn State.progress(self, id: ConversationId) -> (Int, Bool) {
   (@entry_count(id), @conversation(id).phase is :over)
 }
 
-// Returns false if the conversation is already over. `lot` is a random number.
-pub fn State.say(
-  edit self,
-  seat: Seat,
-  post: Post,
-  presence: Presence,
-  now: Moment,
-  lot: Size,
-) -> Bool {
+// Returns false if the conversation is already over.
+pub fn State.say(edit self, seat: Seat, post: Post, situation: Situation, now: Moment) -> Bool {
   claim if (old self).is_valid() { @is_valid() }
   claim @only_adds_to(old self)
 
@@ -288,17 +283,17 @@ pub fn State.say(
   claim if result and (old self).is_valid() { @has_new_line(old self, seat, post) }
 
   // Nothing that's already due is left for the timer.
-  claim not @is_due(seat.conversation, presence, now)
+  claim not @is_due(seat.conversation, situation.uptime, now)
 
-  claim before State.advance(_, _, present, time, _) { present == presence and time == now }
+  claim before State.advance(_, _, given, time) { given == situation and time == now }
 
   // If the timer is late, an exchange whose time is up mustn't hold this message.
   id = seat.conversation
-  if @conversation(id).would_hold(seat.side) { @advance(id, presence, now, lot) }
+  if @conversation(id).would_hold(seat.side) { @advance(id, situation, now) }
   if not @add_message(seat, post, now) { return false }
 
   // If this waited for the timer, another message could get in first.
-  @advance(id, presence, now, lot)
+  @advance(id, situation, now)
   if @entry_count(id) >= max_entries { @end(id, now) }
   true
 }
@@ -329,32 +324,30 @@ pub fn State.end(edit self, id: ConversationId, now: Moment) {
   @record(id, conversation, events, now)
 }
 
-// Begins a trial or ends an exchange, if one of those is due. `lot` is a random number.
-//
-// An exchange that an outage has interrupted falls due at its old time, and gets its new one here.
-// So neither a start nor a freeze needs to save anything.
-pub fn State.advance(edit self, id: ConversationId, presence: Presence, now: Moment, lot: Size) {
+// Begins a trial or ends an exchange, if one of those is due.
+pub fn State.advance(edit self, id: ConversationId, situation: Situation, now: Moment) {
   claim if (old self).is_valid() { @is_valid() }
   claim @only_adds_to(old self)
-  claim not @is_due(id, presence, now) and @is_over(id) == (old self).is_over(id)
-  claim @outlasts_outage(old self, id, now - presence.relay)
+  spec uptime = situation.uptime
+  claim not @is_due(id, uptime, now) and @is_over(id) == (old self).is_over(id)
+  claim @outlasts_outage(old self, id, now - uptime.resumed_at)
 
-  // A freeze of 2 s that `presence` is too old to know of doesn't end an exchange either.
-  claim if now - presence.as_of >= 2s {
-    @outlasts_outage(old self, id, presence.as_of - presence.relay)
+  // A freeze of 2 s that the pulse is too old to know of doesn't end an exchange either.
+  claim if now - uptime.pulse_at >= 2s {
+    @outlasts_outage(old self, id, uptime.pulse_at - uptime.resumed_at)
   }
 
   // Nothing is asked, recorded or counted for a volunteer who has no connection.
   claim if (old @conversations).row(id) is some(chat)
       and chat.phase is :talking(some(cue))
-      and presence.of(cue.side) is none {
+      and situation.connected_since(cue.side) is none {
     @tally == old @tally and record_of(@entries, id) == record_of(old @entries, id)
   }
 
   var conversation = @conversation(id)
-  if not conversation.is_due(presence, now) { return }
+  if not conversation.is_due(situation.uptime, now) { return }
   study = @study()
-  events = conversation.advance(study, edit @tally, presence, now, lot)
+  events = conversation.advance(study, edit @tally, situation, now)
 
   // The tally has gone up by just the trials that are about to be recorded.
   prove every i in 0..@tally.counts.size {
@@ -365,8 +358,6 @@ pub fn State.advance(edit self, id: ConversationId, presence: Presence, now: Mom
   prove if (old self).is_valid() { @records_are_sound() and @seats_are_right() }
   @record(id, conversation, events, now)
 }
-
-pub fn draw_lot() -> Size { Random.below(1 << 32) }
 
 pub fn State.exchange_ends(self) -> store.Times<ConversationId> {
   @conversations.times(it => it.exchange_ends)

@@ -49,18 +49,18 @@ fn State.whole_record(self, id: ConversationId) -> List<Entry> {
 
 const far_future = Moment.from_seconds(1 << 32)
 
-const all_along = Presence {
-  as_of: far_future,
-  relay: Moment.epoch(),
-  a: Moment.epoch(),
-  b: Moment.epoch(),
+const all_along = Situation {
+  uptime: Uptime { resumed_at: Moment.epoch(), pulse_at: far_future },
+  a_connected_since: Moment.epoch(),
+  b_connected_since: Moment.epoch(),
+  lot: 0,
 }
 
 fn State.say_at(edit self, seat: Seat, text: Message, now: Moment) -> Bool {
-  @say(seat, Post(text), all_along, now, 0)
+  @say(seat, Post(text), all_along, now)
 }
 
-fn State.advance_at(edit self, id: ConversationId, now: Moment) { @advance(id, all_along, now, 0) }
+fn State.advance_at(edit self, id: ConversationId, now: Moment) { @advance(id, all_along, now) }
 
 test "a conversation ends when its record is full" {
   var state = with_conversations(1)
@@ -166,7 +166,7 @@ test "the asked volunteer's line is hidden until their exchange has really ended
 
 // Returns the reply as its sender sees it, or else why it was refused.
 fn State.reply_at(edit self, seat: Seat, text: Message, seconds: Int) -> Text {
-  sending = @reply(seat, text, all_along, Moment.from_seconds(seconds), 0)
+  sending = @reply(seat, text, all_along, Moment.from_seconds(seconds))
   if sending is not :sent { return sending.name }
   count = @entry_count(seat.conversation)
   @screen(seat, count - 1, count).trim()
@@ -280,8 +280,8 @@ const timing = Timing {
   min_gap: 7_000,
 }
 
-fn Presence.set(edit self, side: Side, since: Moment?) {
-  if side is :a { @a = since } else { @b = since }
+fn Situation.set_connected(edit self, side: Side, since: Moment?) {
+  if side is :a { @a_connected_since = since } else { @b_connected_since = since }
 }
 
 // The cells of a conversation's trials, from `volunteer` on.
@@ -306,48 +306,48 @@ fn compare_with_model(steps: [Step], has_control: Bool) -> Int {
   var models = [Model(timing, 1, has_control), Model(timing, 1, has_control)]
   var lead = 0
   var now = 0
-  var present = [Presence { as_of: far_future, relay: Moment.epoch(), a: none, b: none }; 2]
+  var situations = [Situation { ..all_along, a_connected_since: none, b_connected_since: none }; 2]
   var marked = List<(Mark, List<List<Text>>)>()
   ids = [ConversationId(1), ConversationId(2)]
   for number, step in steps {
     if step.outage is some(seconds) {
       now += seconds
       for i in 0..2 {
-        present[i].relay = Moment.from_seconds(now)
+        situations[i].uptime.resumed_at = Moment.from_seconds(now)
         if step.is_freeze {
           models[i].resume(now * 1_000)
         } else {
-          for side in Side.all { present[i].set(side, none) }
+          for side in Side.all { situations[i].set_connected(side, none) }
           models[i].restart(now * 1_000)
         }
       }
     }
 
-    present[step.conversation].set(
+    situations[step.conversation].set_connected(
       step.side,
-      present[step.conversation].of(step.side) else Moment.from_seconds(now),
+      situations[step.conversation].connected_since(step.side) else Moment.from_seconds(now),
     )
     tail = ["", ", well", ` "so"`, " [re: é] {"é".repeat(22 + number % 3)}"][number % 4]
     text = Message.of("{step.word.name} {number}{tail}") else panic("that's a message")
     seat = Seat { conversation: ids[step.conversation], side: step.side }
     if step.is_reply {
       was_sent = models[step.conversation].reply(Int(step.side), text, now * 1_000)
-      expect state.reply(seat, text, present[step.conversation], Moment.from_seconds(now), 0)
+      expect state.reply(seat, text, situations[step.conversation], Moment.from_seconds(now))
         == if was_sent { :sent } else { :nothing_to_quote }
     } else {
-      expect state.say(seat, Post(text), present[step.conversation], Moment.from_seconds(now), 0)
+      expect state.say(seat, Post(text), situations[step.conversation], Moment.from_seconds(now))
       models[step.conversation].say(Int(step.side), text, now * 1_000)
     }
 
     if step.hangs_up {
-      present[step.conversation].set(step.side, none)
+      situations[step.conversation].set_connected(step.side, none)
       models[step.conversation].hang_up(Int(step.side), now * 1_000)
     }
 
     for _ in 0..step.pause {
       now += 1
       for i, id in ids {
-        state.advance(id, present[i], Moment.from_seconds(now), 0)
+        state.advance(id, situations[i], Moment.from_seconds(now))
         models[i].tick(now * 1_000, edit lead)
       }
     }

@@ -4,7 +4,7 @@ import tasks
 import server/auth_throttle
 import server/config
 import server/listener
-import ./presence { Present }
+import ./connections { Connections }
 import ./researcher
 import ./state { database, VolunteerId }
 import ./volunteer
@@ -38,7 +38,7 @@ pub fn handle_connection(edit connection: listener.Connection, researchers: conf
 }
 
 fn serve_volunteer(edit connection: listener.Connection, id: VolunteerId) {
-  signed_in = Present.sign_in(id)
+  signed_in = Connections.sign_in(id)
   socket = copy connection.socket
   tasks.cancel_when(
     () => volunteer.serve(edit connection, id),

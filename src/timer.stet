@@ -3,8 +3,9 @@ import tasks
 import server/jobs
 import server/listener
 import server/rules
-import ./presence { Present }
-import ./state { ConversationId, database, draw_lot, Timer }
+import ./outages { Outages }
+import ./situation { Situation }
+import ./state { ConversationId, database, Timer }
 
 // The longest that it takes to try a change again, or to notice that the clock has been reset.
 const longest_sleep = 1s
@@ -12,7 +13,7 @@ const longest_sleep = 1s
 const changes_at_once = 100
 
 pub fn run() {
-  _ = tasks.all(presence.keep_pulse, () => keep_time(:exchange_end), () => keep_time(:trial))
+  _ = tasks.all(outages.keep_pulse, () => keep_time(:exchange_end), () => keep_time(:trial))
 }
 
 // This stops once a shutdown begins. One can take seconds, in which nobody can answer.
@@ -33,10 +34,10 @@ fn keep_time(timer: Timer) {
 // Does whatever is due in a conversation. Returns false if the change failed.
 fn advance(id: ConversationId) -> Bool {
   tasks.isolated(() => {
-    present = presence.in_conversation(id)
+    situation = Situation.gather(id)
     database.change(rules.no_caller(), (state, tx) => {
       tx.allow_when_full()
-      state.advance(id, present, tx.now, draw_lot())
+      state.advance(id, situation, tx.now)
     })
   }) catch failure {
     Log.line("can't advance conversation {id}: {failure}")
@@ -49,13 +50,20 @@ fn advance(id: ConversationId) -> Bool {
 // Unlike a change of our own, the library's step can release large messages when memory is full.
 // But it can't ask whether the relay has been frozen, so it only runs while our answer is fresh.
 fn end_exchanges_as_job() {
-  present = Present.pulse()  // Who is connected makes no difference to an exchange.
+  // The end of an exchange doesn't depend on who is connected, and needs no lot.
+  situation = Situation {
+    uptime: Outages.take_pulse(),
+    a_connected_since: none,
+    b_connected_since: none,
+    lot: 0,
+  }
+
   tasks.limit_waits(
     longest_sleep,
     () => jobs.when_due(
       database,
       state => state.exchange_ends(),
-      (state, tx, id) => state.advance(id, present, tx.now, draw_lot()),
+      (state, tx, id) => state.advance(id, situation, tx.now),
     ),
   )
 }

@@ -64,8 +64,8 @@ spec fn State.is_asked(self, seat: Seat) -> Bool {
     and exchange.asked == seat.side
 }
 
-spec fn State.is_due(self, id: ConversationId, presence: Presence, now: Moment) -> Bool {
-  @conversations.row(id) is some(chat) and chat.is_due(presence, now)
+spec fn State.is_due(self, id: ConversationId, uptime: Uptime, now: Moment) -> Bool {
+  @conversations.row(id) is some(chat) and chat.is_due(uptime, now)
 }
 
 // **Outages.** However long the relay was down or frozen, an exchange that isn't full stays open

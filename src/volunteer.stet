@@ -8,8 +8,8 @@ import server/saved_state { Tx }
 import ./debrief
 import ./message { max_message_size, Message }
 import ./post { Post }
-import ./presence
-import ./state { database, draw_lot, Seat, Sending, State, Visit, VolunteerId }
+import ./situation { Situation }
+import ./state { database, Seat, Sending, State, Visit, VolunteerId }
 import ./transcript
 
 // A reply's text is none if it's missing or blank.
@@ -112,8 +112,8 @@ fn is_waiting(state: State, visit: Visit) -> Bool {
 // Returns once the conversation is over.
 fn chat(edit connection: listener.Connection, seat: Seat) {
   // A volunteer speaks only from their own seat, and ends only their own conversation.
-  claim before State.say(_, speaker, _, _, _, _) { speaker == seat }
-  claim before State.reply(_, speaker, _, _, _, _) { speaker == seat }
+  claim before State.say(_, speaker, _, _, _) { speaker == seat }
+  claim before State.reply(_, speaker, _, _, _) { speaker == seat }
   claim before State.end(_, ended, _) { ended == seat.conversation }
 
   id = seat.conversation
@@ -140,17 +140,15 @@ fn chat(edit connection: listener.Connection, seat: Seat) {
         state.end(id, tx.now)
       })
       :message(text) => {
-        lot = draw_lot()
-        present = presence.in_conversation(id)
+        situation = Situation.gather(id)
         was_sent =
-          save(edit connection, (state, tx) => state.say(seat, Post(text), present, tx.now, lot))
+          save(edit connection, (state, tx) => state.say(seat, Post(text), situation, tx.now))
         if was_sent == false { report(edit connection, :after_end) }
       }
       :reply(none) => notify(edit connection, "That wasn't sent, since it has no text.")
       :reply(some(text)) => {
-        lot = draw_lot()
-        present = presence.in_conversation(id)
-        saved = save(edit connection, (state, tx) => state.reply(seat, text, present, tx.now, lot))
+        situation = Situation.gather(id)
+        saved = save(edit connection, (state, tx) => state.reply(seat, text, situation, tx.now))
         if saved is some(sending) { report(edit connection, sending) }
       }
     }
