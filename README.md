@@ -120,7 +120,7 @@ That has two limits. A dead connection counts as open until the relay notices. A
 ## How far you can rely on it
 Here an *answer* is a line that was captured during an exchange. One that comes too late is an ordinary message, and reaches the partner. A *record* is a conversation's saved entries, which are the rows of its export.
 
-**Proved of the saved data,** whichever command, message or timer changes it (src/history.stet, src/validity.stet and `State.rules`):
+**Proved of the saved data,** whichever command, message or timer changes it (src/history.stet, src/state/validity.stet and `State.rules`):
 - Both sides of a conversation are volunteers who have agreed and haven't left, and no two volunteers share a side. A volunteer's code, `agreed_at` and side never change once they're set.
 - An entry in a record is never edited or removed.
 - Any two trials in a record, of either kind, are at least the study's time and number of messages apart.
@@ -131,7 +131,7 @@ Here an *answer* is a line that was captured during an exchange. One that comes 
 
 These hold of a data folder that only the relay has written to, and aren't checked at startup. Each save is also checked as it runs, for consent, and for an edit to an entry or to a volunteer's code, `agreed_at` or side.
 
-**Proved of each step** (src/conversation.stet, src/events.stet, src/balance.stet, src/state.stet and src/volunteer.stet):
+**Proved of each step** (src/conversation.stet, src/events.stet, src/balance.stet, src/state/ and src/volunteer.stet):
 - A volunteer's connection speaks only as that volunteer, and ends only their own conversation.
 - Leaving withdraws a volunteer's consent, or ends their conversation if they've just been paired. Pairing needs both volunteers' consent, so one who has left isn't paired until they agree again.
 - A valid message is recorded, and is in its sender's view, unless the conversation is over or saving fails. It's recorded as an answer exactly if its sender is being asked.
@@ -148,20 +148,20 @@ Setting the timer and running the checks on time are only tested. So are knowing
 
 **Proved of signing in** (src/connections.stet): the relay's list of a volunteer's connections never has more than four. Adding one keeps it and the three before it, and doesn't change how long they've been connected. Adding each sign-in to that list, and closing the connection that drops off it, are only tested.
 
-**Proved of replies** (src/post.stet and src/replies.stet):
+**Proved of replies** (src/post.stet and src/state/replies.stet):
 - A reply's text is saved unchanged, and the message is its quotation followed by all of that text.
 - The quotation is the whole or the first 40 characters of the latest message that the volunteer has been passed, without any quotation of its own. While they're being asked, a question to them counts as such a message.
 - Unless a reply is recorded as an answer, what it quotes is a real message that the partner sent and that has been passed on. So it's never an inserted line, an answer or a message that's still held.
 - There's nothing to reply to exactly if there's no message that it may quote, and a reply is too long exactly if it's over 2,000 bytes in all. Neither refusal changes anything.
 
-**Proved of the table of trials** (src/trials.stet), for a conversation up to a given entry:
+**Proved of the table of trials** (src/state/trials.stet), for a conversation up to a given entry:
 - Each of its trials is found once and in order, and nothing else is.
 - A trial's trigger is the entry just before it. Its answer, its count of held messages and its `next` come from all of the entries up to the following trial, and from no others.
 - Its outcome and latency follow from those entries, and from whether an exchange was open.
 
 Covering every conversation at one moment, noting whether an exchange is open, and looking up the volunteer's number and the answer's text are only tested.
 
-**Proved of secrecy** (src/secrecy.stet and src/volunteer.stet):
+**Proved of secrecy** (src/state/secrecy.stet and src/volunteer.stet):
 - What an answer says makes no difference to the conversation's state. Rewording one in the record changes nobody's screen but its author's, until the debrief.
 - A connection is sent the screen and the debrief of its own volunteer's side, and the debrief only once the conversation is over.
 - Consent is saved only for the connection's own volunteer, after a line that was read as `/agree`, and withdrawn only after one that was read as `/end`. No other command or timer changes anyone's consent.

@@ -1,5 +1,5 @@
 // What a conversation's whole record has to look like, and the proof that each step keeps it so.
-// None of this runs. validity.stet applies it to the saved data.
+// None of this runs. state/validity.stet applies it to the saved data.
 import ./conversation { Conversation, Cue, has_trial, is_finished, is_good_time, owed, received }
 import ./balance { Choice }
 import ./events { Entry, Event, Side }
