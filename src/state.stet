@@ -4,6 +4,7 @@ part state/consent, state/pairing, state/steps, state/replies, state/schedule
 part state/record, state/screens, state/trials, state/secrecy, state/validity
 
 import sha256
+import server/jobs
 import server/saved_state
 import server/store
 import ./balance { Choice, Tally }

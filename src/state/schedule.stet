@@ -1,4 +1,5 @@
-// Tells the timers which conversations are due, and when the next one will be.
+// What timer.stet needs of the conversations that are waiting for a trial or for an exchange to
+// end.
 part of state
 
 pub type Timer = trial | exchange_end
@@ -25,6 +26,15 @@ fn State.waiting_for(self, timer: Timer) -> Waiting {
   }
 }
 
-pub fn State.exchange_ends(self) -> store.Times<ConversationId> {
-  @conversations.times(it => it.exchange_ends)
+// Ends each exchange as it falls due, for as long as this may wait. The store's own job does that
+// here, since unlike a change of ours it can release large messages when memory is full. But it
+// can't take the relay's pulse, so stop it while `uptime` is still fresh.
+pub fn end_exchanges_despite_full_memory(uptime: Uptime) {
+  // The end of an exchange doesn't depend on who is connected, and needs no lot.
+  situation = Situation { uptime, a_connected_since: none, b_connected_since: none, lot: 0 }
+  jobs.when_due(
+    database,
+    state => state.conversations.times(it => it.exchange_ends),
+    (state, tx, id) => state.advance(id, situation, tx.now),
+  )
 }
