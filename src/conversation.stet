@@ -50,7 +50,8 @@ pub fn Conversation.new(pace: Pace) -> Conversation { Conversation { pace } }
 
 // ## Terms for the claims
 
-spec fn is_asked(chat: Conversation, side: Side) -> Bool {
+// `is_asking` is the code's own version, which the claims mustn't rely on.
+pub spec fn is_asked(chat: Conversation, side: Side) -> Bool {
   chat.phase is :asking(exchange) and exchange.asked == side
 }
 
@@ -82,7 +83,7 @@ spec fn has_question(events: [Event]) -> Bool {
 }
 
 pub spec fn has_trial(events: [Event]) -> Bool {
-  any event in events { event is :question(_, _, _) | :control(_, _) }
+  any event in events { event.is_trial() }
 }
 
 spec fn has_acknowledgement(events: [Event]) -> Bool {

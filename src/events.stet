@@ -23,6 +23,9 @@ pub type Event =
   | ended
   | control(side: Side, choice: Choice)  // a trial in which nothing was asked
 
+// The claims' term for a trial. The code that they check doesn't use it.
+pub spec fn Event.is_trial(self) -> Bool { self is :question(_, _, _) | :control(_, _) }
+
 pub data Entry { at: Moment, event: Event }
 
 // A line on a volunteer's screen.

@@ -9,14 +9,13 @@ import ./study { Pace, Study }
 
 // ## The rules of a record
 
-spec fn is_trial(entry: Entry) -> Bool { entry.event is :question(_, _, _) | :control(_, _) }
 spec fn count_said(record: [Entry]) -> Int { record.count(entry => entry.event is :said(_, _)) }
 
 // **Spacing.** Any two trials are at least the study's time and number of messages apart.
 spec fn keeps_spacing(record: [Entry], pace: Pace) -> Bool {
   every later in 0..record.size {
     every earlier in 0..later {
-      if is_trial(record[earlier]) and is_trial(record[later]) {
+      if record[earlier].event.is_trial() and record[later].event.is_trial() {
         record[later].at - record[earlier].at >= pace.min_gap
           and count_said(record[..later]) - count_said(record[..earlier]) >= pace.min_gap_messages
       }
@@ -87,7 +86,7 @@ spec fn message_to(event: Event, viewer: Side) -> Post? {
 // The conversation takes no trial to be longer ago than it was.
 spec fn remembers_trials(chat: Conversation, record: [Entry]) -> Bool {
   every i in 0..record.size {
-    if is_trial(record[i]) {
+    if record[i].event.is_trial() {
       chat.last_trial_at is some(last)
         and record[i].at <= last
         and chat.messages_since_trial <= count_said(record) - count_said(record[..i])

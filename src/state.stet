@@ -8,7 +8,7 @@ import server/jobs
 import server/saved_state
 import server/store
 import ./balance { Choice, Tally }
-import ./conversation { Conversation }
+import ./conversation { Conversation, is_asked }
 import ./events { delivered, Entry, Event, Line, Side }
 import ./history { is_sound, is_step, stamped }
 import ./message { Message }

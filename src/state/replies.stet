@@ -14,7 +14,10 @@ spec fn State.heard_at(self, seat: Seat, number: Int) -> Message? {
 // That, or a question that was put to `seat` while they're still being asked.
 spec fn State.quotable_at(self, seat: Seat, number: Int) -> Message? {
   event = entry_at(@entries, seat.conversation, number).event
-  if @is_asked(seat) and event is :question(side, text, _) and side == seat.side { return text }
+  if @has_question_open(seat) and event is :question(side, text, _) and side == seat.side {
+    return text
+  }
+
   @heard_at(seat, number)
 }
 
@@ -63,7 +66,7 @@ pub fn State.reply(
 
   // **Secrecy.** Unless it's hidden as an answer, it quotes what the partner really sent, and the
   // volunteer has really been passed.
-  claim if result is :sent and (old self).is_valid() and not (old self).is_asked(seat) {
+  claim if result is :sent and (old self).is_valid() and not (old self).has_question_open(seat) {
     any original: Message {
       (old self).has_heard(seat, original) and any post: Post {
         post.is_reply(text, original) and @has_new_line(old self, seat, post)
@@ -80,11 +83,11 @@ fn State.latest_quotable(self, seat: Seat) -> Message? {
   claim (result is not none) == @has_quotable_after(seat, 0)
   claim if result is some(text) { @is_latest_quotable(seat, text) }
 
-  is_asked = @conversation(seat.conversation).is_asking(seat.side)
+  is_answer = @conversation(seat.conversation).is_asking(seat.side)
   for number in reverse 1..@entry_count(seat.conversation) + 1 {
     invariant not @has_quotable_after(seat, number - 1)
 
-    if quotable(@entry(seat.conversation, number).event, seat.side, is_asked) is some(text) {
+    if quotable(@entry(seat.conversation, number).event, seat.side, is_answer) is some(text) {
       return text
     }
   }
@@ -93,14 +96,14 @@ fn State.latest_quotable(self, seat: Seat) -> Message? {
 }
 
 // An inserted line must never reach the partner, so only an answer, which is hidden, may quote one.
-fn quotable(event: Event, replier: Side, is_asked: Bool) -> Message? {
+fn quotable(event: Event, replier: Side, is_answer: Bool) -> Message? {
   match event {
     :said(author, post) | :released(author, post, _) => if author != replier {
       post.text
     } else {
       none
     }
-    :question(asked, text, _) => if asked == replier and is_asked { text } else { none }
+    :question(asked, text, _) => if asked == replier and is_answer { text } else { none }
     :acknowledgement(_, _) | :answer(_, _) | :held(_, _) | :control(_, _) | :ended => none
   }
 }

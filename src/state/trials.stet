@@ -35,10 +35,6 @@ spec fn State.event_at(self, mark: Mark, number: Int) -> Event {
   entry_at(@entries, mark.id, number).event
 }
 
-spec fn State.is_trial_at(self, mark: Mark, number: Int) -> Bool {
-  @event_at(mark, number) is :question(_, _, _) | :control(_, _)
-}
-
 // These three look at the entries above `after` and up to `through`.
 spec fn State.answers_in(self, mark: Mark, after: Int, through: Int) -> [Int] {
   range_list(after + 1, through + 1).filter(number => @event_at(mark, number) is :answer(_, _))
@@ -58,8 +54,8 @@ spec fn State.first_said_in(self, mark: Mark, after: Int, through: Int, side: Si
 // Whether `last` is the last entry before the next trial, or else the last that was marked.
 spec fn State.is_last_of_trial(self, mark: Mark, number: Int, last: Int) -> Bool {
   number <= last <= mark.entries
-    and (last == mark.entries or @is_trial_at(mark, last + 1))
-    and every later in number + 1..last + 1 { not @is_trial_at(mark, later) }
+    and (last == mark.entries or @event_at(mark, last + 1).is_trial())
+    and every later in number + 1..last + 1 { not @event_at(mark, later).is_trial() }
 }
 
 // ## Reading
@@ -67,7 +63,7 @@ spec fn State.is_last_of_trial(self, mark: Mark, number: Int, last: Int) -> Bool
 pub fn State.trial_numbers(self, mark: Mark) -> List<Int> {
   // **Every trial** is listed once and in order, and nothing else is.
   claim every number: Int {
-    result.has(number) == (1 <= number <= mark.entries and @is_trial_at(mark, number))
+    result.has(number) == (1 <= number <= mark.entries and @event_at(mark, number).is_trial())
   }
 
   claim every i in 1..result.size { result[i - 1] < result[i] }
@@ -118,7 +114,7 @@ pub fn State.trial(self, mark: Mark, number: Int) -> Trial {
   var next: Entry? = none
   while last < mark.entries {
     invariant number <= last <= mark.entries
-    invariant every later in number + 1..last + 1 { not @is_trial_at(mark, later) }
+    invariant every later in number + 1..last + 1 { not @event_at(mark, later).is_trial() }
     invariant answers == @answers_in(mark, number, last)
     invariant held_lines == @held_in(mark, number, last)
     invariant next == @first_said_in(mark, number, last, side)

@@ -58,10 +58,8 @@ spec fn State.is_over(self, id: ConversationId) -> Bool {
   @conversations.row(id) is some(chat) and chat.phase is :over
 }
 
-spec fn State.is_asked(self, seat: Seat) -> Bool {
-  @conversations.row(seat.conversation) is some(chat)
-    and chat.phase is :asking(exchange)
-    and exchange.asked == seat.side
+spec fn State.has_question_open(self, seat: Seat) -> Bool {
+  @conversations.row(seat.conversation) is some(chat) and is_asked(chat, seat.side)
 }
 
 spec fn State.is_due(self, id: ConversationId, uptime: Uptime, now: Moment) -> Bool {
@@ -86,7 +84,7 @@ spec fn State.has_new_line(self, before: State, seat: Seat, post: Post) -> Bool 
     before.entries.row((seat.conversation, number)) is none
       and @entries.row((seat.conversation, number)) is some(entry)
       and entry.event.seen_by(seat.side) == some(:you(post))
-      and (entry.event is :answer(_, _) or not before.is_asked(seat))
+      and (entry.event is :answer(_, _) or not before.has_question_open(seat))
   }
 }
 
