@@ -15,7 +15,7 @@ import ./connections { Connections, Register }
 import ./outages { Monitor, Outages }
 import ./state { database }
 import ./study { Study }
-import ./talk
+import ./sign_in
 import ./timer
 import ./volunteer
 
@@ -32,10 +32,10 @@ fn serve(address: net.Address, researchers: config.Tokens) {
   has_listened = listener.serve(
     address.host,
     address.port,
-    talk.options,
+    sign_in.options,
     port => Console.line("listening on {address.line_with_port(port)}"),
-    connection => talk.handle_connection(edit connection, researchers),
-    talk.send_goodbye,
+    connection => sign_in.handle_connection(edit connection, researchers),
+    sign_in.send_goodbye,
     background: timer.run,
   )
   if not has_listened { tasks.quit(1) }
