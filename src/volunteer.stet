@@ -1,19 +1,16 @@
 // A volunteer's connection. All that it shows comes from the saved state, so a volunteer who
 // connects again carries on where they left off.
 import error
-import unicode
 import server/listener
 import server/rules
 import server/saved_state { Tx }
 import ./debrief
-import ./message { max_message_size, Message }
+import ./input { Input, Unusable }
+import ./message { max_message_size }
 import ./post { Post }
 import ./situation { Situation }
 import ./state { database, Seat, Sending, State, Visit, VolunteerId }
 import ./transcript
-
-// A reply's text is none if it's missing or blank.
-type Input = agree | end | message(Message) | reply(Message?)
 
 const too_long = "That wasn't sent, since it's over {max_message_size.with_commas()} bytes."
 
@@ -67,7 +64,7 @@ fn ask_for_consent(edit connection: listener.Connection, visit: Visit) -> Bool {
     match read_input(edit connection, state => has_decided(state, visit)) else continue {
       :agree => _ = save(edit connection, (state, tx) => state.agree(visit, tx.now))
       :end => return false
-      :message(_) | :reply(_) => {}
+      :speech(_) | :empty_reply => {}
     }
   }
 
@@ -95,7 +92,7 @@ fn wait_for_partner(edit connection: listener.Connection, visit: Visit) -> Seat?
         tx.allow_when_full()
         state.leave(visit.id, tx.now)
       })
-      :agree | :message(_) | :reply(_) =>
+      :agree | :speech(_) | :empty_reply =>
         notify(edit connection, "That wasn't sent, since you have no partner yet.")
     }
   }
@@ -139,14 +136,14 @@ fn chat(edit connection: listener.Connection, seat: Seat) {
         tx.allow_when_full()
         state.end(id, tx.now)
       })
-      :message(text) => {
+      :speech(:message(text)) => {
         situation = Situation.gather(id)
         was_sent =
           save(edit connection, (state, tx) => state.say(seat, Post(text), situation, tx.now))
         if was_sent == false { report(edit connection, :after_end) }
       }
-      :reply(none) => notify(edit connection, "That wasn't sent, since it has no text.")
-      :reply(some(text)) => {
+      :empty_reply => notify(edit connection, "That wasn't sent, since it has no text.")
+      :speech(:reply(text)) => {
         situation = Situation.gather(id)
         saved = save(edit connection, (state, tx) => state.reply(seat, text, situation, tx.now))
         if saved is some(sending) { report(edit connection, sending) }
@@ -185,75 +182,20 @@ fn show_debrief(edit connection: listener.Connection, seat: Seat) {
 }
 
 // Waits for the volunteer's next line. Returns none if `has_news` comes true first, or if the line
-// is blank or is refused.
+// is blank, or is unusable and they've been told so.
 fn read_input(
   edit connection: listener.Connection,
   has_news: pure fn(State) -> Bool uses nothing,
 ) -> Input? {
-  received = read_line_or_news(edit connection, has_news) catch :too_long {
-    read_indented_reply(edit connection) else {
-      notify(edit connection, too_long)
-      return none
-    }
-  }
+  input.read(edit connection, has_news) catch Unusable(reason) {
+    notify(edit connection, match reason {
+      :too_long => too_long
+      :not_plain_text => "That wasn't sent, since it isn't plain text in UTF-8."
+    })
 
-  line = try received
-  match unicode.trim(line.utf8_lossy()) {
-    "" => none
-    "/agree" => :agree
-    "/end" => :end
-    "/re" => :reply(none)
-    else => {
-      if line.utf8() is some(text) and message_or_reply(text) is some(input) { return input }
-      notify(edit connection, "That wasn't sent, since it isn't plain text in UTF-8.")
-      none
-    }
+    none
   }
 }
-
-// Returns none only if `has_news` has come true. A watch also falls due for other changes, such as
-// every trial in the study, and callers mustn't take those for a line.
-fn read_line_or_news(
-  edit connection: listener.Connection,
-  has_news: pure fn(State) -> Bool uses nothing,
-) -> List<u8>? {
-  loop {
-    news = database.watch(state => has_news(state)) catch _ { fail listener.EndReason.aborted }
-    connection.mark_idle()
-    line = connection.read_line_or(max_message_size, news.key, () => news.is_due())
-    if line is not none or has_news(database.state()) { return line }
-  }
-}
-
-// Consumes a line that's too long for a message. The spaces before /re don't count, so if it's a
-// reply that's short enough without them, this returns it.
-fn read_indented_reply(edit connection: listener.Connection) -> List<u8>? {
-  loop {
-    indent = split_indent(connection.buffered()[..max_message_size].utf8_lossy()).0.size
-    if indent == 0 { break }
-    connection.skip(indent)
-    line = connection.read_line(max_message_size) catch :too_long { continue }
-    return if split_indent(line.utf8_lossy()).1.starts_with("/re ") { line } else { none }
-  }
-
-  connection.skip_line()
-  none
-}
-
-// Returns none if the text can't be a message.
-fn message_or_reply(line: Str) -> Input? {
-  // A volunteer's own words are their whole line, or all of it after /re and a space.
-  claim if result is some(:message(text)) { text == line }
-  claim if result is some(:reply(some(text))) {
-    split_indent(line).1.bytes == "/re ".bytes + text.bytes
-  }
-
-  (_, rest) = split_indent(line)
-  text = rest.strip_prefix("/re ") else return :message(try Message.of(line))
-  :reply(try Message.of(text))
-}
-
-fn split_indent(line: Str) -> (Str, Str) { unicode.split_prefix_where(line, c => c.is_space()) }
 
 // Makes a change. If that fails, it tells the volunteer and returns none.
 fn save<T: Copy + Owned>(
