@@ -57,7 +57,7 @@ const all_along = Situation {
 }
 
 fn State.say_at(edit self, seat: Seat, text: Message, now: Moment) -> Bool {
-  @say(seat, Post(text), all_along, now)
+  @say(seat, Post(text), all_along, now) is :sent
 }
 
 fn State.advance_at(edit self, id: ConversationId, now: Moment) { @advance(id, all_along, now) }
@@ -66,7 +66,7 @@ test "a conversation ends when its record is full" {
   var state = with_conversations(1)
   seat = Seat { conversation: ConversationId(1), side: :a }
   for _ in 0..10_000 { expect state.say_at(seat, "hello", Moment.epoch()) }
-  expect not state.say_at(seat, "hello", Moment.epoch())
+  expect state.say(seat, Post("hello"), all_along, Moment.epoch()) == :after_end
   expect state.progress(seat.conversation) == (10_001, true)
 }
 
@@ -336,6 +336,7 @@ fn compare_with_model(steps: [Step], has_control: Bool) -> Int {
         == if was_sent { :sent } else { :nothing_to_quote }
     } else {
       expect state.say(seat, Post(text), situations[step.conversation], Moment.from_seconds(now))
+        == :sent
       models[step.conversation].say(Int(step.side), text, now * 1_000)
     }
 

@@ -5,11 +5,11 @@ import server/listener
 import server/rules
 import server/saved_state { Tx }
 import ./debrief
-import ./input { Input, Unusable }
+import ./input { Input, Speech, Unusable }
 import ./message { max_message_size }
 import ./post { Post }
 import ./situation { Situation }
-import ./state { database, Seat, Sending, State, Visit, VolunteerId }
+import ./state { database, Seat, State, Visit, VolunteerId }
 import ./transcript
 
 const too_long = "That wasn't sent, since it's over {max_message_size.with_commas()} bytes."
@@ -136,23 +136,23 @@ fn chat(edit connection: listener.Connection, seat: Seat) {
         tx.allow_when_full()
         state.end(id, tx.now)
       })
-      :speech(:message(text)) => {
-        situation = Situation.gather(id)
-        was_sent =
-          save(edit connection, (state, tx) => state.say(seat, Post(text), situation, tx.now))
-        if was_sent == false { report(edit connection, :after_end) }
-      }
+      :speech(speech) => speak(edit connection, seat, speech)
       :empty_reply => notify(edit connection, "That wasn't sent, since it has no text.")
-      :speech(:reply(text)) => {
-        situation = Situation.gather(id)
-        saved = save(edit connection, (state, tx) => state.reply(seat, text, situation, tx.now))
-        if saved is some(sending) { report(edit connection, sending) }
-      }
     }
   }
 }
 
-fn report(edit connection: listener.Connection, sending: Sending) {
+// Saves a message or a reply, or else tells the volunteer why it wasn't sent.
+fn speak(edit connection: listener.Connection, seat: Seat, speech: Speech) {
+  claim before State.say(_, speaker, _, _, _) { speaker == seat }
+  claim before State.reply(_, speaker, _, _, _) { speaker == seat }
+
+  situation = Situation.gather(seat.conversation)
+  sending = save(edit connection, (state, tx) => match speech {
+    :message(text) => state.say(seat, Post(text), situation, tx.now)
+    :reply(text) => state.reply(seat, text, situation, tx.now)
+  }) else return
+
   notify(edit connection, match sending {
     :sent => return
     :nothing_to_quote => "That wasn't sent, since there's nothing to reply to."

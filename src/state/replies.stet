@@ -2,8 +2,6 @@
 // end in between, and its question would be quoted to the partner.
 part of state
 
-pub type Sending = sent | nothing_to_quote | too_long | after_end
-
 // ## Terms for the claims
 
 // The own words of the partner's real message, if this entry passed one to `seat`.
@@ -76,7 +74,7 @@ pub fn State.reply(
 
   original = @latest_quotable(seat) else return :nothing_to_quote
   post = Post.reply(text, original) else return :too_long
-  if @say(seat, post, situation, now) { :sent } else { :after_end }
+  @say(seat, post, situation, now)
 }
 
 fn State.latest_quotable(self, seat: Seat) -> Message? {

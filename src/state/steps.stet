@@ -18,15 +18,18 @@ pub fn State.progress(self, id: ConversationId) -> (Int, Bool) {
   (@entry_count(id), @conversation(id).phase is :over)
 }
 
-// Returns false if the conversation is already over.
-pub fn State.say(edit self, seat: Seat, post: Post, situation: Situation, now: Moment) -> Bool {
+// What became of a message. Only a reply can have nothing to quote, or be too long with its
+// quotation.
+pub type Sending = sent | nothing_to_quote | too_long | after_end
+
+pub fn State.say(edit self, seat: Seat, post: Post, situation: Situation, now: Moment) -> Sending {
   claim if (old self).is_valid() { @is_valid() }
   claim @only_adds_to(old self)
 
   // A message is refused only after the end. Any other is saved, in a new entry that its sender
   // sees.
-  claim result == not (old self).is_over(seat.conversation)
-  claim if result and (old self).is_valid() { @has_new_line(old self, seat, post) }
+  claim result == if (old self).is_over(seat.conversation) { :after_end } else { :sent }
+  claim if result is :sent and (old self).is_valid() { @has_new_line(old self, seat, post) }
 
   // Nothing that's already due is left for the timer.
   claim not @is_due(seat.conversation, situation.uptime, now)
@@ -36,12 +39,12 @@ pub fn State.say(edit self, seat: Seat, post: Post, situation: Situation, now: M
   // If the timer is late, an exchange whose time is up mustn't hold this message.
   id = seat.conversation
   if @conversation(id).would_hold(seat.side) { @advance(id, situation, now) }
-  if not @add_message(seat, post, now) { return false }
+  if not @add_message(seat, post, now) { return :after_end }
 
   // If this waited for the timer, another message could get in first.
   @advance(id, situation, now)
   if @entry_count(id) >= max_entries { @end(id, now) }
-  true
+  :sent
 }
 
 fn State.add_message(edit self, seat: Seat, post: Post, now: Moment) -> Bool {
