@@ -9,13 +9,13 @@ import system
 import tasks
 import server/config
 import server/listener
-import server/rules
 import server/saved_state
 import ./connections { Connections, Register }
 import ./outages { Monitor, Outages }
+import ./sign_in
+import ./startup
 import ./state { database }
 import ./study { Study }
-import ./sign_in
 import ./timer
 import ./volunteer
 
@@ -51,20 +51,7 @@ fn main() {
   // allow(mass-assignment): the researcher writes this file, and is meant to set every field
   study = settings.json_file<Study>(options.study.path())
   with saved_state.Store = database.open() {
-    has_begun = database.state().volunteers.size() > 0
-    if not has_begun and not study.pace.leaves_time_to_ask() {
-      fail settings.invalid("--study", "needs max_lull_ms to be at least 100 more than min_lull_ms")
-    }
-
-    is_resumed = has_begun and database.state().study() == study
-    if not is_resumed and study.has_brace_in_acknowledgement() {
-      fail settings.invalid("--study", "can't have \{ or } in its acknowledgement")
-    }
-
-    if not database.change(rules.no_caller(), (state, _) => state.adopt_study(study)) {
-      fail settings.invalid("--study", "the data folder belongs to a different study")
-    }
-
+    startup.adopt(study)
     database.upkeep().run(() => {
       with Outages = Monitor(), Connections = Register() { serve(options.listen, researchers) }
     })

@@ -1,4 +1,5 @@
-// The researcher's design, as she writes it in the study file.
+// The researcher's design, as she writes it in the study file. A saved study has to keep these
+// types' rules too, so a new rule goes in startup.stet, which spares one that's already under way.
 import json { Json }
 import time { Milliseconds }
 import ./message { Message }
@@ -40,10 +41,6 @@ pub Pace is Json {
   min_gap as "min_gap_ms"
 }
 
-// The timer runs about 10 ms late, so it could miss every lull in a narrower range. This isn't a
-// `where`, since a study that's already saved still has to load.
-pub fn Pace.leaves_time_to_ask(self) -> Bool { @max_lull - @min_lull >= 100ms }
-
 pub data Study {
   consent: List<Message>,  // the lines that a volunteer reads before agreeing
   conditions: List<Condition>,
@@ -57,11 +54,6 @@ pub data Study {
     "two conditions have the same name"
 
 pub Study is Json
-
-// Nothing is filled in there. This isn't a `where`, since a study that's saved still has to load.
-pub fn Study.has_brace_in_acknowledgement(self) -> Bool {
-  @acknowledgement is some(text) and (text.has('{') or text.has('}'))
-}
 
 // A misspelled placeholder would give the insertion away, so any other brace is refused.
 fn fill(question: Str, phrase: Str) -> Message? {
