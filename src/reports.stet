@@ -58,10 +58,17 @@ fn event_name(event: Event) -> Text {
 pub const trials_header = "conversation,entry,time,volunteer,condition,phrase,outcome,trigger,"
   + "question,latency_ms,answer_lines,answer,held_lines,next_ms,next\n"
 
-// An answer can be 20 MB, so a row comes in parts: this, a part for each of the answer's lines, and
-// then `after_answer`.
-pub fn before_answer(study: Study, trial: Trial, volunteer: VolunteerId) -> Text {
-  cells = row([
+// Passes a trial's row to `write`, in pieces. An answer can be 20 MB, so it's never held whole, and
+// each of its lines is fetched from `answer_line` only as it's needed.
+pub fn write_trial_row<E>(
+  study: Study,
+  trial: Trial,
+  volunteer: VolunteerId,
+  answer_line: fn(Size) -> Entry,
+  write: fn(Str) fails E,
+) {
+  side = trial.seat.side
+  before_answer = part_of_row([
     "{trial.seat.conversation}",
     "{trial.number}",
     "{trial.at}",
@@ -69,28 +76,33 @@ pub fn before_answer(study: Study, trial: Trial, volunteer: VolunteerId) -> Text
     study.conditions[trial.choice.condition].name,
     trial.choice.phrase,
     trial.outcome.name,
-    view(trial.trigger.event, trial.seat.side),
+    view(trial.trigger.event, side),
     trial.question.map(line => "{line}") else "",
     trial.latency.map(latency => "{latency.ms()}") else "",
     "{trial.answers.size}",
   ])
+  after_answer = part_of_row([
+    "{trial.held_lines}",
+    trial.next.map(next => "{(next.at - trial.at).ms()}") else "",
+    trial.next.map(next => view(next.event, side)) else "",
+  ])
 
-  "{cells.trim_suffix("\n")},"
+  write("{before_answer},")
+  write_lines_as_cell(trial.answers.size, index => view(answer_line(index).event, side), write)
+  write(",{after_answer}\n")
 }
 
-// Several lines are always quoted, since a later one may need it.
-pub fn answer_part(trial: Trial, index: Size, entry: Entry) -> Text {
-  line = view(entry.event, trial.seat.side)
-  if trial.answers.size == 1 { return row([line]).trim_suffix("\n") }
-  opening = if index == 0 { `"` } else { "\t" }
-  closing = if index == trial.answers.size - 1 { `"` } else { "" }
-  "{opening}{line.replace(`"`, `""`)}{closing}"
-}
+// These cells with commas between them. The library only writes whole rows.
+fn part_of_row(cells: [Text]) -> Text { row(cells).trim_suffix("\n") }
 
-pub fn after_answer(trial: Trial) -> Text {
-  next_ms = trial.next.map(next => "{(next.at - trial.at).ms()}") else ""
-  next = trial.next.map(entry => view(entry.event, trial.seat.side)) else ""
-  ",{row(["{trial.held_lines}", next_ms, next])}"
+// The lines have tabs between them. Several are always quoted, since a later one may need it.
+fn write_lines_as_cell<E>(count: Size, line: fn(Size) -> Text, write: fn(Str) fails E) {
+  if count == 1 { return write(part_of_row([line(0)])) }
+  for index in 0..count {
+    opening = if index == 0 { `"` } else { "\t" }
+    closing = if index == count - 1 { `"` } else { "" }
+    write("{opening}{line(index).replace(`"`, `""`)}{closing}")
+  }
 }
 
 // ## The study so far

@@ -2,17 +2,15 @@
 // comes as `OK n` and then n lines.
 import codec
 import error
-import tasks
 import server/listener
 import server/rules
 import ./connections
+import ./output { Batch, give_way }
 import ./reports
 import ./state { ConversationId, database, Mark, Refusal, VolunteerId }
-import ./transcript
 
 const max_command_size = 256
 const code_bytes = 16
-const batch_bytes = 32 << 10
 
 type Command =
   | invite
@@ -103,10 +101,9 @@ fn send_export(edit connection: listener.Connection, id: ConversationId) {
   study = database.state().study()
   count = database.state().entry_count(id)
   connection.send("OK {count + 1}\n{reports.export_header}")
-  transcript.send(
+  output.send_record(
     edit connection,
     id,
-    0,
     count,
     (number, entry) => reports.export_row(study, id, number, entry),
   )
@@ -122,33 +119,22 @@ fn send_trials(edit connection: listener.Connection, marks: [Mark]) {
   }
 
   study = database.state().study()
-  var unsent = "OK {count + 1}\n{reports.trials_header}"
+  var batch = Batch("OK {count + 1}\n{reports.trials_header}")
   for mark in marks {
     for number in database.state().trial_numbers(mark) {
       trial = database.state().trial(mark, number)
       volunteer = database.state().volunteer_in(trial.seat)
-      add_part(edit connection, edit unsent, reports.before_answer(study, trial, volunteer))
-      for index in 0..trial.answers.size {
-        entry = database.state().answer_line(trial, index)
-        add_part(edit connection, edit unsent, reports.answer_part(trial, index, entry))
-      }
-
-      add_part(edit connection, edit unsent, reports.after_answer(trial))
+      reports.write_trial_row(
+        study,
+        trial,
+        volunteer,
+        index => database.state().answer_line(trial, index),
+        piece => batch.add(edit connection, piece),
+      )
     }
 
     give_way()
   }
 
-  connection.send(unsent)
-}
-
-fn add_part(edit connection: listener.Connection, edit unsent: Text, text: Str) {
-  unsent.add(text)
-  if unsent.size >= batch_bytes { connection.send(replace(edit unsent, "")) }
-  give_way()
-}
-
-// Without this, a large study would hold up the volunteers and the timers.
-fn give_way() {
-  if not tasks.yield_now() { fail listener.EndReason.aborted }
+  batch.flush(edit connection)
 }

@@ -289,12 +289,13 @@ fn State.trial_cells(self, mark: Mark) -> List<List<Text>> {
   var text = ""
   for number in @trial_numbers(mark) {
     trial = @trial(mark, number)
-    text.add(reports.before_answer(@study(), trial, @volunteer_in(trial.seat)))
-    for i in 0..trial.answers.size {
-      text.add(reports.answer_part(trial, i, @answer_line(trial, i)))
-    }
-
-    text.add(reports.after_answer(trial))
+    reports.write_trial_row(
+      @study(),
+      trial,
+      @volunteer_in(trial.seat),
+      index => @answer_line(trial, index),
+      piece => text.add(piece),
+    )
   }
 
   csv.rows(text, ',').map(cells => copy cells[3..])

@@ -7,10 +7,10 @@ import server/saved_state { Tx }
 import ./debrief
 import ./input { Input, Speech, Unusable }
 import ./message { max_message_size }
+import ./output
 import ./post { Post }
 import ./situation { Situation }
 import ./state { database, Seat, State, Visit, VolunteerId }
-import ./transcript
 
 const too_long = "That wasn't sent, since it's over {max_message_size.with_commas()} bytes."
 
@@ -20,7 +20,7 @@ pub fn serve(edit connection: listener.Connection, id: VolunteerId) {
   claim never uses State.trial_numbers
   claim never uses State.trial
   claim never uses State.answer_line
-  claim before transcript.send_screen(_, shown_to, _, _) {
+  claim before output.send_screen(_, shown_to, _, _) {
     any State.seat(_, who) returned found { who == id and found == shown_to }
   }
 
@@ -126,7 +126,7 @@ fn chat(edit connection: listener.Connection, seat: Seat) {
   var shown = 0
   loop {
     (count, is_over) = database.state().progress(id)
-    transcript.send_screen(edit connection, seat, shown, count)
+    output.send_screen(edit connection, seat, shown, count)
     shown = count
     if is_over { return }
 
@@ -171,10 +171,9 @@ fn show_debrief(edit connection: listener.Connection, seat: Seat) {
   }
 
   notify(edit connection, debrief.heading)
-  transcript.send(
+  output.send_record(
     edit connection,
     seat.conversation,
-    0,
     count,
     (_, entry) => debrief.line(entry, seat.side),
   )
