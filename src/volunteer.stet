@@ -144,9 +144,6 @@ fn chat(edit connection: listener.Connection, seat: Seat) {
 
 // Saves a message or a reply, or else tells the volunteer why it wasn't sent.
 fn speak(edit connection: listener.Connection, seat: Seat, speech: Speech) {
-  claim before State.say(_, speaker, _, _, _) { speaker == seat }
-  claim before State.reply(_, speaker, _, _, _) { speaker == seat }
-
   situation = Situation.gather(seat.conversation)
   sending = save(edit connection, (state, tx) => match speech {
     :message(text) => state.say(seat, Post(text), situation, tx.now)

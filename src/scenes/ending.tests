@@ -1,9 +1,9 @@
 // The end of a conversation, and the debrief.
-import server/scenarios { close, start, write_bytes }
+import server/scenarios { close, set_disk_fault, start, wait, write_bytes }
 import ../debrief
 import ./helpers/notices { debrief_of, paired, welcome }
-import ./helpers/people { ask_ann, have_exchange, pair, reach, Stage }
-import ./helpers/relay { last_words, send, with_study }
+import ./helpers/people { ask_ann, have_exchange, pair, reach, says, Stage }
+import ./helpers/relay { last_words, send, type_ahead, with_study }
 import ./helpers/studies { brisk_with_long_lull, slow }
 import ./helpers/tables { events_of, table_of, TrialRow }
 
@@ -36,6 +36,20 @@ test "ending an answered exchange releases what's held, unacknowledged, and ends
       ])
     expect events_of(1) == "said question held answer released ended"
     expect table_of<TrialRow>("lena", "trials").map(row => row.outcome) == ["answered"]
+  })
+}
+
+test "a message or a reply that's saved just after the end is refused, and its sender is told" {
+  with_study(slow, () => {
+    _ = pair("ann", "bo")
+    says("bo", "hi")
+    set_disk_fault(:slow(300ms))
+    type_ahead("lena", "end 1")
+    wait(50ms)
+    type_ahead("ann", each("bye", "/re bye"))
+    wait(2s)
+    expect last_words("ann", "")
+      == "* That wasn't sent, since the conversation had ended.\n{debrief_of(["  partner: hi"])}"
   })
 }
 
