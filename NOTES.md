@@ -19,24 +19,20 @@ A *trial* is a question or a control.
 ## Other rules that a user would notice
 - A question and its acknowledgement are one insertion, so the spacing counts from the question.
 - Nothing is erased, even for a volunteer who has left.
-- `/end` can be refused when nothing can be saved, and the volunteer is told so. A failing disk can cause that, and so can full memory while about 100 KB of messages are held.
 - A volunteer is in one conversation only, since the debrief tells them what to look for.
-- A message has at most 2,000 bytes, and no control characters (even tabs) or marks that change the direction of text. Any other is refused with a notice, and a blank line is ignored.
+- A message with a control character (even a tab), or a mark that changes the direction of text, is refused with a notice. A blank line is ignored.
 - A reply's quotation is chosen as the reply is saved, so it can be of a message that arrived while the reply was being typed. A reply that's held keeps its quotation.
 - Any white space may come before `/re`, as before `/end`, and it doesn't count toward the 2,000 bytes. Only a plain space separates `/re` from its text.
 - A `/re` line that's itself over 2,000 bytes is refused as too long, even if it's blank or there's nothing to quote. Text that isn't plain is refused as that, even if there's nothing to quote.
 - Nobody is told when their partner disconnects. Messages wait for the partner's return, and either volunteer can still type `/end`.
 - A line that the relay has already read from a connection still counts if that connection is then replaced, though it comes back only on the others.
 - `/agree` does nothing on a connection that was open when its volunteer left. They have to sign in again.
-- A conversation ends by itself at the first message that leaves its record with 10,000 entries or more, and an exchange once 100 messages are held. A control counts as one of those entries.
-- A trial falls due once the lull and the gap have both passed. If the relay is late with it, the volunteer has to have been connected ever since, so one that fell due while the relay was down is passed over.
+- If the relay is late with a trial, the volunteer has to have been connected ever since it fell due, so one that fell due while the relay was down is passed over.
 - A message that was held never gets a trial, and doesn't count toward `min_gap_messages`.
 - If a message fits several conditions, the one with the fewest trials in the study is used, then the fewest in that conversation, and then one at random. Its first listed phrase that fits is the one that's quoted.
 - Punctuation, symbols and emoji break a phrase, but an apostrophe or a hyphen between letters is part of its word, however it's typed (´ and \` count as apostrophes). Characters that can't be seen are ignored, except that a zero-width space is a space. In Chinese, Japanese, Thai, Lao, Khmer and Burmese, a phrase matches anywhere.
 - Case is matched without knowing the language. So İ and I both match i, and a Turkish phrase with ı should also be listed as it's written with a capital I.
 - A condition's questions take turns within a conversation, starting from the first. So short conversations use the first most, and only the conditions are balanced. A question counts toward the balance once it's inserted, even if it's never answered.
-- While the relay is down, frozen or can't save, a held message may wait longer than `max_hold_ms`.
 - With `answer_pause_ms` at 0, an answer is one line. With `max_hold_ms` at 0, the partner's first message ends the exchange.
 - If the relay is late in ending an exchange, a message from the partner ends it and is passed straight on, though a very slow disk can have it held for one more save. One from the asked volunteer is still part of their answer.
 - In `trials`, one message can be both a trial's `next` and the following trial's `trigger`. An `answer` of several lines is always in quotes.
-- The text in the export and in `trials` is exact. Open them as comma-separated, since another separator could make a spreadsheet take part of a message for a formula.
